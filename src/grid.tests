@@ -1,0 +1,38 @@
+test "nothing is known about a new map" {
+  expect Grid(70, 3).get(each(0, 63, 64, 69), each(0, 2)) == :unknown
+}
+
+test "anything beyond the edge is blocked" {
+  grid = Grid(70, 3, :free)
+  expect grid.get(each(Int.min_value(), -1, 70, 127, Int.max_value()), 1) == :blocked
+  expect grid.get(1, each(Int.min_value(), -1, 3, Int.max_value())) == :blocked
+  expect Grid(0, 0, :free).get(0, 0) == :blocked
+}
+
+data Patch { x: u8, y: u8, width: u8, height: u8, floor: Floor }
+
+test "a map agrees with a plain list of cells" (start: Floor, patches: List<Patch>) {
+  var grid = Grid(130, 3, start), model = List.filled(130 * 3, start)
+  for patch in patches {
+    (x, y) = (Int(patch.x) % 130, Int(patch.y) % 3)
+    (width, height) = (min(Int(patch.width), 130 - x), min(Int(patch.height), 3 - y))
+    grid.fill(x, y, width, height, patch.floor)
+    for row in y..y + height {
+      model[row * 130 + x..row * 130 + x + width].fill(patch.floor)
+    }
+  }
+
+  for at, floor in model { expect grid.get(at % 130, at / 130) == floor }
+}
+
+test "bitmaps are read a row at a time, lowest bit first" {
+  grid = Grid.from_bitmaps(66, 2, blocked: [0b011, 0, 0, 0b10], unknown: [0b110, 0b1, 0, 0])
+  expect List.filled_by(4, x => grid.get(x, 0)) == [:blocked, :blocked, :unknown, :free]
+  expect grid.get(64, 0) == :unknown and grid.get(65, 0) == :free
+  expect grid.get(0, 1) == :free and grid.get(65, 1) == :blocked
+}
+
+test "a bitmap of the wrong size is refused" {
+  expect Grid.from_bitmaps(65, 1, [0], [0, 0]) fails WrongSize { expected: 2, found: 1 }
+  expect Grid.from_bitmaps(65, 1, [0, 0], []) fails WrongSize { expected: 2, found: 0 }
+}
