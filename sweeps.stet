@@ -3,8 +3,14 @@
 pub module
 
 import ./src/grid
+import ./src/motion
 
 pub type Floor = grid.Floor
 pub type Grid = grid.Grid
 pub type Side = grid.Side
 pub type WrongSize = grid.WrongSize
+
+pub type Leg = motion.Leg
+pub type Move = motion.Move
+pub type Point = motion.Point
+pub type Pose = motion.Pose

@@ -1,0 +1,52 @@
+// Where a robot is, and how it moves.
+//
+// Lengths are in any one unit, such as meters. Angles are in radians, from +x toward +y.
+
+import math { pi }
+
+pub data Point { x: F64, y: F64 }
+
+pub data Pose { x: F64 = 0.0, y: F64 = 0.0, heading: F64 = 0.0 }
+
+// A part of a move in which the robot drives, slides and turns at steady rates. `forward` alone is
+// a straight line, `turn` alone is a turn on the spot, and the two together are an arc whose length
+// is `forward`. Negative numbers go backward, right and clockwise.
+pub data Leg { forward: F64 = 0.0, left: F64 = 0.0, turn: F64 = 0.0 }
+
+// `start` is measured from the center of the cell at which the move is placed. A move with no legs
+// stands still.
+pub data Move { start: Pose = Pose {}, legs: List<Leg> = [] }
+
+// Where the robot is when the move is over.
+pub fn Move.end(self) -> Pose {
+  var pose = @start
+  for leg in @legs { pose = pose.after(leg) }
+  pose
+}
+
+// Where a leg takes the robot from here. The new heading is between -pi and pi.
+pub fn Pose.after(self, leg: Leg) -> Pose {
+  // An arc's chord points halfway through its turn. Working from the chord, and not from the arc's
+  // center, stays accurate when the arc is nearly straight.
+  half = leg.turn / 2.0
+  shrink = if half == 0.0 { 1.0 } else { half.sin_full_range() / half }
+  chord = Point { x: leg.forward * shrink, y: leg.left * shrink }
+  end = Pose { ..self, heading: wrapped(@heading) + wrapped(half) }.place(chord)
+  Pose { x: end.x, y: end.y, heading: wrapped(wrapped(@heading) + wrapped(leg.turn)) }
+}
+
+// Where a point of the robot is on the floor. The robot's own +x is ahead, and its +y is left.
+pub fn Pose.place(self, point: Point) -> Point {
+  (sin, cos) = (@heading.sin_full_range(), @heading.cos_full_range())
+  Point { x: @x + (point.x * cos - point.y * sin), y: @y + (point.x * sin + point.y * cos) }
+}
+
+// The same direction as an angle between -pi and pi, so that adding to it loses no precision.
+fn wrapped(angle: F64) -> F64 {
+  if angle.abs() <= pi { angle } else { angle.sin_full_range().atan2(angle.cos_full_range()) }
+}
+
+// The first `fraction` of a leg.
+pub fn Leg.part(self, fraction: F64) -> Leg {
+  Leg { forward: @forward * fraction, left: @left * fraction, turn: @turn * fraction }
+}

@@ -1,0 +1,38 @@
+import math { pi, tau }
+
+fn is_at(pose: Pose, x: F64, y: F64, heading: F64) -> Bool {
+  pose.x.is_near(x, 1e-12) and pose.y.is_near(y, 1e-12) and pose.heading.is_near(heading, 1e-12)
+}
+
+test "a straight leg goes the way that the robot faces" {
+  north = Pose { x: 1.0, y: 2.0, heading: pi / 2.0 }
+  expect is_at(north.after(Leg { forward: 3.0 }), 1.0, 5.0, pi / 2.0)
+  expect is_at(north.after(Leg { left: 3.0 }), -2.0, 2.0, pi / 2.0)
+}
+
+test "a quarter circle ends one radius ahead and one to the side" {
+  expect is_at(Pose {}.after(Leg { forward: pi, turn: pi / 2.0 }), 2.0, 2.0, pi / 2.0)
+  expect is_at(Pose {}.after(Leg { forward: pi, turn: -pi / 2.0 }), 2.0, -2.0, -pi / 2.0)
+  expect is_at(Pose {}.after(Leg { forward: -pi, turn: -pi / 2.0 }), -2.0, 2.0, -pi / 2.0)
+}
+
+test "whole circles come back to the start" {
+  expect is_at(Pose {}.after(Leg { forward: 9.0, turn: each(tau, -3.0 * tau) }), 0.0, 0.0, 0.0)
+}
+
+test "a nearly straight arc loses no precision" {
+  expect is_at(Pose {}.after(Leg { forward: 5.0, turn: each(1e-15, 5e-324) }), 5.0, 0.0, 0.0)
+}
+
+test "a small turn isn't lost in a huge heading" {
+  pose = Pose { heading: 1e20 }
+  expect is_at(pose.after(Leg { turn: 0.25 }), 0.0, 0.0, pose.after(Leg {}).heading + 0.25)
+}
+
+test "a leg in two parts ends where the whole leg does" (forward: i8, left: i8, turn: i8) {
+  leg = Leg { forward: F64(forward), left: F64(left), turn: F64(turn) / 8.0 }
+  start = Pose { x: 1.0, y: -2.0, heading: 0.7 }
+  whole = start.after(leg)
+  parts = Move { start, legs: [leg.part(0.25), leg.part(0.75)] }
+  expect is_at(parts.end(), whole.x, whole.y, whole.heading)
+}
