@@ -4,6 +4,7 @@ pub module
 
 import ./src/grid
 import ./src/motion
+import ./src/outline
 
 pub type Floor = grid.Floor
 pub type Grid = grid.Grid
@@ -14,3 +15,6 @@ pub type Leg = motion.Leg
 pub type Move = motion.Move
 pub type Point = motion.Point
 pub type Pose = motion.Pose
+
+pub type BadOutline = outline.BadOutline
+pub type Outline = outline.Outline

@@ -1,0 +1,79 @@
+// The shape of a robot or its load, seen from above.
+
+import ./motion { Point }
+
+// A polygon and all that's inside it. It's measured from the point that the robot turns about, with
+// +x ahead and +y to the left.
+pub type Outline { pub readonly corners: List<Point> } where corners.size > 0
+
+// Each number is an index of a corner. An edge is named by the corner that it starts from.
+pub type BadOutline = no_corners | not_finite(Int) | edges_cross(Int, Int)
+
+BadOutline is Shown {
+  fn text(self) -> Text {
+    match self {
+      :no_corners => "the outline has no corners"
+      :not_finite(corner) => "corner {corner} of the outline isn't finite"
+      :edges_cross(a, b) => "the outline's edges from corners {a} and {b} cross each other"
+    }
+  }
+}
+
+// Makes an outline from its corners, listed in either direction around it. It may be concave, or
+// just a line or a point.
+pub fn Outline.new(corners: [Point]) -> Outline fails BadOutline {
+  if corners.is_empty() { fail :no_corners }
+  for index, corner in corners {
+    if not (corner.x.is_finite() and corner.y.is_finite()) { fail :not_finite(index) }
+  }
+
+  // A box whose corners are listed out of order is a bow tie, which leaves half of the box out.
+  outline = Outline { corners: copy corners }
+  edges = outline.edges()
+  for later, edge in edges {
+    if edges[..later].find_where(other => edge.crosses(other)) is some(earlier) {
+      fail :edges_cross(earlier, later)
+    }
+  }
+
+  outline
+}
+
+// A rectangle whose length runs ahead and whose width runs across.
+pub fn Outline.rectangle(
+  length: F64,
+  width: F64,
+  center: Point = Point { x: 0.0, y: 0.0 },
+) -> Outline fails BadOutline {
+  (back, front) = (center.x - length / 2.0, center.x + length / 2.0)
+  (right, left) = (center.y - width / 2.0, center.y + width / 2.0)
+  Outline([
+    Point { x: back, y: right },
+    Point { x: front, y: right },
+    Point { x: front, y: left },
+    Point { x: back, y: left },
+  ])
+}
+
+internal data Edge { from: Point, to: Point }
+
+internal fn Outline.edges(self) -> List<Edge> {
+  List.filled_by(@corners.size, i => Edge {
+    from: @corners[i],
+    to: @corners[(i + 1) % @corners.size],
+  })
+}
+
+// Edges that only touch, or that run along each other, don't cross.
+fn Edge.crosses(self, other: Edge) -> Bool {
+  @side(other.from) * @side(other.to) < 0 and other.side(@from) * other.side(@to) < 0
+}
+
+// 1 for a point on the edge's left, -1 on its right, and 0 if it's in line to within rounding.
+fn Edge.side(self, point: Point) -> Int {
+  (along_x, along_y) = (@to.x - @from.x, @to.y - @from.y)
+  (out_x, out_y) = (point.x - @from.x, point.y - @from.y)
+  cross = along_x * out_y - along_y * out_x
+  rounding = 1e-9 * along_x.hypot(along_y) * out_x.hypot(out_y)
+  Int(cross > rounding) - Int(cross < -rounding)
+}
