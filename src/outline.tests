@@ -1,6 +1,5 @@
 import ./motion { Pose }
-
-fn points(pairs: [(F64, F64)]) -> List<Point> { pairs.map(((x, y)) => Point { x, y }) }
+import ./plain { points }
 
 test "a rectangle's length runs ahead of its center" {
   expect Outline.rectangle(4.0, 2.0, Point { x: 1.0, y: 0.0 }).corners

@@ -1,0 +1,58 @@
+import ./outline { Outline }
+import ./plain { gap, points }
+
+fn blank() -> Canvas { Canvas(Bounds { min_x: -6, min_y: -6, max_x: 6, max_y: 6 }) }
+
+test "a square on the borders touches the cells all round it, even by a corner" {
+  var canvas = blank()
+  canvas.draw_polygon(points([(-0.5, -0.5), (0.5, -0.5), (0.5, 0.5), (-0.5, 0.5)]), 0.0, 0)
+  expect canvas.trimmed_bounds() == Bounds { min_x: -1, min_y: -1, max_x: 1, max_y: 1 }
+  expect canvas.step_at(each(-1, 0, 1), each(-1, 0, 1)) == 0
+}
+
+test "a cell keeps the first step that touched it" {
+  var canvas = blank()
+  expect canvas.trimmed_bounds() is none
+  canvas.draw_hull(points([(0.0, 0.0), (1.0, 0.0)]), 0.0, 3)
+  canvas.draw_hull(points([(1.0, 0.0), (2.0, 0.0)]), 0.0, 4)
+  expect List.filled_by(4, x => canvas.step_at(x, 0)) == [3, 3, 4, none]
+}
+
+test "a margin reaches across a border on every side" {
+  var canvas = blank()
+  canvas.draw_hull(points([(-0.45, -0.45), (0.45, 0.45)]), 0.1, 0)
+  expect canvas.trimmed_bounds() == Bounds { min_x: -1, min_y: -1, max_x: 1, max_y: 1 }
+  expect canvas.step_at(-1, 1) is none and canvas.step_at(1, -1) is none
+}
+
+// Quarters of a cell often land exactly on a border or a cell's corner.
+type Quarters = Int where -20 <= it <= 20
+
+fn from_quarters(pairs: [(Quarters, Quarters)]) -> List<Point> {
+  pairs.map(((x, y)) => Point { x: F64(x) / 4.0, y: F64(y) / 4.0 })
+}
+
+test "a polygon draws exactly the cells that it touches" (pairs: [(Quarters, Quarters); 6]) {
+  for size in 1..=6 {
+    outline = Outline(from_quarters(pairs[..size])) catch :edges_cross(_, _) { continue }
+    var canvas = blank()
+    canvas.draw_polygon(outline.corners, 1e-9, 0)
+    for y in -6..=6 {
+      for x in -6..=6 {
+        expect (canvas.step_at(x, y) == 0) == (gap(outline.corners, x, y) == 0.0)
+      }
+    }
+  }
+}
+
+test "a hull draws exactly the cells that its triangles touch" (pairs: [(Quarters, Quarters); 4]) {
+  corners = from_quarters(pairs)
+  triangles = List.filled_by(4, skipped => corners[..skipped] + corners[skipped + 1..])
+  var canvas = blank()
+  canvas.draw_hull(corners, 1e-9, 0)
+  for y in -6..=6 {
+    for x in -6..=6 {
+      expect (canvas.step_at(x, y) == 0) == triangles.any(triangle => gap(triangle, x, y) == 0.0)
+    }
+  }
+}
