@@ -3,6 +3,7 @@
 // Lengths here are in cells. Cell (x, y) is the square around that point, including its border.
 
 import ./motion { Point }
+import ./outline { Edge, edges_of }
 
 pub data Cell { x: Int, y: Int }
 
@@ -121,16 +122,18 @@ fn x_at(a: Point, b: Point, y: F64) -> F64 { a.x + (y - a.y) / (b.y - a.y) * (b.
 
 // Draws each cell that a polygon covers, or that its edges come within `margin` of.
 pub fn Canvas.draw_polygon(edit self, corners: [Point], margin: F64, step: u32) {
-  edges = List.filled_by(corners.size, i => [corners[i], corners[(i + 1) % corners.size]])
-  for edge in edges { @draw_hull(edge, margin, step) }
+  edges = edges_of(corners)
+  for edge in edges { @draw_hull([edge.from, edge.to], margin, step) }
 
   // Any other cell is wholly inside or outside, so the line through its center settles which.
   (first_row, last_row) = touched_rows(corners, 0.0)
   for y in first_row..=last_row {
     var crossings = List<Crossing>()
-    for [a, b] in edges {
-      winding = Int(b.y > F64(y)) - Int(a.y > F64(y))
-      if winding != 0 { crossings.push(Crossing { x: x_at(a, b, F64(y)), winding }) }
+    for Edge { from, to } in edges {
+      winding = Int(to.y > F64(y)) - Int(from.y > F64(y))
+      if winding != 0 {
+        crossings.push(Crossing { x: x_at(from, to, F64(y)), winding })
+      }
     }
 
     crossings.sort_by(crossing => crossing.x)

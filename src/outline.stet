@@ -28,15 +28,14 @@ pub fn Outline.new(corners: [Point]) -> Outline fails BadOutline {
   }
 
   // A box whose corners are listed out of order is a bow tie, which leaves half of the box out.
-  outline = Outline { corners: copy corners }
-  edges = outline.edges()
+  edges = edges_of(corners)
   for later, edge in edges {
     if edges[..later].find_where(other => edge.crosses(other)) is some(earlier) {
       fail :edges_cross(earlier, later)
     }
   }
 
-  outline
+  Outline { corners: copy corners }
 }
 
 // A rectangle whose length runs ahead and whose width runs across.
@@ -57,11 +56,8 @@ pub fn Outline.rectangle(
 
 internal data Edge { from: Point, to: Point }
 
-internal fn Outline.edges(self) -> List<Edge> {
-  List.filled_by(@corners.size, i => Edge {
-    from: @corners[i],
-    to: @corners[(i + 1) % @corners.size],
-  })
+internal fn edges_of(corners: [Point]) -> List<Edge> {
+  List.filled_by(corners.size, i => Edge { from: corners[i], to: corners[(i + 1) % corners.size] })
 }
 
 // Edges that only touch, or that run along each other, don't cross.

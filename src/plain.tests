@@ -1,6 +1,7 @@
 // Slow and obvious geometry for the tests to compare with. It calls none of the package's code.
 
-import ./motion { Point }
+import random
+import ./motion { Leg, Move, Point, Pose }
 
 pub fn points(pairs: [(F64, F64)]) -> List<Point> { pairs.map(((x, y)) => Point { x, y }) }
 
@@ -59,4 +60,84 @@ fn distance_to_line(point: Point, a: Point, b: Point) -> F64 {
   along = (point.x - a.x) * dx + (point.y - a.y) * dy
   part = if along <= 0.0 { 0.0 } else { min(along / (dx * dx + dy * dy), 1.0) }
   length(a.x + part * dx - point.x, a.y + part * dy - point.y)
+}
+
+// Where a polygon is at a time from 0 to the number of legs. Each leg takes one unit of time.
+pub fn polygon_at(polygon: [Point], move: Move, time: F64) -> List<Point> {
+  polygon.map(corner => {
+    var point = corner
+    for index, leg in reverse move.legs {
+      point = carried(point, leg, (time - F64(index)).clamp(0.0, 1.0))
+    }
+
+    turned = rotated(point, move.start.heading)
+    Point { x: move.start.x + turned.x, y: move.start.y + turned.y }
+  })
+}
+
+// A leg that turns is a rotation about a fixed center.
+fn carried(point: Point, leg: Leg, part: F64) -> Point {
+  if leg.turn == 0.0 {
+    return Point { x: point.x + leg.forward * part, y: point.y + leg.left * part }
+  }
+
+  center = Point { x: -leg.left / leg.turn, y: leg.forward / leg.turn }
+  turned = rotated(Point { x: point.x - center.x, y: point.y - center.y }, leg.turn * part)
+  Point { x: center.x + turned.x, y: center.y + turned.y }
+}
+
+fn rotated(point: Point, angle: F64) -> Point {
+  (sin, cos) = (angle.sin(), angle.cos())
+  Point { x: point.x * cos - point.y * sin, y: point.x * sin + point.y * cos }
+}
+
+// Whether a polygon comes within `near` of a cell by time `until`. It follows the move in hops that
+// are too short to get that near, or else no longer than 1/10,000 of a cell.
+pub fn comes_near(polygon: [Point], move: Move, x: Int, y: Int, near: F64, until: F64) -> Bool {
+  var speed = 1.0, time = 0.0
+  for leg in move.legs {
+    for corner in polygon {
+      speed =
+        max(speed, length(leg.forward, leg.left) + leg.turn.abs() * length(corner.x, corner.y))
+    }
+  }
+
+  loop {
+    apart = gap(polygon_at(polygon, move, time), x, y)
+    if apart <= near { return true }
+    if time == until { return false }
+    time = min(until, time + max(apart - near, 1e-4) / speed)
+  }
+}
+
+fn between(edit rng: random.Rng, low: F64, high: F64) -> F64 { low + (high - low) * rng.float() }
+
+// A polygon of 1 to 6 corners, often concave, that needn't be around the origin.
+pub fn any_polygon(edit rng: random.Rng, size: F64) -> List<Point> {
+  (x, y) = (between(edit rng, -size, size) / 2.0, between(edit rng, -size, size) / 2.0)
+  count = 1 + rng.below(6)
+  List.filled_by(count, index => {
+    angle = (F64(index) + 0.9 * rng.float()) / F64(count) * 6.28
+    radius = between(edit rng, 0.1, size)
+    Point { x: x + radius * angle.cos(), y: y + radius * angle.sin() }
+  })
+}
+
+// Up to three legs, of every kind.
+pub fn any_move(edit rng: random.Rng, size: F64) -> Move {
+  (x, y) = (between(edit rng, -1.0, 1.0), between(edit rng, -1.0, 1.0))
+  start = Pose { x, y, heading: between(edit rng, -7.0, 7.0) }
+  legs = List.filled_by(rng.below(4), _ => Leg {
+    forward: if rng.chance(0.6) { between(edit rng, -size, size) } else { 0.0 },
+    left: if rng.chance(0.3) { between(edit rng, -size, size) } else { 0.0 },
+    turn: if rng.chance(0.7) { any_turn(edit rng) } else { 0.0 },
+  })
+
+  Move { start, legs }
+}
+
+// Mostly small, but now and then more than a whole circle. It's never so small that the center of
+// the turn is too far away to work with.
+fn any_turn(edit rng: random.Rng) -> F64 {
+  between(edit rng, 0.1, 2.0).powi(3) * if rng.chance(0.5) { 1.0 } else { -1.0 }
 }

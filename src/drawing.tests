@@ -1,0 +1,69 @@
+import math { pi }
+import random
+import ./motion { Leg }
+import ./plain { any_move, any_polygon, comes_near, points }
+
+fn drawn(polygon: [Point], move: Move) -> Canvas { draw([Outline(polygon)], move, 1.0, 100).canvas }
+
+// The time, as plain.tests counts it, at which a step ends.
+fn Drawing.end_of(self, step: Int, move: Move) -> F64 {
+  stop = @stops.get(step) else return F64(move.legs.size)
+  F64(stop.leg) + stop.fraction
+}
+
+// No cell is touched before the step that it's drawn in, or at all if it isn't drawn. And by the
+// end of that step, the polygon has come within a fiftieth of a cell of it.
+fn expect_matches_geometry(polygon: [Point], move: Move) {
+  drawing = draw([Outline(polygon)], move, 1.0, 100)
+  bounds = drawing.canvas.trimmed_bounds() else panic("nothing was drawn")
+  for y in bounds.min_y - 2..=bounds.max_y + 2 {
+    for x in bounds.min_x - 2..=bounds.max_x + 2 {
+      if drawing.canvas.step_at(x, y) is some(step) {
+        expect step == 0 or not comes_near(polygon, move, x, y, 0.0, drawing.end_of(step - 1, move))
+        expect comes_near(polygon, move, x, y, 0.02, drawing.end_of(step, move))
+      } else {
+        expect not comes_near(polygon, move, x, y, 0.0, F64(move.legs.size))
+      }
+    }
+  }
+}
+
+test "any polygon on any move draws the cells that it touches, when it touches them" (seed: u64) {
+  set_time_limit(120s)
+  var rng = random.new(seed)
+  expect_matches_geometry(any_polygon(edit rng, 4.0), any_move(edit rng, 4.0))
+}
+
+test "a long shelf draws the cells that it touches as it turns" {
+  set_time_limit(120s)
+  shelf = points([(-12.1, -2.2), (12.1, -2.2), (12.1, 2.2), (-12.1, 2.2)])
+  expect_matches_geometry(shelf, Move { legs: [Leg { forward: each(0.0, 9.0), turn: pi / 2.0 }] })
+}
+
+// The corner's circle touches the cell at one instant, which is usually in the middle of a step.
+test "a corner that only grazes a cell draws it" (heading: u8) {
+  move = Move { start: Pose { heading: -F64(heading) / 256.0 }, legs: [Leg { turn: 1.5 }] }
+  expect drawn(points([(0.0, 0.0), (10.5, 0.0)]), move).step_at(11, 0) is not none
+  expect drawn(points([(0.0, 0.0), (10.48, 0.0)]), move).step_at(11, 0) is none
+}
+
+test "a side that only grazes a cell's corner, on the inside of a turn, draws it" (start: u8) {
+  move = Move { start: Pose { heading: -F64(start) / 256.0 }, legs: [Leg { turn: 2.0 }] }
+  corner = (4.5).hypot(4.5)
+  expect drawn(points([(corner, -3.0), (corner, 3.0)]), move).step_at(4, 4) is not none
+  expect drawn(points([(corner + 0.02, -3.0), (corner + 0.02, 3.0)]), move).step_at(4, 4) is none
+}
+
+test "rounding doesn't lose a cell whose border is touched" {
+  // 0.15 / 0.1 is a little less than 1.5.
+  canvas = draw([Outline.rectangle(0.3, 0.3)], Move {}, 0.1, 100).canvas
+  expect canvas.trimmed_bounds() == Bounds { min_x: -2, min_y: -2, max_x: 2, max_y: 2 }
+}
+
+test "the robot and its load are both drawn, and the floor between them isn't" {
+  outlines = [Outline.rectangle(0.4, 0.4), Outline.rectangle(0.4, 0.4, Point { x: 0.0, y: 1.0 })]
+  canvas = draw(outlines, Move { legs: [Leg { forward: 1.0 }] }, 0.5, 100).canvas
+  expect canvas.trimmed_bounds() == Bounds { min_x: 0, min_y: 0, max_x: 2, max_y: 2 }
+  x = each(0, 1, 2)
+  expect List.filled_by(3, y => canvas.step_at(x, y) is not none) == [true, false, true]
+}
