@@ -9,13 +9,17 @@ pub type Floor = free | blocked | unknown
 // A map's width or height, in cells. The limit keeps its area within an Int.
 pub type Side = Int where 0 <= it < 1 << 31
 
-// Cell (x, y) is bit x % 64 of word x / 64 * height + y.
+// A strip is read this many rows at a time, which is one cache line.
+pub const tile_height = 8
+
+// Cell (x, y) is bit x % 64 of word x / 64 * height + y. A tile's worth of spare words follows the
+// last strip, so that a tile can be read from any row.
 pub type Grid {
   pub readonly width: Side,
   pub readonly height: Side,
-  closed: List<u64>,  // The cells that are blocked or unknown.
+  internal readonly closed: List<u64>,  // The cells that are blocked or unknown.
   unknown: List<u64>,
-} where closed.size == width.ceil_div(64) * height and unknown.size == closed.size
+} where closed.size == width.ceil_div(64) * height + tile_height and unknown.size == closed.size
 
 // A bitmap didn't have the number of words that the map's size calls for.
 pub data WrongSize { expected: Int, found: Int }
@@ -26,7 +30,7 @@ WrongSize is Shown {
 
 // Makes a map whose cells are all alike. Unless you say otherwise, nothing is known about them.
 pub fn Grid.new(width: Side, height: Side, floor: Floor = :unknown) -> Grid {
-  size = width.ceil_div(64) * height
+  size = width.ceil_div(64) * height + tile_height
   Grid {
     width,
     height,

@@ -1,0 +1,69 @@
+import random
+import ./canvas { Cell }
+import ./grid { Floor }
+import ./motion { Point }
+
+fn mask_of(cells: [Cell]) -> Mask {
+  var canvas = Canvas(Bounds { min_x: -100, min_y: -20, max_x: 100, max_y: 20 })
+  for cell in cells {
+    canvas.draw_polygon([Point { x: F64(cell.x), y: F64(cell.y) }], 0.0, 0)
+  }
+
+  Mask(canvas)
+}
+
+fn any_cells(edit rng: random.Rng) -> List<Cell> {
+  (across, up) = (1 + rng.below(100), 1 + rng.below(12))
+  List.filled_by(1 + rng.below(40), _ => {
+    Cell { x: rng.below(2 * across) - across, y: rng.below(2 * up) - up }
+  })
+}
+
+test "a mask is clear exactly where each of its cells is free" (seed: u64) {
+  var rng = random.new(seed)
+  cells = any_cells(edit rng)
+  mask = mask_of(cells)
+  var grid = Grid(mask.bounds.width() + rng.below(140), mask.bounds.height() + rng.below(4), :free)
+  for _ in 0..grid.width * grid.height / cells.size / 2 {
+    floor: Floor = if rng.chance(0.5) { :blocked } else { :unknown }
+    grid.set(rng.below(grid.width), rng.below(grid.height), floor)
+  }
+
+  for y in -mask.bounds.min_y - 2..grid.height - mask.bounds.max_y + 2 {
+    for x in -mask.bounds.min_x - 2..grid.width - mask.bounds.max_x + 2 {
+      expect mask.is_clear(grid, x, y)
+        == cells.all(cell => grid.get(x + cell.x, y + cell.y) == :free)
+    }
+  }
+}
+
+test "each cell blocks a mask by itself, at every alignment" (seed: u64) {
+  var rng = random.new(seed), grid = Grid(270, 30, :blocked)
+  cells = any_cells(edit rng)
+  mask = mask_of(cells)
+  for x in 100..164 {
+    for cell in cells { grid.set(x + cell.x, 15 + cell.y, :free) }
+    expect mask.is_clear(grid, x, 15)
+    for cell in cells {
+      grid.set(x + cell.x, 15 + cell.y, :unknown)
+      expect not mask.is_clear(grid, x, 15)
+      grid.set(x + cell.x, 15 + cell.y, :free)
+    }
+
+    for cell in cells { grid.set(x + cell.x, 15 + cell.y, :blocked) }
+  }
+}
+
+test "nothing is clear far from the map, or on a map with no cells" {
+  mask = mask_of([Cell { x: -3, y: -3 }, Cell { x: 3, y: 3 }])
+  far = each(Int.min_value(), Int.max_value())
+  expect not mask.is_clear(Grid(9, 9, :free), far, 4)
+  expect not mask.is_clear(Grid(9, 9, :free), 4, far)
+  expect not mask.is_clear(Grid(0, 0, :free), 0, 0)
+}
+
+test "a mask keeps no tiles for its empty parts" {
+  mask = mask_of([Cell { x: -100, y: -20 }, Cell { x: 100, y: 20 }])
+  expect mask.bounds == Bounds { min_x: -100, min_y: -20, max_x: 100, max_y: 20 }
+  expect mask.tiles.size == 2 * 64
+}
