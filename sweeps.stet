@@ -1,10 +1,17 @@
 // Draws the floor that a robot and its load sweep during a move, and tests it against a map.
+//
+// Call `prepare` once for a set of short moves. Each Sweep that it returns can then be tested at
+// any cell of any map that has the same size of cell.
 
 pub module
 
+import ./src/canvas
+import ./src/drawing
 import ./src/grid
+import ./src/mask { Mask }
 import ./src/motion
 import ./src/outline
+import ./src/steps
 
 pub type Floor = grid.Floor
 pub type Grid = grid.Grid
@@ -18,3 +25,56 @@ pub type Pose = motion.Pose
 
 pub type BadOutline = outline.BadOutline
 pub type Outline = outline.Outline
+
+pub type Cell = canvas.Cell
+pub type Reach = steps.Reach
+
+// Why moves couldn't be prepared. The number is the index of the move.
+pub type Refusal = no_outlines | bad_cell_size | not_finite(Int) | out_of_reach(Int)
+
+Refusal is Shown {
+  fn text(self) -> Text {
+    match self {
+      :no_outlines => "there are no outlines to sweep"
+      :bad_cell_size => "the cell size has to be finite and more than 0"
+      :not_finite(move) => "move {move} has a number that isn't finite"
+      :out_of_reach(move) => "move {move} goes more than max_reach cells from its origin"
+    }
+  }
+}
+
+// The floor that one move sweeps.
+pub type Sweep { pub readonly move: Move, mask: Mask }
+
+// Draws each move for a robot that's made of these outlines, and returns the sweeps in the same
+// order. `cell_size` is the side of a map's cell, in the unit of the outlines and the moves.
+//
+// Memory grows with the square of a move's size, so `max_reach` keeps a mix-up of units from
+// filling it. That's how many cells from a move's origin the robot may go.
+pub fn prepare(
+  outlines: [Outline],
+  moves: [Move],
+  cell_size: F64,
+  max_reach: Reach = 2048,
+) -> List<Sweep> fails Refusal {
+  if outlines.is_empty() { fail :no_outlines }
+  if not (cell_size.is_finite() and cell_size > 0.0) { fail :bad_cell_size }
+
+  var sweeps = List<Sweep>()
+  for index, move in moves {
+    if not move.is_finite() { fail :not_finite(index) }
+    drawn = drawing.draw(outlines, move, cell_size, max_reach) catch steps.OutOfReach(_) {
+      fail :out_of_reach(index)
+    }
+
+    sweeps.push(Sweep { move, mask: Mask(drawn.canvas) })
+  }
+
+  sweeps
+}
+
+// Every cell that the move touches when it's placed at (0, 0), by row and then from left to right.
+pub fn Sweep.cells(self) -> List<Cell> { @mask.cells() }
+
+// Whether the move, placed at cell (x, y), stays on the map and touches only free cells.
+pub fn Sweep.is_clear(self, map: Grid, x: Int, y: Int) -> Bool { @mask.is_clear(map, x, y) }

@@ -1,7 +1,7 @@
 // A set of cells, prepared at each of the 64 places where it could start within a word. Testing it
 // against a map then takes no shifts, but only an AND for each word.
 
-import ./canvas { Bounds, Canvas }
+import ./canvas { Bounds, Canvas, Cell }
 import ./grid { Grid, tile_height }
 
 // Eight rows of one word each. They're counted from the strip and the row of the mask's lowest
@@ -63,6 +63,22 @@ fn add_tiles(edit tiles: List<Tile>, strip: u32, words: [u64]) {
     tiles.push(tile)
     row += rows.size
   }
+}
+
+// The mask's cells, by row and then from left to right.
+pub fn Mask.cells(self) -> List<Cell> {
+  var cells = List<Cell>()
+  for tile in @tiles[..@starts[1]] {
+    (left, bottom) = (@bounds.min_x + 64 * Int(tile.strip), @bounds.min_y + Int(tile.row))
+    for row, word in tile.words {
+      for bit in 0..64 {
+        if (word >> bit) & 1 == 1 { cells.push(Cell { x: left + bit, y: bottom + row }) }
+      }
+    }
+  }
+
+  cells.sort_by(cell => (cell.y, cell.x))
+  cells
 }
 
 // Whether all of the mask is on the map, when its origin is at (x, y). The bounds are trimmed, so

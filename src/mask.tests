@@ -1,5 +1,4 @@
 import random
-import ./canvas { Cell }
 import ./grid { Floor }
 import ./motion { Point }
 
@@ -17,6 +16,12 @@ fn any_cells(edit rng: random.Rng) -> List<Cell> {
   List.filled_by(1 + rng.below(40), _ => {
     Cell { x: rng.below(2 * across) - across, y: rng.below(2 * up) - up }
   })
+}
+
+test "a mask has the cells that were drawn" (seed: u64) {
+  var rng = random.new(seed)
+  cells = any_cells(edit rng)
+  expect mask_of(cells).cells() == Set.of(cells).keys().sorted_by(cell => (cell.y, cell.x))
 }
 
 test "a mask is clear exactly where each of its cells is free" (seed: u64) {

@@ -24,6 +24,11 @@ pub fn Move.end(self) -> Pose {
   pose
 }
 
+pub fn Move.is_finite(self) -> Bool {
+  [@start.x, @start.y, @start.heading].all(number => number.is_finite())
+    and @legs.all(leg => [leg.forward, leg.left, leg.turn].all(number => number.is_finite()))
+}
+
 // Where a leg takes the robot from here. The new heading is between -pi and pi.
 pub fn Pose.after(self, leg: Leg) -> Pose {
   // An arc's chord points halfway through its turn. Working from the chord, and not from the arc's
