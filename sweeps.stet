@@ -12,6 +12,7 @@ import ./src/mask { Mask }
 import ./src/motion
 import ./src/outline
 import ./src/steps
+import ./src/timeline { Timeline }
 
 pub type Floor = grid.Floor
 pub type Grid = grid.Grid
@@ -28,6 +29,7 @@ pub type Outline = outline.Outline
 
 pub type Cell = canvas.Cell
 pub type Reach = steps.Reach
+pub type Stop = steps.Stop
 
 // Why moves couldn't be prepared. The number is the index of the move.
 pub type Refusal = no_outlines | bad_cell_size | not_finite(Int) | out_of_reach(Int)
@@ -44,7 +46,7 @@ Refusal is Shown {
 }
 
 // The floor that one move sweeps.
-pub type Sweep { pub readonly move: Move, mask: Mask }
+pub type Sweep { pub readonly move: Move, mask: Mask, timeline: Timeline, stops: List<Stop> }
 
 // Draws each move for a robot that's made of these outlines, and returns the sweeps in the same
 // order. `cell_size` is the side of a map's cell, in the unit of the outlines and the moves.
@@ -67,7 +69,8 @@ pub fn prepare(
       fail :out_of_reach(index)
     }
 
-    sweeps.push(Sweep { move, mask: Mask(drawn.canvas) })
+    (cells, times) = (Mask(drawn.canvas), Timeline(drawn.canvas))
+    sweeps.push(Sweep { move, mask: cells, timeline: times, stops: drawn.stops })
   }
 
   sweeps
@@ -78,3 +81,24 @@ pub fn Sweep.cells(self) -> List<Cell> { @mask.cells() }
 
 // Whether the move, placed at cell (x, y), stays on the map and touches only free cells.
 pub fn Sweep.is_clear(self, map: Grid, x: Int, y: Int) -> Bool { @mask.is_clear(map, x, y) }
+
+// Where a move is first blocked.
+pub data Block {
+  // The first cell in the way, which may be off the map. If the robot reaches several within the
+  // same half a cell of travel, it's one of those.
+  cell: Cell,
+
+  // The robot is clear up to here, and reaches the cell within half a cell's more travel. It's none
+  // if the robot is blocked where it starts.
+  last_clear: Stop?,
+}
+
+// Any place for a move, however far off the map, that leaves room in an Int to name its cells.
+pub type Coordinate = Int where -(1 << 62) <= it <= 1 << 62
+
+// Where the move, placed at cell (x, y), is first blocked. It's none if the move is clear.
+pub fn Sweep.first_block(self, map: Grid, x: Coordinate, y: Coordinate) -> Block? {
+  if @is_clear(map, x, y) { return none }
+  hit = @timeline.first_hit(map, x, y) else panic("a timeline has the same cells as its mask")
+  Block { cell: hit.cell, last_clear: if hit.step == 0 { none } else { @stops[hit.step - 1] } }
+}

@@ -1,4 +1,6 @@
 import math { pi }
+import random
+import ./src/plain { any_move, any_polygon, comes_near }
 
 fn robot_with_shelf() -> List<Outline> {
   [Outline.rectangle(0.9, 0.8), Outline.rectangle(2.0, 0.6)]
@@ -65,4 +67,67 @@ test "any numbers at all are either drawn or refused" (corners: [Point; 3], move
   shape = Outline(corners) catch _ { return }
   sweeps = prepare([shape], [move], size, max_reach: 12) catch _ { return }
   expect not sweeps[0].cells().is_empty()
+}
+
+test "a turn is blocked by the post that it reaches first, and not by the nearest" {
+  var map = Grid(100, 41, :free)
+  map.set(50, 27, :blocked)
+  map.set(59, 25, :unknown)
+  block = sweep_of([Leg { turn: pi / 2.0 }]).first_block(map, 50, 20) else panic("it's clear")
+  expect block.cell == Cell { x: 59, y: 25 }
+
+  // The shelf's left side reaches the post's corner at (9.5, 4.5) after 0.153 radians.
+  stop = block.last_clear else panic("it's blocked at the start")
+  expect stop.leg == 0 and 0.105 < stop.pose.heading < 0.16
+  expect stop.pose.heading.is_near(stop.fraction * pi / 2.0, 1e-12)
+}
+
+test "a move that leaves the map is blocked by the first cell beyond it" {
+  there = sweep_of([Leg { forward: 0.3 }, Leg { forward: 0.92 }])
+  expect there.first_block(Grid(64, 16, :free), 41, 8) is none
+  block = there.first_block(Grid(64, 16, :free), 45, 8) else panic("it's clear")
+  expect block.cell.x == 64
+  expect block.last_clear is some(stop) and stop.leg == 1 and 0.8 <= stop.pose.x < 0.85
+}
+
+test "a robot that's blocked where it starts has no clear pose" {
+  (ahead, far) = (sweep_of([Leg { forward: 1.0 }]), each(-(1 << 62), 1 << 62))
+  expect ahead.first_block(Grid(64, 16), 20, 8) is some(Block { last_clear: none, .. })
+  expect ahead.first_block(Grid(64, 16, :free), far, far) is some(Block { last_clear: none, .. })
+}
+
+// This asks only about the outlines and the map, and knows nothing of masks.
+test "a robot that does as it's told hits nothing, and isn't stopped for nothing" (seed: u64) {
+  set_time_limit(120s)
+  var rng = random.new(seed), map = Grid(70, 16, :free)
+  polygons = [any_polygon(edit rng, 2.0), any_polygon(edit rng, 3.0)]
+  move = any_move(edit rng, 3.0)
+  sweep = prepare(polygons.map(polygon => Outline(polygon)), [move], 1.0)[0]
+  for _ in 0..12 {
+    map.set(rng.below(70), rng.below(16), if rng.chance(0.5) { :blocked } else { :unknown })
+  }
+
+  for _ in 0..6 {
+    (x, y) = (rng.below(70), 3 + rng.below(10))
+    var clear_until: F64? = F64(move.legs.size)
+    if sweep.first_block(map, x, y) is some(Block { cell, last_clear }) {
+      expect map.get(cell.x, cell.y) != :free
+      clear_until = last_clear.map(stop => F64(stop.leg) + stop.fraction)
+      expect polygons.any(polygon => {
+        comes_near(polygon, move, cell.x - x, cell.y - y, 0.02, F64(move.legs.size))
+          and comes_near(polygon, move, cell.x - x, cell.y - y, 0.52, clear_until else 0.0)
+      })
+    }
+
+    // The robot can't leave the map without touching the ring of cells around it.
+    until = clear_until else continue
+    for row in -1..=16 {
+      for column in max(x - 20, -1)..=min(x + 20, 70) {
+        if map.get(column, row) == :free { continue }
+        expect not polygons.any(
+          polygon => comes_near(polygon, move, column - x, row - y, 0.0, until)
+        )
+      }
+    }
+  }
 }

@@ -91,6 +91,39 @@ pub fn Grid.fill(edit self, x: Int, y: Int, width: Side, height: Side, floor: Fl
   }
 }
 
+// A word from each of eight rows.
+pub type Rows = [u64; tile_height]
+
+// The cells that aren't free, in the tile whose lowest corner is (x, y). It may be off the map.
+internal inline fn Grid.closed_tile(self, x: Int, y: Int) -> Rows {
+  (strip, shift) = (x >> 6, x & 63)
+  (low, high) = (@closed_rows(strip, y), @closed_rows(strip + 1, y))
+  var rows: Rows = [0; tile_height]
+  for k in 0..tile_height {
+    rows[k] = (low[k] >> shift) | ((high[k] <<% 1) <<% (63 - shift))
+  }
+
+  rows
+}
+
+inline fn Grid.closed_rows(self, strip: Int, y: Int) -> Rows {
+  var rows: Rows = [u64.max_value(); tile_height]
+  if not 0 <= strip < @width.ceil_div(64) { return rows }
+  columns = @width - 64 * strip
+  beyond_edge = if columns < 64 { u64.max_value() <<% columns } else { 0 }
+  at = strip * @height + y
+  if 0 <= y <= @height - tile_height {
+    words = @closed[at..at + tile_height]
+    for k in 0..tile_height { rows[k] = words[k] | beyond_edge }
+  } else {
+    for k in 0..tile_height {
+      if 0 <= y + k < @height { rows[k] = @closed[at + k] | beyond_edge }
+    }
+  }
+
+  rows
+}
+
 // A bit's position in a word.
 type Bit = Int where 0 <= it < 64
 

@@ -1,3 +1,5 @@
+import random
+
 test "nothing is known about a new map" {
   expect Grid(70, 3).get(each(0, 63, 64, 69), each(0, 2)) == :unknown
 }
@@ -35,4 +37,21 @@ test "bitmaps are read a row at a time, lowest bit first" {
 test "a bitmap of the wrong size is refused" {
   expect Grid.from_bitmaps(65, 1, [0], [0, 0]) fails WrongSize { expected: 2, found: 1 }
   expect Grid.from_bitmaps(65, 1, [0, 0], []) fails WrongSize { expected: 2, found: 0 }
+}
+
+test "a tile has the cells that aren't free, on the map or off it" (seed: u64, width: u8) {
+  var rng = random.new(seed)
+  height = rng.below(20)
+  size = Int(width).ceil_div(64) * height
+  blocked = List.filled_by(size, _ => rng.next() & rng.next())
+  unknown = List.filled_by(size, _ => rng.next() & rng.next())
+  grid = Grid.from_bitmaps(width, height, blocked, unknown)
+  for _ in 0..40 {
+    (x, y) = (rng.below(grid.width + 140) - 70, rng.below(height + 20) - 10)
+    for row, word in grid.closed_tile(x, y) {
+      for bit in 0..64 {
+        expect has_bit(word, bit) == (grid.get(x + bit, y + row) != :free)
+      }
+    }
+  }
 }

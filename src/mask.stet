@@ -2,11 +2,11 @@
 // against a map then takes no shifts, but only an AND for each word.
 
 import ./canvas { Bounds, Canvas, Cell }
-import ./grid { Grid, tile_height }
+import ./grid { Grid, Rows, tile_height }
 
 // Eight rows of one word each. They're counted from the strip and the row of the mask's lowest
 // corner.
-data Tile { strip: u32, row: u32, words: [u64; tile_height] }
+data Tile { strip: u32, row: u32, words: Rows }
 
 // When the mask's left edge is at bit n of a word, its tiles are those from `starts[n]` up to
 // `starts[n + 1]`. Each tile starts on a row that has a cell, so empty floor costs nothing.

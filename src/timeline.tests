@@ -1,0 +1,38 @@
+import random
+import ./canvas { Bounds }
+import ./motion { Point }
+
+test "the first hit is one of the earliest cells that aren't free" (seed: u64) {
+  var rng = random.new(seed)
+  (across, up, latest) = (1 + rng.below(80), 1 + rng.below(12), 1 << rng.below(32))
+  var canvas = Canvas(Bounds { min_x: -80, min_y: -12, max_x: 80, max_y: 12 })
+  var drawn = List<Hit>()
+  for _ in 0..=rng.below(100) {
+    cell = Cell { x: rng.below(2 * across) - across, y: rng.below(2 * up) - up }
+    step = rng.below(latest)
+    canvas.draw_polygon([Point { x: F64(cell.x), y: F64(cell.y) }], 0.0, u32(step))
+    drawn.push(Hit { cell, step })
+  }
+
+  var grid = Grid(rng.below(300), rng.below(50), :free)
+  for _ in 0..grid.width * grid.height / (2 + rng.below(100)) {
+    grid.set(
+      rng.below(grid.width),
+      rng.below(grid.height),
+      if rng.chance(0.5) { :blocked } else { :unknown },
+    )
+  }
+
+  timeline = Timeline(canvas)
+  for _ in 0..200 {
+    (x, y) = (rng.below(grid.width + 20) - 10, rng.below(grid.height + 4) - 2)
+    hits = drawn
+      .map(hit => Hit { ..hit, cell: Cell { x: x + hit.cell.x, y: y + hit.cell.y } })
+      .filter(hit => grid.get(hit.cell.x, hit.cell.y) != :free)
+    if timeline.first_hit(grid, x, y) is some(first) {
+      expect hits.has(first) and hits.all(hit => hit.step >= first.step)
+    } else {
+      expect hits.is_empty()
+    }
+  }
+}
