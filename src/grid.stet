@@ -4,22 +4,32 @@
 // mask is much taller than it is wide when it's counted in words, so this way the words that it
 // covers lie in a few long runs.
 
+import hint
+
 pub type Floor = free | blocked | unknown
 
 // A map's width or height, in cells. The limit keeps its area within an Int.
 pub type Side = Int where 0 <= it < 1 << 31
 
-// A strip is read this many rows at a time, which is one cache line.
-pub const tile_height = 8
+// A word is narrow, because a vector instruction tests a whole tile of them at once. Tiles of 16 by
+// 32 cells fit a robot's shape better than 64 by 8, and a mask needs a quarter as many alignments.
+pub type Word = u16
+pub const word_bits = 16
+pub const tile_height = 32
 
-// Cell (x, y) is bit x % 64 of word x / 64 * height + y. A tile's worth of spare words follows the
-// last strip, so that a tile can be read from any row.
+// A word from each row of a tile, which is as many bytes as a cache line.
+pub type Rows = [Word; tile_height]
+
+// Cell (x, y) is bit x % word_bits of word x / word_bits * height + y. A tile's worth of spare
+// words follows the last strip, so that a tile can be read from any row.
 pub type Grid {
   pub readonly width: Side,
   pub readonly height: Side,
-  internal readonly closed: List<u64>,  // The cells that are blocked or unknown.
-  unknown: List<u64>,
-} where closed.size == width.ceil_div(64) * height + tile_height and unknown.size == closed.size
+  internal readonly closed: List<Word>,  // The cells that are blocked or unknown.
+  unknown: List<Word>,
+}
+  where closed.size == width.ceil_div(word_bits) * height + tile_height
+    and unknown.size == closed.size
 
 // A bitmap didn't have the number of words that the map's size calls for.
 pub data WrongSize { expected: Int, found: Int }
@@ -30,7 +40,7 @@ WrongSize is Shown {
 
 // Makes a map whose cells are all alike. Unless you say otherwise, nothing is known about them.
 pub fn Grid.new(width: Side, height: Side, floor: Floor = :unknown) -> Grid {
-  size = width.ceil_div(64) * height + tile_height
+  size = width.ceil_div(word_bits) * height + tile_height
   Grid {
     width,
     height,
@@ -39,25 +49,25 @@ pub fn Grid.new(width: Side, height: Side, floor: Floor = :unknown) -> Grid {
   }
 }
 
-fn all_bits_if(condition: Bool) -> u64 {
-  if condition { u64.max_value() } else { 0 }
+fn all_bits_if(condition: Bool) -> Word {
+  if condition { Word.max_value() } else { 0 }
 }
 
-// Makes a map from two bitmaps. Each lists its rows from y = 0 up, starts each row on a new word,
-// and has a word's lowest x in its lowest bit. A cell that's in both is blocked.
+// Makes a map from two bitmaps. Each lists its rows from y = 0 up, starts each row on a new u64,
+// and has a u64's lowest x in its lowest bit. A cell that's in both is blocked.
 pub fn Grid.from_bitmaps(width: Side, height: Side, blocked: [u64], unknown: [u64]) -> Grid
     fails WrongSize {
-  strips = width.ceil_div(64)
+  row_size = width.ceil_div(64)
   for found in [blocked.size, unknown.size] {
-    if found != strips * height { fail WrongSize { expected: strips * height, found } }
+    if found != row_size * height { fail WrongSize { expected: row_size * height, found } }
   }
 
   var grid = Grid.new(width, height)
   for y in 0..height {
-    for strip in 0..strips {
-      from = y * strips + strip
-      grid.closed[strip * height + y] = blocked[from] | unknown[from]
-      grid.unknown[strip * height + y] = unknown[from] & ~blocked[from]
+    for x in 0..width by word_bits {
+      (from, to) = (y * row_size + x / 64, x / word_bits * height + y)
+      grid.closed[to] = Word.wrap((blocked[from] | unknown[from]) >> (x % 64))
+      grid.unknown[to] = Word.wrap((unknown[from] & ~blocked[from]) >> (x % 64))
     }
   }
 
@@ -69,17 +79,17 @@ pub fn Grid.has(self, x: Int, y: Int) -> Bool { 0 <= x < @width and 0 <= y < @he
 // Anything beyond the map's edge is blocked.
 pub fn Grid.get(self, x: Int, y: Int) -> Floor {
   if not @has(x, y) { return :blocked }
-  at = x / 64 * @height + y
-  if not has_bit(@closed[at], x % 64) { return :free }
-  if has_bit(@unknown[at], x % 64) { :unknown } else { :blocked }
+  at = x / word_bits * @height + y
+  if not has_bit(@closed[at], x % word_bits) { return :free }
+  if has_bit(@unknown[at], x % word_bits) { :unknown } else { :blocked }
 }
 
 pub fn Grid.set(edit self, x: Int, y: Int, floor: Floor) {
   require @has(x, y)
 
-  at = x / 64 * @height + y
-  @closed[at] = with_bit(@closed[at], x % 64, floor != :free)
-  @unknown[at] = with_bit(@unknown[at], x % 64, floor == :unknown)
+  at = x / word_bits * @height + y
+  @closed[at] = with_bit(@closed[at], x % word_bits, floor != :free)
+  @unknown[at] = with_bit(@unknown[at], x % word_bits, floor == :unknown)
 }
 
 // Sets every cell of a rectangle whose lowest corner is (x, y).
@@ -91,44 +101,48 @@ pub fn Grid.fill(edit self, x: Int, y: Int, width: Side, height: Side, floor: Fl
   }
 }
 
-// A word from each of eight rows.
-pub type Rows = [u64; tile_height]
-
 // The cells that aren't free, in the tile whose lowest corner is (x, y). It may be off the map.
 internal inline fn Grid.closed_tile(self, x: Int, y: Int) -> Rows {
-  (strip, shift) = (x >> 6, x & 63)
-  (low, high) = (@closed_rows(strip, y), @closed_rows(strip + 1, y))
+  (strip, shift) = (x.floor_div(word_bits), x.floor_mod(word_bits))
+  var rows: Rows = [0; tile_height]
+  if 0 <= x <= @width - 2 * word_bits and 0 <= y <= @height - tile_height {
+    at = strip * @height + y
+    (low, high) = (@closed[at..at + tile_height], @closed[at + @height..at + @height + tile_height])
+    for k in 0..tile_height { rows[k] = straddling(low[k], high[k], shift) }
+    rows
+  } else {
+    @closed_tile_at_edge(strip, shift, y)
+  }
+}
+
+fn Grid.closed_tile_at_edge(self, strip: Int, shift: Bit, y: Int) -> Rows {
+  hint.no_inline()
   var rows: Rows = [0; tile_height]
   for k in 0..tile_height {
-    rows[k] = (low[k] >> shift) | ((high[k] <<% 1) <<% (63 - shift))
+    rows[k] = straddling(@closed_word(strip, y + k), @closed_word(strip + 1, y + k), shift)
   }
 
   rows
 }
 
-inline fn Grid.closed_rows(self, strip: Int, y: Int) -> Rows {
-  var rows: Rows = [u64.max_value(); tile_height]
-  if not 0 <= strip < @width.ceil_div(64) { return rows }
-  columns = @width - 64 * strip
-  beyond_edge = if columns < 64 { u64.max_value() <<% columns } else { 0 }
-  at = strip * @height + y
-  if 0 <= y <= @height - tile_height {
-    words = @closed[at..at + tile_height]
-    for k in 0..tile_height { rows[k] = words[k] | beyond_edge }
-  } else {
-    for k in 0..tile_height {
-      if 0 <= y + k < @height { rows[k] = @closed[at + k] | beyond_edge }
-    }
-  }
+// Any word of the endless floor, with the cells beyond the map's edge closed.
+fn Grid.closed_word(self, strip: Int, y: Int) -> Word {
+  if not @has(strip * word_bits, y) { return Word.max_value() }
+  columns = @width - strip * word_bits
+  beyond_edge = if columns < word_bits { Word.max_value() <<% columns } else { 0 }
+  @closed[strip * @height + y] | beyond_edge
+}
 
-  rows
+// The word that starts at bit `shift` of `low`, and runs on into `high`.
+inline fn straddling(low: Word, high: Word, shift: Bit) -> Word {
+  (low >> shift) | ((high <<% 1) <<% (word_bits - 1 - shift))
 }
 
 // A bit's position in a word.
-type Bit = Int where 0 <= it < 64
+pub type Bit = Int where 0 <= it < word_bits
 
-fn has_bit(word: u64, bit: Bit) -> Bool { (word >> bit) & 1 == 1 }
+pub fn has_bit(word: Word, bit: Bit) -> Bool { (word >> bit) & 1 == 1 }
 
-fn with_bit(word: u64, bit: Bit, is_set: Bool) -> u64 {
-  if is_set { word | (u64(1) << bit) } else { word & ~(u64(1) << bit) }
+fn with_bit(word: Word, bit: Bit, is_set: Bool) -> Word {
+  if is_set { word | (Word(1) << bit) } else { word & ~(Word(1) << bit) }
 }

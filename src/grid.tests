@@ -41,15 +41,15 @@ test "a bitmap of the wrong size is refused" {
 
 test "a tile has the cells that aren't free, on the map or off it" (seed: u64, width: u8) {
   var rng = random.new(seed)
-  height = rng.below(20)
+  height = rng.below(80)
   size = Int(width).ceil_div(64) * height
   blocked = List.filled_by(size, _ => rng.next() & rng.next())
   unknown = List.filled_by(size, _ => rng.next() & rng.next())
   grid = Grid.from_bitmaps(width, height, blocked, unknown)
   for _ in 0..40 {
-    (x, y) = (rng.below(grid.width + 140) - 70, rng.below(height + 20) - 10)
+    (x, y) = (rng.below(grid.width + 40) - 20, rng.below(height + 40) - 35)
     for row, word in grid.closed_tile(x, y) {
-      for bit in 0..64 {
+      for bit in 0..word_bits {
         expect has_bit(word, bit) == (grid.get(x + bit, y + row) != :free)
       }
     }

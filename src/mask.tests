@@ -3,7 +3,7 @@ import ./grid { Floor }
 import ./motion { Point }
 
 fn mask_of(cells: [Cell]) -> Mask {
-  var canvas = Canvas(Bounds { min_x: -100, min_y: -20, max_x: 100, max_y: 20 })
+  var canvas = Canvas(Bounds { min_x: -100, min_y: -40, max_x: 100, max_y: 40 })
   for cell in cells {
     canvas.draw_polygon([Point { x: F64(cell.x), y: F64(cell.y) }], 0.0, 0)
   }
@@ -12,7 +12,7 @@ fn mask_of(cells: [Cell]) -> Mask {
 }
 
 fn any_cells(edit rng: random.Rng) -> List<Cell> {
-  (across, up) = (1 + rng.below(100), 1 + rng.below(12))
+  (across, up) = (1 + rng.below(100), 1 + rng.below(40))
   List.filled_by(1 + rng.below(40), _ => {
     Cell { x: rng.below(2 * across) - across, y: rng.below(2 * up) - up }
   })
@@ -43,19 +43,19 @@ test "a mask is clear exactly where each of its cells is free" (seed: u64) {
 }
 
 test "each cell blocks a mask by itself, at every alignment" (seed: u64) {
-  var rng = random.new(seed), grid = Grid(270, 30, :blocked)
+  var rng = random.new(seed), grid = Grid(270, 90, :blocked)
   cells = any_cells(edit rng)
   mask = mask_of(cells)
   for x in 100..164 {
-    for cell in cells { grid.set(x + cell.x, 15 + cell.y, :free) }
-    expect mask.is_clear(grid, x, 15)
+    for cell in cells { grid.set(x + cell.x, 45 + cell.y, :free) }
+    expect mask.is_clear(grid, x, 45)
     for cell in cells {
-      grid.set(x + cell.x, 15 + cell.y, :unknown)
-      expect not mask.is_clear(grid, x, 15)
-      grid.set(x + cell.x, 15 + cell.y, :free)
+      grid.set(x + cell.x, 45 + cell.y, :unknown)
+      expect not mask.is_clear(grid, x, 45)
+      grid.set(x + cell.x, 45 + cell.y, :free)
     }
 
-    for cell in cells { grid.set(x + cell.x, 15 + cell.y, :blocked) }
+    for cell in cells { grid.set(x + cell.x, 45 + cell.y, :blocked) }
   }
 }
 
@@ -68,7 +68,7 @@ test "nothing is clear far from the map, or on a map with no cells" {
 }
 
 test "a mask keeps no tiles for its empty parts" {
-  mask = mask_of([Cell { x: -100, y: -20 }, Cell { x: 100, y: 20 }])
-  expect mask.bounds == Bounds { min_x: -100, min_y: -20, max_x: 100, max_y: 20 }
-  expect mask.tiles.size == 2 * 64
+  mask = mask_of([Cell { x: -100, y: -40 }, Cell { x: 100, y: 40 }])
+  expect mask.bounds == Bounds { min_x: -100, min_y: -40, max_x: 100, max_y: 40 }
+  expect mask.tiles.size == 2 * word_bits
 }

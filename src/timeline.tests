@@ -4,17 +4,17 @@ import ./motion { Point }
 
 test "the first hit is one of the earliest cells that aren't free" (seed: u64) {
   var rng = random.new(seed)
-  (across, up, latest) = (1 + rng.below(80), 1 + rng.below(12), 1 << rng.below(32))
-  var canvas = Canvas(Bounds { min_x: -80, min_y: -12, max_x: 80, max_y: 12 })
+  (across, up, latest) = (1 + rng.below(80), 1 + rng.below(40), 1 << rng.below(32))
+  var canvas = Canvas(Bounds { min_x: -80, min_y: -40, max_x: 80, max_y: 40 })
   var drawn = List<Hit>()
   for _ in 0..=rng.below(100) {
     cell = Cell { x: rng.below(2 * across) - across, y: rng.below(2 * up) - up }
-    step = rng.below(latest)
+    step = rng.below(latest) >> rng.below(20)  // Many steps then share their top bits.
     canvas.draw_polygon([Point { x: F64(cell.x), y: F64(cell.y) }], 0.0, u32(step))
     drawn.push(Hit { cell, step })
   }
 
-  var grid = Grid(rng.below(300), rng.below(50), :free)
+  var grid = Grid(rng.below(300), rng.below(120), :free)
   for _ in 0..grid.width * grid.height / (2 + rng.below(100)) {
     grid.set(
       rng.below(grid.width),
