@@ -80,7 +80,11 @@ pub fn prepare(
 pub fn Sweep.cells(self) -> List<Cell> { @mask.cells() }
 
 // Whether the move, placed at cell (x, y), stays on the map and touches only free cells.
-pub fn Sweep.is_clear(self, map: Grid, x: Int, y: Int) -> Bool { @mask.is_clear(map, x, y) }
+pub fn Sweep.is_clear(self, map: Grid, x: Int, y: Int) -> Bool {
+  claim never allocates
+
+  @mask.is_clear(map, x, y)
+}
 
 // Where a move is first blocked.
 pub data Block {
@@ -98,6 +102,9 @@ pub type Coordinate = Int where -(1 << 62) <= it <= 1 << 62
 
 // Where the move, placed at cell (x, y), is first blocked. It's none if the move is clear.
 pub fn Sweep.first_block(self, map: Grid, x: Coordinate, y: Coordinate) -> Block? {
+  claim (result is none) == @is_clear(map, x, y)
+  claim never allocates
+
   if @is_clear(map, x, y) { return none }
   hit = @timeline.first_hit(map, x, y) else panic("a timeline has the same cells as its mask")
   Block { cell: hit.cell, last_clear: if hit.step == 0 { none } else { @stops[hit.step - 1] } }

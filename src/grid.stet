@@ -40,6 +40,11 @@ WrongSize is Shown {
 
 // Makes a map whose cells are all alike. Unless you say otherwise, nothing is known about them.
 pub fn Grid.new(width: Side, height: Side, floor: Floor = :unknown) -> Grid {
+  claim result.width == width and result.height == height
+  claim every x in 0..width {
+    every y in 0..height { result.get(x, y) == floor }
+  }
+
   size = width.ceil_div(word_bits) * height + tile_height
   Grid {
     width,
@@ -78,6 +83,8 @@ pub fn Grid.has(self, x: Int, y: Int) -> Bool { 0 <= x < @width and 0 <= y < @he
 
 // Anything beyond the map's edge is blocked.
 pub fn Grid.get(self, x: Int, y: Int) -> Floor {
+  claim if x < 0 or y < 0 or x >= @width or y >= @height { result == :blocked }
+
   if not @has(x, y) { return :blocked }
   at = x / word_bits * @height + y
   if not has_bit(@closed[at], x % word_bits) { return :free }
@@ -86,6 +93,12 @@ pub fn Grid.get(self, x: Int, y: Int) -> Floor {
 
 pub fn Grid.set(edit self, x: Int, y: Int, floor: Floor) {
   require @has(x, y)
+  claim @get(x, y) == floor
+  claim every other_x: Int {
+    every other_y: Int {
+      (other_x == x and other_y == y) or @get(other_x, other_y) == (old self).get(other_x, other_y)
+    }
+  }
 
   at = x / word_bits * @height + y
   @closed[at] = with_bit(@closed[at], x % word_bits, floor != :free)
@@ -144,5 +157,9 @@ pub type Bit = Int where 0 <= it < word_bits
 pub fn has_bit(word: Word, bit: Bit) -> Bool { (word >> bit) & 1 == 1 }
 
 fn with_bit(word: Word, bit: Bit, is_set: Bool) -> Word {
+  claim every k in 0..16 {
+    has_bit(result, k) == if k == bit { is_set } else { has_bit(word, k) }
+  }
+
   if is_set { word | (Word(1) << bit) } else { word & ~(Word(1) << bit) }
 }
