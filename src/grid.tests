@@ -34,6 +34,21 @@ test "bitmaps are read a row at a time, lowest bit first" {
   expect grid.get(0, 1) == :free and grid.get(65, 1) == :blocked
 }
 
+test "every bit of a bitmap reaches its cell" (seed: u64, width: u8) {
+  var rng = random.new(seed)
+  row_size = Int(width).ceil_div(64)
+  blocked = List.filled_by(3 * row_size, _ => rng.next())
+  unknown = List.filled_by(3 * row_size, _ => rng.next())
+  grid = Grid.from_bitmaps(width, 3, blocked, unknown)
+  for y in 0..3 {
+    for x in 0..Int(width) {
+      (at, bit) = (y * row_size + x / 64, u64(1) << (x % 64))
+      expect (grid.get(x, y) == :blocked) == (blocked[at] & bit != 0)
+      expect (grid.get(x, y) == :free) == ((blocked[at] | unknown[at]) & bit == 0)
+    }
+  }
+}
+
 test "a bitmap of the wrong size is refused" {
   expect Grid.from_bitmaps(65, 1, [0], [0, 0]) fails WrongSize { expected: 2, found: 1 }
   expect Grid.from_bitmaps(65, 1, [0, 0], []) fails WrongSize { expected: 2, found: 0 }
