@@ -45,6 +45,14 @@ test "a polygon draws exactly the cells that it touches" (pairs: [(Quarters, Qua
   }
 }
 
+test "a polygon that goes round twice isn't hollow" {
+  triangle = from_quarters([(0, 2), (0, -5), (-17, 3)])
+  var once = blank(), twice = blank()
+  once.draw_polygon(triangle, 1e-9, 0)
+  twice.draw_polygon(triangle + triangle, 1e-9, 0)
+  expect twice == once
+}
+
 test "a hull draws exactly the cells that its triangles touch" (pairs: [(Quarters, Quarters); 4]) {
   corners = from_quarters(pairs)
   triangles = List.filled_by(4, skipped => corners[..skipped] + corners[skipped + 1..])

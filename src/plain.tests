@@ -30,16 +30,16 @@ const square = [(-0.5, -0.5), (0.5, -0.5), (0.5, 0.5), (-0.5, 0.5)]
 
 pub fn length(x: F64, y: F64) -> F64 { (x * x + y * y).sqrt() }
 
+// Whether someone at the point would turn right round as they watched the polygon being traced.
 fn is_inside(polygon: [Point], point: Point) -> Bool {
-  var inside = false
+  var turned = 0.0
   for index, a in polygon {
     b = polygon[(index + 1) % polygon.size]
-    if (a.y <= point.y) != (b.y <= point.y) and (cross(a, b, point) > 0.0) == (b.y > a.y) {
-      inside = not inside
-    }
+    dot = (a.x - point.x) * (b.x - point.x) + (a.y - point.y) * (b.y - point.y)
+    turned += cross(point, a, b).atan2(dot)
   }
 
-  inside
+  turned.abs() > 3.0
 }
 
 fn cross(a: Point, b: Point, point: Point) -> F64 {
