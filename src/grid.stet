@@ -4,8 +4,6 @@
 // mask is much taller than it is wide when it's counted in words, so this way the words that it
 // covers lie in a few long runs.
 
-import hint
-
 pub type Floor = free | blocked | unknown
 
 // A map's width or height, in cells. The limit keeps its area within an Int.
@@ -129,7 +127,6 @@ internal inline fn Grid.closed_tile(self, x: Int, y: Int) -> Rows {
 }
 
 fn Grid.closed_tile_at_edge(self, strip: Int, shift: Bit, y: Int) -> Rows {
-  hint.no_inline()
   var rows: Rows = [0; tile_height]
   for k in 0..tile_height {
     rows[k] = straddling(@closed_word(strip, y + k), @closed_word(strip + 1, y + k), shift)
