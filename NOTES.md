@@ -15,3 +15,19 @@
    from, and a mask that meets only free cells is clear, wherever it falls within a word.
 5. A robot that stops where it's told that a blocked move is still clear has touched nothing, and
    the cell that it's told of is really in its way.
+
+## Other rules
+- An outline is refused if it has no corners, a number that isn't finite, or edges that cross. Edges
+  may touch or overlap, and a single point or a line is an outline.
+- Floor that an outline goes round twice is inside it. Floor that it goes round once in each
+  direction is a hole.
+- `prepare` refuses an empty list of outlines, a cell size that isn't a finite number above 0, and a
+  move with a number that isn't finite. One bad move fails the whole call, which names it.
+- `max_reach` can be raised to 2^20 cells, and it applies to the robot's turning point as well as to
+  its outlines.
+- A move with no legs is the robot standing still, and a leg may turn any number of times.
+- A cell that's both blocked and unknown in a pair of bitmaps is blocked.
+- If a move meets several cells in the same step, `first_block` names any one of them, but always
+  the same one for the same map and placement.
+- A map's side is less than 2^31 cells. `is_clear` takes any placement, and `first_block` takes one
+  within 2^62 cells of the map's corner.

@@ -92,8 +92,8 @@ pub data Block {
   // same half a cell of travel, it's one of those.
   cell: Cell,
 
-  // The robot is clear up to here, and reaches the cell within half a cell's more travel. It's none
-  // if the robot is blocked where it starts.
+  // The robot is clear up to here, and touches the cell, or very nearly, before any point of it has
+  // gone another half a cell. It's none if the robot is blocked where it starts.
   last_clear: Stop?,
 }
 
