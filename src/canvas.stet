@@ -36,7 +36,7 @@ pub fn Bounds.union(self, other: Bounds) -> Bounds {
 
 fn whole(number: F64) -> Int { number.to_int() else panic("only points in reach are drawn") }
 
-const untouched = u32.max_value()
+pub const untouched = u32.max_value()
 
 pub type Canvas { bounds: Bounds, steps: List<u32> }
 
@@ -58,11 +58,16 @@ pub fn Canvas.step_at(self, x: Int, y: Int) -> u32? {
   if step == untouched { none } else { step }
 }
 
+// For each cell of row y from column `x` on, the first step that touched it, or else `untouched`.
+pub fn Canvas.row_from(self, x: Int, y: Int) -> [u32] {
+  @steps[@index(x, y)..=@index(@bounds.max_x, y)]
+}
+
 // The smallest rectangle that has every touched cell.
 pub fn Canvas.trimmed_bounds(self) -> Bounds? {
   var trimmed: Bounds? = none
   for y in @bounds.min_y..=@bounds.max_y {
-    row = @steps[@index(@bounds.min_x, y)..=@index(@bounds.max_x, y)]
+    row = @row_from(@bounds.min_x, y)
     first = row.find_where(step => step != untouched) else continue
     last = row.find_last_where(step => step != untouched) else continue
     span = Bounds { min_x: @bounds.min_x + first, min_y: y, max_x: @bounds.min_x + last, max_y: y }

@@ -9,24 +9,29 @@ pub type Floor = free | blocked | unknown
 // A map's width or height, in cells. The limit keeps its area within an Int.
 pub type Side = Int where 0 <= it < 1 << 31
 
-// A word is narrow, because a vector instruction tests a whole tile of them at once. Tiles of 16 by
-// 32 cells fit a robot's shape better than 64 by 8, and a mask needs a quarter as many alignments.
-pub type Word = u16
-pub const word_bits = 16
+// A word is a byte, because a vector instruction tests a long run of them at once, and a mask then
+// needs only 8 alignments. Small masks matter most, since they have to stay in the cache.
+pub type Word = u8
+pub const word_bits = 8
+
+// A block is the part of the map that's tested in one go. Its rows are as many as a cache line has.
+pub const block_strips = 4
+pub const block_rows = 64
+
+// A tile is 16 cells wide, and may start at any cell.
+pub const tile_width = 16
 pub const tile_height = 32
+pub type Rows = [u16; tile_height]
 
-// A word from each row of a tile, which is as many bytes as a cache line.
-pub type Rows = [Word; tile_height]
-
-// Cell (x, y) is bit x % word_bits of word x / word_bits * height + y. A tile's worth of spare
-// words follows the last strip, so that a tile can be read from any row.
+// Cell (x, y) is bit x % word_bits of word x / word_bits * height + y. Spare words follow the last
+// strip, so that a block can be read from any cell.
 pub type Grid {
   pub readonly width: Side,
   pub readonly height: Side,
   internal readonly closed: List<Word>,  // The cells that are blocked or unknown.
   unknown: List<Word>,
 }
-  where closed.size == width.ceil_div(word_bits) * height + tile_height
+  where closed.size == (width.ceil_div(word_bits) + block_strips) * height + block_rows
     and unknown.size == closed.size
 
 // A bitmap didn't have the number of words that the map's size calls for.
@@ -43,7 +48,7 @@ pub fn Grid.new(width: Side, height: Side, floor: Floor = :unknown) -> Grid {
     every y in 0..height { result.get(x, y) == floor }
   }
 
-  size = width.ceil_div(word_bits) * height + tile_height
+  size = (width.ceil_div(word_bits) + block_strips) * height + block_rows
   Grid {
     width,
     height,
@@ -107,45 +112,66 @@ pub fn Grid.set(edit self, x: Int, y: Int, floor: Floor) {
 pub fn Grid.fill(edit self, x: Int, y: Int, width: Side, height: Side, floor: Floor) {
   require 0 <= x <= @width - width, 0 <= y <= @height - height
 
-  for column in x..x + width {
-    for row in y..y + height { @set(column, row, floor) }
+  for strip in x / word_bits..(x + width).ceil_div(word_bits) {
+    columns = bits_between(x - strip * word_bits, x + width - strip * word_bits)
+    at = strip * @height + y
+    write_bits(edit @closed[at..at + height], columns, floor != :free)
+    write_bits(edit @unknown[at..at + height], columns, floor == :unknown)
   }
+}
+
+// The bits of a word from `start` up to `end`, either of which may lie outside it.
+fn bits_between(start: Int, end: Int) -> Word {
+  Word((1 << end.clamp(0, word_bits)) - 1) & ~Word((1 << start.clamp(0, word_bits)) - 1)
+}
+
+fn write_bits(edit words: [Word], bits: Word, is_set: Bool) {
+  for edit word in words { word = (word & ~bits) | (bits & all_bits_if(is_set)) }
 }
 
 // The cells that aren't free, in the tile whose lowest corner is (x, y). It may be off the map.
 internal inline fn Grid.closed_tile(self, x: Int, y: Int) -> Rows {
-  (strip, shift) = (x.floor_div(word_bits), x.floor_mod(word_bits))
-  var rows: Rows = [0; tile_height]
-  if 0 <= x <= @width - 2 * word_bits and 0 <= y <= @height - tile_height {
-    at = strip * @height + y
-    (low, high) = (@closed[at..at + tile_height], @closed[at + @height..at + @height + tile_height])
-    for k in 0..tile_height { rows[k] = straddling(low[k], high[k], shift) }
-    rows
-  } else {
-    @closed_tile_at_edge(strip, shift, y)
+  if not (0 <= x <= @width - tile_width and 0 <= y <= @height - tile_height) {
+    return @closed_tile_at_edge(x, y)
   }
-}
 
-fn Grid.closed_tile_at_edge(self, strip: Int, shift: Bit, y: Int) -> Rows {
+  (at, stride) = (x / word_bits * @height + y, @height)
+  words = @closed[at..at + 2 * stride + tile_height]
   var rows: Rows = [0; tile_height]
   for k in 0..tile_height {
-    rows[k] = straddling(@closed_word(strip, y + k), @closed_word(strip + 1, y + k), shift)
+    rows[k] = straddling(words[k], words[stride + k], words[2 * stride + k], x % word_bits)
   }
 
   rows
 }
 
-// Any word of the endless floor, with the cells beyond the map's edge closed.
-fn Grid.closed_word(self, strip: Int, y: Int) -> Word {
-  if not @has(strip * word_bits, y) { return Word.max_value() }
-  columns = @width - strip * word_bits
-  beyond_edge = if columns < word_bits { Word.max_value() <<% columns } else { 0 }
-  @closed[strip * @height + y] | beyond_edge
+simd fn Grid.closed_tile_at_edge(self, x: Int, y: Int) -> Rows {
+  var rows: Rows = [u16.max_value(); tile_height]
+  if not (-tile_width < x < @width and -tile_height < y < @height) { return rows }
+  strip = x.floor_div(word_bits)
+  (low, middle, high) =
+    (@closed_run(strip, y), @closed_run(strip + 1, y), @closed_run(strip + 2, y))
+  for k in 0..tile_height {
+    rows[k] = straddling(low[k], middle[k], high[k], x.floor_mod(word_bits))
+  }
+
+  rows
 }
 
-// The word that starts at bit `shift` of `low`, and runs on into `high`.
-inline fn straddling(low: Word, high: Word, shift: Bit) -> Word {
-  (low >> shift) | ((high <<% 1) <<% (word_bits - 1 - shift))
+// A tile's height of any strip of the endless floor, with the cells beyond the map's edge closed.
+inline fn Grid.closed_run(self, strip: Int, y: Int) -> [Word; tile_height] {
+  var run = [Word.max_value(); tile_height]
+  if not 0 <= strip * word_bits < @width { return run }
+  (first, end) = (max(y, 0), min(y + tile_height, @height))
+  run[first - y..end - y].copy_from(@closed[strip * @height + first..strip * @height + end])
+  beyond_edge = ~bits_between(0, @width - strip * word_bits)
+  for k in 0..tile_height { run[k] |= beyond_edge }
+  run
+}
+
+// The 16 cells that start at bit `shift` of `low`.
+inline fn straddling(low: Word, middle: Word, high: Word, shift: Bit) -> u16 {
+  ((u16(low) | (u16(middle) << 8)) >> shift) | ((u16(high) << 8) <<% (word_bits - shift))
 }
 
 // A bit's position in a word.
@@ -154,7 +180,7 @@ pub type Bit = Int where 0 <= it < word_bits
 pub fn has_bit(word: Word, bit: Bit) -> Bool { (word >> bit) & 1 == 1 }
 
 fn with_bit(word: Word, bit: Bit, is_set: Bool) -> Word {
-  claim every k in 0..16 {
+  claim every k in 0..word_bits {
     has_bit(result, k) == if k == bit { is_set } else { has_bit(word, k) }
   }
 

@@ -64,8 +64,8 @@ test "a tile has the cells that aren't free, on the map or off it" (seed: u64, w
   for _ in 0..40 {
     (x, y) = (rng.below(grid.width + 40) - 20, rng.below(height + 40) - 35)
     for row, word in grid.closed_tile(x, y) {
-      for bit in 0..word_bits {
-        expect has_bit(word, bit) == (grid.get(x + bit, y + row) != :free)
+      for bit in 0..tile_width {
+        expect ((word >> bit) & 1 == 1) == (grid.get(x + bit, y + row) != :free)
       }
     }
   }

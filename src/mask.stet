@@ -1,50 +1,91 @@
-// A set of cells, prepared at each of the 16 places where it could start within a word. Testing it
+// A set of cells, prepared at each of the 8 places where it could start within a word. Testing it
 // against a map then takes no shifts, but only an AND for each word.
 
-import ./canvas { Bounds, Canvas, Cell }
-import ./grid { Bit, Grid, Rows, Word, has_bit, tile_height, word_bits }
+import masks
+import ./canvas { Bounds, Canvas, Cell, untouched }
+import ./grid { Bit, Grid, Side, Word, block_rows, block_strips, has_bit, word_bits }
 
-// A word from each of 32 rows. They're counted from the strip and the row of the mask's lowest
-// corner.
-data Tile { strip: u32, row: u32, words: Rows }
+type BlockHeight = u8 where 1 <= it <= block_rows
 
-// When the mask's left edge is at bit n of a word, its tiles are those from `starts[n]` up to
-// `starts[n + 1]`. Each tile starts on a row that has a cell, so empty floor costs nothing.
-pub type Mask { pub readonly bounds: Bounds, starts: [Size; word_bits + 1], tiles: List<Tile> }
+// Some rows of 4 neighboring strips, counted from the strip and the row of the mask's lowest
+// corner. It starts and ends on a row that has a cell, so empty floor costs nothing.
+data Block { strip: u32, row: u32, height: BlockHeight }
+
+// When the mask's left edge is at bit n of a word, its words start at `n * alignment_size`. They go
+// block by block, and strip by strip within a block. Spare words follow the last alignment, so that
+// every strip can be read as if it had a full block's rows.
+pub type Mask {
+  pub readonly bounds: Bounds,
+  alignment_size: Size,
+  words: List<Word>,
+  blocks: List<Block>,
+}
 
 // The mask of the cells that were drawn on a canvas.
 pub fn Mask.new(canvas: Canvas) -> Mask {
   bounds = canvas.trimmed_bounds() else panic("an outline always touches a cell")
-  strips = strips_of(canvas, bounds)
-  var starts = [Size(0); word_bits + 1], tiles = List<Tile>()
+  strips = Strips(canvas, bounds)
+  blocks = strips.blocks()
+  alignment_size = blocks.sum(block => block_strips * Int(block.height))
+  var words = List<Word>()
+  words.reserve_exact(word_bits * alignment_size + block_rows)
   for shift in 0..word_bits {
-    for strip in 1..strips.size {
-      words = List.filled_by(bounds.height(), row => {
-        shifted(strips[strip][row], strips[strip - 1][row], shift)
-      })
-
-      add_tiles(edit tiles, u32(strip - 1), words)
-    }
-
-    starts[shift + 1] = tiles.size
-  }
-
-  Mask { bounds, starts, tiles }
-}
-
-// The cells as strips of words, with an empty strip on each side for bits to shift from and into.
-fn strips_of(canvas: Canvas, bounds: Bounds) -> List<List<Word>> {
-  var strips =
-    List.filled(bounds.width().ceil_div(word_bits) + 2, List.filled(bounds.height(), Word(0)))
-  for row in 0..bounds.height() {
-    for column in 0..bounds.width() {
-      if canvas.step_at(bounds.min_x + column, bounds.min_y + row) is not none {
-        strips[column / word_bits + 1][row] |= Word(1) << (column % word_bits)
+    for block in blocks {
+      for strip in Int(block.strip)..Int(block.strip) + block_strips {
+        (before, own) = (strips.rows_of(strip - 1, block), strips.rows_of(strip, block))
+        for row, word in own { words.push(shifted(word, before[row], shift)) }
       }
     }
   }
 
-  strips
+  words.grow_by(block_rows, 0)
+  Mask { bounds, alignment_size, words, blocks }
+}
+
+// A mask at its first alignment, untrimmed. There's an empty strip before it for bits to shift
+// from, and enough after it for them to shift into and to fill the last block.
+type Strips { count: Size, height: Size, words: List<Word> }
+
+fn Strips.new(canvas: Canvas, bounds: Bounds) -> Strips {
+  count = (bounds.width() + word_bits - 1).ceil_div(word_bits).round_up(block_strips)
+  height = bounds.height()
+  var words = List.filled((1 + count) * height, Word(0))
+  for row in 0..height {
+    for column, step in canvas.row_from(bounds.min_x, bounds.min_y + row)[..bounds.width()] {
+      words[(1 + column / word_bits) * height + row] |= Word(step != untouched)
+        << (column % word_bits)
+    }
+  }
+
+  Strips { count, height, words }
+}
+
+fn Strips.rows_of(self, strip: Int, block: Block) -> [Word] {
+  at = (1 + strip) * @height + Int(block.row)
+  @words[at..at + Int(block.height)]
+}
+
+// Blocks that cover the cells at every alignment.
+fn Strips.blocks(self) -> List<Block> {
+  var blocks = List<Block>()
+  for strip in 0..@count by block_strips {
+    // Of the strip before, only the lowest bit is never shifted into this one.
+    var used = @words.chunk(strip, @height).map(word => word >> 1)
+    for own in 1..=block_strips {
+      for row, word in @words.chunk(strip + own, @height) { used[row] |= word }
+    }
+
+    var row = 0
+    while used[row..].find_where(word => word != 0) is some(empty_rows) {
+      row += empty_rows
+      last = used[row..].first_items(block_rows).find_last_where(word => word != 0)
+        else panic("the first row has a cell")
+      blocks.push(Block { strip: u32(strip), row: u32(row), height: u8(last + 1) })
+      row += last + 1
+    }
+  }
+
+  blocks
 }
 
 // Moves a word's cells toward +x, and fills the gap from the word before it.
@@ -52,27 +93,19 @@ fn shifted(word: Word, before: Word, shift: Bit) -> Word {
   (word <<% shift) | ((before >> 1) >> (word_bits - 1 - shift))
 }
 
-fn add_tiles(edit tiles: List<Tile>, strip: u32, words: [Word]) {
-  var row = 0
-  while words[row..].find_where(word => word != 0) is some(empty_rows) {
-    row += empty_rows
-    rows = words[row..].first_items(tile_height)
-    var tile = Tile { strip, row: u32(row), words: [0; tile_height] }
-    tile.words[..rows.size].copy_from(rows)
-    tiles.push(tile)
-    row += rows.size
-  }
-}
-
 // The mask's cells, by row and then from left to right.
 pub fn Mask.cells(self) -> List<Cell> {
-  var cells = List<Cell>()
-  for tile in @tiles[..@starts[1]] {
-    (left, bottom) = (@bounds.min_x + word_bits * Int(tile.strip), @bounds.min_y + Int(tile.row))
-    for row, word in tile.words {
-      for bit in 0..word_bits {
-        if has_bit(word, bit) { cells.push(Cell { x: left + bit, y: bottom + row }) }
+  var cells = List<Cell>(), at = 0
+  for block in @blocks {
+    for strip in Int(block.strip)..Int(block.strip) + block_strips {
+      (left, bottom) = (@bounds.min_x + word_bits * strip, @bounds.min_y + Int(block.row))
+      for row, word in @words[at..at + Int(block.height)] {
+        for bit in 0..word_bits {
+          if has_bit(word, bit) { cells.push(Cell { x: left + bit, y: bottom + row }) }
+        }
       }
+
+      at += Int(block.height)
     }
   }
 
@@ -82,23 +115,36 @@ pub fn Mask.cells(self) -> List<Cell> {
 
 // Whether all of the mask is on the map, when its origin is at (x, y). The bounds are trimmed, so
 // if they go over an edge then so does one of its cells.
-fn Mask.fits(self, grid: Grid, x: Int, y: Int) -> Bool {
+inline fn Mask.fits(self, grid: Grid, x: Int, y: Int) -> Bool {
   -@bounds.min_x <= x < grid.width - @bounds.max_x
     and -@bounds.min_y <= y < grid.height - @bounds.max_y
 }
 
 // Whether each of the mask's cells is on the map and free, when its origin is at (x, y).
-pub simd fn Mask.is_clear(self, grid: Grid, x: Int, y: Int) -> Bool {
+pub inline fn Mask.is_clear(self, grid: Grid, x: Int, y: Int) -> Bool {
   if not @fits(grid, x, y) { return false }
-  (left, bottom) = (x + @bounds.min_x, y + @bounds.min_y)
-  corner = left / word_bits * grid.height + bottom
-  for tile in @tiles[@starts[left % word_bits]..@starts[left % word_bits + 1]] {
-    // A tile's last rows may lie past the end of the map's strip, but then they're empty.
-    at = corner + Int(tile.strip) * grid.height + Int(tile.row)
-    floor = grid.closed[at..at + tile_height]
-    var met: Word = 0
-    for k in 0..tile_height { met |= floor[k] & tile.words[k] }
-    if met != 0 { return false }
+  @meets_nothing(grid, x + @bounds.min_x, y + @bounds.min_y)
+}
+
+// Tests every word of the mask, with its lowest corner at (left, bottom).
+simd fn Mask.meets_nothing(self, grid: Grid, left: Side, bottom: Side) -> Bool {
+  stride = grid.height
+  var at: Size = left % word_bits * @alignment_size
+  for block in @blocks {
+    height = Int(block.height)
+    corner = (left / word_bits + Int(block.strip)) * stride + bottom + Int(block.row)
+    floor = grid.closed[corner..corner + (block_strips - 1) * stride + block_rows]
+    words = @words[at..at + (block_strips - 1) * height + block_rows]
+    var met = [Word(0); block_rows]
+    for strip in 0..block_strips {
+      for k in 0..block_rows {
+        met[k] |= floor[strip * stride + k] & words[strip * height + k]
+      }
+    }
+
+    // The rows past the block's height belong to other strips, of the mask or of the map.
+    if masks.bitmask_x64(k => met[k] != 0).trailing_zeros() < height { return false }
+    at += block_strips * height
   }
 
   true

@@ -67,8 +67,8 @@ test "nothing is clear far from the map, or on a map with no cells" {
   expect not mask.is_clear(Grid(0, 0, :free), 0, 0)
 }
 
-test "a mask keeps no tiles for its empty parts" {
+test "a mask keeps no words for its empty parts" {
   mask = mask_of([Cell { x: -100, y: -40 }, Cell { x: 100, y: 40 }])
   expect mask.bounds == Bounds { min_x: -100, min_y: -40, max_x: 100, max_y: 40 }
-  expect mask.tiles.size == 2 * word_bits
+  expect mask.alignment_size == 2 * block_strips
 }

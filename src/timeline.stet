@@ -6,7 +6,7 @@
 // copy, and the map is shifted to meet it.
 
 import ./canvas { Canvas, Cell, Offset }
-import ./grid { Grid, Rows, Word, tile_height, word_bits }
+import ./grid { Grid, Rows, tile_height, tile_width }
 
 // A tile of cells whose lowest corner is (x, y). The planes start with the highest bit.
 type Patch { x: Offset, y: Offset, cells: Rows, earliest: u32, planes: List<Rows> }
@@ -20,7 +20,7 @@ pub fn Timeline.new(canvas: Canvas) -> Timeline {
   bounds = canvas.trimmed_bounds() else panic("an outline always touches a cell")
   var patches = List<Patch>()
   for y in bounds.min_y..=bounds.max_y by tile_height {
-    for x in bounds.min_x..=bounds.max_x by word_bits {
+    for x in bounds.min_x..=bounds.max_x by tile_width {
       if patch_at(canvas, x, y) is some(patch) { patches.push(patch) }
     }
   }
@@ -30,10 +30,10 @@ pub fn Timeline.new(canvas: Canvas) -> Timeline {
 }
 
 fn patch_at(canvas: Canvas, x: Offset, y: Offset) -> Patch? {
-  var drawn = List<(Int, Word, u32)>()
+  var drawn = List<(Int, u16, u32)>()
   for row in 0..tile_height {
-    for bit in 0..word_bits {
-      if canvas.step_at(x + bit, y + row) is some(step) { drawn.push((row, Word(1) << bit, step)) }
+    for bit in 0..tile_width {
+      if canvas.step_at(x + bit, y + row) is some(step) { drawn.push((row, u16(1) << bit, step)) }
     }
   }
 
@@ -56,7 +56,7 @@ pub simd fn Timeline.first_hit(self, grid: Grid, x: Int, y: Int) -> Hit? {
   for patch in @patches {
     if first is some(hit) and hit.step <= patch.earliest { break }
     (left, bottom) = (x + patch.x, y + patch.y)
-    var met = grid.closed_tile(left, bottom), any_met: Word = 0
+    var met = grid.closed_tile(left, bottom), any_met: u16 = 0
     for k in 0..tile_height {
       met[k] &= patch.cells[k]
       any_met |= met[k]
@@ -79,19 +79,19 @@ inline fn keep_earliest(edit met: Rows, planes: [Rows]) -> Int {
 
   // Comparing rows is slow, so each row first finds its own earliest, for as many bits as a word
   // holds.
-  for at in 0..planes.size by word_bits {
-    group = planes[at..].first_items(word_bits)
+  for at in 0..planes.size by 16 {
+    group = planes[at..].first_items(16)
     var steps: Rows = [0; tile_height]
     for plane in group {
       for k in 0..tile_height {
         early = met[k] & ~plane[k]
         met[k] = if early == 0 { met[k] } else { early }
-        steps[k] = (steps[k] <<% 1) | Word(early == 0)
+        steps[k] = (steps[k] <<% 1) | u16(early == 0)
       }
     }
 
     // An empty row's step is all ones, so it's never less than another's.
-    var least = Word.max_value()
+    var least = u16.max_value()
     for k in 0..tile_height { least = min(least, steps[k]) }
     for k in 0..tile_height {
       met[k] = if steps[k] == least { met[k] } else { 0 }
