@@ -4,6 +4,8 @@
 // mask is much taller than it is wide when it's counted in words, so this way the words that it
 // covers lie in a few long runs.
 
+import ./overview { Overview }
+
 pub type Floor = free | blocked | unknown
 
 // A map's width or height, in cells. The limit keeps its area within an Int.
@@ -30,6 +32,7 @@ pub type Grid {
   pub readonly height: Side,
   internal readonly closed: List<Word>,  // The cells that are blocked or unknown.
   unknown: List<Word>,
+  internal readonly overview: Overview,
 }
   where closed.size == (width.ceil_div(word_bits) + block_strips) * height + block_rows
     and unknown.size == closed.size
@@ -54,6 +57,7 @@ pub fn Grid.new(width: Side, height: Side, floor: Floor = :unknown) -> Grid {
     height,
     closed: List.filled(size, all_bits_if(floor != :free)),
     unknown: List.filled(size, all_bits_if(floor == :unknown)),
+    overview: Overview(width, height, floor != :free),
   }
 }
 
@@ -79,7 +83,14 @@ pub fn Grid.from_bitmaps(width: Side, height: Side, blocked: [u64], unknown: [u6
     }
   }
 
+  grid.refresh_overview(0, 0, width, height)
   grid
+}
+
+fn Grid.refresh_overview(edit self, x: Side, y: Side, width: Side, height: Side) {
+  if width == 0 or height == 0 { return }
+  strips = (x / word_bits, (x + width - 1) / word_bits)
+  @overview.refresh(@closed, @height, strips, (y, y + height - 1))
 }
 
 pub fn Grid.has(self, x: Int, y: Int) -> Bool { 0 <= x < @width and 0 <= y < @height }
@@ -104,8 +115,10 @@ pub fn Grid.set(edit self, x: Int, y: Int, floor: Floor) {
   }
 
   at = x / word_bits * @height + y
+  was_empty = @closed[at] == 0
   @closed[at] = with_bit(@closed[at], x % word_bits, floor != :free)
   @unknown[at] = with_bit(@unknown[at], x % word_bits, floor == :unknown)
+  if was_empty != (@closed[at] == 0) { @refresh_overview(x, y, 1, 1) }
 }
 
 // Sets every cell of a rectangle whose lowest corner is (x, y).
@@ -118,6 +131,8 @@ pub fn Grid.fill(edit self, x: Int, y: Int, width: Side, height: Side, floor: Fl
     write_bits(edit @closed[at..at + height], columns, floor != :free)
     write_bits(edit @unknown[at..at + height], columns, floor == :unknown)
   }
+
+  @refresh_overview(x, y, width, height)
 }
 
 // The bits of a word from `start` up to `end`, either of which may lie outside it.

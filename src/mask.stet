@@ -4,6 +4,7 @@
 import masks
 import ./canvas { Bounds, Canvas, Cell, untouched }
 import ./grid { Bit, Grid, Side, Word, block_rows, block_strips, has_bit, word_bits }
+import ./overview { Lookup }
 
 type BlockHeight = u8 where 1 <= it <= block_rows
 
@@ -16,6 +17,7 @@ data Block { strip: u32, row: u32, height: BlockHeight }
 // every strip can be read as if it had a full block's rows.
 pub type Mask {
   pub readonly bounds: Bounds,
+  box: Lookup,
   alignment_size: Size,
   words: List<Word>,
   blocks: List<Block>,
@@ -39,7 +41,7 @@ pub fn Mask.new(canvas: Canvas) -> Mask {
   }
 
   words.grow_by(block_rows, 0)
-  Mask { bounds, alignment_size, words, blocks }
+  Mask { bounds, box: Lookup(bounds.width(), bounds.height()), alignment_size, words, blocks }
 }
 
 // A mask at its first alignment, untrimmed. There's an empty strip before it for bits to shift
@@ -123,7 +125,8 @@ inline fn Mask.fits(self, grid: Grid, x: Int, y: Int) -> Bool {
 // Whether each of the mask's cells is on the map and free, when its origin is at (x, y).
 pub inline fn Mask.is_clear(self, grid: Grid, x: Int, y: Int) -> Bool {
   if not @fits(grid, x, y) { return false }
-  @meets_nothing(grid, x + @bounds.min_x, y + @bounds.min_y)
+  (left, bottom) = (x + @bounds.min_x, y + @bounds.min_y)
+  grid.overview.shows_free(@box, left, bottom) or @meets_nothing(grid, left, bottom)
 }
 
 // Tests every word of the mask, with its lowest corner at (left, bottom).
