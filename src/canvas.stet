@@ -38,7 +38,7 @@ fn whole(number: F64) -> Int { number.to_int() else panic("only points in reach 
 
 pub const untouched = u32.max_value()
 
-pub type Canvas { bounds: Bounds, steps: List<u32> }
+pub type Canvas { pub readonly bounds: Bounds, steps: List<u32> }
 
 // Whatever is drawn has to fit within the bounds.
 pub fn Canvas.new(bounds: Bounds) -> Canvas {

@@ -152,41 +152,40 @@ internal inline fn Grid.closed_tile(self, x: Int, y: Int) -> Rows {
 
   (at, stride) = (x / word_bits * @height + y, @height)
   words = @closed[at..at + 2 * stride + tile_height]
+  straddling(words, words[stride..], words[2 * stride..], x % word_bits)
+}
+
+fn Grid.closed_tile_at_edge(self, x: Int, y: Int) -> Rows {
+  if not (-tile_width < x < @width and -tile_height < y < @height) {
+    return [u16.max_value(); tile_height]
+  }
+
+  var words = [Word.max_value(); 3 * tile_height]
+  (first, end) = (max(y, 0), min(y + tile_height, @height))
+  for strip in max(x.floor_div(word_bits), 0)..min(
+    x.floor_div(word_bits) + 3,
+    @width.ceil_div(word_bits),
+  ) {
+    start = (strip - x.floor_div(word_bits)) * tile_height - y
+    edit run = words[start + first..start + end]
+    run.copy_from(@closed[strip * @height + first..strip * @height + end])
+    write_bits(edit run, ~bits_between(0, @width - strip * word_bits), true)
+  }
+
+  straddling(words, words[tile_height..], words[2 * tile_height..], x.floor_mod(word_bits))
+}
+
+// The tile that starts at bit `shift` of the first of three strips.
+inline fn straddling(low: [Word], middle: [Word], high: [Word], shift: Bit) -> Rows {
+  require low.size >= tile_height, middle.size >= tile_height, high.size >= tile_height
+
   var rows: Rows = [0; tile_height]
   for k in 0..tile_height {
-    rows[k] = straddling(words[k], words[stride + k], words[2 * stride + k], x % word_bits)
+    later = u16(middle[k]) | (u16(high[k]) << 8)
+    rows[k] = (u16(low[k]) >> shift) | (later <<% (word_bits - shift))
   }
 
   rows
-}
-
-simd fn Grid.closed_tile_at_edge(self, x: Int, y: Int) -> Rows {
-  var rows: Rows = [u16.max_value(); tile_height]
-  if not (-tile_width < x < @width and -tile_height < y < @height) { return rows }
-  strip = x.floor_div(word_bits)
-  (low, middle, high) =
-    (@closed_run(strip, y), @closed_run(strip + 1, y), @closed_run(strip + 2, y))
-  for k in 0..tile_height {
-    rows[k] = straddling(low[k], middle[k], high[k], x.floor_mod(word_bits))
-  }
-
-  rows
-}
-
-// A tile's height of any strip of the endless floor, with the cells beyond the map's edge closed.
-inline fn Grid.closed_run(self, strip: Int, y: Int) -> [Word; tile_height] {
-  var run = [Word.max_value(); tile_height]
-  if not 0 <= strip * word_bits < @width { return run }
-  (first, end) = (max(y, 0), min(y + tile_height, @height))
-  run[first - y..end - y].copy_from(@closed[strip * @height + first..strip * @height + end])
-  beyond_edge = ~bits_between(0, @width - strip * word_bits)
-  for k in 0..tile_height { run[k] |= beyond_edge }
-  run
-}
-
-// The 16 cells that start at bit `shift` of `low`.
-inline fn straddling(low: Word, middle: Word, high: Word, shift: Bit) -> u16 {
-  ((u16(low) | (u16(middle) << 8)) >> shift) | ((u16(high) << 8) <<% (word_bits - shift))
 }
 
 // A bit's position in a word.
