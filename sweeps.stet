@@ -46,7 +46,7 @@ Refusal is Shown {
 }
 
 // The floor that one move sweeps.
-pub type Sweep { pub readonly move: Move, mask: Mask, timeline: Timeline, stops: List<Stop> }
+pub type Sweep { pub readonly move: Move, mask: Mask, timeline: Timeline, stops: steps.Stops }
 
 // Draws each move for a robot that's made of these outlines, and returns the sweeps in the same
 // order. `cell_size` is the side of a map's cell, in the unit of the outlines and the moves.
@@ -107,5 +107,8 @@ pub fn Sweep.first_block(self, map: Grid, x: Coordinate, y: Coordinate) -> Block
 
   if @is_clear(map, x, y) { return none }
   hit = @timeline.first_hit(map, x, y) else panic("a timeline has the same cells as its mask")
-  Block { cell: hit.cell, last_clear: if hit.step == 0 { none } else { @stops[hit.step - 1] } }
+  Block {
+    cell: hit.cell,
+    last_clear: if hit.step == 0 { none } else { @stops.before(hit.step - 1) },
+  }
 }

@@ -1,13 +1,14 @@
 import math { pi }
 import random
-import ./motion { Leg }
+import ./motion { Leg, Pose }
 import ./plain { any_move, any_polygon, comes_near, points }
 
 fn drawn(polygon: [Point], move: Move) -> Canvas { draw([Outline(polygon)], move, 1.0, 100).canvas }
 
 // The time, as plain.tests counts it, at which a step ends.
 fn Drawing.end_of(self, step: Int, move: Move) -> F64 {
-  stop = @stops.get(step) else return F64(move.legs.size)
+  if step == @stops.size() { return F64(move.legs.size) }
+  stop = @stops.before(step)
   F64(stop.leg) + stop.fraction
 }
 

@@ -41,9 +41,37 @@ pub fn Pose.after(self, leg: Leg) -> Pose {
 }
 
 // Where a point of the robot is on the floor. The robot's own +x is ahead, and its +y is left.
-pub fn Pose.place(self, point: Point) -> Point {
-  (sin, cos) = (@heading.sin_full_range(), @heading.cos_full_range())
-  Point { x: @x + (point.x * cos - point.y * sin), y: @y + (point.x * sin + point.y * cos) }
+pub fn Pose.place(self, point: Point) -> Point { @frame().place(point) }
+
+// A pose whose sine and cosine have been worked out, for placing many points.
+internal data Frame { x: F64, y: F64, sin: F64, cos: F64 }
+
+internal fn Pose.frame(self) -> Frame {
+  Frame { x: @x, y: @y, sin: @heading.sin_full_range(), cos: @heading.cos_full_range() }
+}
+
+internal fn Frame.place(self, point: Point) -> Point {
+  Point { x: @x + (point.x * @cos - point.y * @sin), y: @y + (point.x * @sin + point.y * @cos) }
+}
+
+// A leg from a given pose, ready for finding many poses along it.
+internal type Track { internal readonly leg: Leg, heading: F64, internal readonly start: Frame }
+
+internal fn Track.new(start: Pose, leg: Leg) -> Track {
+  heading = wrapped(start.heading)
+  Track { leg, heading, start: Pose { ..start, heading }.frame() }
+}
+
+// The pose after the first `fraction` of the leg. It's exactly what `Pose.after` gives, but a line
+// or a turn on the spot takes no sines.
+internal fn Track.pose_at(self, fraction: F64) -> Pose {
+  part = @leg.part(fraction)
+  if @leg.turn != 0.0 and (@leg.forward != 0.0 or @leg.left != 0.0) {
+    return Pose { x: @start.x, y: @start.y, heading: @heading }.after(part)
+  }
+
+  end = @start.place(Point { x: part.forward, y: part.left })
+  Pose { x: end.x, y: end.y, heading: wrapped(@heading + wrapped(part.turn)) }
 }
 
 // The same direction as an angle between -pi and pi, so that adding to it loses no precision.

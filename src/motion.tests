@@ -36,3 +36,19 @@ test "a leg in two parts ends where the whole leg does" (forward: i8, left: i8, 
   parts = Move { start, legs: [leg.part(0.25), leg.part(0.75)] }
   expect is_at(parts.end(), whole.x, whole.y, whole.heading)
 }
+
+test "a track has exactly the poses that its leg leads to" (
+  start: [i8; 3],
+  rates: [i8; 3],
+  part: u8,
+) {
+  pose = Pose { x: F64(start[0]) / 7.0, y: F64(start[1]) / 7.0, heading: F64(start[2]) / 7.0 }
+  leg = Leg {
+    forward: each(0.0, F64(rates[0]) / 9.0),
+    left: each(0.0, F64(rates[1]) / 9.0),
+    turn: each(0.0, F64(rates[2]) / 9.0),
+  }
+
+  fraction = F64(part) / 255.0
+  expect Track(pose, leg).pose_at(fraction) == pose.after(leg.part(fraction))
+}

@@ -3,7 +3,7 @@
 // A step's lengths are in cells.
 
 import math { tau }
-import ./motion { Leg, Move, Point, Pose }
+import ./motion { Frame, Leg, Move, Point, Pose, Track }
 
 // No point of the robot travels further than this in one step.
 pub const max_travel = 0.5
@@ -21,36 +21,72 @@ pub data OutOfReach {}
 // measured as the move's start is, and is in the move's own unit.
 pub data Stop { leg: Size, fraction: F64, pose: Pose }
 
-pub data Step { start: Stop, from: Pose, motion: Leg }
+// A leg's first lap, cut into `count` equal steps. `first` is the number of steps before it.
+data Stretch { track: Track, lap: F64, first: Size, count: Size }
 
-pub fn Step.to(self) -> Pose { @from.after(@motion) }
+fn Stretch.fraction(self, done: Int) -> F64 { @lap * (F64(done) / F64(@count)) }
+
+// Where each step of a move starts. The poses are worked out when they're asked for, since a list
+// of them would be as large as the masks.
+pub type Stops { stretches: List<Stretch> }
+
+pub fn Stops.size(self) -> Int { @stretches.sum(stretch => stretch.count) }
+
+pub fn Stops.before(self, step: Size) -> Stop {
+  leg = @stretches[1..].partition_point(stretch => stretch.first <= step)
+  stretch = @stretches[leg]
+  fraction = stretch.fraction(step - stretch.first)
+  Stop { leg, fraction, pose: stretch.track.pose_at(fraction) }
+}
+
+pub data Step { from: Frame, to: Frame }
+
+// The steps of one leg, each of which makes the same motion.
+pub data Run { motion: Leg, steps: List<Step> }
+
+pub data Cut { runs: List<Run>, stops: Stops }
 
 // The corners are those of all the outlines, in cells.
-pub fn cut(move: Move, corners: [Point], cell_size: F64, reach: Reach) -> List<Step> {
-  var steps = List<Step>(), start = move.start
-  check_reach(pose_in_cells(start, cell_size), corners, reach)
-  for index, leg in move.legs {
+pub fn cut(move: Move, corners: [Point], cell_size: F64, reach: Reach) -> Cut {
+  var runs = List<Run>(), stretches = List<Stretch>(), start = move.start, first = 0
+  stretches.reserve_exact(move.legs.size)
+  check_reach(pose_in_cells(start, cell_size).frame(), corners, reach)
+
+  var size = 0.0
+  for corner in corners { size = max(size, corner.x.abs() + corner.y.abs()) }
+  for leg in move.legs {
     // A leg that turns more than once only goes over its first lap again.
     lap = min(1.0, tau / leg.turn.abs())
-    motion = leg_in_cells(leg.part(lap), cell_size)
-    count = step_count(motion, corners, reach)
-    for done in 0..count {
-      fraction = lap * (F64(done) / F64(count))
-      pose = start.after(leg.part(fraction))
-      step = Step {
-        start: Stop { leg: index, fraction, pose },
-        from: pose_in_cells(pose, cell_size),
-        motion: motion.part(1.0 / F64(count)),
-      }
+    whole = leg_in_cells(leg.part(lap), cell_size)
+    count = step_count(whole, corners, reach)
+    stretch = Stretch { track: Track(start, leg), lap, first, count }
+    motion = whole.part(1.0 / F64(count))
+    steps = List.filled_by(count, done => {
+      step = stretch.step(done, motion, cell_size)
+      is_well_within = step.to.x.abs() + step.to.y.abs() + size < F64(reach - 1)
+      if not is_well_within { check_reach(step.to, corners, reach) }
+      step
+    })
 
-      check_reach(step.to(), corners, reach)
-      steps.push(step)
-    }
-
-    start = start.after(leg)
+    runs.push(Run { motion, steps })
+    stretches.push(stretch)
+    (start, first) = (start.after(leg), first + count)
   }
 
-  steps
+  Cut { runs, stops: Stops { stretches } }
+}
+
+fn Stretch.step(self, done: Int, motion: Leg, cell_size: F64) -> Step {
+  pose = pose_in_cells(@track.pose_at(@fraction(done)), cell_size)
+  if @track.leg.turn != 0.0 {
+    track = Track(pose, motion)
+    return Step { from: track.start, to: track.pose_at(1.0).frame() }
+  }
+
+  // A line keeps its heading, and so its sine and cosine.
+  from = Frame { ..@track.start, x: pose.x, y: pose.y }
+  end = from.place(Point { x: motion.forward, y: motion.left })
+  Step { from, to: Frame { ..from, x: end.x, y: end.y } }
 }
 
 fn step_count(leg: Leg, corners: [Point], reach: Reach) -> Int {
@@ -65,9 +101,9 @@ fn step_count(leg: Leg, corners: [Point], reach: Reach) -> Int {
   max(1, count.ceil().to_int() else panic("a lap within reach has a finite length"))
 }
 
-fn check_reach(pose: Pose, corners: [Point], reach: Reach) {
+fn check_reach(frame: Frame, corners: [Point], reach: Reach) {
   for corner in [Point { x: 0.0, y: 0.0 }] + corners {
-    point = pose.place(corner)
+    point = frame.place(corner)
     if not point.x.hypot(point.y) <= F64(reach) { fail OutOfReach {} }
   }
 }
