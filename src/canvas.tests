@@ -1,3 +1,4 @@
+import random
 import ./outline { Outline }
 import ./plain { gap, points }
 
@@ -63,4 +64,28 @@ test "a hull draws exactly the cells that its triangles touch" (pairs: [(Quarter
       expect (canvas.step_at(x, y) == 0) == triangles.any(triangle => gap(triangle, x, y) == 0.0)
     }
   }
+}
+
+// A point that's off a border by about the margin is one that rounding could decide either way.
+test "hulls that are drawn side by side are the same as those drawn one by one" (seed: u64) {
+  var rng = random.new(seed), together = blank(), apart = blank()
+  margin = each(1e-6, 0.002)
+  nudges = [0.0, margin, -margin, 1e-310, rng.float() / 4.0]
+  var hulls = [Points { x: [0.0; lanes], y: [0.0; lanes] }; 4]
+  for k in 0..lanes {
+    size = 1 + rng.below(20)
+    for edit corner in hulls {
+      corner.x[k] = F64(rng.between(-size, size)) / 4.0 + nudges[rng.below(nudges.size)]
+      corner.y[k] = F64(rng.between(-size, size)) / 4.0 + nudges[rng.below(nudges.size)]
+    }
+
+    apart.draw_hull(
+      hulls.map(corner => Point { x: corner.x[k], y: corner.y[k] }),
+      margin,
+      u32(5 + k),
+    )
+  }
+
+  together.draw_hulls(hulls, margin, 5)
+  expect together == apart
 }

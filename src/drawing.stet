@@ -3,7 +3,7 @@
 // A cell that's touched is either under an outline at the start, or met later by one of its edges.
 // So the outlines are filled once, as step 0, and each later step only draws what the edges sweep.
 
-import ./canvas { Bounds, Canvas }
+import ./canvas { Bounds, Canvas, Lanes, Points, greater, lanes, lesser }
 import ./motion { Frame, Leg, Move, Point }
 import ./outline { Edge, Outline, edges_of }
 import ./steps {
@@ -25,51 +25,100 @@ pub fn draw(outlines: [Outline], move: Move, cell_size: F64, reach: Reach) -> Dr
   corners = polygons.flat_map(polygon => polygon)
   Cut { runs, stops } = take cut(move, corners, cell_size, reach)
   start = pose_in_cells(move.start, cell_size).frame()
+  batches = runs.map(run => run.steps.chunks(lanes).map(steps => Batch(steps)))
 
-  var canvas = Canvas(bounds_of(corners, start, runs))
+  var canvas = Canvas(bounds_of(corners, start, batches))
   for polygon in polygons {
     canvas.draw_polygon(polygon.map(corner => start.place(corner)), rounding_margin, 0)
   }
 
   edges = polygons.flat_map(polygon => edges_of(polygon))
   var first = 1
-  for run in runs {
+  for leg, Run { motion, steps } in runs {
     for edge in edges {
-      if pivot(edge, run.motion) is some(point) {
-        draw_edge(edit canvas, Edge { ..edge, to: point }, run, first)
-        draw_edge(edit canvas, Edge { ..edge, from: point }, run, first)
+      if pivot(edge, motion) is some(point) {
+        draw_edge(edit canvas, Edge { ..edge, to: point }, motion, batches[leg], first)
+        draw_edge(edit canvas, Edge { ..edge, from: point }, motion, batches[leg], first)
       } else {
-        draw_edge(edit canvas, edge, run, first)
+        draw_edge(edit canvas, edge, motion, batches[leg], first)
       }
     }
 
-    first += run.steps.size
+    first += steps.size
   }
 
   Drawing { canvas, stops }
 }
 
-fn bounds_of(corners: [Point], start: Frame, runs: [Run]) -> Bounds {
-  var low = start.place(corners[0]), high = low
-  for frame in [start] + runs.flat_map(run => run.steps.map(step => step.to)) {
-    for corner in corners {
-      point = frame.place(corner)
-      low = Point { x: min(low.x, point.x), y: min(low.y, point.y) }
-      high = Point { x: max(high.x, point.x), y: max(high.y, point.y) }
+// A frame for each lane.
+data Frames { x: Lanes, y: Lanes, sin: Lanes, cos: Lanes }
+
+inline fn Frames.of(frame_in: fn(Int) -> Frame) -> Frames {
+  var frames = Frames { x: [0.0; lanes], y: [0.0; lanes], sin: [0.0; lanes], cos: [0.0; lanes] }
+  for k in 0..lanes {
+    Frame { x, y, sin, cos } = frame_in(k)
+    (frames.x[k], frames.y[k], frames.sin[k], frames.cos[k]) = (x, y, sin, cos)
+  }
+
+  frames
+}
+
+inline fn Frames.place(self, point: Point) -> Points {
+  var points = Points { x: [0.0; lanes], y: [0.0; lanes] }
+  for k in 0..lanes {
+    placed = Frame { x: @x[k], y: @y[k], sin: @sin[k], cos: @cos[k] }.place(point)
+    (points.x[k], points.y[k]) = (placed.x, placed.y)
+  }
+
+  points
+}
+
+// Steps that are drawn side by side.
+data Batch { from: Frames, to: Frames }
+
+// Spare lanes repeat the last step, which draws nothing new.
+fn Batch.new(steps: [Step]) -> Batch {
+  Batch {
+    from: Frames.of(k => steps[min(k, steps.size - 1)].from),
+    to: Frames.of(k => steps[min(k, steps.size - 1)].to),
+  }
+}
+
+simd fn bounds_of(corners: [Point], start: Frame, batches: [List<Batch>]) -> Bounds {
+  at_start = Frames.of(_ => start)
+  var low = at_start.place(corners[0]), high = low
+  for corner in corners {
+    widen(edit low, edit high, at_start.place(corner))
+    for run in batches {
+      for batch in run { widen(edit low, edit high, batch.to.place(corner)) }
     }
   }
 
-  Bounds.around(low).union(Bounds.around(high))
+  var bounds = Bounds.around(start.place(corners[0]))
+  for points in [low, high] {
+    for k in 0..lanes {
+      bounds = bounds.union(Bounds.around(Point { x: points.x[k], y: points.y[k] }))
+    }
+  }
+
+  bounds
+}
+
+inline fn widen(edit low: Points, edit high: Points, points: Points) {
+  for k in 0..lanes {
+    (low.x[k], low.y[k]) = (lesser(low.x[k], points.x[k]), lesser(low.y[k], points.y[k]))
+    (high.x[k], high.y[k]) = (greater(high.x[k], points.x[k]), greater(high.y[k], points.y[k]))
+  }
 }
 
 // If each point of the edge went in a straight line, it would stay in the hull of the edge's two
 // positions. It really follows an arc, so the hull is widened by the most that any arc bulges.
-fn draw_edge(edit canvas: Canvas, edge: Edge, run: Run, first: Int) {
-  farthest = max(travel(run.motion, edge.from), travel(run.motion, edge.to))
-  margin = bulge(run.motion, farthest) + rounding_margin
-  for index, Step { from, to } in run.steps {
-    hull = [from.place(edge.from), from.place(edge.to), to.place(edge.from), to.place(edge.to)]
-    canvas.draw_hull(hull, margin, u32(first + index))
+simd fn draw_edge(edit canvas: Canvas, edge: Edge, motion: Leg, batches: [Batch], first: Int) {
+  farthest = max(travel(motion, edge.from), travel(motion, edge.to))
+  margin = bulge(motion, farthest) + rounding_margin
+  for index, Batch { from, to } in batches {
+    hulls = [from.place(edge.from), from.place(edge.to), to.place(edge.from), to.place(edge.to)]
+    canvas.draw_hulls(hulls, margin, u32(first + index * lanes))
   }
 }
 

@@ -68,3 +68,62 @@ test "the robot and its load are both drawn, and the floor between them isn't" {
   x = each(0, 1, 2)
   expect List.filled_by(3, y => canvas.step_at(x, y) is not none) == [true, false, true]
 }
+
+// Draws one step and one edge at a time, and works out each pose afresh.
+fn plain_draw(outlines: [Outline], move: Move, cell_size: F64, bounds: Bounds) -> Canvas {
+  polygons =
+    outlines.map(outline => outline.corners.map(corner => point_in_cells(corner, cell_size)))
+  var canvas = Canvas(bounds), start = move.start, number: u32 = 0
+  for polygon in polygons {
+    placed = polygon.map(corner => pose_in_cells(start, cell_size).place(corner))
+    canvas.draw_polygon(placed, rounding_margin, 0)
+  }
+
+  for index, Run { motion, steps } in cut(move, polygons.flatten(), cell_size, 100).runs {
+    leg = move.legs[index]
+    for done in 0..steps.size {
+      fraction = min(1.0, 2.0 * pi / leg.turn.abs()) * (F64(done) / F64(steps.size))
+      from = pose_in_cells(start.after(leg.part(fraction)), cell_size)
+      to = from.after(motion)
+      number += 1
+      for edge in polygons.flat_map(polygon => edges_of(polygon)) {
+        middle = pivot(edge, motion)
+        for (a, b) in [(edge.from, middle else edge.to), (middle else edge.from, edge.to)] {
+          margin = bulge(motion, max(travel(motion, a), travel(motion, b))) + rounding_margin
+          canvas.draw_hull([from.place(a), from.place(b), to.place(a), to.place(b)], margin, number)
+        }
+      }
+    }
+
+    start = start.after(leg)
+  }
+
+  canvas
+}
+
+fn expect_matches_plain(outlines: [Outline], move: Move, cell_size: F64) {
+  canvas = draw(outlines, move, cell_size, 100).canvas
+  expect canvas == plain_draw(outlines, move, cell_size, canvas.bounds)
+}
+
+test "any outlines on any move are drawn exactly as the plain code draws them" (seed: u64) {
+  set_time_limit(120s)
+  var rng = random.new(seed)
+  outlines = [Outline(any_polygon(edit rng, 2.0)), Outline(any_polygon(edit rng, 7.0))]
+  expect_matches_plain(outlines, any_move(edit rng, 4.0), 1.0)
+}
+
+test "a round robot under a load is drawn exactly as the plain code draws it" {
+  set_time_limit(120s)
+  robot = Outline(List.filled_by(24, corner => {
+    Point { x: 0.45 * (pi * F64(corner) / 12.0).cos(), y: 0.45 * (pi * F64(corner) / 12.0).sin() }
+  }))
+
+  load = each(Outline.rectangle(1.2, 1.0), Outline.rectangle(2.4, 0.7))
+  leg = each(Leg { forward: 0.5 }, Leg { forward: 1.0, turn: 0.4 }, Leg { turn: -pi / 2.0 })
+  expect_matches_plain(
+    [robot, load],
+    Move { start: Pose { heading: each(0.0, 4.0) }, legs: [leg] },
+    0.05,
+  )
+}
