@@ -62,10 +62,12 @@ pub fn prepare(
   if outlines.is_empty() { fail :no_outlines }
   if not (cell_size.is_finite() and cell_size > 0.0) { fail :bad_cell_size }
 
+  body = drawing.Body(outlines, cell_size)
   var sweeps = List<Sweep>()
+  sweeps.reserve_exact(moves.size)
   for index, move in moves {
     if not move.is_finite() { fail :not_finite(index) }
-    drawn = drawing.draw(outlines, move, cell_size, max_reach) catch steps.OutOfReach(_) {
+    drawn = drawing.draw(body, move, max_reach) catch steps.OutOfReach(_) {
       fail :out_of_reach(index)
     }
 

@@ -7,7 +7,8 @@ import ./canvas { Bounds, Canvas, Lanes, Points, greater, lanes, lesser }
 import ./motion { Frame, Leg, Move, Point }
 import ./outline { Edge, Outline, edges_of }
 import ./steps {
-  Cut, Reach, Run, Step, Stops, bulge, cut, point_in_cells, pose_in_cells, travel, velocity,
+  Cut, Reach, Run, Step, Stops, bulge, cut, max_travel, point_in_cells, pose_in_cells, travel,
+  velocity,
 }
 
 // Everything is drawn this many cells wider, so that rounding can't lose a cell that's just
@@ -17,12 +18,48 @@ const rounding_margin = 1e-6
 // Step n of the canvas starts at `stops.before(n - 1)`.
 pub data Drawing { canvas: Canvas, stops: Stops }
 
-pub fn draw(outlines: [Outline], move: Move, cell_size: F64, reach: Reach) -> Drawing {
+// The outlines of a robot and its load, in cells. `edges` leaves out those that are hidden.
+pub type Body {
+  cell_size: F64,
+  polygons: List<List<Point>>,
+  corners: List<Point>,
+  edges: List<Edge>,
+}
+
+pub fn Body.new(outlines: [Outline], cell_size: F64) -> Body {
   require outlines.size > 0
 
   polygons =
     outlines.map(outline => outline.corners.map(corner => point_in_cells(corner, cell_size)))
-  corners = polygons.flat_map(polygon => polygon)
+  rims = polygons.map(polygon => edges_of(polygon))
+  edges = rims.flatten().filter(edge => {
+    not rims.any(rim => is_deep_inside(edge.from, rim) and is_deep_inside(edge.to, rim))
+  })
+
+  Body { cell_size, corners: polygons.flatten(), polygons, edges }
+}
+
+// An edge that's this far inside an outline is hidden. All that it would draw in a step was under
+// that outline when the step began, and so has been drawn already.
+const hidden_depth = max_travel + 0.01
+
+// Whether a point is well to the same side of all of a polygon's edges. If two points are, then so
+// is the line between them, even in a concave polygon.
+fn is_deep_inside(point: Point, rim: [Edge]) -> Bool {
+  var side = 0.0
+  for Edge { from, to } in rim {
+    if from == to { continue }
+    (along_x, along_y) = (to.x - from.x, to.y - from.y)
+    depth = (along_x * (point.y - from.y) - along_y * (point.x - from.x)) / along_x.hypot(along_y)
+    if not (depth.abs() > hidden_depth and depth * side >= 0.0) { return false }
+    side = depth
+  }
+
+  side != 0.0
+}
+
+pub fn draw(body: Body, move: Move, reach: Reach) -> Drawing {
+  Body { cell_size, polygons, corners, edges } = body
   Cut { runs, stops } = take cut(move, corners, cell_size, reach)
   start = pose_in_cells(move.start, cell_size).frame()
   batches = runs.map(run => run.steps.chunks(lanes).map(steps => Batch(steps)))
@@ -32,7 +69,6 @@ pub fn draw(outlines: [Outline], move: Move, cell_size: F64, reach: Reach) -> Dr
     canvas.draw_polygon(polygon.map(corner => start.place(corner)), rounding_margin, 0)
   }
 
-  edges = polygons.flat_map(polygon => edges_of(polygon))
   var first = 1
   for leg, Run { motion, steps } in runs {
     for edge in edges {

@@ -3,7 +3,9 @@ import random
 import ./motion { Leg, Pose }
 import ./plain { any_move, any_polygon, comes_near, points }
 
-fn drawn(polygon: [Point], move: Move) -> Canvas { draw([Outline(polygon)], move, 1.0, 100).canvas }
+fn drawn(polygon: [Point], move: Move) -> Canvas {
+  draw(Body([Outline(polygon)], 1.0), move, 100).canvas
+}
 
 // The time, as plain.tests counts it, at which a step ends.
 fn Drawing.end_of(self, step: Int, move: Move) -> F64 {
@@ -15,7 +17,7 @@ fn Drawing.end_of(self, step: Int, move: Move) -> F64 {
 // No cell is touched before the step that it's drawn in, or at all if it isn't drawn. And by the
 // end of that step, the polygon has come within a fiftieth of a cell of it.
 fn expect_matches_geometry(polygon: [Point], move: Move) {
-  drawing = draw([Outline(polygon)], move, 1.0, 100)
+  drawing = draw(Body([Outline(polygon)], 1.0), move, 100)
   bounds = drawing.canvas.trimmed_bounds() else panic("nothing was drawn")
   for y in bounds.min_y - 2..=bounds.max_y + 2 {
     for x in bounds.min_x - 2..=bounds.max_x + 2 {
@@ -57,13 +59,13 @@ test "a side that only grazes a cell's corner, on the inside of a turn, draws it
 
 test "rounding doesn't lose a cell whose border is touched" {
   // 0.15 / 0.1 is a little less than 1.5.
-  canvas = draw([Outline.rectangle(0.3, 0.3)], Move {}, 0.1, 100).canvas
+  canvas = draw(Body([Outline.rectangle(0.3, 0.3)], 0.1), Move {}, 100).canvas
   expect canvas.trimmed_bounds() == Bounds { min_x: -2, min_y: -2, max_x: 2, max_y: 2 }
 }
 
 test "the robot and its load are both drawn, and the floor between them isn't" {
   outlines = [Outline.rectangle(0.4, 0.4), Outline.rectangle(0.4, 0.4, Point { x: 0.0, y: 1.0 })]
-  canvas = draw(outlines, Move { legs: [Leg { forward: 1.0 }] }, 0.5, 100).canvas
+  canvas = draw(Body(outlines, 0.5), Move { legs: [Leg { forward: 1.0 }] }, 100).canvas
   expect canvas.trimmed_bounds() == Bounds { min_x: 0, min_y: 0, max_x: 2, max_y: 2 }
   x = each(0, 1, 2)
   expect List.filled_by(3, y => canvas.step_at(x, y) is not none) == [true, false, true]
@@ -102,7 +104,7 @@ fn plain_draw(outlines: [Outline], move: Move, cell_size: F64, bounds: Bounds) -
 }
 
 fn expect_matches_plain(outlines: [Outline], move: Move, cell_size: F64) {
-  canvas = draw(outlines, move, cell_size, 100).canvas
+  canvas = draw(Body(outlines, cell_size), move, 100).canvas
   expect canvas == plain_draw(outlines, move, cell_size, canvas.bounds)
 }
 
@@ -126,4 +128,26 @@ test "a round robot under a load is drawn exactly as the plain code draws it" {
     Move { start: Pose { heading: each(0.0, 4.0) }, legs: [leg] },
     0.05,
   )
+}
+
+test "an edge is hidden only if it's well inside another outline" {
+  robot = Outline.rectangle(4.0, 4.0)
+  expect Body([robot, Outline.rectangle(6.0, 6.0)], 1.0).edges.size == 4
+  expect Body([robot, Outline.rectangle(6.0, 5.0)], 1.0).edges.size == 8
+  expect Body([robot, robot], 1.0).edges.size == 8
+  expect Body([robot, Outline(points([(9.0, 9.0)]))], 1.0).edges.size == 5
+
+  // Both ends of the line are well inside the U, but its middle crosses the gap.
+  u = [
+    (-9.0, -9.0),
+    (9.0, -9.0),
+    (9.0, 9.0),
+    (3.0, 9.0),
+    (3.0, -3.0),
+    (-3.0, -3.0),
+    (-3.0, 9.0),
+    (-9.0, 9.0),
+  ]
+  expect Body([Outline(points(u)), Outline(points([(-6.0, 5.0), (6.0, 5.0)]))], 1.0).edges.size
+    == 10
 }
