@@ -2,6 +2,7 @@
 //
 // Lengths here are in cells. Cell (x, y) is the square around that point, including its border.
 
+import masks
 import ./motion { Point }
 import ./outline { Edge, edges_of }
 
@@ -187,10 +188,18 @@ pub simd fn Canvas.draw_hulls(edit self, points: [Points; 4], margin: F64, first
       y[k] += 1.0
     }
 
+    // A run that the step before has covered needs no drawing.
+    var to_draw: u64 = 0
     for k in 0..lanes {
-      if firsts[k] >= 0.0 {
-        @draw_run(whole(firsts[k]), whole(lasts[k]), first_step + u32(k))
-      }
+      before = max(k - 1, 0)
+      is_new = (k == 0) | (firsts[k] < firsts[before]) | (lasts[k] > lasts[before])
+      to_draw |= if is_new & (firsts[k] >= 0.0) { u64(1) << k } else { 0 }
+    }
+
+    while to_draw != 0 {
+      k = to_draw.trailing_zeros()
+      @draw_run(whole(firsts[k]), whole(lasts[k]), first_step + u32(k))
+      to_draw = masks.clear_first_set_bit(to_draw)
     }
   }
 
