@@ -82,7 +82,7 @@ pub fn prepare(
 pub fn Sweep.cells(self) -> List<Cell> { @mask.cells() }
 
 // Whether the move, placed at cell (x, y), stays on the map and touches only free cells.
-pub fn Sweep.is_clear(self, map: Grid, x: Int, y: Int) -> Bool {
+pub inline fn Sweep.is_clear(self, map: Grid, x: Int, y: Int) -> Bool {
   claim never allocates
 
   @mask.is_clear(map, x, y)

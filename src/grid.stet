@@ -144,6 +144,21 @@ fn write_bits(edit words: [Word], bits: Word, is_set: Bool) {
   for edit word in words { word = (word & ~bits) | (bits & all_bits_if(is_set)) }
 }
 
+// The word that holds a cell, shifted so that the cell is its lowest bit. Here and below, a shift
+// is quicker than dividing by `word_bits`, which allows for a negative x.
+internal inline fn Grid.closed_from(self, x: Int, y: Int) -> Word {
+  require @has(x, y)
+
+  @closed[(x >> 3) * @height + y] >> (x & 7)
+}
+
+// The word that holds a cell, and those of the 7 rows above it. Any that are off the map are junk.
+internal inline fn Grid.closed_above(self, x: Int, y: Int) -> u64 {
+  require @has(x, y)
+
+  @closed.load_le64((x >> 3) * @height + y)
+}
+
 // The cells that aren't free, in the tile whose lowest corner is (x, y). It may be off the map.
 internal inline fn Grid.closed_tile(self, x: Int, y: Int) -> Rows {
   if not (0 <= x <= @width - tile_width and 0 <= y <= @height - tile_height) {
@@ -181,7 +196,7 @@ inline fn straddling(low: [Word], middle: [Word], high: [Word], shift: Bit) -> R
 
   var rows: Rows = [0; tile_height]
   for k in 0..tile_height {
-    later = u16(middle[k]) | (u16(high[k]) << 8)
+    later = u16(middle[k]) + u16(high[k]) * 256
     rows[k] = (u16(low[k]) >> shift) | (later <<% (word_bits - shift))
   }
 

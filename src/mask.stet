@@ -5,20 +5,25 @@ import masks
 import ./canvas { Bounds, Canvas, Cell, untouched }
 import ./grid { Bit, Grid, Side, Word, block_rows, block_strips, has_bit, word_bits }
 import ./overview { Lookup }
+import ./shape { Shape }
+
+// These follow from the range of an Offset, and show that a block's place on a map can't overflow.
+type Distance = u32 where it <= 1 << 23
+type AlignmentSize = Int where 0 <= it < 1 << 48
 
 type BlockHeight = u8 where 1 <= it <= block_rows
 
 // Some rows of 4 neighboring strips, counted from the strip and the row of the mask's lowest
 // corner. It starts and ends on a row that has a cell, so empty floor costs nothing.
-data Block { strip: u32, row: u32, height: BlockHeight }
+data Block { strip: Distance, row: Distance, height: BlockHeight }
 
 // When the mask's left edge is at bit n of a word, its words start at `n * alignment_size`. They go
 // block by block, and strip by strip within a block. Spare words follow the last alignment, so that
 // every strip can be read as if it had a full block's rows.
 pub type Mask {
-  pub readonly bounds: Bounds,
+  shape: Shape,
   box: Lookup,
-  alignment_size: Size,
+  alignment_size: AlignmentSize,
   words: List<Word>,
   blocks: List<Block>,
 }
@@ -41,7 +46,8 @@ pub fn Mask.new(canvas: Canvas) -> Mask {
   }
 
   words.grow_by(block_rows, 0)
-  Mask { bounds, box: Lookup(bounds.width(), bounds.height()), alignment_size, words, blocks }
+  box = Lookup(bounds.width(), bounds.height())
+  Mask { shape: Shape(canvas, bounds), box, alignment_size, words, blocks }
 }
 
 // A mask at its first alignment, untrimmed. There's an empty strip before it for bits to shift
@@ -100,7 +106,7 @@ pub fn Mask.cells(self) -> List<Cell> {
   var cells = List<Cell>(), at = 0
   for block in @blocks {
     for strip in Int(block.strip)..Int(block.strip) + block_strips {
-      (left, bottom) = (@bounds.min_x + word_bits * strip, @bounds.min_y + Int(block.row))
+      (left, bottom) = (word_bits * strip - @shape.left, Int(block.row) - @shape.below)
       for row, word in @words[at..at + Int(block.height)] {
         for bit in 0..word_bits {
           if has_bit(word, bit) { cells.push(Cell { x: left + bit, y: bottom + row }) }
@@ -115,27 +121,31 @@ pub fn Mask.cells(self) -> List<Cell> {
   cells
 }
 
-// Whether all of the mask is on the map, when its origin is at (x, y). The bounds are trimmed, so
-// if they go over an edge then so does one of its cells.
-inline fn Mask.fits(self, grid: Grid, x: Int, y: Int) -> Bool {
-  -@bounds.min_x <= x < grid.width - @bounds.max_x
-    and -@bounds.min_y <= y < grid.height - @bounds.max_y
-}
-
 // Whether each of the mask's cells is on the map and free, when its origin is at (x, y).
+//
+// Each test is cheaper than the next, and the words are last because they're seldom in the cache.
 pub inline fn Mask.is_clear(self, grid: Grid, x: Int, y: Int) -> Bool {
-  if not @fits(grid, x, y) { return false }
-  (left, bottom) = (x + @bounds.min_x, y + @bounds.min_y)
-  grid.overview.shows_free(@box, left, bottom) or @meets_nothing(grid, left, bottom)
+  if @shape.is_core_blocked(grid, x, y) { return false }
+  if not @shape.fits(grid, x, y) { return false }
+  if grid.overview.shows_free(@box, x - @shape.left, y - @shape.below) { return true }
+  @meets_nothing(grid, x, y)
 }
 
-// Tests every word of the mask, with its lowest corner at (left, bottom).
-simd fn Mask.meets_nothing(self, grid: Grid, left: Side, bottom: Side) -> Bool {
-  stride = grid.height
-  var at: Size = left % word_bits * @alignment_size
+// Tests the tips, and then every word. The shift and the `&` divide by `word_bits`.
+simd fn Mask.meets_nothing(self, grid: Grid, x: Int, y: Int) -> Bool {
+  require @shape.fits(grid, x, y)
+
+  (left, bottom, stride) = (x - @shape.left, y - @shape.below, grid.height)
+  var at: Size = (left & 7) * @alignment_size
+
+  // The words are on their way while the tips are tested.
+  for line in 0..7 { @words.prefetch(at + line * block_rows) }
+  if @shape.is_tip_blocked(grid, x, y) { return false }
+
+  origin = (left >> 3) * stride + bottom
   for block in @blocks {
     height = Int(block.height)
-    corner = (left / word_bits + Int(block.strip)) * stride + bottom + Int(block.row)
+    corner = origin + Int(block.strip) * stride + Int(block.row)
     floor = grid.closed[corner..corner + (block_strips - 1) * stride + block_rows]
     words = @words[at..at + (block_strips - 1) * height + block_rows]
     var met = [Word(0); block_rows]

@@ -84,8 +84,11 @@ pub fn Lookup.new(width: Int, height: Int) -> Lookup {
 // True only if all of a box on the map is free. It can be false for a free box that's close to a
 // closed cell, and always is for one that's too large to look up.
 pub inline fn Overview.shows_free(self, box: Lookup, left: Side, bottom: Side) -> Bool {
-  start = Int(box.is_wide) * @bands + bottom / band_rows
-  first = @bytes.load_le64(left / word_bits * 2 * @bands + start)
-  second = @bytes.load_le64((left + Int(box.second)) / word_bits * 2 * @bands + start)
-  (((first | second) >> (bottom / 2 % 8)) | too_large) & box.rows == 0
+  windows = @windows(box, u32(left), bottom) | @windows(box, u32(left + Int(box.second)), bottom)
+  ((windows >> (bottom / 2 % 8)) | too_large) & box.rows == 0
+}
+
+// The windows that start at the strip of cell (x, y), from that cell's band up.
+inline fn Overview.windows(self, box: Lookup, x: u32, y: Side) -> u64 {
+  @bytes.load_le64((Int(x) / word_bits * 2 + Int(box.is_wide)) * @bands + y / band_rows)
 }
