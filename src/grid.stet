@@ -5,6 +5,7 @@
 // covers lie in a few long runs.
 
 import ./overview { Overview }
+import ./sparse { SparseWords }
 
 pub type Floor = free | blocked | unknown
 
@@ -31,7 +32,7 @@ pub type Grid {
   pub readonly width: Side,
   pub readonly height: Side,
   internal readonly closed: List<Word>,  // The cells that are blocked or unknown.
-  unknown: List<Word>,
+  unknown: SparseWords,  // Which of those are unknown. A free cell's bit means nothing.
   internal readonly overview: Overview,
 }
   where closed.size == (width.ceil_div(word_bits) + block_strips) * height + block_rows
@@ -56,7 +57,7 @@ pub fn Grid.new(width: Side, height: Side, floor: Floor = :unknown) -> Grid {
     width,
     height,
     closed: List.filled(size, all_bits_if(floor != :free)),
-    unknown: List.filled(size, all_bits_if(floor == :unknown)),
+    unknown: SparseWords.filled(size, all_bits_if(floor == :unknown)),
     overview: Overview(width, height, floor != :free),
   }
 }
@@ -74,12 +75,12 @@ pub fn Grid.from_bitmaps(width: Side, height: Side, blocked: [u64], unknown: [u6
     if found != row_size * height { fail WrongSize { expected: row_size * height, found } }
   }
 
-  var grid = Grid.new(width, height)
+  var grid = Grid.new(width, height, :free)
   for y in 0..height {
     for x in 0..width by word_bits {
       (from, to) = (y * row_size + x / 64, x / word_bits * height + y)
       grid.closed[to] = Word.wrap((blocked[from] | unknown[from]) >> (x % 64))
-      grid.unknown[to] = Word.wrap((unknown[from] & ~blocked[from]) >> (x % 64))
+      grid.unknown.set(to, Word.wrap((unknown[from] & ~blocked[from]) >> (x % 64)))
     }
   }
 
@@ -102,7 +103,7 @@ pub fn Grid.get(self, x: Int, y: Int) -> Floor {
   if not @has(x, y) { return :blocked }
   at = x / word_bits * @height + y
   if not has_bit(@closed[at], x % word_bits) { return :free }
-  if has_bit(@unknown[at], x % word_bits) { :unknown } else { :blocked }
+  if has_bit(@unknown.get(at), x % word_bits) { :unknown } else { :blocked }
 }
 
 pub fn Grid.set(edit self, x: Int, y: Int, floor: Floor) {
@@ -117,7 +118,10 @@ pub fn Grid.set(edit self, x: Int, y: Int, floor: Floor) {
   at = x / word_bits * @height + y
   was_empty = @closed[at] == 0
   @closed[at] = with_bit(@closed[at], x % word_bits, floor != :free)
-  @unknown[at] = with_bit(@unknown[at], x % word_bits, floor == :unknown)
+  if floor != :free {
+    @unknown.set(at, with_bit(@unknown.get(at), x % word_bits, floor == :unknown))
+  }
+
   if was_empty != (@closed[at] == 0) { @refresh_overview(x, y, 1, 1) }
 }
 
@@ -129,7 +133,10 @@ pub fn Grid.fill(edit self, x: Int, y: Int, width: Side, height: Side, floor: Fl
     columns = bits_between(x - strip * word_bits, x + width - strip * word_bits)
     at = strip * @height + y
     write_bits(edit @closed[at..at + height], columns, floor != :free)
-    write_bits(edit @unknown[at..at + height], columns, floor == :unknown)
+    if floor == :free { continue }
+    for row in at..at + height {
+      @unknown.set(row, with_bits(@unknown.get(row), columns, floor == :unknown))
+    }
   }
 
   @refresh_overview(x, y, width, height)
@@ -141,7 +148,11 @@ fn bits_between(start: Int, end: Int) -> Word {
 }
 
 fn write_bits(edit words: [Word], bits: Word, is_set: Bool) {
-  for edit word in words { word = (word & ~bits) | (bits & all_bits_if(is_set)) }
+  for edit word in words { word = with_bits(word, bits, is_set) }
+}
+
+fn with_bits(word: Word, bits: Word, is_set: Bool) -> Word {
+  (word & ~bits) | (bits & all_bits_if(is_set))
 }
 
 // The word that holds a cell, shifted so that the cell is its lowest bit. Here and below, a shift
