@@ -55,18 +55,32 @@ internal fn Frame.place(self, point: Point) -> Point {
 }
 
 // A leg from a given pose, ready for finding many poses along it.
-internal type Track { internal readonly leg: Leg, heading: F64, internal readonly start: Frame }
+internal type Track {
+  internal readonly leg: Leg,
+  heading: F64,
+  internal readonly start: Frame,
+  needs_sines: Bool,
+}
 
 internal fn Track.new(start: Pose, leg: Leg) -> Track {
   heading = wrapped(start.heading)
-  Track { leg, heading, start: Pose { ..start, heading }.frame() }
+
+  // Even on the spot, a sine decides whether a start of -0 keeps its sign.
+  is_on_spot = leg.forward == 0.0
+    and leg.left == 0.0
+    and not is_minus_zero(start.x)
+    and not is_minus_zero(start.y)
+  needs_sines = leg.turn != 0.0 and not is_on_spot
+  Track { leg, heading, start: Pose { ..start, heading }.frame(), needs_sines }
 }
+
+fn is_minus_zero(number: F64) -> Bool { number.bits() == u64(1) << 63 }
 
 // The pose after the first `fraction` of the leg. It's exactly what `Pose.after` gives, but a line
 // or a turn on the spot takes no sines.
 internal fn Track.pose_at(self, fraction: F64) -> Pose {
   part = @leg.part(fraction)
-  if @leg.turn != 0.0 and (@leg.forward != 0.0 or @leg.left != 0.0) {
+  if @needs_sines {
     return Pose { x: @start.x, y: @start.y, heading: @heading }.after(part)
   }
 

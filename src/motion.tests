@@ -52,3 +52,10 @@ test "a track has exactly the poses that its leg leads to" (
   fraction = F64(part) / 255.0
   expect Track(pose, leg).pose_at(fraction) == pose.after(leg.part(fraction))
 }
+
+test "a track gives a zero the same sign as its leg does" (heading: i8, turn: i8) {
+  pose = Pose { x: each(0.0, -0.0), y: each(0.0, -0.0), heading: F64(heading) / 7.0 }
+  leg = Leg { forward: each(0.0, -0.0), turn: F64(turn) / 9.0 }
+  (found, expected) = (Track(pose, leg).pose_at(0.5), pose.after(leg.part(0.5)))
+  expect found.x.bits() == expected.x.bits() and found.y.bits() == expected.y.bits()
+}
