@@ -76,11 +76,12 @@ pub fn Grid.from_bitmaps(width: Side, height: Side, blocked: [u64], unknown: [u6
   }
 
   var grid = Grid.new(width, height, :free)
-  for y in 0..height {
-    for x in 0..width by word_bits {
+  for x in 0..width by word_bits {
+    for y in 0..height {
       (from, to) = (y * row_size + x / 64, x / word_bits * height + y)
       grid.closed[to] = Word.wrap((blocked[from] | unknown[from]) >> (x % 64))
-      grid.unknown.set(to, Word.wrap((unknown[from] & ~blocked[from]) >> (x % 64)))
+      only_unknown = Word.wrap((unknown[from] & ~blocked[from]) >> (x % 64))
+      if only_unknown != 0 { grid.unknown.set(to, only_unknown) }
     }
   }
 
@@ -122,7 +123,11 @@ pub fn Grid.set(edit self, x: Int, y: Int, floor: Floor) {
     @unknown.set(at, with_bit(@unknown.get(at), x % word_bits, floor == :unknown))
   }
 
-  if was_empty != (@closed[at] == 0) { @refresh_overview(x, y, 1, 1) }
+  // The overview only changes with a word's first closed cell, or the last in a pair of rows.
+  if was_empty and floor != :free { @overview.add_closed(x, y) }
+  if not was_empty and @closed[at - y % 2] | @closed[at - y % 2 + 1] == 0 {
+    @refresh_overview(x, y, 1, 1)
+  }
 }
 
 // Sets every cell of a rectangle whose lowest corner is (x, y).
@@ -188,11 +193,9 @@ fn Grid.closed_tile_at_edge(self, x: Int, y: Int) -> Rows {
 
   var words = [Word.max_value(); 3 * tile_height]
   (first, end) = (max(y, 0), min(y + tile_height, @height))
-  for strip in max(x.floor_div(word_bits), 0)..min(
-    x.floor_div(word_bits) + 3,
-    @width.ceil_div(word_bits),
-  ) {
-    start = (strip - x.floor_div(word_bits)) * tile_height - y
+  first_strip = x.floor_div(word_bits)
+  for strip in max(first_strip, 0)..min(first_strip + 3, @width.ceil_div(word_bits)) {
+    start = (strip - first_strip) * tile_height - y
     edit run = words[start + first..start + end]
     run.copy_from(@closed[strip * @height + first..strip * @height + end])
     write_bits(edit run, ~bits_between(0, @width - strip * word_bits), true)

@@ -32,29 +32,43 @@ pub fn Overview.refresh(
   strips: (Side, Side),
   rows: (Side, Side),
 ) {
-  for band in rows.0 / band_rows..=rows.1 / band_rows {
-    for strip in max(strips.0 - (narrow - 1), 0)..=strips.1 {
+  (first_band, last_band) = (rows.0 / band_rows, rows.1 / band_rows)
+  for strip in max(strips.0 - (narrow - 1), 0)..=strips.1 {
+    for band in first_band..=last_band {
       var low: u64 = 0, high: u64 = 0
-      for next in strip..strip + narrow {
-        low |= closed.load_le64(next * height + band * band_rows)
-        high |= closed.load_le64(next * height + band * band_rows + 8)
+      for next in 0..narrow {
+        low |= closed.load_le64((strip + next) * height + band * band_rows)
+        high |= closed.load_le64((strip + next) * height + band * band_rows + 8)
       }
 
       @bytes[2 * strip * @bands + band] = used_pairs(low) | (used_pairs(high) << 4)
     }
+  }
 
-    for strip in max(strips.0 - (wide - 1), 0)..=strips.1 {
-      at = 2 * strip * @bands + band
+  for strip in max(strips.0 - (wide - 1), 0)..=strips.1 {
+    for at in 2 * strip * @bands + first_band..=2 * strip * @bands + last_band {
       @bytes[at + @bands] = @bytes[at] | @bytes[at + 2 * narrow * @bands]
     }
   }
 }
 
+// Catches up with one cell's being closed, which takes no look at the map.
+pub fn Overview.add_closed(edit self, x: Side, y: Side) {
+  (strip, bit) = (x / word_bits, u8(1) << (y / 2 % 8))
+  for before in 0..min(wide, strip + 1) {
+    at = 2 * (strip - before) * @bands + y / band_rows
+    if before < narrow { @bytes[at] |= bit }
+    @bytes[at + @bands] |= bit
+  }
+}
+
 // A bit for each of the 4 pairs of rows, which is set if either has a cell.
 fn used_pairs(rows: u64) -> u8 {
-  var used: u8 = 0
-  for pair in 0..4 { used |= u8((rows >> (16 * pair)) & 0xffff != 0) << pair }
-  used
+  // Adding 255 to a pair's merged byte carries into bit 8 unless it's empty. The product then
+  // brings those four bits together at the top.
+  bytes: u64 = 0x00ff_00ff_00ff_00ff
+  carries = (((rows | (rows >> 8)) & bytes) + bytes) & ~bytes
+  u8((carries *% 0x0010_0020_0040_0080) >> 60)
 }
 
 // How to look up a box of one size. The windows are those that start at the strip of its left edge,

@@ -76,3 +76,23 @@ test "a map from bitmaps has an overview" {
   expect grid.overview.shows_free(Lookup(30, 30), 50, 5)
   expect not grid.overview.shows_free(Lookup(30, 30), 50, 11)
 }
+
+test "each pair of rows has its own bit" (rows: [u8; 8]) {
+  kept = each(0..16)
+  bytes = List.filled_by(8, row => if (kept >> (row / 2)) & 1 == 1 { rows[row] } else { 0 })
+  for pair in 0..4 {
+    expect ((used_pairs(bytes.load_le64(0)) >> pair) & 1 == 1)
+      == (bytes[2 * pair] | bytes[2 * pair + 1] != 0)
+  }
+}
+
+// The last row of a strip is stored next to the first row of the next one.
+test "a cell in the top row is seen, whatever is in the bottom row" {
+  var grid = Grid(80, each(15, 16, 17), :free)
+  top = grid.height - 1
+  grid.set(8, 0, :blocked)
+  grid.set(0, top, :blocked)
+  expect not grid.overview.shows_free(Lookup(1, 1), 0, top)
+  grid.set(8, 0, :free)
+  expect not grid.overview.shows_free(Lookup(1, 1), 0, top)
+}
