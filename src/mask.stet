@@ -12,10 +12,11 @@ type Distance = u32 where it <= 1 << 23
 type AlignmentSize = Int where 0 <= it < 1 << 48
 
 type BlockHeight = u8 where 1 <= it <= block_rows
+type BlockWidth = u8 where 1 <= it <= block_strips
 
-// Some rows of 4 neighboring strips, counted from the strip and the row of the mask's lowest
+// Some rows of up to 4 neighboring strips, counted from the strip and the row of the mask's lowest
 // corner. It starts and ends on a row that has a cell, so empty floor costs nothing.
-data Block { strip: Distance, row: Distance, height: BlockHeight }
+data Block { strip: Distance, row: Distance, width: BlockWidth, height: BlockHeight }
 
 // When the mask's left edge is at bit n of a word, its words start at `n * alignment_size`. They go
 // block by block, and strip by strip within a block. Spare words follow the last alignment, so that
@@ -33,12 +34,12 @@ pub fn Mask.new(canvas: Canvas) -> Mask {
   bounds = canvas.trimmed_bounds() else panic("an outline always touches a cell")
   strips = Strips(canvas, bounds)
   blocks = strips.blocks()
-  alignment_size = blocks.sum(block => block_strips * Int(block.height))
+  alignment_size = blocks.sum(block => Int(block.width) * Int(block.height))
   var words = List<Word>()
   words.reserve_exact(word_bits * alignment_size + block_rows)
   for shift in 0..word_bits {
     for block in blocks {
-      for strip in Int(block.strip)..Int(block.strip) + block_strips {
+      for strip in Int(block.strip)..Int(block.strip) + Int(block.width) {
         (before, own) = (strips.rows_of(strip - 1, block), strips.rows_of(strip, block))
         for row, word in own { words.push(shifted(word, before[row], shift)) }
       }
@@ -51,11 +52,11 @@ pub fn Mask.new(canvas: Canvas) -> Mask {
 }
 
 // A mask at its first alignment, untrimmed. There's an empty strip before it for bits to shift
-// from, and enough after it for them to shift into and to fill the last block.
+// from, and room after it for them to shift into.
 type Strips { count: Size, height: Size, words: List<Word> }
 
 fn Strips.new(canvas: Canvas, bounds: Bounds) -> Strips {
-  count = (bounds.width() + word_bits - 1).ceil_div(word_bits).round_up(block_strips)
+  count = (bounds.width() + word_bits - 1).ceil_div(word_bits)
   height = bounds.height()
   var words = List.filled((1 + count) * height, Word(0))
   for row in 0..height {
@@ -79,7 +80,8 @@ fn Strips.blocks(self) -> List<Block> {
   for strip in 0..@count by block_strips {
     // Of the strip before, only the lowest bit is never shifted into this one.
     var used = @words.chunk(strip, @height).map(word => word >> 1)
-    for own in 1..=block_strips {
+    width = min(block_strips, @count - strip)
+    for own in 1..=width {
       for row, word in @words.chunk(strip + own, @height) { used[row] |= word }
     }
 
@@ -88,7 +90,13 @@ fn Strips.blocks(self) -> List<Block> {
       row += empty_rows
       last = used[row..].first_items(block_rows).find_last_where(word => word != 0)
         else panic("the first row has a cell")
-      blocks.push(Block { strip: u32(strip), row: u32(row), height: u8(last + 1) })
+      blocks.push(Block {
+        strip: u32(strip),
+        row: u32(row),
+        width: u8(width),
+        height: u8(last + 1),
+      })
+
       row += last + 1
     }
   }
@@ -105,7 +113,7 @@ fn shifted(word: Word, before: Word, shift: Bit) -> Word {
 pub fn Mask.cells(self) -> List<Cell> {
   var cells = List<Cell>(), at = 0
   for block in @blocks {
-    for strip in Int(block.strip)..Int(block.strip) + block_strips {
+    for strip in Int(block.strip)..Int(block.strip) + Int(block.width) {
       (left, bottom) = (word_bits * strip - @shape.left, Int(block.row) - @shape.below)
       for row, word in @words[at..at + Int(block.height)] {
         for bit in 0..word_bits {
@@ -146,18 +154,25 @@ simd fn Mask.meets_nothing(self, grid: Grid, x: Int, y: Int) -> Bool {
   for block in @blocks {
     height = Int(block.height)
     corner = origin + Int(block.strip) * stride + Int(block.row)
-    floor = grid.closed[corner..corner + (block_strips - 1) * stride + block_rows]
-    words = @words[at..at + (block_strips - 1) * height + block_rows]
+
+    // The strips at 0, near, far and near + far are all of a block's, whatever its width, so a
+    // narrow block takes no branch.
+    (near, far) = ((Int(block.width) - 1) / 2, Int(block.width) / 2)
+    (floor_near, floor_far) = (near * stride, far * stride)
+    (words_near, words_far) = (near * height, far * height)
+    floor = grid.closed[corner..corner + floor_near + floor_far + block_rows]
+    words = @words[at..at + words_near + words_far + block_rows]
     var met = [Word(0); block_rows]
-    for strip in 0..block_strips {
-      for k in 0..block_rows {
-        met[k] |= floor[strip * stride + k] & words[strip * height + k]
-      }
+    for k in 0..block_rows {
+      met[k] = (floor[k] & words[k])
+        | (floor[floor_near + k] & words[words_near + k])
+        | (floor[floor_far + k] & words[words_far + k])
+        | (floor[floor_near + floor_far + k] & words[words_near + words_far + k])
     }
 
     // The rows past the block's height belong to other strips, of the mask or of the map.
     if masks.bitmask_x64(k => met[k] != 0).trailing_zeros() < height { return false }
-    at += block_strips * height
+    at += words_near + words_far + height
   }
 
   true
