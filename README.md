@@ -50,34 +50,50 @@ demo/main.stet draws that turn in the terminal: `stet build demo/main.stet -o tm
 - A mask has every cell that's touched, even along a border or at a corner. It may also have one
   that's missed by less than 1/50 of a cell. For a safety margin, enlarge the outlines.
 - `first_block` follows a move in steps in which no point of the robot travels more than half a cell.
-- A move may go 2,048 cells from its origin, unless you raise `max_reach`. The largest turn that
-  this allows takes about 6 seconds and 500 MB to prepare.
+- A move may go 2,048 cells from its origin, unless you raise `max_reach`. A full turn at that
+  reach takes about 2 seconds and 110 MB to prepare.
 
 ## Speed
 
-A mask is trimmed and cut into tiles of 32 rows of 16-bit words, at each of the 16 alignments, so a
-test is one vector AND for each tile. bench/main.stet tests 80 moves of about 1,400 cells on a map of
-4,000 by 2,000, and they take 37 ms to prepare. On one core of an AMD EPYC, with a third of the
-placements clear:
+A mask is trimmed and prepared at each of a byte's 8 alignments, and is tested 32 by 64 cells at a
+time with vector ANDs. Most placements are settled sooner: a closed cell around the origin or under
+one of the mask's outermost cells blocks the move, and an empty bounding box clears it. For that, a
+map keeps a coarse overview of itself.
+
+bench/planner/main.stet is a lattice planner on a map of 4,000 by 2,000. It prepares 960 moves in
+80 ms, then tests 50 million placements and asks for 2.7 million first blocks in 1.4 s, and uses
+5.1 MB in all. bench/main.stet tests 80 moves of about 1,400 cells, with a third of the placements
+clear. All of these times are from one core of a shared 2.1 GHz Xeon with AVX-512.
 
 | Placements | `is_clear` | `first_block` | A cell at a time |
 |-|-:|-:|-:|
-| Row by row | 12 ns | 39 ns | 1,300 ns |
-| In a search | 25 ns | 58 ns | 1,200 ns |
-| Scattered | 47 ns | 94 ns | 1,500 ns |
+| Row by row | 11 ns | 35 ns | 2,700 ns |
+| In a search | 16 ns | 55 ns | 2,300 ns |
+| Scattered | 31 ns | 104 ns | 2,300 ns |
+
+- To change many cells, use `fill` or `from_bitmaps`. `set` has to keep the overview up to date, and
+  takes 8 to 80 ns a cell. `set` and `fill` may allocate, to record which cells are unknown.
+- The package starts no threads. `prepare` and the queries are pure, so you can run them in parallel.
+- package.counts has the planner's branch counts, which are worth about 3%. After changing the hot
+  code, take them again:
+  `stet build bench/planner/main.stet --profile --for-package -o tmp/planner -- tmp/planner`.
 
 ## What's proved, and what's tested
 
-**Proved:** A new map has the floor that you asked for in every cell. Setting a cell changes that
-cell and no other. Reading a cell beyond the edge gives `:blocked`. `is_clear` and `first_block`
-never allocate, and `first_block` returns none exactly when `is_clear` is true.
+**Proved:** A new map has the floor that you asked for in every cell. Setting a cell changes what
+`get` says of that cell and of no other. Reading a cell beyond the edge gives `:blocked`.
+`is_clear` and `first_block` never allocate, and `first_block` returns none exactly when `is_clear`
+is true.
 
 **Only tested:** everything about the masks themselves, and loading or filling a map.
 - That a mask has every touched cell and no distant one, and that the last clear pose is safe. Random
   outlines and moves are compared with separate, slow geometry in src/plain.tests, and there are
   cases that graze a cell for only an instant.
 - That `is_clear` and the cell from `first_block` agree with looking at one cell at a time, at every
-  alignment and at the map's edges.
+  alignment and at the map's edges. That includes the shortcuts, and that `set`, `fill` and
+  `from_bitmaps` keep the overview true.
+- That the vector drawing gives the same cells and steps as drawing one edge and one step at a time.
 
 **Checked at run time:** indexes and arithmetic that the compiler couldn't prove safe. `set` and
-`fill` panic if they're given a cell that's off the map.
+`fill` panic if they're given a cell that's off the map, and `first_block` does if it finds no cell
+in the way of a blocked move.
