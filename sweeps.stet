@@ -59,6 +59,14 @@ pub fn prepare(
   cell_size: F64,
   max_reach: Reach = 2048,
 ) -> List<Sweep> fails Refusal {
+  claim if succeeds { result.size == moves.size }
+  claim if succeeds {
+    every index, sweep in result { identical(sweep.move, moves[index]) }
+  }
+
+  claim if outlines.is_empty() or moves.any(move => not move.is_finite()) { fails }
+  claim if not (cell_size.is_finite() and cell_size > 0.0) { fails }
+
   if outlines.is_empty() { fail :no_outlines }
   if not (cell_size.is_finite() and cell_size > 0.0) { fail :bad_cell_size }
 
@@ -66,6 +74,8 @@ pub fn prepare(
   var sweeps = List<Sweep>()
   sweeps.reserve_exact(moves.size)
   for index, move in moves {
+    invariant sweeps.size == index
+
     if not move.is_finite() { fail :not_finite(index) }
     drawn = drawing.draw(body, move, max_reach) catch steps.OutOfReach(_) {
       fail :out_of_reach(index)
