@@ -37,6 +37,8 @@ pub type Grid {
 }
   where closed.size == (width.ceil_div(word_bits) + block_strips) * height + block_rows
     and unknown.size == closed.size
+    and overview.width == width
+    and overview.height == height
 
 // A bitmap didn't have the number of words that the map's size calls for.
 pub data WrongSize { expected: Int, found: Int }
@@ -92,7 +94,7 @@ pub fn Grid.from_bitmaps(width: Side, height: Side, blocked: [u64], unknown: [u6
 fn Grid.refresh_overview(edit self, x: Side, y: Side, width: Side, height: Side) {
   if width == 0 or height == 0 { return }
   strips = (x / word_bits, (x + width - 1) / word_bits)
-  @overview.refresh(@closed, @height, strips, (y, y + height - 1))
+  @overview.refresh(@closed, strips, (y, y + height - 1))
 }
 
 pub fn Grid.has(self, x: Int, y: Int) -> Bool { 0 <= x < @width and 0 <= y < @height }

@@ -27,7 +27,7 @@ pub type Mask {
   alignment_size: AlignmentSize,
   words: List<Word>,
   blocks: List<Block>,
-}
+} where Int(box.second) <= shape.left + shape.right
 
 // The mask of the cells that were drawn on a canvas.
 pub fn Mask.new(canvas: Canvas) -> Mask {

@@ -1,0 +1,20 @@
+#!/bin/sh
+# Tries README.md's example as a user would, in a new program that adds this package. It has to
+# check with no warning, and print what its comments say.
+set -eu
+package=$PWD
+program=$(mktemp -d)
+trap 'rm -rf "$program"' EXIT
+cd "$program"
+
+stet new . tool empty
+stet add "$package" robots/sweeps
+sed -n '/^```stet$/,/^```$/{/^```/!p}' "$package/README.md" > src/main.stet
+
+stet check -v > checked 2>&1 || { cat checked; exit 1; }
+if grep warning checked; then exit 1; fi
+
+sed -n 's|.*Console.print.*  // ||p' src/main.stet > expected
+test -s expected
+stet run src/main.stet > printed
+diff expected printed
