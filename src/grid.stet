@@ -5,6 +5,7 @@
 // covers lie in a few long runs.
 
 import ./overview { Overview }
+import ./runs { slot }
 import ./sparse { SparseWords }
 
 pub type Floor = free | blocked | unknown
@@ -54,6 +55,10 @@ pub fn Grid.new(width: Side, height: Side, floor: Floor = :unknown) -> Grid {
     every y in 0..height { result.get(x, y) == floor }
   }
 
+  claim every at in 0..result.unknown.size {
+    result.unknown.get(at) == all_bits_if(floor == :unknown)
+  }
+
   size = (width.ceil_div(word_bits) + block_strips) * height + block_rows
   Grid {
     width,
@@ -72,18 +77,40 @@ fn all_bits_if(condition: Bool) -> Word {
 // and has a u64's lowest x in its lowest bit. A cell that's in both is blocked.
 pub fn Grid.from_bitmaps(width: Side, height: Side, blocked: [u64], unknown: [u64]) -> Grid
     fails WrongSize {
+  spec size = width.ceil_div(64) * height
+  claim succeeds == (blocked.size == size and unknown.size == size)
+  claim if succeeds { result.width == width and result.height == height }
+  claim if succeeds {
+    every x in 0..width {
+      every y in 0..height { result.get(x, y) == floor_in(blocked, unknown, width, x, y) }
+    }
+  }
+
   row_size = width.ceil_div(64)
   for found in [blocked.size, unknown.size] {
     if found != row_size * height { fail WrongSize { expected: row_size * height, found } }
   }
 
   var grid = Grid.new(width, height, :free)
-  for x in 0..width by word_bits {
+  for strip in 0..width.ceil_div(word_bits) {
+    invariant is_loaded(grid.closed, grid.unknown, blocked, unknown, width, height, strip * height)
+
     for y in 0..height {
-      (from, to) = (y * row_size + x / 64, x / word_bits * height + y)
-      grid.closed[to] = Word.wrap((blocked[from] | unknown[from]) >> (x % 64))
-      only_unknown = Word.wrap((unknown[from] & ~blocked[from]) >> (x % 64))
+      invariant is_loaded(
+        grid.closed,
+        grid.unknown,
+        blocked,
+        unknown,
+        width,
+        height,
+        strip * height + y,
+      )
+
+      (from, to, shift) = (y * row_size + strip / 8, strip * height + y, strip % 8 * word_bits)
+      grid.closed[to] = word_at(blocked[from] | unknown[from], shift)
+      only_unknown = word_at(unknown[from] & ~blocked[from], shift)
       if only_unknown != 0 { grid.unknown.set(to, only_unknown) }
+      prove slot(strip, y, height) == to
     }
   }
 
@@ -91,7 +118,51 @@ pub fn Grid.from_bitmaps(width: Side, height: Side, blocked: [u64], unknown: [u6
   grid
 }
 
+inline fn word_at(bits: u64, shift: Int) -> Word {
+  require 0 <= shift <= 64 - word_bits
+  claim every k in 0..word_bits { has_bit(result, k) == has_bit(bits, shift + k) }
+
+  Word.wrap(bits >> shift)
+}
+
+// The first `done` words have been copied from the bitmaps, and the others are as in a free map.
+spec fn is_loaded(
+  closed: [Word],
+  unknowns: SparseWords,
+  blocked: [u64],
+  unknown: [u64],
+  width: Int,
+  height: Int,
+  done: Int,
+) -> Bool {
+  closed.size == unknowns.size
+    and 0 <= done <= closed.size
+    and (every at in done..closed.size { unknowns.get(at) == 0 })
+    and every x in 0..width {
+      every y in 0..height {
+        at = slot(x / word_bits, y, height)
+        if 0 <= at < done {
+          floor_of(closed[at], unknowns.get(at), x % word_bits)
+            == floor_in(blocked, unknown, width, x, y)
+        }
+      }
+    }
+}
+
+spec fn floor_of(closed: Word, unknown: Word, bit: Int) -> Floor {
+  if not has_bit(closed, bit) { :free } else if has_bit(unknown, bit) { :unknown } else { :blocked }
+}
+
+// What a pair of bitmaps says of a cell.
+pub spec fn floor_in(blocked: [u64], unknown: [u64], width: Int, x: Int, y: Int) -> Floor {
+  at = y * width.ceil_div(64) + x / 64
+  if has_bit(blocked.get(at) else 0, x % 64) { return :blocked }
+  if has_bit(unknown.get(at) else 0, x % 64) { :unknown } else { :free }
+}
+
 fn Grid.refresh_overview(edit self, x: Side, y: Side, width: Side, height: Side) {
+  claim @closed == old @closed and identical(@unknown, old @unknown)
+
   if width == 0 or height == 0 { return }
   strips = (x / word_bits, (x + width - 1) / word_bits)
   @overview.refresh(@closed, strips, (y, y + height - 1))
@@ -102,11 +173,15 @@ pub fn Grid.has(self, x: Int, y: Int) -> Bool { 0 <= x < @width and 0 <= y < @he
 // Anything beyond the map's edge is blocked.
 pub fn Grid.get(self, x: Int, y: Int) -> Floor {
   claim if x < 0 or y < 0 or x >= @width or y >= @height { result == :blocked }
+  claim if @has(x, y) {
+    at = slot(x / word_bits, y, @height)
+    result == floor_of(@closed[at], @unknown.get(at), x % word_bits)
+  }
 
   if not @has(x, y) { return :blocked }
   at = x / word_bits * @height + y
-  if not has_bit(@closed[at], x % word_bits) { return :free }
-  if has_bit(@unknown.get(at), x % word_bits) { :unknown } else { :blocked }
+  if not has_cell(@closed[at], x % word_bits) { return :free }
+  if has_cell(@unknown.get(at), x % word_bits) { :unknown } else { :blocked }
 }
 
 pub fn Grid.set(edit self, x: Int, y: Int, floor: Floor) {
@@ -135,30 +210,87 @@ pub fn Grid.set(edit self, x: Int, y: Int, floor: Floor) {
 // Sets every cell of a rectangle whose lowest corner is (x, y).
 pub fn Grid.fill(edit self, x: Int, y: Int, width: Side, height: Side, floor: Floor) {
   require 0 <= x <= @width - width, 0 <= y <= @height - height
+  claim every cell_x: Int {
+    every cell_y: Int {
+      is_inside = x <= cell_x < x + width and y <= cell_y < y + height
+      @get(cell_x, cell_y) == if is_inside { floor } else { (old self).get(cell_x, cell_y) }
+    }
+  }
 
   for strip in x / word_bits..(x + width).ceil_div(word_bits) {
+    invariant every cell_x in 0..@width {
+      every cell_y in 0..@height {
+        is_done =
+          x <= cell_x < x + width and y <= cell_y < y + height and cell_x / word_bits < strip
+        at = slot(cell_x / word_bits, cell_y, @height)
+        floor_of(@closed[at], @unknown.get(at), cell_x % word_bits)
+          == if is_done { floor } else { (old self).get(cell_x, cell_y) }
+      }
+    }
+
     columns = bits_between(x - strip * word_bits, x + width - strip * word_bits)
     at = strip * @height + y
-    write_bits(edit @closed[at..at + height], columns, floor != :free)
-    if floor == :free { continue }
-    for row in at..at + height {
-      @unknown.set(row, with_bits(@unknown.get(row), columns, floor == :unknown))
-    }
+    prove at == slot(strip, y, @height)
+    fill_run(edit @closed, edit @unknown, at, at + height, columns, floor)
   }
 
   @refresh_overview(x, y, width, height)
 }
 
+// Sets some columns of the words from `start` up to `end`.
+inline fn fill_run(
+  edit closed: [Word],
+  edit unknown: SparseWords,
+  start: Int,
+  end: Int,
+  columns: Word,
+  floor: Floor,
+) {
+  require 0 <= start <= end <= closed.size, unknown.size == closed.size
+  claim unknown.size == old unknown.size
+  claim every at in 0..closed.size {
+    every k in 0..word_bits {
+      floor_of(closed[at], unknown.get(at), k)
+        == if start <= at < end and has_bit(columns, k) {
+          floor
+        } else {
+          floor_of((old closed)[at], (old unknown).get(at), k)
+        }
+    }
+  }
+
+  write_bits(edit closed[start..end], columns, floor != :free)
+  if floor == :free { return }
+  for row in start..end {
+    invariant unknown.size == closed.size
+    invariant every at in 0..closed.size {
+      before = (old unknown).get(at)
+      unknown.get(at)
+        == if start <= at < row { with_bits(before, columns, floor == :unknown) } else { before }
+    }
+
+    unknown.set(row, with_bits(unknown.get(row), columns, floor == :unknown))
+  }
+}
+
 // The bits of a word from `start` up to `end`, either of which may lie outside it.
 fn bits_between(start: Int, end: Int) -> Word {
+  claim every k in 0..word_bits { has_bit(result, k) == (start <= k < end) }
+
   Word((1 << end.clamp(0, word_bits)) - 1) & ~Word((1 << start.clamp(0, word_bits)) - 1)
 }
 
 fn write_bits(edit words: [Word], bits: Word, is_set: Bool) {
+  claim every at, word in words { word == with_bits((old words)[at], bits, is_set) }
+
   for edit word in words { word = with_bits(word, bits, is_set) }
 }
 
 fn with_bits(word: Word, bits: Word, is_set: Bool) -> Word {
+  claim every k in 0..word_bits {
+    has_bit(result, k) == if has_bit(bits, k) { is_set } else { has_bit(word, k) }
+  }
+
   (word & ~bits) | (bits & all_bits_if(is_set))
 }
 
@@ -222,11 +354,15 @@ inline fn straddling(low: [Word], middle: [Word], high: [Word], shift: Bit) -> R
 // A bit's position in a word.
 pub type Bit = Int where 0 <= it < word_bits
 
-pub fn has_bit(word: Word, bit: Bit) -> Bool { (word >> bit) & 1 == 1 }
+pub fn has_cell(word: Word, bit: Bit) -> Bool {
+  claim result == has_bit(word, bit)
+
+  (word >> bit) & 1 == 1
+}
 
 fn with_bit(word: Word, bit: Bit, is_set: Bool) -> Word {
   claim every k in 0..word_bits {
-    has_bit(result, k) == if k == bit { is_set } else { has_bit(word, k) }
+    has_cell(result, k) == if k == bit { is_set } else { has_cell(word, k) }
   }
 
   if is_set { word | (Word(1) << bit) } else { word & ~(Word(1) << bit) }

@@ -3,7 +3,7 @@
 
 import masks
 import ./canvas { Bounds, Canvas, Cell, untouched }
-import ./grid { Bit, Grid, Side, Word, block_rows, block_strips, has_bit, word_bits }
+import ./grid { Bit, Grid, Side, Word, block_rows, block_strips, has_cell, word_bits }
 import ./overview { Lookup }
 import ./shape { Shape }
 
@@ -117,7 +117,7 @@ pub fn Mask.cells(self) -> List<Cell> {
       (left, bottom) = (word_bits * strip - @shape.left, Int(block.row) - @shape.below)
       for row, word in @words[at..at + Int(block.height)] {
         for bit in 0..word_bits {
-          if has_bit(word, bit) { cells.push(Cell { x: left + bit, y: bottom + row }) }
+          if has_cell(word, bit) { cells.push(Cell { x: left + bit, y: bottom + row }) }
         }
       }
 

@@ -1,0 +1,25 @@
+// For proofs about a table that's kept in one list, as runs of the same length.
+
+// Where item `at` of a run is.
+pub spec fn slot(run: Int, at: Int, length: Int) -> Int {
+  opaque
+
+  claim if run >= 0 and length >= 0 { result >= at }
+
+  run * length + at
+}
+
+// This lets the prover compare two slots without multiplying.
+pub proof fn runs_are_in_order(a: Int, i: Int, b: Int, j: Int, length: Int) {
+  require a <= b, length >= 0
+
+  about slot(a, i, length), slot(b, j, length)
+  claim if a == b {
+    slot(a, i, length) - i == slot(b, j, length) - j
+  } else {
+    slot(a, i, length) - i + length <= slot(b, j, length) - j
+  }
+
+  unfold slot(a, i, length)
+  unfold slot(b, j, length)
+}
