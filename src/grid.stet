@@ -4,7 +4,7 @@
 // mask is much taller than it is wide when it's counted in words, so this way the words that it
 // covers lie in a few long runs.
 
-import ./overview { Overview }
+import ./overview { Overview, is_used }
 import ./runs { slot }
 import ./sparse { SparseWords }
 
@@ -40,6 +40,12 @@ pub type Grid {
     and unknown.size == closed.size
     and overview.width == width
     and overview.height == height
+  // One stale bit in the overview would call a blocked move clear.
+  claim every strip in 0..@width.ceil_div(word_bits) {
+    every y in 0..@height {
+      if is_used(@closed, @height, strip, y) { @overview.marks(strip, y) }
+    }
+  }
 
 // A bitmap didn't have the number of words that the map's size calls for.
 pub data WrongSize { expected: Int, found: Int }
@@ -114,7 +120,7 @@ pub fn Grid.from_bitmaps(width: Side, height: Side, blocked: [u64], unknown: [u6
     }
   }
 
-  grid.refresh_overview(0, 0, width, height)
+  grid.overview.refresh(grid.closed, 0, 0, width, height)
   grid
 }
 
@@ -160,14 +166,6 @@ pub spec fn floor_in(blocked: [u64], unknown: [u64], width: Int, x: Int, y: Int)
   if has_bit(unknown.get(at) else 0, x % 64) { :unknown } else { :free }
 }
 
-fn Grid.refresh_overview(edit self, x: Side, y: Side, width: Side, height: Side) {
-  claim @closed == old @closed and identical(@unknown, old @unknown)
-
-  if width == 0 or height == 0 { return }
-  strips = (x / word_bits, (x + width - 1) / word_bits)
-  @overview.refresh(@closed, strips, (y, y + height - 1))
-}
-
 pub fn Grid.has(self, x: Int, y: Int) -> Bool { 0 <= x < @width and 0 <= y < @height }
 
 // Anything beyond the map's edge is blocked.
@@ -194,6 +192,7 @@ pub fn Grid.set(edit self, x: Int, y: Int, floor: Floor) {
   }
 
   at = x / word_bits * @height + y
+  prove at == slot(x / word_bits, y, @height)
   was_empty = @closed[at] == 0
   @closed[at] = with_bit(@closed[at], x % word_bits, floor != :free)
   if floor != :free {
@@ -203,7 +202,7 @@ pub fn Grid.set(edit self, x: Int, y: Int, floor: Floor) {
   // The overview only changes with a word's first closed cell, or the last in a pair of rows.
   if was_empty and floor != :free { @overview.add_closed(x, y) }
   if not was_empty and @closed[at - y % 2] | @closed[at - y % 2 + 1] == 0 {
-    @refresh_overview(x, y, 1, 1)
+    @overview.refresh(@closed, x, y, 1, 1)
   }
 }
 
@@ -228,13 +227,21 @@ pub fn Grid.fill(edit self, x: Int, y: Int, width: Side, height: Side, floor: Fl
       }
     }
 
+    invariant every other in 0..@width.ceil_div(word_bits) {
+      every row in 0..@height {
+        is_done = width > 0 and x / word_bits <= other < strip and y <= row < y + height
+        is_done
+          or is_used(@closed, @height, other, row) == is_used(old @closed, @height, other, row)
+      }
+    }
+
     columns = bits_between(x - strip * word_bits, x + width - strip * word_bits)
     at = strip * @height + y
     prove at == slot(strip, y, @height)
     fill_run(edit @closed, edit @unknown, at, at + height, columns, floor)
   }
 
-  @refresh_overview(x, y, width, height)
+  @overview.refresh(@closed, x, y, width, height)
 }
 
 // Sets some columns of the words from `start` up to `end`.
@@ -248,6 +255,10 @@ inline fn fill_run(
 ) {
   require 0 <= start <= end <= closed.size, unknown.size == closed.size
   claim unknown.size == old unknown.size
+  claim every at, word in closed {
+    (start <= at < end and columns != 0) or word == (old closed)[at]
+  }
+
   claim every at in 0..closed.size {
     every k in 0..word_bits {
       floor_of(closed[at], unknown.get(at), k)

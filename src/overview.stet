@@ -5,7 +5,10 @@
 // The bit is set if any cell in the window is closed. It may also be set for a window that runs off
 // the map, which only means that the masks have to settle it.
 
+part proofs/overview
+
 import ./grid { Side, Word, word_bits }
+import ./runs { item_at, slot }
 
 const narrow = 3
 const wide = 6
@@ -27,6 +30,11 @@ pub type Overview {
 // The overview of a map whose cells are all alike.
 pub fn Overview.new(width: Side, height: Side, is_closed: Bool) -> Overview {
   claim result.width == width and result.height == height
+  claim if is_closed {
+    every strip in 0..width.ceil_div(word_bits) {
+      every y in 0..height { result.marks(strip, y) }
+    }
+  }
 
   bands = height.ceil_div(band_rows)
   size = 2 * (width.ceil_div(word_bits) + narrow) * bands + 8
@@ -38,33 +46,156 @@ pub fn Overview.new(width: Side, height: Side, is_closed: Bool) -> Overview {
   }
 }
 
-// Catches up with a change to some of the map's strips and rows, including the last of each.
-pub fn Overview.refresh(edit self, closed: [Word], strips: (Side, Side), rows: (Side, Side)) {
-  (first_band, last_band) = (rows.0 / band_rows, rows.1 / band_rows)
-  for strip in max(strips.0 - (narrow - 1), 0)..=strips.1 {
-    for band in first_band..=last_band {
-      var low: u64 = 0, high: u64 = 0
-      for next in 0..narrow {
-        low |= closed.load_le64((strip + next) * @height + band * band_rows)
-        high |= closed.load_le64((strip + next) * @height + band * band_rows + 8)
-      }
+// Whether a window's bit is set for row y. A strip's narrow windows are column `2 * strip`.
+spec fn is_set(bytes: [u8], bands: Int, column: Int, y: Int) -> Bool {
+  has_bit(item_at(bytes, column, y / band_rows, bands), y / 2 % 8)
+}
 
-      @bytes[2 * strip * @bands + band] = used_pairs(low) | (used_pairs(high) << 4)
+// Whether every window that has this word of the map says that it may be closed.
+pub spec fn Overview.marks(self, strip: Int, y: Int) -> Bool {
+  (every first in max(strip + 1 - narrow, 0)..strip + 1 { is_set(@bytes, @bands, 2 * first, y) })
+    and every first in max(strip + 1 - wide, 0)..strip + 1 {
+      is_set(@bytes, @bands, 2 * first + 1, y)
+    }
+}
+
+// Whether a word of the map has a closed cell.
+pub spec fn is_used(closed: [Word], height: Int, strip: Int, y: Int) -> Bool {
+  item_at(closed, strip, y, height) != 0
+}
+
+// Catches up with a change to a rectangle of the map, whose lowest corner is (x, y).
+pub fn Overview.refresh(edit self, closed: [Word], x: Side, y: Side, width: Side, height: Side) {
+  require x + width <= @width, y + height <= @height
+  claim every strip in 0..@width.ceil_div(word_bits) {
+    every row in 0..@height {
+      has_changed = width > 0
+        and x / word_bits <= strip <= (x + width - 1) / word_bits
+        and y <= row < y + height
+      if is_used(closed, @height, strip, row) and (has_changed or (old self).marks(strip, row)) {
+        @marks(strip, row)
+      }
     }
   }
 
-  for strip in max(strips.0 - (wide - 1), 0)..=strips.1 {
-    for at in 2 * strip * @bands + first_band..=2 * strip * @bands + last_band {
-      @bytes[at + @bands] = @bytes[at] | @bytes[at + 2 * narrow * @bands]
+  if width == 0 or height == 0 { return }
+  strips = Span { first: x / word_bits, last: (x + width - 1) / word_bits }
+  bands = Span { first: y / band_rows, last: (y + height - 1) / band_rows }
+  @refresh_narrow(closed, Span { ..strips, first: max(strips.first - (narrow - 1), 0) }, bands)
+  spec halves = @bytes
+  prove every strip in 0..@width.ceil_div(word_bits) {
+    every row in 0..@height {
+      has_changed = strips.has(strip) and bands.has(row / band_rows)
+      if is_used(closed, @height, strip, row) and (has_changed or (old self).marks(strip, row)) {
+        every first in max(strip + 1 - narrow, 0)..strip + 1 {
+          is_set(halves, @bands, 2 * first, row)
+        }
+      }
+    }
+  }
+
+  @refresh_wide(Span { ..strips, first: max(strips.first - (wide - 1), 0) }, bands)
+}
+
+// Some strips or some bands, including both ends.
+data Span { first: Side, last: Side }
+
+inline fn Overview.refresh_narrow(edit self, closed: [Word], strips: Span, bands: Span) {
+  require strips.first <= strips.last < @width.ceil_div(word_bits),
+    bands.first <= bands.last < @bands
+  claim @has_narrow(old @bytes, closed, strips, bands, strips.last + 1, bands.first)
+
+  for strip in strips.first..strips.last + 1 {
+    invariant @has_narrow(old @bytes, closed, strips, bands, strip, bands.first)
+
+    for band in bands.first..bands.last + 1 {
+      invariant @has_narrow(old @bytes, closed, strips, bands, strip, band)
+
+      at = 2 * strip * @bands + band
+      prove at == slot(2 * strip, band, @bands)
+      @bytes[at] = narrow_windows(closed, @height, strip, band)
     }
   }
 }
 
+inline fn Overview.refresh_wide(edit self, strips: Span, bands: Span) {
+  require strips.first <= strips.last < @width.ceil_div(word_bits),
+    bands.first <= bands.last < @bands
+  claim @has_wide(old @bytes, strips, bands, strips.last + 1, bands.first)
+
+  for strip in strips.first..strips.last + 1 {
+    invariant @has_wide(old @bytes, strips, bands, strip, bands.first)
+
+    for band in bands.first..bands.last + 1 {
+      invariant @has_wide(old @bytes, strips, bands, strip, band)
+
+      at = 2 * strip * @bands + band
+      (to, second) = (at + @bands, at + 2 * narrow * @bands)
+      prove at == slot(2 * strip, band, @bands)
+      prove to == slot(2 * strip + 1, band, @bands)
+      prove second == slot(2 * (strip + narrow), band, @bands)
+      prove @bytes[at] == (old @bytes)[at] and @bytes[second] == (old @bytes)[second]
+      @bytes[to] = @bytes[at] | @bytes[second]
+    }
+  }
+}
+
+// A band's narrow windows that start at a strip.
+inline fn narrow_windows(closed: [Word], height: Side, strip: Side, band: Side) -> u8 {
+  claim every y in band * band_rows..(band + 1) * band_rows {
+    if has_used(closed, height, strip, y) { has_bit(result, y / 2 % 8) }
+  }
+
+  var low: u64 = 0, high: u64 = 0
+  for next in 0..narrow {
+    invariant every done in strip..strip + next {
+      every k in 0..8 {
+        (if is_used(closed, height, done, band * band_rows + k) { byte_of(low, k) != 0 })
+          and (if is_used(closed, height, done, band * band_rows + 8 + k) { byte_of(high, k) != 0 })
+      }
+    }
+
+    at = (strip + next) * height + band * band_rows
+    prove slot(strip + next, band * band_rows, height) == at
+    low = merged(low, closed, at)
+    high = merged(high, closed, at + 8)
+  }
+
+  used_pairs(low) | (used_pairs(high) << 4)
+}
+
+inline fn merged(rows: u64, closed: [Word], at: Int) -> u64 {
+  claim every k in 0..8 { byte_of(result, k) == byte_of(rows, k) | closed[at + k] }
+
+  rows | closed.load_le64(at)
+}
+
 // Catches up with one cell's being closed, which takes no look at the map.
 pub fn Overview.add_closed(edit self, x: Side, y: Side) {
+  require x < @width, y < @height
+  claim @marks(x / word_bits, y)
+  claim every strip in 0..@width.ceil_div(word_bits) {
+    every row in 0..@height {
+      if (old self).marks(strip, row) { @marks(strip, row) }
+    }
+  }
+
   (strip, bit) = (x / word_bits, u8(1) << (y / 2 % 8))
   for before in 0..min(wide, strip + 1) {
+    invariant every at, byte in @bytes {
+      every k in 0..8 {
+        if has_bit((old @bytes)[at], k) { has_bit(byte, k) }
+      }
+    }
+
+    invariant every first in strip + 1 - before..strip + 1 {
+      is_set(@bytes, @bands, 2 * first + 1, y)
+        and (strip - first >= narrow or is_set(@bytes, @bands, 2 * first, y))
+    }
+
     at = 2 * (strip - before) * @bands + y / band_rows
+    prove slot(2 * (strip - before), y / band_rows, @bands) == at
+    prove slot(2 * (strip - before) + 1, y / band_rows, @bands) == at + @bands
     if before < narrow { @bytes[at] |= bit }
     @bytes[at + @bands] |= bit
   }
@@ -72,6 +203,11 @@ pub fn Overview.add_closed(edit self, x: Side, y: Side) {
 
 // A bit for each of the 4 pairs of rows, which is set if either has a cell.
 fn used_pairs(rows: u64) -> u8 {
+  claim result < 16
+  claim every k in 0..8 {
+    if byte_of(rows, k) != 0 { has_bit(result, k / 2) }
+  }
+
   // Adding 255 to a pair's merged byte carries into bit 8 unless it's empty. The product then
   // brings those four bits together at the top.
   bytes: u64 = 0x00ff_00ff_00ff_00ff

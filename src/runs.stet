@@ -9,6 +9,12 @@ pub spec fn slot(run: Int, at: Int, length: Int) -> Int {
   run * length + at
 }
 
+// The byte in a slot, or 0 if the list has no such slot.
+pub spec fn item_at(bytes: [u8], run: Int, at: Int, length: Int) -> u8 {
+  index = slot(run, at, length)
+  if 0 <= index < bytes.size { bytes[index] } else { 0 }
+}
+
 // This lets the prover compare two slots without multiplying.
 pub proof fn runs_are_in_order(a: Int, i: Int, b: Int, j: Int, length: Int) {
   require a <= b, length >= 0
