@@ -7,8 +7,8 @@
 
 part proofs/overview
 
-import ./grid { Side, Word, word_bits }
-import ./runs { item_at, slot }
+import ./grid { Bit, Side, Word, word_bits }
+import ./runs { item_at, loaded_word_has_bits, slot }
 
 const narrow = 3
 const wide = 6
@@ -217,7 +217,15 @@ fn used_pairs(rows: u64) -> u8 {
 
 // How to look up a box of one size. The windows are those that start at the strip of its left edge,
 // and at the strip of the cell that's `second` further on.
-pub type Lookup { rows: u64, is_wide: Bool, pub readonly second: u8 }
+pub type Lookup {
+  rows: u64,
+  is_wide: Bool,
+  pub readonly second: u8,
+  pub readonly width: ProofOnly<Int>,
+  pub readonly height: ProofOnly<Int>,
+}
+  claim @rows == too_large
+    or covers(@rows, if @is_wide { wide } else { narrow }, @second, @width, @height)
 
 // A u64 has at least 57 windows left after it's shifted, and this bit is never one of those.
 const too_large = u64(1) << 63
@@ -225,11 +233,18 @@ const too_large = u64(1) << 63
 pub fn Lookup.new(width: Int, height: Int) -> Lookup {
   require width > 0, height > 0
   claim result.second < width
+  claim result.width == width and result.height == height
 
   // These are the most that the box can cover, wherever it starts.
   (strips, pairs) = ((width + word_bits - 1).ceil_div(word_bits), height / 2 + 1)
   if strips > 2 * wide or pairs > 57 {
-    return Lookup { rows: too_large, is_wide: false, second: 0 }
+    return Lookup {
+      rows: too_large,
+      is_wide: false,
+      second: 0,
+      width: proof_only(width),
+      height: proof_only(height),
+    }
   }
 
   window = if strips > 2 * narrow { wide } else { narrow }
@@ -237,6 +252,8 @@ pub fn Lookup.new(width: Int, height: Int) -> Lookup {
     rows: (u64(1) << pairs) - 1,
     is_wide: window == wide,
     second: u8(max(width - 1 - (window - 1) * word_bits, 0)),
+    width: proof_only(width),
+    height: proof_only(height),
   }
 }
 
@@ -244,14 +261,37 @@ pub fn Lookup.new(width: Int, height: Int) -> Lookup {
 // closed cell, and always is for one that's too large to look up.
 pub inline fn Overview.shows_free(self, box: Lookup, left: Side, bottom: Side) -> Bool {
   require left + Int(box.second) < @width, bottom < @height
+  claim if result {
+    every strip in left / word_bits..(left + box.width - 1) / word_bits + 1 {
+      every y in bottom..bottom + box.height { not @marks(strip, y) }
+    }
+  }
 
   windows = @windows(box, u32(left), bottom) | @windows(box, u32(left + Int(box.second)), bottom)
-  ((windows >> (bottom / 2 % 8)) | too_large) & box.rows == 0
+  are_unset(windows, bottom / 2 % 8, box.rows)
+}
+
+// Whether none of these rows' windows is set, counting from window `first`.
+inline fn are_unset(windows: u64, first: Bit, rows: u64) -> Bool {
+  claim if result { rows != too_large }
+  claim if result {
+    every k in first..64 { not (has_bit(rows, k - first) and has_bit(windows, k)) }
+  }
+
+  ((windows >> first) | too_large) & rows == 0
 }
 
 // The windows that start at the strip of cell (x, y), from that cell's band up.
 inline fn Overview.windows(self, box: Lookup, x: u32, y: Side) -> u64 {
   require Int(x) < @width, y < @height
+  claim every row in y..y / band_rows * band_rows + 8 * band_rows {
+    has_bit(result, row / 2 - y / band_rows * 8)
+      == is_set(@bytes, @bands, Int(x) / word_bits * 2 + Int(box.is_wide), row)
+  }
 
-  @bytes.load_le64((Int(x) / word_bits * 2 + Int(box.is_wide)) * @bands + y / band_rows)
+  column = Int(x) / word_bits * 2 + Int(box.is_wide)
+  at = column * @bands + y / band_rows
+  prove at == slot(column, y / band_rows, @bands)
+  proof loaded_word_has_bits(@bytes, at)
+  @bytes.load_le64(at)
 }

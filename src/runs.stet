@@ -29,3 +29,12 @@ pub proof fn runs_are_in_order(a: Int, i: Int, b: Int, j: Int, length: Int) {
   unfold slot(a, i, length)
   unfold slot(b, j, length)
 }
+
+pub proof fn loaded_word_has_bits(bytes: [u8], at: Int) {
+  require 0 <= at, at + 8 <= bytes.size
+  claim every k in 0..64 {
+    has_bit(bytes.load_le64(at), k) == has_bit(bytes[at + k / 8], k % 8)
+  }
+
+  loaded_word_has_bytes(bytes, at)
+}

@@ -63,3 +63,10 @@ spec fn Overview.has_wide(
     }
   }
 }
+
+// Two windows of this many strips leave none of a box out, wherever it starts.
+spec fn covers(rows: u64, window: Int, second: Int, width: Int, height: Int) -> Bool {
+  width - 1 - (window - 1) * word_bits <= second <= window * word_bits
+    and height / 2 < 57
+    and every pair in 0..height / 2 + 1 { has_bit(rows, pair) }
+}
