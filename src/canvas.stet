@@ -5,6 +5,7 @@
 import masks
 import ./motion { Point }
 import ./outline { Edge, edges_of }
+import ./runs { slot }
 
 pub data Cell { x: Int, y: Int }
 
@@ -19,6 +20,11 @@ pub fn Bounds.width(self) -> Int { @max_x - @min_x + 1 }
 pub fn Bounds.height(self) -> Int { @max_y - @min_y + 1 }
 
 pub fn Bounds.has(self, x: Int, y: Int) -> Bool { @min_x <= x <= @max_x and @min_y <= y <= @max_y }
+
+// The same as `has`, for a proof's numbers, which needn't fit in an Int.
+pub inline spec fn Bounds.holds(self, x: Int, y: Int) -> Bool {
+  @min_x <= x <= @max_x and @min_y <= y <= @max_y
+}
 
 // The cell that holds a point, with one more all round to leave room for a margin.
 pub fn Bounds.around(point: Point) -> Bounds {
@@ -46,14 +52,38 @@ pub fn Canvas.new(bounds: Bounds) -> Canvas {
   Canvas { bounds, steps: List.filled(bounds.width() * bounds.height(), untouched) }
 }
 
+// The first step that touched a cell, or else `untouched`.
+pub spec fn Canvas.step(self, x: Int, y: Int) -> u32 {
+  opaque
+
+  claim result == untouched or @bounds.holds(x, y)
+
+  at = slot(y - @bounds.min_y, x - @bounds.min_x, @bounds.width())
+  if @bounds.holds(x, y) and 0 <= at < @steps.size { @steps[at] } else { untouched }
+}
+
+pub inline spec fn Canvas.has(self, x: Int, y: Int) -> Bool { @step(x, y) != untouched }
+
+// Whether every touched cell is in a rectangle.
+pub spec fn Canvas.is_within(self, bounds: Bounds) -> Bool {
+  every x: Offset {
+    every y: Offset {
+      if @has(x, y) { bounds.holds(x, y) }
+    }
+  }
+}
+
 fn Canvas.index(self, x: Int, y: Int) -> Int {
   require @bounds.has(x, y)
+  claim result == slot(y - @bounds.min_y, x - @bounds.min_x, @bounds.width())
 
   (y - @bounds.min_y) * @bounds.width() + (x - @bounds.min_x)
 }
 
 // The first step that touched a cell, if any did.
 pub fn Canvas.step_at(self, x: Int, y: Int) -> u32? {
+  claim result == if @has(x, y) { some(@step(x, y)) } else { none }
+
   if not @bounds.has(x, y) { return none }
   step = @steps[@index(x, y)]
   if step == untouched { none } else { step }
@@ -61,13 +91,24 @@ pub fn Canvas.step_at(self, x: Int, y: Int) -> u32? {
 
 // For each cell of row y from column `x` on, the first step that touched it, or else `untouched`.
 pub fn Canvas.row_from(self, x: Int, y: Int) -> [u32] {
+  claim result.size == @bounds.max_x + 1 - x
+  claim every column in x..@bounds.max_x + 1 { @step(column, y) == result[column - x] }
+
   @steps[@index(x, y)..=@index(@bounds.max_x, y)]
 }
 
 // The smallest rectangle that has every touched cell.
 pub fn Canvas.trimmed_bounds(self) -> Bounds? {
+  claim if result is some(bounds) { @is_within(bounds) }
+
   var trimmed: Bounds? = none
-  for y in @bounds.min_y..=@bounds.max_y {
+  for y in @bounds.min_y..@bounds.max_y + 1 {
+    invariant every column: Offset {
+      every done in @bounds.min_y..y {
+        if @has(column, done) { trimmed is some(bounds) and bounds.holds(column, done) }
+      }
+    }
+
     row = @row_from(@bounds.min_x, y)
     first = row.find_where(step => step != untouched) else continue
     last = row.find_last_where(step => step != untouched) else continue

@@ -5,7 +5,7 @@
 // covers lie in a few long runs.
 
 import ./overview { Overview, is_used }
-import ./runs { slot }
+import ./runs { item_at, loaded_word_has_bits, slot }
 import ./sparse { SparseWords }
 
 pub type Floor = free | blocked | unknown
@@ -182,6 +182,18 @@ pub fn Grid.get(self, x: Int, y: Int) -> Floor {
   if has_cell(@unknown.get(at), x % word_bits) { :unknown } else { :blocked }
 }
 
+// Whether a cell is on the map and free.
+pub spec fn Grid.is_free(self, x: Int, y: Int) -> Bool {
+  opaque
+
+  claim result
+    == (0 <= x < @width
+      and 0 <= y < @height
+      and not has_bit(item_at(@closed, x / word_bits, y, @height), x % word_bits))
+
+  0 <= x < @width and 0 <= y < @height and @get(x, y) == :free
+}
+
 pub fn Grid.set(edit self, x: Int, y: Int, floor: Floor) {
   require @has(x, y)
   claim @get(x, y) == floor
@@ -309,15 +321,25 @@ fn with_bits(word: Word, bits: Word, is_set: Bool) -> Word {
 // is quicker than dividing by `word_bits`, which allows for a negative x.
 internal inline fn Grid.closed_from(self, x: Int, y: Int) -> Word {
   require @has(x, y)
+  claim (result & 1 == 0) == @is_free(x, y)
 
+  prove (x >> 3) * @height + y == slot(x / word_bits, y, @height)
   @closed[(x >> 3) * @height + y] >> (x & 7)
 }
 
 // The word that holds a cell, and those of the 7 rows above it. Any that are off the map are junk.
 internal inline fn Grid.closed_above(self, x: Int, y: Int) -> u64 {
   require @has(x, y)
+  claim every k in 0..64 {
+    if has_bit(result, k) {
+      not @is_free(x - x % word_bits + k % word_bits, y + k / word_bits)
+    }
+  }
 
-  @closed.load_le64((x >> 3) * @height + y)
+  at = (x >> 3) * @height + y
+  prove at == slot(x / word_bits, y, @height)
+  proof loaded_word_has_bits(@closed, at)
+  @closed.load_le64(at)
 }
 
 // The cells that aren't free, in the tile whose lowest corner is (x, y). It may be off the map.
