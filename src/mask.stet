@@ -1,10 +1,13 @@
 // A set of cells, prepared at each of the 8 places where it could start within a word. Testing it
 // against a map then takes no shifts, but only an AND for each word.
 
+part proofs/mask
+
 import masks
-import ./canvas { Bounds, Canvas, Cell, untouched }
+import ./canvas { Bounds, Canvas, Cell, Offset, untouched }
 import ./grid { Bit, Grid, Side, Word, block_rows, block_strips, has_cell, word_bits }
 import ./overview { Lookup }
+import ./runs { item_at, slot }
 import ./shape { Shape }
 
 // These follow from the range of an Offset, and show that a block's place on a map can't overflow.
@@ -28,84 +31,288 @@ pub type Mask {
   words: List<Word>,
   blocks: List<Block>,
 } where Int(box.second) <= shape.left + shape.right
+  claim @box.width == @shape.left + @shape.right + 1
+  claim @box.height == @shape.below + @shape.above + 1
+  claim are_covered(@blocks, @shape.drawn, @shape.left, @shape.below)
+  claim every shift in 0..word_bits {
+    has_blocks(
+      @words,
+      slot(shift, 0, @alignment_size),
+      @blocks,
+      @shape.drawn,
+      -@shape.left - shift,
+      -@shape.below,
+    )
+  }
+
+// The canvas that a mask was made from.
+pub inline spec fn Mask.drawn(self) -> Canvas { @shape.drawn }
 
 // The mask of the cells that were drawn on a canvas.
 pub fn Mask.new(canvas: Canvas) -> Mask {
+  claim identical(result.drawn(), canvas)
+
   bounds = canvas.trimmed_bounds() else panic("an outline always touches a cell")
   strips = Strips(canvas, bounds)
   blocks = strips.blocks()
   alignment_size = blocks.sum(block => Int(block.width) * Int(block.height))
+  prove alignment_size == size_of(blocks)
   var words = List<Word>()
   words.reserve_exact(word_bits * alignment_size + block_rows)
   for shift in 0..word_bits {
-    for block in blocks {
-      for strip in Int(block.strip)..Int(block.strip) + Int(block.width) {
-        (before, own) = (strips.rows_of(strip - 1, block), strips.rows_of(strip, block))
-        for row, word in own { words.push(shifted(word, before[row], shift)) }
-      }
+    invariant words.size == slot(shift, 0, alignment_size)
+    invariant every done in 0..shift {
+      has_blocks(
+        words,
+        slot(done, 0, alignment_size),
+        blocks,
+        canvas,
+        bounds.min_x - done,
+        bounds.min_y,
+      )
     }
+
+    strips.add_alignment(blocks, shift, edit words)
   }
 
+  spec aligned = words
   words.grow_by(block_rows, 0)
+  prove aligned.is_prefix_of(words)
   box = Lookup(bounds.width(), bounds.height())
   Mask { shape: Shape(canvas, bounds), box, alignment_size, words, blocks }
 }
 
 // A mask at its first alignment, untrimmed. There's an empty strip before it for bits to shift
 // from, and room after it for them to shift into.
-type Strips { count: Size, height: Size, words: List<Word> }
+type Strips {
+  count: Size,
+  height: Size,
+  words: List<Word>,
+  drawn: ProofOnly<Canvas>,
+  bounds: ProofOnly<Bounds>,
+}
+  claim @count == (@bounds.width() + word_bits - 1).ceil_div(word_bits)
+    and @height == @bounds.height()
+  claim @drawn.is_within(@bounds)
+  claim every strip in 0..@count + 1 {
+    every row in 0..@height {
+      has_cells(
+        item_at(@words, strip, row, @height),
+        @drawn,
+        @bounds.min_x + word_bits * (strip - 1),
+        @bounds.min_y + row,
+      )
+    }
+  }
 
 fn Strips.new(canvas: Canvas, bounds: Bounds) -> Strips {
+  proved require canvas.is_within(bounds)
+  claim identical(result.drawn, canvas) and result.bounds == bounds
+
   count = (bounds.width() + word_bits - 1).ceil_div(word_bits)
   height = bounds.height()
   var words = List.filled((1 + count) * height, Word(0))
   for row in 0..height {
+    invariant is_copied(words, count, canvas, bounds, row, 0)
+
     for column, step in canvas.row_from(bounds.min_x, bounds.min_y + row)[..bounds.width()] {
-      words[(1 + column / word_bits) * height + row] |= Word(step != untouched)
-        << (column % word_bits)
+      invariant is_copied(words, count, canvas, bounds, row, column)
+
+      at = (1 + column / word_bits) * height + row
+      prove at == slot(1 + column / word_bits, row, height)
+      prove step == canvas.step(bounds.min_x + column, bounds.min_y + row)
+      words[at] = with_cell_if(words[at], column % word_bits, step != untouched)
     }
   }
 
-  Strips { count, height, words }
+  Strips { count, height, words, drawn: proof_only(canvas), bounds: proof_only(bounds) }
+}
+
+inline fn with_cell_if(word: Word, bit: Bit, is_set: Bool) -> Word {
+  claim every k in 0..word_bits {
+    has_bit(result, k) == (has_bit(word, k) or (k == bit and is_set))
+  }
+
+  word | (Word(is_set) << bit)
+}
+
+// Adds the words of all the blocks, for when the mask's left edge is at bit `shift` of a word.
+fn Strips.add_alignment(self, blocks: [Block], shift: Bit, edit words: List<Word>) {
+  proved require every block in blocks { block.is_within(@count, @height) }
+  claim (old words).is_prefix_of(words) and words.size == old words.size + size_of(blocks)
+  claim has_blocks(words, old words.size, blocks, @drawn, @bounds.min_x - shift, @bounds.min_y)
+
+  for index, block in blocks {
+    invariant (old words).is_prefix_of(words)
+      and words.size == old words.size + size_of(blocks[..index])
+    invariant every done in 0..index {
+      has_block(
+        words,
+        old words.size + size_of(blocks[..done]),
+        blocks[done],
+        @drawn,
+        @bounds.min_x - shift,
+        @bounds.min_y,
+      )
+    }
+
+    proof one_more_block(blocks, index)
+    @add_block(block, shift, edit words)
+  }
+}
+
+inline fn Strips.add_block(self, block: Block, shift: Bit, edit words: List<Word>) {
+  proved require block.is_within(@count, @height)
+  claim (old words).is_prefix_of(words) and words.size == old words.size + block.size()
+  claim has_block(words, old words.size, block, @drawn, @bounds.min_x - shift, @bounds.min_y)
+
+  spec start = old words.size
+  spec x = @bounds.min_x - shift
+  for own in 0..Int(block.width) {
+    invariant (old words).is_prefix_of(words) and words.size == start + slot(own, 0, block.height)
+    invariant has_words(words, start, words.size, block, @drawn, x, @bounds.min_y)
+
+    strip = Int(block.strip) + own
+    before = @rows_of(strip - 1, block)
+    for row, word in @rows_of(strip, block) {
+      invariant (old words).is_prefix_of(words)
+        and words.size == start + slot(own, row, block.height)
+      invariant has_words(words, start, words.size, block, @drawn, x, @bounds.min_y)
+
+      prove has_cells(
+        shifted(word, before[row], shift),
+        @drawn,
+        x + word_bits * strip,
+        @bounds.min_y + block.row + row,
+      )
+      words.push(shifted(word, before[row], shift))
+    }
+  }
 }
 
 fn Strips.rows_of(self, strip: Int, block: Block) -> [Word] {
+  claim result.size == block.height
+  claim every row, word in result { word == item_at(@words, 1 + strip, block.row + row, @height) }
+
   at = (1 + strip) * @height + Int(block.row)
+  prove at == slot(1 + strip, block.row, @height)
   @words[at..at + Int(block.height)]
 }
 
 // Blocks that cover the cells at every alignment.
 fn Strips.blocks(self) -> List<Block> {
+  claim every block in result { block.is_within(@count, @height) }
+  claim are_covered(result, @drawn, -@bounds.min_x, -@bounds.min_y)
+
   var blocks = List<Block>()
-  for strip in 0..@count by block_strips {
-    // Of the strip before, only the lowest bit is never shifted into this one.
-    var used = @words.chunk(strip, @height).map(word => word >> 1)
-    width = min(block_strips, @count - strip)
-    for own in 1..=width {
-      for row, word in @words.chunk(strip + own, @height) { used[row] |= word }
+  for group in 0..@count.ceil_div(block_strips) {
+    invariant every block in blocks { block.is_within(@count, @height) }
+    invariant every done in 0..min(group * block_strips, @count) {
+      every row in 0..@height {
+        if @may_use(done, row) { is_covered(blocks, done, row) }
+      }
     }
 
-    var row = 0
-    while used[row..].find_where(word => word != 0) is some(empty_rows) {
-      row += empty_rows
-      last = used[row..].first_items(block_rows).find_last_where(word => word != 0)
-        else panic("the first row has a cell")
-      blocks.push(Block {
-        strip: u32(strip),
-        row: u32(row),
-        width: u8(width),
-        height: u8(last + 1),
-      })
+    strip = group * block_strips
+    width = min(block_strips, @count - strip)
+    add_blocks(edit blocks, strip, width, @used_rows(strip, width))
+  }
 
-      row += last + 1
+  prove every shift in 0..word_bits {
+    every x: Offset {
+      every y: Offset {
+        (strip, row) = ((x - @bounds.min_x + shift) / word_bits, y - @bounds.min_y)
+        if @drawn.has(x, y) { @may_use(strip, row) }
+      }
+    }
+  } by {
+    if @drawn.has(x, y) {
+      column = x - @bounds.min_x
+      prove has_bit(
+        item_at(@words, 1 + column / word_bits, y - @bounds.min_y, @height),
+        column % word_bits,
+      )
     }
   }
 
   blocks
 }
 
+// For each row, a word that's 0 only if these strips have no cell there at any alignment.
+fn Strips.used_rows(self, strip: Size, width: Size) -> List<Word> {
+  claim result.size == @height
+  claim every own in strip..strip + width {
+    every row in 0..@height {
+      if @may_use(own, row) { result[row] != 0 }
+    }
+  }
+
+  // Of the strip before, only the lowest bit is never shifted into this one.
+  var used = @words.chunk(strip, @height).map(word => word >> 1)
+  prove slot(strip, 0, @height) == strip * @height
+  for own in 1..width + 1 {
+    invariant used.size == @height
+    invariant every row in 0..@height {
+      if used[row] == 0 {
+        item_at(@words, strip, row, @height) <= 1
+          and every done in strip + 1..strip + own { item_at(@words, done, row, @height) == 0 }
+      }
+    }
+
+    spec before = used
+    prove slot(strip + own, 0, @height) == (strip + own) * @height
+    for row, word in @words.chunk(strip + own, @height) {
+      invariant used.size == @height
+      invariant every k in 0..@height {
+        used[k]
+          == if k < row { before[k] | item_at(@words, strip + own, k, @height) } else { before[k] }
+      }
+
+      used[row] |= word
+    }
+  }
+
+  used
+}
+
+// Adds blocks that cover the used rows of some strips.
+fn add_blocks(edit blocks: List<Block>, strip: Size, width: Size, used: [Word]) {
+  claim (old blocks).is_prefix_of(blocks)
+  claim every at in old blocks.size..blocks.size { blocks[at].is_within(strip + width, used.size) }
+  claim every own in strip..strip + width {
+    every row in 0..used.size {
+      if used[row] != 0 { is_covered(blocks, own, row) }
+    }
+  }
+
+  var row = 0
+  while used[row..].find_where(word => word != 0) is some(empty_rows) {
+    invariant (old blocks).is_prefix_of(blocks)
+    invariant every at in old blocks.size..blocks.size {
+      blocks[at].is_within(strip + width, used.size)
+    }
+
+    invariant every own in strip..strip + width {
+      every done in 0..row {
+        if used[done] != 0 { is_covered(blocks, own, done) }
+      }
+    }
+
+    row += empty_rows
+    last = used[row..].first_items(block_rows).find_last_where(word => word != 0)
+      else panic("the first row has a cell")
+    blocks.push(Block { strip: u32(strip), row: u32(row), width: u8(width), height: u8(last + 1) })
+    row += last + 1
+  }
+}
+
 // Moves a word's cells toward +x, and fills the gap from the word before it.
 fn shifted(word: Word, before: Word, shift: Bit) -> Word {
+  claim every k in 0..word_bits {
+    has_bit(result, k)
+      == if k >= shift { has_bit(word, k - shift) } else { has_bit(before, word_bits + k - shift) }
+  }
+
   (word <<% shift) | ((before >> 1) >> (word_bits - 1 - shift))
 }
 

@@ -1,0 +1,127 @@
+// What a mask's words and blocks mean, in terms of the canvas that they came from.
+//
+// Here (x, y) is the cell of the canvas at the lowest bit of a word, or of a mask's first strip.
+
+part of mask
+
+spec fn has_cells(word: Word, canvas: Canvas, x: Int, y: Int) -> Bool {
+  every k in 0..word_bits { has_bit(word, k) == canvas.has(x + k, y) }
+}
+
+spec fn Block.size(self) -> Int { slot(@width, 0, @height) }
+
+spec fn size_of(blocks: [Block]) -> Int {
+  claim result >= 0
+
+  blocks.sum(block => Int(block.width) * Int(block.height))
+}
+
+proof fn one_more_block(blocks: [Block], index: Int) {
+  require 0 <= index < blocks.size
+  claim size_of(blocks[..index + 1]) == size_of(blocks[..index]) + blocks[index].size()
+}
+
+// Those of a block's words that come before `end` are in the list, from `start` on.
+spec fn has_words(
+  words: [Word],
+  start: Int,
+  end: Int,
+  block: Block,
+  canvas: Canvas,
+  x: Int,
+  y: Int,
+) -> Bool {
+  0 <= start and end <= words.size and every strip in 0..Int(block.width) {
+    every row in 0..Int(block.height) {
+      at = start + slot(strip, row, block.height)
+      if at < end {
+        has_cells(words[at], canvas, x + word_bits * (block.strip + strip), y + block.row + row)
+      }
+    }
+  }
+}
+
+spec fn has_block(words: [Word], start: Int, block: Block, canvas: Canvas, x: Int, y: Int) -> Bool {
+  opaque
+
+  has_words(words, start, start + block.size(), block, canvas, x, y)
+}
+
+proof fn adding_keeps_a_block(
+  words: [Word],
+  more: [Word],
+  start: Int,
+  block: Block,
+  canvas: Canvas,
+  x: Int,
+  y: Int,
+) {
+  require has_block(words, start, block, canvas, x, y), words.is_prefix_of(more)
+
+  about has_block(words, start, block, canvas, x, y), words.is_prefix_of(more)
+  claim has_block(more, start, block, canvas, x, y)
+}
+
+spec fn has_blocks(
+  words: [Word],
+  start: Int,
+  blocks: [Block],
+  canvas: Canvas,
+  x: Int,
+  y: Int,
+) -> Bool {
+  every index in 0..blocks.size {
+    has_block(words, start + size_of(blocks[..index]), blocks[index], canvas, x, y)
+  }
+}
+
+spec fn Block.has(self, strip: Int, row: Int) -> Bool {
+  @strip <= strip < @strip + @width and @row <= row < @row + @height
+}
+
+spec fn Block.is_within(self, strips: Int, rows: Int) -> Bool {
+  @strip + @width <= strips and @row + @height <= rows
+}
+
+spec fn is_covered(blocks: [Block], strip: Int, row: Int) -> Bool {
+  any block in blocks { block.has(strip, row) }
+}
+
+// At every alignment, each cell that was drawn is in a block.
+spec fn are_covered(blocks: [Block], canvas: Canvas, left: Int, below: Int) -> Bool {
+  every shift in 0..word_bits {
+    every x: Offset {
+      every y: Offset {
+        if canvas.has(x, y) {
+          is_covered(blocks, (x + left + shift) / word_bits, y + below)
+        }
+      }
+    }
+  }
+}
+
+// Whether some alignment has a cell in this word.
+spec fn Strips.may_use(self, strip: Int, row: Int) -> Bool {
+  item_at(@words, strip, row, @height) > 1 or item_at(@words, strip + 1, row, @height) != 0
+}
+
+// The strips have the cells that come before this row and column, and no others.
+spec fn is_copied(
+  words: [Word],
+  count: Int,
+  canvas: Canvas,
+  bounds: Bounds,
+  row: Int,
+  column: Int,
+) -> Bool {
+  every strip in 0..count + 1 {
+    every y in 0..bounds.height() {
+      every k in 0..word_bits {
+        x = word_bits * (strip - 1) + k
+        is_done = y < row or (y == row and x < column)
+        has_bit(item_at(words, strip, y, bounds.height()), k)
+          == (is_done and canvas.has(bounds.min_x + x, bounds.min_y + y))
+      }
+    }
+  }
+}
