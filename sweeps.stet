@@ -88,11 +88,18 @@ pub fn prepare(
   sweeps
 }
 
+// Whether the move's mask has a cell, when it's placed at (0, 0).
+pub spec fn Sweep.has(self, cell: Cell) -> Bool { @mask.drawn().has(cell.x, cell.y) }
+
 // Every cell that the move touches when it's placed at (0, 0), by row and then from left to right.
 pub fn Sweep.cells(self) -> List<Cell> { @mask.cells() }
 
 // Whether the move, placed at cell (x, y), stays on the map and touches only free cells.
 pub inline fn Sweep.is_clear(self, map: Grid, x: Int, y: Int) -> Bool {
+  claim result == every cell: Cell {
+    if @has(cell) { map.is_free(x + cell.x, y + cell.y) }
+  }
+
   claim never allocates
 
   @mask.is_clear(map, x, y)

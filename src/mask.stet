@@ -8,7 +8,7 @@ import ./canvas { Bounds, Canvas, Cell, Offset, untouched }
 import ./grid { Bit, Grid, Side, Word, block_rows, block_strips, has_cell, word_bits }
 import ./overview { Lookup }
 import ./runs { item_at, slot }
-import ./shape { Shape }
+import ./shape { Shape, lands_on_free }
 
 // These follow from the range of an Offset, and show that a block's place on a map can't overflow.
 type Distance = u32 where it <= 1 << 23
@@ -340,6 +340,8 @@ pub fn Mask.cells(self) -> List<Cell> {
 //
 // Each test is cheaper than the next, and the words are last because they're seldom in the cache.
 pub inline fn Mask.is_clear(self, grid: Grid, x: Int, y: Int) -> Bool {
+  claim result == lands_on_free(@drawn(), grid, x, y)
+
   if @shape.is_core_blocked(grid, x, y) { return false }
   if not @shape.fits(grid, x, y) { return false }
   if grid.overview.shows_free(@box, x - @shape.left, y - @shape.below) { return true }
@@ -349,6 +351,7 @@ pub inline fn Mask.is_clear(self, grid: Grid, x: Int, y: Int) -> Bool {
 // Tests the tips, and then every word. The shift and the `&` divide by `word_bits`.
 simd fn Mask.meets_nothing(self, grid: Grid, x: Int, y: Int) -> Bool {
   require @shape.fits(grid, x, y)
+  claim result == lands_on_free(@drawn(), grid, x, y)
 
   (left, bottom, stride) = (x - @shape.left, y - @shape.below, grid.height)
   var at: Size = (left & 7) * @alignment_size
@@ -358,29 +361,64 @@ simd fn Mask.meets_nothing(self, grid: Grid, x: Int, y: Int) -> Bool {
   if @shape.is_tip_blocked(grid, x, y) { return false }
 
   origin = (left >> 3) * stride + bottom
-  for block in @blocks {
-    height = Int(block.height)
-    corner = origin + Int(block.strip) * stride + Int(block.row)
+  spec shift = left % word_bits
+  prove at == slot(shift, 0, @alignment_size)
+  for index, block in @blocks {
+    invariant at == slot(shift, 0, @alignment_size) + size_of(@blocks[..index])
+    invariant every done in 0..index { is_block_free(@blocks[done], @shape, grid, x, y) }
 
-    // The strips at 0, near, far and near + far are all of a block's, whatever its width, so a
-    // narrow block takes no branch.
-    (near, far) = ((Int(block.width) - 1) / 2, Int(block.width) / 2)
-    (floor_near, floor_far) = (near * stride, far * stride)
-    (words_near, words_far) = (near * height, far * height)
-    floor = grid.closed[corner..corner + floor_near + floor_far + block_rows]
-    words = @words[at..at + words_near + words_far + block_rows]
-    var met = [Word(0); block_rows]
-    for k in 0..block_rows {
-      met[k] = (floor[k] & words[k])
-        | (floor[floor_near + k] & words[words_near + k])
-        | (floor[floor_far + k] & words[words_far + k])
-        | (floor[floor_near + floor_far + k] & words[words_near + words_far + k])
+    corner = origin + Int(block.strip) * stride + Int(block.row)
+    proof {
+      prove corner == slot(left / word_bits + block.strip, bottom + block.row, stride)
+      words_meet_at_a_closed_cell(@words, at, block, @shape, grid, x, y)
+      one_more_block(@blocks, index)
     }
 
-    // The rows past the block's height belong to other strips, of the mask or of the map.
-    if masks.bitmask_x64(k => met[k] != 0).trailing_zeros() < height { return false }
-    at += words_near + words_far + height
+    if block.meets(@words, at, grid, corner) { return false }
+    at += Int(block.width) * Int(block.height)
   }
 
+  proof free_blocks_leave_nothing_out(@blocks, @shape, grid, x, y)
   true
+}
+
+// Whether the block's words, which start at `at`, share a cell with the map's from `corner` on.
+inline fn Block.meets(self, all_words: [Word], at: Size, grid: Grid, corner: Int) -> Bool {
+  claim result == words_meet(all_words, at, self, grid, corner)
+
+  // The strips at 0, near, far and near + far are all of a block's, whatever its width, so a
+  // narrow block takes no branch.
+  (height, stride) = (Int(@height), grid.height)
+  (near, far) = ((Int(@width) - 1) / 2, Int(@width) / 2)
+  (floor_near, floor_far) = (near * stride, far * stride)
+  (words_near, words_far) = (near * height, far * height)
+  floor = grid.closed[corner..corner + floor_near + floor_far + block_rows]
+  words = all_words[at..at + words_near + words_far + block_rows]
+  prove slot(near, 0, stride) == floor_near
+    and slot(far, 0, stride) == floor_far
+    and slot(near + far, 0, stride) == floor_near + floor_far
+    and slot(0, 0, stride) == 0
+  prove slot(near, 0, height) == words_near
+    and slot(far, 0, height) == words_far
+    and slot(near + far, 0, height) == words_near + words_far
+    and slot(0, 0, height) == 0
+  var met = [Word(0); block_rows]
+  for k in 0..block_rows {
+    invariant every row in 0..k {
+      (met[row] != 0) == row_meets(all_words, at, self, grid, corner, row)
+    }
+
+    met[k] = (floor[k] & words[k])
+      | (floor[floor_near + k] & words[words_near + k])
+      | (floor[floor_far + k] & words[words_far + k])
+      | (floor[floor_near + floor_far + k] & words[words_near + words_far + k])
+    prove (met[k] != 0)
+      == (in_both(all_words, at, self, grid, corner, 0, k) != 0
+        or in_both(all_words, at, self, grid, corner, near, k) != 0
+        or in_both(all_words, at, self, grid, corner, far, k) != 0
+        or in_both(all_words, at, self, grid, corner, near + far, k) != 0)
+  }
+
+  // The rows past the block's height belong to other strips, of the mask or of the map.
+  masks.bitmask_x64(k => met[k] != 0).trailing_zeros() < height
 }

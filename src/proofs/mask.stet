@@ -125,3 +125,124 @@ spec fn is_copied(
     }
   }
 }
+
+// The cells that one of a block's words has in common with the map's word under it.
+spec fn in_both(
+  words: [Word],
+  at: Int,
+  block: Block,
+  grid: Grid,
+  corner: Int,
+  strip: Int,
+  row: Int,
+) -> Word {
+  (grid.closed.get(corner + slot(strip, row, grid.height)) else 0)
+    & (words.get(at + slot(strip, row, block.height)) else 0)
+}
+
+spec fn row_meets(words: [Word], at: Int, block: Block, grid: Grid, corner: Int, row: Int) -> Bool {
+  any strip in 0..Int(block.width) { in_both(words, at, block, grid, corner, strip, row) != 0 }
+}
+
+spec fn words_meet(words: [Word], at: Int, block: Block, grid: Grid, corner: Int) -> Bool {
+  any row in 0..Int(block.height) { row_meets(words, at, block, grid, corner, row) }
+}
+
+// Whether the drawn cells that fall in a block are free, when the origin is at (x, y) on the map.
+spec fn is_block_free(block: Block, shape: Shape, grid: Grid, x: Int, y: Int) -> Bool {
+  every column: Offset {
+    every row: Offset {
+      strip = (column + shape.left + (x - shape.left) % word_bits) / word_bits
+      if shape.drawn.has(column, row) and block.has(strip, row + shape.below) {
+        grid.is_free(x + column, y + row)
+      }
+    }
+  }
+}
+
+proof fn words_meet_at_a_closed_cell(
+  words: [Word],
+  at: Int,
+  block: Block,
+  shape: Shape,
+  grid: Grid,
+  x: Int,
+  y: Int,
+) {
+  spec left = x - shape.left
+  spec bottom = y - shape.below
+  spec shift = left % word_bits
+  spec corner = slot(left / word_bits + block.strip, bottom + block.row, grid.height)
+
+  require shape.left <= x < grid.width - shape.right, shape.below <= y < grid.height - shape.above
+  require has_block(words, at, block, shape.drawn, -shape.left - shift, -shape.below)
+
+  claim words_meet(words, at, block, grid, corner) == not is_block_free(block, shape, grid, x, y)
+
+  unfold has_block(words, at, block, shape.drawn, -shape.left - shift, -shape.below)
+  prove every strip in 0..Int(block.width) {
+    every row in 0..Int(block.height) {
+      every k in 0..word_bits {
+        (column, line) = (
+          word_bits * (block.strip + strip) + k - shape.left - shift,
+          block.row + row - shape.below,
+        )
+        has_bit(in_both(words, at, block, grid, corner, strip, row), k)
+          == (shape.drawn.has(column, line) and not grid.is_free(x + column, y + line))
+      }
+    }
+  } by {
+    prove corner + slot(strip, row, grid.height)
+      == slot(left / word_bits + block.strip + strip, bottom + block.row + row, grid.height)
+  }
+
+  prove every strip in 0..Int(block.width) {
+    every row in 0..Int(block.height) {
+      if in_both(words, at, block, grid, corner, strip, row) != 0 {
+        not is_block_free(block, shape, grid, x, y)
+      }
+    }
+  } by {
+    met = in_both(words, at, block, grid, corner, strip, row)
+    prove met == 0 or (met.trailing_zeros() < word_bits and has_bit(met, met.trailing_zeros()))
+  }
+
+  prove every column: Offset {
+    every row: Offset {
+      strip = (column + shape.left + shift) / word_bits
+      if shape.drawn.has(column, row)
+          and block.has(strip, row + shape.below)
+          and not grid.is_free(x + column, y + row) {
+        has_bit(
+          in_both(
+            words,
+            at,
+            block,
+            grid,
+            corner,
+            strip - block.strip,
+            row + shape.below - block.row,
+          ),
+          (column + shape.left + shift) % word_bits,
+        ) and row_meets(words, at, block, grid, corner, row + shape.below - block.row)
+      }
+    }
+  }
+}
+
+proof fn free_blocks_leave_nothing_out(blocks: [Block], shape: Shape, grid: Grid, x: Int, y: Int) {
+  require shape.left <= x, are_covered(blocks, shape.drawn, shape.left, shape.below)
+  require every block in blocks { is_block_free(block, shape, grid, x, y) }
+  claim lands_on_free(shape.drawn, grid, x, y)
+
+  shift = (x - shape.left) % word_bits
+  prove every column: Offset {
+    every row: Offset {
+      if shape.drawn.has(column, row) { grid.is_free(x + column, y + row) }
+    }
+  } by {
+    prove if shape.drawn.has(column, row) {
+      is_covered(blocks, (column + shape.left + shift) / word_bits, row + shape.below)
+    }
+  }
+}
