@@ -92,7 +92,11 @@ pub fn prepare(
 pub spec fn Sweep.has(self, cell: Cell) -> Bool { @mask.drawn().has(cell.x, cell.y) }
 
 // Every cell that the move touches when it's placed at (0, 0), by row and then from left to right.
-pub fn Sweep.cells(self) -> List<Cell> { @mask.cells() }
+pub fn Sweep.cells(self) -> List<Cell> {
+  claim every cell: Cell { result.has(cell) == @has(cell) }
+
+  @mask.cells()
+}
 
 // Whether the move, placed at cell (x, y), stays on the map and touches only free cells.
 pub inline fn Sweep.is_clear(self, map: Grid, x: Int, y: Int) -> Bool {

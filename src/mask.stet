@@ -318,22 +318,79 @@ fn shifted(word: Word, before: Word, shift: Bit) -> Word {
 
 // The mask's cells, by row and then from left to right.
 pub fn Mask.cells(self) -> List<Cell> {
-  var cells = List<Cell>(), at = 0
-  for block in @blocks {
-    for strip in Int(block.strip)..Int(block.strip) + Int(block.width) {
-      (left, bottom) = (word_bits * strip - @shape.left, Int(block.row) - @shape.below)
-      for row, word in @words[at..at + Int(block.height)] {
-        for bit in 0..word_bits {
-          if has_cell(word, bit) { cells.push(Cell { x: left + bit, y: bottom + row }) }
-        }
-      }
+  claim every cell: Cell { result.has(cell) == @drawn().has(cell.x, cell.y) }
 
-      at += Int(block.height)
+  var cells = List<Cell>(), at = 0
+  prove has_blocks(
+    @words,
+    slot(0, 0, @alignment_size),
+    @blocks,
+    @drawn(),
+    -@shape.left,
+    -@shape.below,
+  )
+  for index, block in @blocks {
+    invariant at == size_of(@blocks[..index])
+    invariant every cell in cells { @drawn().has(cell.x, cell.y) }
+    invariant every cell: Cell {
+      (strip, row) = ((cell.x + @shape.left) / word_bits, cell.y + @shape.below)
+      if @drawn().has(cell.x, cell.y) and is_covered(@blocks[..index], strip, row) {
+        cells.has(cell)
+      }
+    }
+
+    proof one_more_block(@blocks, index)
+    block.add_cells(@words, at, @shape, edit cells)
+    at += Int(block.width) * Int(block.height)
+  }
+
+  prove every cell: Cell {
+    if @drawn().has(cell.x, cell.y) {
+      is_covered(@blocks, (cell.x + @shape.left + 0) / word_bits, cell.y + @shape.below)
     }
   }
 
   cells.sort_by(cell => (cell.y, cell.x))
   cells
+}
+
+// Adds the cells of a block's first alignment, whose words start at `start`.
+fn Block.add_cells(self, words: [Word], start: Int, shape: Shape, edit cells: List<Cell>) {
+  proved require has_block(words, start, self, shape.drawn, -shape.left, -shape.below)
+  claim has_added(cells, old cells, self, shape, @width, 0)
+
+  proof unfold has_block(words, start, self, shape.drawn, -shape.left, -shape.below)
+  for strip in 0..Int(@width) {
+    invariant has_added(cells, old cells, self, shape, strip, 0)
+
+    (left, bottom) = (word_bits * (Int(@strip) + strip) - shape.left, Int(@row) - shape.below)
+    for row in 0..Int(@height) {
+      invariant has_added(cells, old cells, self, shape, strip, row)
+
+      at = start + strip * Int(@height) + row
+      prove at == start + slot(strip, row, @height)
+      prove has_cells(words[at], shape.drawn, left, bottom + row)
+      add_word(words[at], left, bottom + row, edit cells)
+    }
+  }
+}
+
+inline fn add_word(word: Word, x: Int, y: Int, edit cells: List<Cell>) {
+  claim every cell: Cell {
+    cells.has(cell)
+      == ((old cells).has(cell)
+        or (cell.y == y and x <= cell.x < x + word_bits and has_bit(word, cell.x - x)))
+  }
+
+  for bit in 0..word_bits {
+    invariant every cell: Cell {
+      cells.has(cell)
+        == ((old cells).has(cell)
+          or (cell.y == y and x <= cell.x < x + bit and has_bit(word, cell.x - x)))
+    }
+
+    if has_cell(word, bit) { cells.push(Cell { x: x + bit, y }) }
+  }
 }
 
 // Whether each of the mask's cells is on the map and free, when its origin is at (x, y).

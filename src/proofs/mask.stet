@@ -246,3 +246,20 @@ proof fn free_blocks_leave_nothing_out(blocks: [Block], shape: Shape, grid: Grid
     }
   }
 }
+
+// The list has gained the block's cells that come before this strip and row of it, and no others.
+spec fn has_added(
+  cells: [Cell],
+  before: [Cell],
+  block: Block,
+  shape: Shape,
+  strip: Int,
+  row: Int,
+) -> Bool {
+  every cell: Cell {
+    (own, y) = ((cell.x + shape.left) / word_bits, cell.y + shape.below)
+    is_done = block.has(own, y)
+      and (own < block.strip + strip or (own == block.strip + strip and y < block.row + row))
+    cells.has(cell) == (before.has(cell) or (is_done and shape.drawn.has(cell.x, cell.y)))
+  }
+}
