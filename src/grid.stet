@@ -344,16 +344,42 @@ internal inline fn Grid.closed_above(self, x: Int, y: Int) -> u64 {
 
 // The cells that aren't free, in the tile whose lowest corner is (x, y). It may be off the map.
 internal inline fn Grid.closed_tile(self, x: Int, y: Int) -> Rows {
+  claim @is_tile(result, x, y)
+
   if not (0 <= x <= @width - tile_width and 0 <= y <= @height - tile_height) {
     return @closed_tile_at_edge(x, y)
   }
 
   (at, stride) = (x / word_bits * @height + y, @height)
   words = @closed[at..at + 2 * stride + tile_height]
+  prove every strip in 0..3 {
+    every row in 0..tile_height {
+      @is_word(words[strip * stride + row], x / word_bits + strip, y + row, x + tile_width)
+    }
+  } by {
+    prove slot(x / word_bits + strip, y + row, stride) == at + strip * stride + row
+  }
+
   straddling(words, words[stride..], words[2 * stride..], x % word_bits)
 }
 
+// Whether these rows have the cells that aren't free, from (x, y) on.
+internal spec fn Grid.is_tile(self, rows: Rows, x: Int, y: Int) -> Bool {
+  every row in 0..tile_height {
+    every k in 0..tile_width { has_bit(rows[row], k) == not @is_free(x + k, y + row) }
+  }
+}
+
+// The same for a strip's word, as far as column `end`.
+spec fn Grid.is_word(self, word: Word, strip: Int, y: Int, end: Int) -> Bool {
+  every x in strip * word_bits..min((strip + 1) * word_bits, end) {
+    has_bit(word, x - strip * word_bits) == not @is_free(x, y)
+  }
+}
+
 fn Grid.closed_tile_at_edge(self, x: Int, y: Int) -> Rows {
+  claim @is_tile(result, x, y)
+
   if not (-tile_width < x < @width and -tile_height < y < @height) {
     return [u16.max_value(); tile_height]
   }
@@ -362,10 +388,28 @@ fn Grid.closed_tile_at_edge(self, x: Int, y: Int) -> Rows {
   (first, end) = (max(y, 0), min(y + tile_height, @height))
   first_strip = x.floor_div(word_bits)
   for strip in max(first_strip, 0)..min(first_strip + 3, @width.ceil_div(word_bits)) {
+    invariant every own in 0..3 {
+      every row in 0..tile_height {
+        word = words[own * tile_height + row]
+        if first_strip + own < strip or y + row < 0 or y + row >= @height {
+          @is_word(word, first_strip + own, y + row, x + tile_width)
+        } else {
+          word == Word.max_value()
+        }
+      }
+    }
+
     start = (strip - first_strip) * tile_height - y
+    prove slot(strip, 0, @height) == strip * @height
     edit run = words[start + first..start + end]
     run.copy_from(@closed[strip * @height + first..strip * @height + end])
     write_bits(edit run, ~bits_between(0, @width - strip * word_bits), true)
+  }
+
+  prove every own in 0..3 {
+    every row in 0..tile_height {
+      @is_word(words[own * tile_height + row], first_strip + own, y + row, x + tile_width)
+    }
   }
 
   straddling(words, words[tile_height..], words[2 * tile_height..], x.floor_mod(word_bits))
@@ -374,14 +418,41 @@ fn Grid.closed_tile_at_edge(self, x: Int, y: Int) -> Rows {
 // The tile that starts at bit `shift` of the first of three strips.
 inline fn straddling(low: [Word], middle: [Word], high: [Word], shift: Bit) -> Rows {
   require low.size >= tile_height, middle.size >= tile_height, high.size >= tile_height
+  claim every row in 0..tile_height {
+    is_straddling(result[row], low[row], middle[row], high[row], shift)
+  }
 
   var rows: Rows = [0; tile_height]
   for k in 0..tile_height {
-    later = u16(middle[k]) + u16(high[k]) * 256
-    rows[k] = (u16(low[k]) >> shift) | (later <<% (word_bits - shift))
+    invariant every row in 0..k {
+      is_straddling(rows[row], low[row], middle[row], high[row], shift)
+    }
+
+    rows[k] = straddling_row(low[k], middle[k], high[k], shift)
   }
 
   rows
+}
+
+inline fn straddling_row(low: Word, middle: Word, high: Word, shift: Bit) -> u16 {
+  claim is_straddling(result, low, middle, high, shift)
+
+  later = u16(middle) + u16(high) * 256
+  (u16(low) >> shift) | (later <<% (word_bits - shift))
+}
+
+spec fn is_straddling(row: u16, low: Word, middle: Word, high: Word, shift: Int) -> Bool {
+  every k in 0..tile_width {
+    bit = k + shift
+    has_bit(row, k)
+      == if bit < 8 {
+        has_bit(low, bit)
+      } else if bit < 16 {
+        has_bit(middle, bit - 8)
+      } else {
+        has_bit(high, bit - 16)
+      }
+  }
 }
 
 // A bit's position in a word.
