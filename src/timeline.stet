@@ -5,9 +5,12 @@
 // has their second bit, and so on. That's several times the size of a mask, so there's only one
 // copy, and the map is shifted to meet it.
 
+part proofs/timeline
+
 import masks
-import ./canvas { Canvas, Cell, untouched }
+import ./canvas { Canvas, Cell, Offset, untouched }
 import ./grid { Grid, Rows, tile_height, tile_width }
+import ./runs { slot }
 
 type PatchHeight = u8 where 1 <= it <= tile_height
 type Depth = u8 where it <= 32
@@ -23,7 +26,19 @@ fn Patch.size(self) -> Size { Int(@height) * (1 + Int(@depth)) }
 // `start_count` patches to themselves. A tie goes to the patch that's listed first. The patches'
 // words are in the same order, with spare ones at the end so that any plane can be read as a whole
 // tile.
-pub type Timeline { start_count: Size, patches: List<Patch>, words: List<u16> }
+pub type Timeline {
+  start_count: Size,
+  patches: List<Patch>,
+  words: List<u16>,
+  pub readonly drawn: ProofOnly<Canvas>,
+}
+  claim @start_count <= @patches.size and @words.size == size_of(@patches) + tile_height
+  claim has_patches(@words, @patches, @start_count, @drawn)
+  claim every x: Offset {
+    every y: Offset {
+      if @drawn.has(x, y) { is_listed(@patches, @start_count, @drawn, x, y) }
+    }
+  }
 
 pub data Hit { cell: Cell, step: Int }
 
@@ -31,33 +46,93 @@ pub data Hit { cell: Cell, step: Int }
 type Tile { x: i32, y: i32, steps: [u32; tile_width * tile_height] }
 
 pub fn Timeline.new(canvas: Canvas) -> Timeline {
+  claim identical(result.drawn, canvas)
+
+  corners = corners_by_time(canvas)
+  var patches = List<Patch>(), words = List<u16>()
+  for index, (earliest, corner) in corners {
+    invariant words.size == size_of(patches) and has_patches(words, patches, patches.size, canvas)
+    invariant are_tiles_listed(corners[..index], patches, patches.size, canvas, true)
+
+    if earliest == 0 {
+      add_tile(edit patches, edit words, canvas, corner, true, proof_only(patches.size + 1))
+    }
+  }
+
+  start_count = patches.size
+  for index, (_, corner) in corners {
+    invariant start_count <= patches.size
+    invariant words.size == size_of(patches) and has_patches(words, patches, start_count, canvas)
+    invariant are_tiles_listed(corners, patches, start_count, canvas, true)
+    invariant are_tiles_listed(corners[..index], patches, start_count, canvas, false)
+
+    add_tile(edit patches, edit words, canvas, corner, false, proof_only(start_count))
+  }
+
+  spec planes = words
+  words.grow_by(tile_height, 0)
+  prove planes.is_prefix_of(words)
+  Timeline { start_count, patches: copy patches, words: copy words, drawn: proof_only(canvas) }
+}
+
+// The lowest corner of each tile that has a cell, with its earliest step, and in that order.
+fn corners_by_time(canvas: Canvas) -> List<(u32, Cell)> {
+  claim every x: Offset {
+    every y: Offset {
+      if canvas.has(x, y) { is_tiled(result, canvas, x, y) }
+    }
+  }
+
   bounds = canvas.trimmed_bounds() else panic("an outline always touches a cell")
   var corners = List<(u32, Cell)>()
-  for y in bounds.min_y..=bounds.max_y by tile_height {
-    for x in bounds.min_x..=bounds.max_x by tile_width {
-      earliest = Tile(canvas, x, y).earliest()
-      if earliest != untouched { corners.push((earliest, Cell { x, y })) }
+  for up in 0..bounds.height().ceil_div(tile_height) {
+    invariant every x: Offset {
+      every y: Offset {
+        if canvas.has(x, y) and y < bounds.min_y + up * tile_height {
+          is_tiled(corners, canvas, x, y)
+        }
+      }
+    }
+
+    for across in 0..bounds.width().ceil_div(tile_width) {
+      spec bottom = bounds.min_y + up * tile_height
+
+      invariant every x: Offset {
+        every y: Offset {
+          is_done =
+            y < bottom or (y < bottom + tile_height and x < bounds.min_x + across * tile_width)
+          if canvas.has(x, y) and is_done { is_tiled(corners, canvas, x, y) }
+        }
+      }
+
+      corner = Cell { x: bounds.min_x + across * tile_width, y: bounds.min_y + up * tile_height }
+      earliest = Tile(canvas, corner.x, corner.y).earliest()
+      prove every x: Offset {
+        every y: Offset {
+          if is_in_tile(corner, x, y) { earliest <= canvas.step(x, y) }
+        }
+      }
+
+      if earliest != untouched { corners.push((earliest, corner)) }
     }
   }
 
   corners.sort_by(((earliest, _)) => earliest)
-  var timeline = Timeline { start_count: 0, patches: [], words: [] }
-  for (earliest, corner) in corners {
-    if earliest == 0 { timeline.add_patch(Tile(canvas, corner.x, corner.y), 0, 0) }
-  }
-
-  timeline.start_count = timeline.patches.size
-  for (_, corner) in corners {
-    timeline.add_patch(Tile(canvas, corner.x, corner.y), 1, untouched - 1)
-  }
-
-  timeline.words.grow_by(tile_height, 0)
-  Timeline { ..timeline, patches: copy timeline.patches, words: copy timeline.words }
+  corners
 }
 
 simd fn Tile.new(canvas: Canvas, x: Int, y: Int) -> Tile {
+  claim result.x == x and result.y == y and result.is_from(canvas)
+
   var steps = [untouched; tile_width * tile_height]
   for row in 0..min(tile_height, canvas.bounds.max_y + 1 - y) {
+    invariant every line in 0..tile_height {
+      every k in 0..tile_width {
+        steps[line * tile_width + k]
+          == if line < row { canvas.step(x + k, y + line) } else { untouched }
+      }
+    }
+
     drawn = canvas.row_from(x, y + row).first_items(tile_width)
     steps[row * tile_width..][..drawn.size].copy_from(drawn)
   }
@@ -66,6 +141,8 @@ simd fn Tile.new(canvas: Canvas, x: Int, y: Int) -> Tile {
 }
 
 simd fn Tile.earliest(self) -> u32 {
+  claim every step in @steps { result <= step }
+
   var earliest = untouched
   for step in @steps { earliest = min(earliest, step) }
   earliest
@@ -76,37 +153,101 @@ inline fn Tile.cells_where(self, row: Int, has: fn(u32) -> Bool) -> u16 {
   masks.bitmask_x16(k => has(steps[k]))
 }
 
-// Adds the tile's cells whose steps are from `first` to `last`, if it has any.
-simd fn Timeline.add_patch(edit self, tile: Tile, first: u32, last: u32) {
-  var cells: Rows = [0; tile_height], earliest = untouched, latest: u32 = 0
-  for row in 0..tile_height {
-    cells[row] = tile.cells_where(row, step => (step >= first) & (step <= last))
-  }
-
-  for step in tile.steps {
-    is_included = (step >= first) & (step <= last)
-    earliest = min(earliest, if is_included { step } else { untouched })
-    latest = max(latest, if is_included { step } else { 0 })
-  }
-
-  low = cells.find_where(word => word != 0) else return
-  high = cells.find_last_where(word => word != 0) else return
-  depth = (latest - earliest).bit_width()
-  @words.extend(cells[low..=high])
-  for bit in reverse 0..depth {
-    // This wraps only for cells that the patch doesn't have, whose bits are never looked at.
-    for row in low..=high {
-      @words.push(tile.cells_where(row, step => ((step -% earliest) >> bit) & 1 == 1))
+// Adds a patch for the tile's cells of step 0, or else for its later ones, if it has any.
+fn add_tile(
+  edit patches: List<Patch>,
+  edit words: List<u16>,
+  canvas: Canvas,
+  corner: Cell,
+  is_start: Bool,
+  start_count: ProofOnly<Int>,
+) {
+  proved require words.size == size_of(patches) and has_patches(words, patches, start_count, canvas)
+  proved require is_start == (patches.size < start_count)
+  claim words.size == size_of(patches) and has_patches(words, patches, start_count, canvas)
+  claim (old patches).is_prefix_of(patches) and patches.size <= old patches.size + 1
+  claim every x: Offset {
+    every y: Offset {
+      if is_in_tile(corner, x, y) and is_included(canvas.step(x, y), is_start) {
+        is_listed(patches, start_count, canvas, x, y)
+      }
     }
   }
 
-  @patches.push(Patch {
-    x: tile.x,
-    y: tile.y + i32(low),
-    earliest,
-    height: u8(high + 1 - low),
-    depth: u8(depth),
-  })
+  tile = Tile(canvas, corner.x, corner.y)
+  patch = tile.add_planes(is_start, edit words, proof_only(canvas)) else return
+  patches.push(patch)
+  prove every index in 0..patches.size { patches[..index] == (old patches)[..index] }
+  proof one_more_patch(patches, patches.size - 1)
+}
+
+// Adds the words of such a patch, and returns it.
+simd fn Tile.add_planes(
+  self,
+  is_start: Bool,
+  edit words: List<u16>,
+  canvas: ProofOnly<Canvas>,
+) -> Patch? {
+  proved require @is_from(canvas)
+  claim (old words).is_prefix_of(words)
+  claim if result is some(patch) {
+    words.size == old words.size + patch.word_count()
+      and has_patch(words, old words.size, patch, canvas, is_start)
+  } else {
+    words == old words
+  }
+
+  claim every row in 0..tile_height {
+    every k in 0..tile_width {
+      if is_included(canvas.step(@x + k, @y + row), is_start) {
+        result is some(patch) and patch.has(@x + k, @y + row)
+      }
+    }
+  }
+
+  (first, last): (u32, u32) = if is_start { (0, 0) } else { (1, untouched - 1) }
+  var cells: Rows = [0; tile_height], earliest = untouched, latest: u32 = 0
+  for row in 0..tile_height {
+    invariant every done in 0..row { has_cells(cells[done], canvas, @x, @y + done, is_start) }
+
+    cells[row] = @cells_where(row, step => (step >= first) & (step <= last))
+  }
+
+  for at, step in @steps {
+    invariant every done in @steps[..at] {
+      if first <= done <= last { earliest <= done <= latest }
+    }
+
+    is_in_patch = (step >= first) & (step <= last)
+    earliest = min(earliest, if is_in_patch { step } else { untouched })
+    latest = max(latest, if is_in_patch { step } else { 0 })
+  }
+
+  low = try cells.find_where(word => word != 0)
+  high = try cells.find_last_where(word => word != 0)
+  depth = (latest - earliest).bit_width()
+  patch = Patch { x: @x, y: @y + i32(low), earliest, height: u8(high + 1 - low), depth: u8(depth) }
+  prove has_range(patch, canvas, is_start)
+  spec start = words.size
+  words.extend(cells[low..=high])
+  prove slot(0, 0, patch.height) == 0
+  for plane in 1..depth + 1 {
+    invariant (old words).is_prefix_of(words) and words.size == start + slot(plane, 0, patch.height)
+    invariant has_words(words, start, words.size, patch, canvas, is_start)
+
+    for row in 0..Int(patch.height) {
+      invariant (old words).is_prefix_of(words)
+        and words.size == start + slot(plane, row, patch.height)
+      invariant has_words(words, start, words.size, patch, canvas, is_start)
+
+      // This wraps only for cells that the patch doesn't have, whose bits are never looked at.
+      word = @cells_where(low + row, step => ((step -% earliest) >> (depth - plane)) & 1 == 1)
+      prove has_digits(word, patch, canvas, row, plane)
+      words.push(word)
+    }
+  }
+
+  patch
 }
 
 // One of the earliest cells that isn't free, when the move's origin is at (x, y).
