@@ -11,6 +11,7 @@ import masks
 import ./canvas { Canvas, Cell, Offset, untouched }
 import ./grid { Grid, Rows, tile_height, tile_width }
 import ./runs { slot }
+import ./shape { lands_on_free }
 
 type PatchHeight = u8 where 1 <= it <= tile_height
 type Depth = u8 where it <= 32
@@ -252,9 +253,19 @@ simd fn Tile.add_planes(
 
 // One of the earliest cells that isn't free, when the move's origin is at (x, y).
 pub simd fn Timeline.first_hit(self, grid: Grid, x: Int, y: Int) -> Hit? {
+  claim (result is none) == lands_on_free(@drawn, grid, x, y)
+  claim if result is some(hit) { is_hit(hit, @drawn, grid, x, y) }
+  claim if result is some(hit) { is_free_before(hit.step, @drawn, grid, x, y) }
+
   var at: Size = 0
-  for patch in @patches[..@start_count] {
+  for index, patch in @patches[..@start_count] {
+    invariant at == size_of(@patches[..index])
+    invariant every done in @patches[..index] { done.is_free_before(1, @drawn, true, grid, x, y) }
+
+    proof one_more_patch(@patches, index)
+    proof slicing_keeps_a_patch(@words, at, patch, @drawn, true)
     met = patch.closed_cells(@words[at..], grid, x, y)
+    prove patch.has_closed(met, @drawn, true, grid, x, y)
     if used_rows(met) != 0 { return Hit { cell: patch.first_cell(met, x, y), step: 0 } }
     at += patch.size()
   }
@@ -263,22 +274,60 @@ pub simd fn Timeline.first_hit(self, grid: Grid, x: Int, y: Int) -> Hit? {
   for line in 0..12 { @words.prefetch(at + line * tile_height) }
 
   var first: Hit? = none
-  for patch in @patches[@start_count..] {
+  for later, patch in @patches[@start_count..] {
+    spec index = @start_count + later
+
+    invariant at == size_of(@patches[..index])
+    invariant if first is some(hit) { is_hit(hit, @drawn, grid, x, y) }
+    invariant every done in @patches[@start_count..index] {
+      done.is_free_before(step_of(first), @drawn, false, grid, x, y)
+    }
+
+    proof one_more_patch(@patches, index)
+    proof slicing_keeps_a_patch(@words, at, patch, @drawn, false)
     words = @words[at..]
     at += patch.size()
     if first is some(hit) and hit.step <= patch.earliest { continue }
     var met = patch.closed_cells(words, grid, x, y)
+    prove patch.has_closed(met, @drawn, false, grid, x, y)
     if used_rows(met) == 0 { continue }
-    step = patch.keep_earliest(edit met, words)
+    step = patch.keep_earliest(edit met, words, @drawn)
+    prove patch.is_free_before(step, @drawn, false, grid, x, y)
     if first is some(hit) and hit.step <= step { continue }
     first = Hit { cell: patch.first_cell(met, x, y), step }
   }
 
+  proof patches_leave_nothing_out(self, step_of(first), grid, x, y)
   first
+}
+
+// Whether a hit's cell was drawn in its step, and isn't free.
+pub spec fn is_hit(hit: Hit, canvas: Canvas, grid: Grid, x: Int, y: Int) -> Bool {
+  hit.step != untouched
+    and hit.step == canvas.step(hit.cell.x - x, hit.cell.y - y)
+    and not grid.is_free(hit.cell.x, hit.cell.y)
+}
+
+// Whether each cell that was drawn before a step is on the map and free.
+pub spec fn is_free_before(step: Int, canvas: Canvas, grid: Grid, x: Int, y: Int) -> Bool {
+  every column: Offset {
+    every row: Offset {
+      if canvas.step(column, row) < step { grid.is_free(x + column, y + row) }
+    }
+  }
 }
 
 // The patch's cells that aren't free.
 inline fn Patch.closed_cells(self, words: [u16], grid: Grid, x: Int, y: Int) -> Rows {
+  claim every row in 0..tile_height {
+    every k in 0..tile_width {
+      has_bit(result[row], k)
+        == (row < @height
+          and has_bit(words.get(row) else 0, k)
+          and not grid.is_free(x + @x + k, y + @y + row))
+    }
+  }
+
   cells = words[..tile_height]
   var met = grid.closed_tile(x + @x, y + @y)
   for k in 0..tile_height {
@@ -290,40 +339,144 @@ inline fn Patch.closed_cells(self, words: [u16], grid: Grid, x: Int, y: Int) -> 
 
 // Narrows some cells to the earliest of them, and returns their step. From the top bit down, the
 // cells that have a 0 are earlier than those that have a 1, if there are any.
-inline fn Patch.keep_earliest(self, edit met: Rows, words: [u16]) -> Int {
+inline fn Patch.keep_earliest(
+  self,
+  edit met: Rows,
+  words: [u16],
+  canvas: ProofOnly<Canvas>,
+) -> Int {
+  proved require has_patch(words, 0, self, canvas, false) and has_any(met)
+  proved require every row in 0..tile_height {
+    every k in 0..tile_width {
+      if has_bit(met[row], k) {
+        row < @height and is_included(canvas.step(@x + k, @y + row), false)
+      }
+    }
+  }
+
+  claim has_any(met)
+  claim every row in 0..tile_height {
+    every k in 0..tile_width {
+      step = canvas.step(@x + k, @y + row)
+      has_bit(met[row], k) == (has_bit((old met)[row], k) and step == result)
+        and if has_bit((old met)[row], k) { step >= result }
+    }
+  }
+
+  proof unfold has_patch(words, 0, self, canvas, false)
   var delay = 0
 
   // Comparing rows is slow, so each row first finds its own earliest, for as many bits as a u16
   // holds.
-  for start in 0..Int(@depth) by 16 {
+  var start = 0
+  while start < Int(@depth) {
+    invariant 0 <= start <= @depth and 0 <= delay < 1 << start and has_any(met)
+    invariant every row in 0..tile_height {
+      @has_least(met[row], (old met)[row], delay, canvas, row, start)
+    }
+
     count = min(Int(@depth) - start, 16)
     var delays: Rows = [0; tile_height]
+    spec before = met
+    spec var base = delay
+    spec var unit = 1
     for index in start..start + count {
-      plane = words[(1 + index) * Int(@height)..][..tile_height]
-      for k in 0..tile_height {
-        early = met[k] & ~plane[k]
-        met[k] = if early == 0 { met[k] } else { early }
-        delays[k] = (delays[k] <<% 1) | u16(early == 0)
+      invariant unit == 1 << (index - start) and base == delay << (index - start)
+      invariant every row in 0..tile_height {
+        (met[row] == 0) == (before[row] == 0)
+          and delays[row] < unit
+          and (met[row] != 0 or delays[row] == unit - 1)
       }
+
+      invariant every row in 0..tile_height {
+        @has_least(met[row], (old met)[row], base + delays[row], canvas, row, index)
+      }
+
+      plane = words[(1 + index) * Int(@height)..][..tile_height]
+      prove unit <= 1 << 15
+      prove slot(1 + index, 0, @height) == (1 + index) * @height
+      prove every row in 0..Int(@height) {
+        has_digits(plane[row], self, canvas, row, 1 + index)
+      } by {
+        prove slot(1 + index, row, @height) < @word_count()
+      }
+
+      spec (was_met, were_delays) = (met, delays)
+      narrow_rows(edit met, edit delays, plane)
+      prove every row in 0..tile_height {
+        @has_least(met[row], (old met)[row], 2 * base + delays[row], canvas, row, index + 1)
+      } by {
+        one_more_digit(
+          self,
+          was_met[row],
+          (old met)[row],
+          base + were_delays[row],
+          plane[row],
+          canvas,
+          row,
+          index,
+        )
+      }
+
+      spec base *= 2
+      spec unit *= 2
     }
 
     // An empty row's delay is all ones, so it's never less than another's.
-    var least = u16.max_value()
-    for k in 0..tile_height { least = min(least, delays[k]) }
-    for k in 0..tile_height {
-      met[k] = if delays[k] == least { met[k] } else { 0 }
-    }
-
+    least = keep_least(edit met, delays)
     delay = (delay << count) + least
+    start += count
   }
 
   delay + @earliest
 }
 
-inline fn used_rows(rows: Rows) -> u32 { masks.bitmask_x32(k => rows[k] != 0) }
+// Keeps each row's cells that have a 0 in a plane, if it has any. If not, its delay gains a 1.
+inline fn narrow_rows(edit met: Rows, edit delays: Rows, plane: [u16]) {
+  require plane.size == tile_height
+  claim every k in 0..tile_height {
+    early = (old met)[k] & ~plane[k]
+    met[k] == (if early == 0 { (old met)[k] } else { early })
+      and if (old delays)[k] < 1 << 15 { delays[k] == 2 * (old delays)[k] + Int(early == 0) }
+  }
+
+  for k in 0..tile_height {
+    early = met[k] & ~plane[k]
+    met[k] = if early == 0 { met[k] } else { early }
+    delays[k] = (delays[k] <<% 1) | u16(early == 0)
+  }
+}
+
+// Keeps the rows that have the least delay, and returns that.
+inline fn keep_least(edit met: Rows, delays: Rows) -> u16 {
+  claim any delay in delays { delay == result }
+  claim every k in 0..tile_height {
+    result <= delays[k] and met[k] == if delays[k] == result { (old met)[k] } else { 0 }
+  }
+
+  var least = u16.max_value()
+  for k in 0..tile_height { least = min(least, delays[k]) }
+  for k in 0..tile_height {
+    met[k] = if delays[k] == least { met[k] } else { 0 }
+  }
+
+  least
+}
+
+inline fn used_rows(rows: Rows) -> u32 {
+  claim every k in 0..tile_height { has_bit32(result, k) == (rows[k] != 0) }
+  claim (result != 0) == has_any(rows)
+
+  masks.bitmask_x32(k => rows[k] != 0)
+}
 
 // The first of some of the patch's cells, by row and then from left to right.
 inline fn Patch.first_cell(self, cells: Rows, x: Int, y: Int) -> Cell {
+  spec k = result.x - x - @x
+  spec line = result.y - y - @y
+  proved require has_any(cells)
+  claim 0 <= line < tile_height and 0 <= k < tile_width and has_bit(cells[line], k)
+
   row = used_rows(cells).trailing_zeros()
   Cell { x: x + @x + cells[row].trailing_zeros(), y: y + @y + row }
 }

@@ -143,3 +143,152 @@ spec fn has_patches(words: [u16], patches: [Patch], start_count: Int, canvas: Ca
     has_patch(words, size_of(patches[..index]), patches[index], canvas, index < start_count)
   }
 }
+
+proof fn slicing_keeps_a_patch(
+  words: [u16],
+  start: Int,
+  patch: Patch,
+  canvas: Canvas,
+  is_start: Bool,
+) {
+  require has_patch(words, start, patch, canvas, is_start)
+  claim 0 <= start <= words.size and has_patch(words[start..], 0, patch, canvas, is_start)
+  claim has_range(patch, canvas, is_start)
+  claim every row in 0..Int(patch.height) {
+    has_cells(words.get(start + row) else 0, canvas, patch.x, patch.y + row, is_start)
+  }
+
+  unfold has_patch(words, start, patch, canvas, is_start)
+  prove every row in 0..Int(patch.height) {
+    slot(0, row, patch.height) == row and row < patch.word_count()
+  }
+}
+
+spec fn has_any(rows: Rows) -> Bool {
+  any row in rows { row != 0 }
+}
+
+spec fn step_of(first: Hit?) -> Int {
+  if first is some(hit) { hit.step } else { Int(untouched) }
+}
+
+// Whether these rows have the patch's cells that aren't free, and no others.
+spec fn Patch.has_closed(
+  self,
+  rows: Rows,
+  canvas: Canvas,
+  is_start: Bool,
+  grid: Grid,
+  x: Int,
+  y: Int,
+) -> Bool {
+  every row in 0..tile_height {
+    every k in 0..tile_width {
+      has_bit(rows[row], k)
+        == (row < @height
+          and is_included(canvas.step(@x + k, @y + row), is_start)
+          and not grid.is_free(x + @x + k, y + @y + row))
+    }
+  }
+}
+
+// Whether the patch's cells that were drawn before a step are all free.
+spec fn Patch.is_free_before(
+  self,
+  step: Int,
+  canvas: Canvas,
+  is_start: Bool,
+  grid: Grid,
+  x: Int,
+  y: Int,
+) -> Bool {
+  every row in 0..Int(@height) {
+    every k in 0..tile_width {
+      own = canvas.step(@x + k, @y + row)
+      if is_included(own, is_start) and own < step { grid.is_free(x + @x + k, y + @y + row) }
+    }
+  }
+}
+
+proof fn patches_leave_nothing_out(timeline: Timeline, step: Int, grid: Grid, x: Int, y: Int) {
+  spec canvas = timeline.drawn
+
+  require step <= untouched
+  require every patch in timeline.patches[..timeline.start_count] {
+    patch.is_free_before(1, canvas, true, grid, x, y)
+  }
+
+  require every patch in timeline.patches[timeline.start_count..] {
+    patch.is_free_before(step, canvas, false, grid, x, y)
+  }
+
+  claim is_free_before(step, canvas, grid, x, y)
+
+  prove every index, patch in timeline.patches {
+    every column: Offset {
+      every row: Offset {
+        own = canvas.step(column, row)
+        if patch.has(column, row)
+            and is_included(own, index < timeline.start_count)
+            and own < step {
+          grid.is_free(x + column, y + row)
+        }
+      }
+    }
+  }
+}
+
+// The number that a cell's first few planes spell.
+spec fn Patch.top_digits(self, canvas: Canvas, row: Int, k: Int, planes: Int) -> Int {
+  Int(u64(@delay(canvas, row, k)) >> (@depth - planes).clamp(0, 32))
+}
+
+// Going by their first few planes, none of a row's cells in `all` has a delay below `least`, and
+// `kept` has those that have just that.
+spec fn Patch.has_least(
+  self,
+  kept: u16,
+  all: u16,
+  least: Int,
+  canvas: Canvas,
+  row: Int,
+  planes: Int,
+) -> Bool {
+  every k in 0..tile_width {
+    own = @top_digits(canvas, row, k, planes)
+    has_bit(kept, k) == (has_bit(all, k) and own == least) and if has_bit(all, k) { own >= least }
+  }
+}
+
+proof fn one_more_digit(
+  patch: Patch,
+  kept: u16,
+  all: u16,
+  least: Int,
+  plane: u16,
+  canvas: Canvas,
+  row: Int,
+  planes: Int,
+) {
+  spec early = kept & ~plane
+
+  require 0 <= planes < patch.depth, patch.has_least(kept, all, least, canvas, row, planes)
+  require row < patch.height or every k in 0..tile_width { not has_bit(all, k) }
+  require row >= patch.height or has_digits(plane, patch, canvas, row, planes + 1)
+
+  claim patch.has_least(
+    if early == 0 { kept } else { early },
+    all,
+    2 * least + Int(early == 0),
+    canvas,
+    row,
+    planes + 1,
+  )
+
+  prove every k in 0..tile_width {
+    if row < patch.height {
+      patch.top_digits(canvas, row, k, planes + 1)
+        == 2 * patch.top_digits(canvas, row, k, planes) + Int(has_bit(plane, k))
+    }
+  }
+}
