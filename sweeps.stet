@@ -47,6 +47,7 @@ Refusal is Shown {
 
 // The floor that one move sweeps.
 pub type Sweep { pub readonly move: Move, mask: Mask, timeline: Timeline, stops: steps.Stops }
+  claim identical(@mask.drawn(), @timeline.drawn)
 
 // Draws each move for a robot that's made of these outlines, and returns the sweeps in the same
 // order. `cell_size` is the side of a map's cell, in the unit of the outlines and the moves.
@@ -62,6 +63,13 @@ pub fn prepare(
   claim if succeeds { result.size == moves.size }
   claim if succeeds {
     every index, sweep in result { identical(sweep.move, moves[index]) }
+  }
+
+  claim if succeeds {
+    every index, sweep in result {
+      drawing.draw(drawing.Body(outlines, cell_size), moves[index], max_reach) returns drawn
+        and sweep.is_from(drawn)
+    }
   }
 
   claim if outlines.is_empty() or moves.any(move => not move.is_finite()) { fails }
@@ -90,6 +98,19 @@ pub fn prepare(
 
 // Whether the move's mask has a cell, when it's placed at (0, 0).
 pub spec fn Sweep.has(self, cell: Cell) -> Bool { @mask.drawn().has(cell.x, cell.y) }
+
+// The step of the move in which it first touches a cell. Step 0 is where it starts, and a cell that
+// isn't in the mask comes after every step.
+pub spec fn Sweep.step(self, cell: Cell) -> Int { @mask.drawn().step(cell.x, cell.y) }
+
+// Where the robot is when it has taken every step before this one.
+pub spec fn Sweep.stop_before(self, step: Size) -> Stop? {
+  if step == 0 { none } else { @stops.before(step - 1) }
+}
+
+spec fn Sweep.is_from(self, drawn: drawing.Drawing) -> Bool {
+  identical(@mask.drawn(), drawn.canvas) and identical(@stops, drawn.stops)
+}
 
 // Every cell that the move touches when it's placed at (0, 0), by row and then from left to right.
 pub fn Sweep.cells(self) -> List<Cell> {
@@ -120,12 +141,37 @@ pub data Block {
   last_clear: Stop?,
 }
 
+// A block's cell as the mask names it, for a move that's placed at (x, y).
+pub spec fn Block.cell_from(self, x: Int, y: Int) -> Cell {
+  require Int.min_value() <= @cell.x - x <= Int.max_value(),
+    Int.min_value() <= @cell.y - y <= Int.max_value()
+
+  Cell { x: @cell.x - x, y: @cell.y - y }
+}
+
 // Any place for a move, however far off the map, that leaves room in an Int to name its cells.
 pub type Coordinate = Int where -(1 << 62) <= it <= 1 << 62
 
 // Where the move, placed at cell (x, y), is first blocked. It's none if the move is clear.
 pub fn Sweep.first_block(self, map: Grid, x: Coordinate, y: Coordinate) -> Block? {
   claim (result is none) == @is_clear(map, x, y)
+
+  // The cell is really in the way.
+  claim if result is some(block) {
+    @has(block.cell_from(x, y)) and map.get(block.cell.x, block.cell.y) != :free
+  }
+
+  // The robot is told to stop before that cell's step, and no earlier step has a cell in the way.
+  claim if result is some(block) {
+    identical(block.last_clear, @stop_before(@step(block.cell_from(x, y))))
+  }
+
+  claim if result is some(block) {
+    every cell: Cell {
+      if @step(cell) < @step(block.cell_from(x, y)) { map.is_free(x + cell.x, y + cell.y) }
+    }
+  }
+
   claim never allocates
 
   if @is_clear(map, x, y) { return none }
