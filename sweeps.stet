@@ -14,6 +14,7 @@ import ./src/outline
 import ./src/steps
 import ./src/timeline { Timeline }
 
+pub type Coordinate = grid.Coordinate
 pub type Floor = grid.Floor
 pub type Grid = grid.Grid
 pub type Side = grid.Side
@@ -48,6 +49,7 @@ Refusal is Shown {
 // The floor that one move sweeps.
 pub type Sweep { pub readonly move: Move, mask: Mask, timeline: Timeline, stops: steps.Stops }
   claim identical(@mask.drawn(), @timeline.drawn)
+  claim @stops.has_legs() or @mask.drawn().has_only_start()
 
 // Draws each move for a robot that's made of these outlines, and returns the sweeps in the same
 // order. `cell_size` is the side of a map's cell, in the unit of the outlines and the moves.
@@ -126,6 +128,7 @@ pub inline fn Sweep.is_clear(self, map: Grid, x: Int, y: Int) -> Bool {
   }
 
   claim never allocates
+  claim never panics
 
   @mask.is_clear(map, x, y)
 }
@@ -149,9 +152,6 @@ pub spec fn Block.cell_from(self, x: Int, y: Int) -> Cell {
   Cell { x: @cell.x - x, y: @cell.y - y }
 }
 
-// Any place for a move, however far off the map, that leaves room in an Int to name its cells.
-pub type Coordinate = Int where -(1 << 62) <= it <= 1 << 62
-
 // Where the move, placed at cell (x, y), is first blocked. It's none if the move is clear.
 pub fn Sweep.first_block(self, map: Grid, x: Coordinate, y: Coordinate) -> Block? {
   claim (result is none) == @is_clear(map, x, y)
@@ -173,6 +173,7 @@ pub fn Sweep.first_block(self, map: Grid, x: Coordinate, y: Coordinate) -> Block
   }
 
   claim never allocates
+  claim never panics
 
   if @is_clear(map, x, y) { return none }
   hit = @timeline.first_hit(map, x, y) else panic("a timeline has the same cells as its mask")

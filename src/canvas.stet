@@ -49,6 +49,8 @@ pub type Canvas { pub readonly bounds: Bounds, steps: List<u32> }
 
 // Whatever is drawn has to fit within the bounds.
 pub fn Canvas.new(bounds: Bounds) -> Canvas {
+  claim result.has_only_start()
+
   Canvas { bounds, steps: List.filled(bounds.width() * bounds.height(), untouched) }
 }
 
@@ -71,6 +73,11 @@ pub spec fn Canvas.is_within(self, bounds: Bounds) -> Bool {
       if @has(x, y) { bounds.holds(x, y) }
     }
   }
+}
+
+// Whether nothing has been drawn after step 0.
+pub spec fn Canvas.has_only_start(self) -> Bool {
+  every step in @steps { step == 0 or step == untouched }
 }
 
 fn Canvas.index(self, x: Int, y: Int) -> Int {
@@ -121,6 +128,8 @@ pub fn Canvas.trimmed_bounds(self) -> Bounds? {
 
 // Draws each cell of row y that the span from `left` to `right` touches.
 fn Canvas.draw_span(edit self, y: Int, left: F64, right: F64, step: u32) {
+  claim if step == 0 and (old self).has_only_start() { @has_only_start() }
+
   (first, last) = touched_cells(left, right)
   (from, to) = (@index(first, y), @index(last, y))
   for edit earliest in @steps[from..=to] { earliest = min(earliest, step) }
@@ -133,6 +142,8 @@ fn touched_cells(low: F64, high: F64) -> (Int, Int) {
 
 // Draws each cell that comes within `margin` of the convex hull of a few points, along both axes.
 pub fn Canvas.draw_hull(edit self, points: [Point], margin: F64, step: u32) {
+  claim if step == 0 and (old self).has_only_start() { @has_only_start() }
+
   (first_row, last_row) = touched_rows(points, margin)
   for y in first_row..=last_row {
     (bottom, top) = (F64(y) - 0.5 - margin, F64(y) + 0.5 + margin)
@@ -296,6 +307,8 @@ inline fn Canvas.draw_run(edit self, first: Int, last: Int, step: u32) {
 
 // Draws each cell that a polygon covers, or that its edges come within `margin` of.
 pub fn Canvas.draw_polygon(edit self, corners: [Point], margin: F64, step: u32) {
+  claim if step == 0 and (old self).has_only_start() { @has_only_start() }
+
   edges = edges_of(corners)
   for edge in edges { @draw_hull([edge.from, edge.to], margin, step) }
 

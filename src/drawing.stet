@@ -59,6 +59,8 @@ fn is_deep_inside(point: Point, rim: [Edge]) -> Bool {
 }
 
 pub fn draw(body: Body, move: Move, reach: Reach) -> Drawing {
+  claim if succeeds { result.stops.has_legs() or result.canvas.has_only_start() }
+
   Body { cell_size, polygons, corners, edges } = body
   Cut { runs, stops } = take cut(move, corners, cell_size, reach)
   start = pose_in_cells(move.start, cell_size).frame()

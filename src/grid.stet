@@ -13,6 +13,9 @@ pub type Floor = free | blocked | unknown
 // A map's width or height, in cells. The limit keeps its area within an Int.
 pub type Side = Int where 0 <= it < 1 << 31
 
+// Any place for a move, however far off the map, that leaves room in an Int to name its cells.
+pub type Coordinate = Int where -(1 << 62) <= it <= 1 << 62
+
 // A word is a byte, because a vector instruction tests a long run of them at once, and a mask then
 // needs only 8 alignments. Small masks matter most, since they have to stay in the cache.
 pub type Word = u8

@@ -33,6 +33,11 @@ pub type Mask {
 } where Int(box.second) <= shape.left + shape.right
   claim @box.width == @shape.left + @shape.right + 1
   claim @box.height == @shape.below + @shape.above + 1
+  claim @alignment_size == size_of(@blocks)
+  claim @words.size == word_bits * @alignment_size + block_rows
+  claim every block in @blocks {
+    block.is_within((@box.width + word_bits - 1).ceil_div(word_bits), @box.height)
+  }
   claim are_covered(@blocks, @shape.drawn, @shape.left, @shape.below)
   claim every shift in 0..word_bits {
     has_blocks(
@@ -408,6 +413,7 @@ pub inline fn Mask.is_clear(self, grid: Grid, x: Int, y: Int) -> Bool {
 // Tests the tips, and then every word. The shift and the `&` divide by `word_bits`.
 simd fn Mask.meets_nothing(self, grid: Grid, x: Int, y: Int) -> Bool {
   require @shape.fits(grid, x, y)
+  claim never panics
   claim result == lands_on_free(@drawn(), grid, x, y)
 
   (left, bottom, stride) = (x - @shape.left, y - @shape.below, grid.height)
@@ -429,6 +435,8 @@ simd fn Mask.meets_nothing(self, grid: Grid, x: Int, y: Int) -> Bool {
       prove corner == slot(left / word_bits + block.strip, bottom + block.row, stride)
       words_meet_at_a_closed_cell(@words, at, block, @shape, grid, x, y)
       one_more_block(@blocks, index)
+      prove at + block.size() <= @words.size - block_rows
+      prove corner + (block.width - 1) * stride + block_rows <= grid.closed.size
     }
 
     if block.meets(@words, at, grid, corner) { return false }
@@ -441,6 +449,10 @@ simd fn Mask.meets_nothing(self, grid: Grid, x: Int, y: Int) -> Bool {
 
 // Whether the block's words, which start at `at`, share a cell with the map's from `corner` on.
 inline fn Block.meets(self, all_words: [Word], at: Size, grid: Grid, corner: Int) -> Bool {
+  proved require at + @size() + block_rows <= all_words.size
+  proved require 0 <= corner
+    and corner + (@width - 1) * grid.height + block_rows <= grid.closed.size
+  claim never panics
   claim result == words_meet(all_words, at, self, grid, corner)
 
   // The strips at 0, near, far and near + far are all of a block's, whatever its width, so a

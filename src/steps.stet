@@ -32,6 +32,8 @@ pub type Stops { stretches: List<Stretch> }
 
 pub fn Stops.size(self) -> Int { @stretches.sum(stretch => stretch.count) }
 
+pub spec fn Stops.has_legs(self) -> Bool { @stretches.size > 0 }
+
 pub fn Stops.before(self, step: Size) -> Stop {
   leg = @stretches[1..].partition_point(stretch => stretch.first <= step)
   stretch = @stretches[leg]
@@ -48,6 +50,8 @@ pub data Cut { runs: List<Run>, stops: Stops }
 
 // The corners are those of all the outlines, in cells.
 pub fn cut(move: Move, corners: [Point], cell_size: F64, reach: Reach) -> Cut {
+  claim if succeeds { result.stops.has_legs() == (result.runs.size > 0) }
+
   var runs = List<Run>(), stretches = List<Stretch>(), start = move.start, first = 0
   stretches.reserve_exact(move.legs.size)
   check_reach(pose_in_cells(start, cell_size).frame(), corners, reach)

@@ -9,7 +9,7 @@ part proofs/timeline
 
 import masks
 import ./canvas { Canvas, Cell, Offset, untouched }
-import ./grid { Grid, Rows, tile_height, tile_width }
+import ./grid { Coordinate, Grid, Rows, tile_height, tile_width }
 import ./runs { slot }
 import ./shape { lands_on_free }
 
@@ -252,7 +252,8 @@ simd fn Tile.add_planes(
 }
 
 // One of the earliest cells that isn't free, when the move's origin is at (x, y).
-pub simd fn Timeline.first_hit(self, grid: Grid, x: Int, y: Int) -> Hit? {
+pub simd fn Timeline.first_hit(self, grid: Grid, x: Coordinate, y: Coordinate) -> Hit? {
+  claim never panics
   claim (result is none) == lands_on_free(@drawn, grid, x, y)
   claim if result is some(hit) { is_hit(hit, @drawn, grid, x, y) }
   claim if result is some(hit) { is_free_before(hit.step, @drawn, grid, x, y) }
@@ -318,7 +319,7 @@ pub spec fn is_free_before(step: Int, canvas: Canvas, grid: Grid, x: Int, y: Int
 }
 
 // The patch's cells that aren't free.
-inline fn Patch.closed_cells(self, words: [u16], grid: Grid, x: Int, y: Int) -> Rows {
+inline fn Patch.closed_cells(self, words: [u16], grid: Grid, x: Coordinate, y: Coordinate) -> Rows {
   claim every row in 0..tile_height {
     every k in 0..tile_width {
       has_bit(result[row], k)
@@ -471,7 +472,7 @@ inline fn used_rows(rows: Rows) -> u32 {
 }
 
 // The first of some of the patch's cells, by row and then from left to right.
-inline fn Patch.first_cell(self, cells: Rows, x: Int, y: Int) -> Cell {
+inline fn Patch.first_cell(self, cells: Rows, x: Coordinate, y: Coordinate) -> Cell {
   spec k = result.x - x - @x
   spec line = result.y - y - @y
   proved require has_any(cells)

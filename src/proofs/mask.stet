@@ -19,6 +19,7 @@ spec fn size_of(blocks: [Block]) -> Int {
 proof fn one_more_block(blocks: [Block], index: Int) {
   require 0 <= index < blocks.size
   claim size_of(blocks[..index + 1]) == size_of(blocks[..index]) + blocks[index].size()
+  claim size_of(blocks[..index + 1]) <= size_of(blocks)
 }
 
 // Those of a block's words that come before `end` are in the list, from `start` on.
