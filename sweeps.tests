@@ -1,6 +1,6 @@
 import math { pi }
 import random
-import ./src/plain { any_move, any_polygon, comes_near }
+import ./src/plain { any_move, any_polygon, comes_near, length, points, polygon_at }
 
 fn robot_with_shelf() -> List<Outline> {
   [Outline.rectangle(0.9, 0.8), Outline.rectangle(2.0, 0.6)]
@@ -130,6 +130,140 @@ test "a robot that does as it's told hits nothing, and isn't stopped for nothing
       }
     }
   }
+}
+
+// A robot and its move in cells, and a cell that the robot starts near.
+data Scene { polygons: List<List<Point>>, move: Move, center: Cell }
+
+// Where rounding or a shortcut is likeliest to matter.
+type Awkward = nested | far_away | long_arm | nearly_straight | spinning
+
+fn Scene.new(kind: Awkward, edit rng: random.Rng) -> Scene {
+  var polygons = List.filled_by(3, _ => any_polygon(edit rng, 1.5))
+  var move = any_move(edit rng, 2.0), center = Cell { x: 0, y: 0 }
+  far = Cell { x: rng.between(-740_000, 740_000), y: rng.between(500_000, 740_000) }
+  match kind {
+    :nested => polygons[0] = points([(-2.1, -1.6), (2.1, -1.6), (2.1, 1.6), (-2.1, 1.6)])
+    :far_away => {
+      center = far
+      move.start.x += F64(far.x)
+      move.start.y += F64(far.y)
+    }
+
+    :long_arm => {
+      center = far
+      move.start.heading = 0.0
+      for edit leg in move.legs { leg.turn *= 5e-7 }
+      for edit polygon in polygons {
+        polygon = polygon.map(at => Point { x: at.x + F64(far.x), y: at.y + F64(far.y) })
+      }
+    }
+
+    :nearly_straight => for edit leg in move.legs { leg.turn *= 0.1.powi(2 + rng.below(3)) }
+    :spinning => move.legs.push(Leg { forward: 6.0 * rng.float(), turn: 30.0 * rng.float() - 15.0 })
+  }
+
+  Scene { polygons, move, center }
+}
+
+// Prepares the scene in some other unit than cells.
+fn Scene.sweep(self, cell_size: F64) -> Sweep {
+  outlines = @polygons.map(polygon => {
+    Outline(polygon.map(at => Point { x: at.x * cell_size, y: at.y * cell_size }))
+  })
+
+  move = Move {
+    start: Pose { ..@move.start, x: @move.start.x * cell_size, y: @move.start.y * cell_size },
+    legs: @move.legs.map(leg => {
+      Leg { ..leg, forward: leg.forward * cell_size, left: leg.left * cell_size }
+    }),
+  }
+
+  prepare(outlines, [move], cell_size, max_reach: 1 << 20)[0]
+}
+
+fn Scene.reaches(self, cell: Cell, near: F64, until: F64) -> Bool {
+  @polygons.any(polygon => comes_near(polygon, @move, cell.x, cell.y, near, until))
+}
+
+// Whether a stop's pose puts every corner where the move has it at the stop's time.
+fn Scene.is_at(self, stop: Stop, cell_size: F64) -> Bool {
+  pose = Pose { ..stop.pose, x: stop.pose.x / cell_size, y: stop.pose.y / cell_size }
+  corners = @polygons.flatten()
+  told = polygon_at(corners, Move { start: pose }, 0.0)
+  for index, corner in polygon_at(corners, @move, F64(stop.leg) + stop.fraction) {
+    if not length(corner.x - told[index].x, corner.y - told[index].y) < 1e-7 { return false }
+  }
+
+  true
+}
+
+// Puts one post at a time in each cell near the mask, and asks only the slow geometry about it.
+fn Scene.expect_right_about_each_post(self, cell_size: F64) {
+  (sweep, end) = (@sweep(cell_size), F64(@move.legs.size))
+  (x, y) = (50 - @center.x, 50 - @center.y)
+  var map = Grid(100, 100, :free), posts = Set<Cell>()
+  for cell in sweep.cells() {
+    for k in 0..9 {
+      posts.add(Cell { x: cell.x + k % 3 - 1, y: cell.y + k / 3 - 1 })
+    }
+  }
+
+  for post in posts {
+    map.set(x + post.x, y + post.y, :blocked)
+    if sweep.first_block(map, x, y) is some(Block { cell, last_clear }) {
+      expect cell == Cell { x: x + post.x, y: y + post.y }
+      expect @reaches(post, 0.02, end)
+      if last_clear is some(stop) {
+        time = F64(stop.leg) + stop.fraction
+        expect @is_at(stop, cell_size)
+        expect not @reaches(post, 0.0, time) and @reaches(post, 0.52, time)
+      } else {
+        expect @reaches(post, 0.02, 0.0)
+      }
+    } else {
+      expect not @reaches(post, 0.0, end)
+    }
+
+    map.set(x + post.x, y + post.y, :free)
+  }
+}
+
+test "an awkward move stops short of each post that it would touch, in any unit" (seed: u64) {
+  set_time_limit(120s)
+  var rng = random.new(seed)
+  cell_size = [1e-300, 0.001, 0.05, 0.3, 25.0, 1e300][rng.below(6)]
+  Scene(each(Awkward.all), edit rng).expect_right_about_each_post(cell_size)
+}
+
+test "rounding doesn't lose a touched border at the greatest reach" {
+  (far, cell_size) = (each(0..40) + (1 << 20) - 50, each(0.1, 0.05, 0.3))
+  move = Move { start: Pose { x: F64(far) * cell_size }, legs: [Leg { forward: 2.0 * cell_size }] }
+  square = Outline.rectangle(cell_size, cell_size)
+  expect prepare([square], [move], cell_size, max_reach: 1 << 20)[0].cells()
+    == List.filled_by(15, at => Cell { x: far - 1 + at % 5, y: at / 5 - 1 })
+}
+
+test "a robot can stand around a post that's in a hole in its outline" {
+  outer = [(-4.0, -4.0), (4.0, -4.0), (4.0, 4.0), (-4.0, 4.0), (-4.0, -4.0)]
+  inner = [(-2.0, -2.0), (-2.0, 2.0), (2.0, 2.0), (2.0, -2.0), (-2.0, -2.0)]
+  var map = Grid(20, 20, :free)
+  map.set(10, 10, :blocked)
+  moves = [Move { legs: [Leg { turn: 7.0 }] }, Move { legs: [Leg { forward: 2.0 }] }]
+  expect prepare([Outline(points(outer[..] + inner))], moves, 1.0)
+      .map(sweep => sweep.is_clear(map, 10, 10))
+    == [true, false]
+}
+
+test "max_reach holds for the turning point, even if the outline stays near" {
+  behind = Outline.rectangle(1.0, 1.0, Point { x: -8.0, y: 0.0 })
+  expect prepare([behind], [Move { legs: [Leg { forward: 10.0 }] }], 1.0, max_reach: 10) succeeds
+  expect prepare(
+    [behind],
+    [Move { legs: [Leg { forward: 10.1 }] }],
+    1.0,
+    max_reach: 10,
+  ) fails :out_of_reach(0)
 }
 
 fn mixed(digest: u64, numbers: [u64]) -> u64 {

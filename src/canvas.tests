@@ -70,7 +70,7 @@ test "a hull draws exactly the cells that its triangles touch" (pairs: [(Quarter
 test "hulls that are drawn side by side are the same as those drawn one by one" (seed: u64) {
   var rng = random.new(seed), together = blank(), apart = blank()
   margin = each(1e-6, 0.002)
-  nudges = [0.0, margin, -margin, 1e-310, rng.float() / 4.0]
+  nudges = [0.0, margin, -margin, 1e-310, 1e-5, rng.float() / 4.0]
   var hulls = [Points { x: [0.0; lanes], y: [0.0; lanes] }; 4]
   for k in 0..lanes {
     size = 1 + rng.below(20)

@@ -82,8 +82,11 @@ fn carried(point: Point, leg: Leg, part: F64) -> Point {
   }
 
   center = Point { x: -leg.left / leg.turn, y: leg.forward / leg.turn }
-  turned = rotated(Point { x: point.x - center.x, y: point.y - center.y }, leg.turn * part)
-  Point { x: center.x + turned.x, y: center.y + turned.y }
+  (out_x, out_y) = (point.x - center.x, point.y - center.y)
+
+  // A slight turn has a distant center, so only the change is added. `inward` is 1 - cos.
+  (sin, inward) = ((leg.turn * part).sin(), 2.0 * (leg.turn * part / 2.0).sin().powi(2))
+  Point { x: point.x - (out_x * inward + out_y * sin), y: point.y + (out_x * sin - out_y * inward) }
 }
 
 fn rotated(point: Point, angle: F64) -> Point {
@@ -136,8 +139,7 @@ pub fn any_move(edit rng: random.Rng, size: F64) -> Move {
   Move { start, legs }
 }
 
-// Mostly small, but now and then more than a whole circle. It's never so small that the center of
-// the turn is too far away to work with.
+// Mostly small, but now and then more than a whole circle.
 fn any_turn(edit rng: random.Rng) -> F64 {
   between(edit rng, 0.1, 2.0).powi(3) * if rng.chance(0.5) { 1.0 } else { -1.0 }
 }
