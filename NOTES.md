@@ -21,8 +21,9 @@
   may touch or overlap, and a single point or a line is an outline.
 - Floor that an outline goes round twice is inside it. Floor that it goes round once in each
   direction is a hole.
-- `prepare` refuses an empty list of outlines, a cell size that isn't a finite number above 0, and a
-  move with a number that isn't finite. One bad move fails the whole call, which names it.
+- `prepare` refuses an empty list of outlines, a cell size that isn't a finite number above 0 or is
+  subnormal (below about 2.2e-308), and a move with a number that isn't finite. One bad move fails
+  the whole call, which names it.
 - `max_reach` can be raised to 2^20 cells, and it applies to the robot's turning point as well as to
   its outlines.
 - A move with no legs is the robot standing still, and a leg may turn any number of times.

@@ -39,7 +39,7 @@ Refusal is Shown {
   fn text(self) -> Text {
     match self {
       :no_outlines => "there are no outlines to sweep"
-      :bad_cell_size => "the cell size has to be finite and more than 0"
+      :bad_cell_size => "the cell size has to be finite and more than 0, and not subnormal"
       :not_finite(move) => "move {move} has a number that isn't finite"
       :out_of_reach(move) => "move {move} goes more than max_reach cells from its origin"
     }
@@ -75,10 +75,12 @@ pub fn prepare(
   }
 
   claim if outlines.is_empty() or moves.any(move => not move.is_finite()) { fails }
-  claim if not (cell_size.is_finite() and cell_size > 0.0) { fails }
+  claim if not (cell_size.is_finite() and cell_size >= F64.smallest_normal()) { fails }
 
   if outlines.is_empty() { fail :no_outlines }
-  if not (cell_size.is_finite() and cell_size > 0.0) { fail :bad_cell_size }
+
+  // Below this a float has fewer digits, and a pose could be rounded by enough to lose a cell.
+  if not (cell_size.is_finite() and cell_size >= F64.smallest_normal()) { fail :bad_cell_size }
 
   body = drawing.Body(outlines, cell_size)
   var sweeps = List<Sweep>()

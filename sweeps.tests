@@ -60,7 +60,7 @@ test "a move beyond max_reach is refused, unless that's raised" {
   far = [Move {}, Move { start: Pose { x: 500.0 } }]
   expect prepare(robot_with_shelf(), far, 0.1) fails :out_of_reach(1)
   expect prepare(robot_with_shelf(), far, 0.1, max_reach: 6000) succeeds
-  expect prepare(robot_with_shelf(), [Move {}], 5e-324) fails :out_of_reach(0)
+  expect prepare(robot_with_shelf(), [Move {}], F64.smallest_normal()) fails :out_of_reach(0)
 }
 
 test "any numbers at all are either drawn or refused" (corners: [Point; 3], move: Move, size: F64) {
@@ -234,6 +234,18 @@ test "an awkward move stops short of each post that it would touch, in any unit"
   var rng = random.new(seed)
   cell_size = [1e-300, 0.001, 0.05, 0.3, 25.0, 1e300][rng.below(6)]
   Scene(each(Awkward.all), edit rng).expect_right_about_each_post(cell_size)
+}
+
+// With cells of 5e-324, this arc's mask used to lack cell (2, 1).
+test "a cell size is refused if it's too small to draw with" {
+  arc = Scene {
+    polygons: [points([(0.0, 0.0)])],
+    move: Move { legs: [Leg { forward: 9.0, left: 2.0, turn: 1.0 }] },
+    center: Cell { x: 0, y: 0 },
+  }
+
+  expect arc.sweep(each(5e-324, F64.smallest_normal() / 2.0)) fails :bad_cell_size
+  arc.expect_right_about_each_post(F64.smallest_normal())
 }
 
 test "rounding doesn't lose a touched border at the greatest reach" {
