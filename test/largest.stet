@@ -1,0 +1,53 @@
+// Turns a beam through a full circle at the default reach, which is the largest mask that a caller
+// gets without asking for more, and puts posts around it.
+
+import math { tau }
+import sweeps { Block, Cell, Grid, Leg, Move, Outline, Point }
+
+const radius = 2047.0
+const center = 2050
+
+data WrongAnswer { post: Cell }
+
+fn main() {
+  beam = Outline([Point { x: 0.0, y: 0.0 }, Point { x: radius, y: 0.0 }])
+  sweep = sweeps.prepare([beam], [Move { legs: [Leg { turn: tau }] }], cell_size: 1.0)[0]
+  var map = Grid(2 * center, 2 * center, :free)
+  for degrees in 1..360 {
+    angle = F64(degrees).to_radians()
+    for distance in [100.0, 1500.0, radius - 1.0, radius + 2.0] {
+      (x, y) = ((distance * angle.cos()).round(), (distance * angle.sin()).round())
+      post = Cell {
+        x: center + x.to_int_clamped(-center, center),
+        y: center + y.to_int_clamped(-center, center),
+      }
+
+      map.set(post.x, post.y, :unknown)
+      is_right = match sweep.first_block(map, center, center) {
+        none => distance > radius
+
+        // The beam stops short of the post, by no more than about half a cell.
+        some(Block { cell, last_clear: some(stop) }) => {
+          short_by = (first_touch(x, y) - stop.fraction * tau) * distance
+          distance < radius and cell == post and 0.0 < short_by < 0.52
+        }
+
+        else => false
+      }
+
+      if not is_right { fail WrongAnswer { post } }
+      map.set(post.x, post.y, :free)
+    }
+  }
+}
+
+// How far the beam has turned when it meets the first corner of cell (x, y).
+fn first_touch(x: F64, y: F64) -> F64 {
+  var first = tau
+  for (across, up) in [(-0.5, -0.5), (0.5, -0.5), (0.5, 0.5), (-0.5, 0.5)] {
+    angle = (y + up).atan2(x + across)
+    first = min(first, if angle < 0.0 { angle + tau } else { angle })
+  }
+
+  first
+}
