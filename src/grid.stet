@@ -5,7 +5,7 @@
 // covers lie in a few long runs.
 
 import ./overview { Overview, is_used }
-import ./runs { item_at, loaded_word_has_bits, slot }
+import ./runs { item_at, loaded_word_has_bits, slot, slot_is_in_table }
 import ./sparse { SparseWords }
 
 pub type Floor = free | blocked | unknown
@@ -87,6 +87,7 @@ fn all_bits_if(condition: Bool) -> Word {
 pub fn Grid.from_bitmaps(width: Side, height: Side, blocked: [u64], unknown: [u64]) -> Grid
     fails WrongSize {
   spec size = width.ceil_div(64) * height
+  claim never panics
   claim succeeds == (blocked.size == size and unknown.size == size)
   claim if succeeds { result.width == width and result.height == height }
   claim if succeeds {
@@ -96,9 +97,9 @@ pub fn Grid.from_bitmaps(width: Side, height: Side, blocked: [u64], unknown: [u6
   }
 
   row_size = width.ceil_div(64)
-  for found in [blocked.size, unknown.size] {
-    if found != row_size * height { fail WrongSize { expected: row_size * height, found } }
-  }
+  expected = row_size * height
+  if blocked.size != expected { fail WrongSize { expected, found: blocked.size } }
+  if unknown.size != expected { fail WrongSize { expected, found: unknown.size } }
 
   var grid = Grid.new(width, height, :free)
   for strip in 0..width.ceil_div(word_bits) {
@@ -116,6 +117,7 @@ pub fn Grid.from_bitmaps(width: Side, height: Side, blocked: [u64], unknown: [u6
       )
 
       (from, to, shift) = (y * row_size + strip / 8, strip * height + y, strip % 8 * word_bits)
+      proof slot_is_in_table(y, strip / 8, row_size, height)
       grid.closed[to] = word_at(blocked[from] | unknown[from], shift)
       only_unknown = word_at(unknown[from] & ~blocked[from], shift)
       if only_unknown != 0 { grid.unknown.set(to, only_unknown) }
@@ -199,6 +201,7 @@ pub spec fn Grid.is_free(self, x: Int, y: Int) -> Bool {
 
 pub fn Grid.set(edit self, x: Int, y: Int, floor: Floor) {
   require @has(x, y)
+  claim never panics
   claim @get(x, y) == floor
   claim every other_x: Int {
     every other_y: Int {
@@ -224,6 +227,7 @@ pub fn Grid.set(edit self, x: Int, y: Int, floor: Floor) {
 // Sets every cell of a rectangle whose lowest corner is (x, y).
 pub fn Grid.fill(edit self, x: Int, y: Int, width: Side, height: Side, floor: Floor) {
   require 0 <= x <= @width - width, 0 <= y <= @height - height
+  claim never panics
   claim every cell_x: Int {
     every cell_y: Int {
       is_inside = x <= cell_x < x + width and y <= cell_y < y + height

@@ -30,6 +30,12 @@ pub proof fn runs_are_in_order(a: Int, i: Int, b: Int, j: Int, length: Int) {
   unfold slot(b, j, length)
 }
 
+pub proof fn slot_is_in_table(run: Int, at: Int, length: Int, runs: Int) {
+  require 0 <= run < runs, 0 <= at < length
+  claim 0 <= run * length + at < length * runs
+}
+
+// A load's bits are those of its 8 bytes, lowest first.
 pub proof fn loaded_word_has_bits(bytes: [u8], at: Int) {
   require 0 <= at, at + 8 <= bytes.size
   claim every k in 0..64 {
