@@ -292,7 +292,6 @@ inline fn fill_run(
   write_bits(edit closed[start..end], columns, floor != :free)
   if floor == :free { return }
   for row in start..end {
-    invariant unknown.size == closed.size
     invariant every at in 0..closed.size {
       before = (old unknown).get(at)
       unknown.get(at)
@@ -330,7 +329,6 @@ internal inline fn Grid.closed_from(self, x: Int, y: Int) -> Word {
   require @has(x, y)
   claim (result & 1 == 0) == @is_free(x, y)
 
-  prove (x >> 3) * @height + y == slot(x / word_bits, y, @height)
   @closed[(x >> 3) * @height + y] >> (x & 7)
 }
 
@@ -359,13 +357,6 @@ internal inline fn Grid.closed_tile(self, x: Int, y: Int) -> Rows {
 
   (at, stride) = (x / word_bits * @height + y, @height)
   words = @closed[at..at + 2 * stride + tile_height]
-  prove every strip in 0..3 {
-    every row in 0..tile_height {
-      @is_word(words[strip * stride + row], x / word_bits + strip, y + row, x + tile_width)
-    }
-  } by {
-    prove slot(x / word_bits + strip, y + row, stride) == at + strip * stride + row
-  }
 
   straddling(words, words[stride..], words[2 * stride..], x % word_bits)
 }
@@ -407,7 +398,6 @@ fn Grid.closed_tile_at_edge(self, x: Int, y: Int) -> Rows {
     }
 
     start = (strip - first_strip) * tile_height - y
-    prove slot(strip, 0, @height) == strip * @height
     edit run = words[start + first..start + end]
     run.copy_from(@closed[strip * @height + first..strip * @height + end])
     write_bits(edit run, ~bits_between(0, @width - strip * word_bits), true)
@@ -430,13 +420,7 @@ inline fn straddling(low: [Word], middle: [Word], high: [Word], shift: Bit) -> R
   }
 
   var rows: Rows = [0; tile_height]
-  for k in 0..tile_height {
-    invariant every row in 0..k {
-      is_straddling(rows[row], low[row], middle[row], high[row], shift)
-    }
-
-    rows[k] = straddling_row(low[k], middle[k], high[k], shift)
-  }
+  for k in 0..tile_height { rows[k] = straddling_row(low[k], middle[k], high[k], shift) }
 
   rows
 }

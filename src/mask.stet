@@ -150,18 +150,7 @@ fn Strips.add_alignment(self, blocks: [Block], shift: Bit, edit words: List<Word
   for index, block in blocks {
     invariant (old words).is_prefix_of(words)
       and words.size == old words.size + size_of(blocks[..index])
-    invariant every done in 0..index {
-      has_block(
-        words,
-        old words.size + size_of(blocks[..done]),
-        blocks[done],
-        @drawn,
-        @bounds.min_x - shift,
-        @bounds.min_y,
-      )
-    }
 
-    proof one_more_block(blocks, index)
     @add_block(block, shift, edit words)
   }
 }
@@ -182,14 +171,7 @@ inline fn Strips.add_block(self, block: Block, shift: Bit, edit words: List<Word
     for row, word in @rows_of(strip, block) {
       invariant (old words).is_prefix_of(words)
         and words.size == start + slot(own, row, block.height)
-      invariant has_words(words, start, words.size, block, @drawn, x, @bounds.min_y)
 
-      prove has_cells(
-        shifted(word, before[row], shift),
-        @drawn,
-        x + word_bits * strip,
-        @bounds.min_y + block.row + row,
-      )
       words.push(shifted(word, before[row], shift))
     }
   }
@@ -200,7 +182,6 @@ fn Strips.rows_of(self, strip: Int, block: Block) -> [Word] {
   claim every row, word in result { word == item_at(@words, 1 + strip, block.row + row, @height) }
 
   at = (1 + strip) * @height + Int(block.row)
-  prove at == slot(1 + strip, block.row, @height)
   @words[at..at + Int(block.height)]
 }
 
@@ -211,7 +192,6 @@ fn Strips.blocks(self) -> List<Block> {
 
   var blocks = List<Block>()
   for group in 0..@count.ceil_div(block_strips) {
-    invariant every block in blocks { block.is_within(@count, @height) }
     invariant every done in 0..min(group * block_strips, @count) {
       every row in 0..@height {
         if @may_use(done, row) { is_covered(blocks, done, row) }
@@ -230,14 +210,6 @@ fn Strips.blocks(self) -> List<Block> {
         if @drawn.has(x, y) { @may_use(strip, row) }
       }
     }
-  } by {
-    if @drawn.has(x, y) {
-      column = x - @bounds.min_x
-      prove has_bit(
-        item_at(@words, 1 + column / word_bits, y - @bounds.min_y, @height),
-        column % word_bits,
-      )
-    }
   }
 
   blocks
@@ -254,9 +226,7 @@ fn Strips.used_rows(self, strip: Size, width: Size) -> List<Word> {
 
   // Of the strip before, only the lowest bit is never shifted into this one.
   var used = @words.chunk(strip, @height).map(word => word >> 1)
-  prove slot(strip, 0, @height) == strip * @height
   for own in 1..width + 1 {
-    invariant used.size == @height
     invariant every row in 0..@height {
       if used[row] == 0 {
         item_at(@words, strip, row, @height) <= 1
@@ -264,17 +234,7 @@ fn Strips.used_rows(self, strip: Size, width: Size) -> List<Word> {
       }
     }
 
-    spec before = used
-    prove slot(strip + own, 0, @height) == (strip + own) * @height
-    for row, word in @words.chunk(strip + own, @height) {
-      invariant used.size == @height
-      invariant every k in 0..@height {
-        used[k]
-          == if k < row { before[k] | item_at(@words, strip + own, k, @height) } else { before[k] }
-      }
-
-      used[row] |= word
-    }
+    for row, word in @words.chunk(strip + own, @height) { used[row] |= word }
   }
 
   used
@@ -292,11 +252,7 @@ fn add_blocks(edit blocks: List<Block>, strip: Size, width: Size, used: [Word]) 
 
   var row = 0
   while used[row..].find_where(word => word != 0) is some(empty_rows) {
-    invariant (old blocks).is_prefix_of(blocks)
-    invariant every at in old blocks.size..blocks.size {
-      blocks[at].is_within(strip + width, used.size)
-    }
-
+    // A block only skips rows that aren't used.
     invariant every own in strip..strip + width {
       every done in 0..row {
         if used[done] != 0 { is_covered(blocks, own, done) }
@@ -344,15 +300,8 @@ pub fn Mask.cells(self) -> List<Cell> {
       }
     }
 
-    proof one_more_block(@blocks, index)
     block.add_cells(@words, at, @shape, edit cells)
     at += Int(block.width) * Int(block.height)
-  }
-
-  prove every cell: Cell {
-    if @drawn().has(cell.x, cell.y) {
-      is_covered(@blocks, (cell.x + @shape.left + 0) / word_bits, cell.y + @shape.below)
-    }
   }
 
   cells.sort_by(cell => (cell.y, cell.x))
@@ -366,15 +315,12 @@ fn Block.add_cells(self, words: [Word], start: Int, shape: Shape, edit cells: Li
 
   proof unfold has_block(words, start, self, shape.drawn, -shape.left, -shape.below)
   for strip in 0..Int(@width) {
-    invariant has_added(cells, old cells, self, shape, strip, 0)
-
     (left, bottom) = (word_bits * (Int(@strip) + strip) - shape.left, Int(@row) - shape.below)
     for row in 0..Int(@height) {
       invariant has_added(cells, old cells, self, shape, strip, row)
 
       at = start + strip * Int(@height) + row
       prove at == start + slot(strip, row, @height)
-      prove has_cells(words[at], shape.drawn, left, bottom + row)
       add_word(words[at], left, bottom + row, edit cells)
     }
   }

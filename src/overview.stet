@@ -182,12 +182,6 @@ pub fn Overview.add_closed(edit self, x: Side, y: Side) {
 
   (strip, bit) = (x / word_bits, u8(1) << (y / 2 % 8))
   for before in 0..min(wide, strip + 1) {
-    invariant every at, byte in @bytes {
-      every k in 0..8 {
-        if has_bit((old @bytes)[at], k) { has_bit(byte, k) }
-      }
-    }
-
     invariant every first in strip + 1 - before..strip + 1 {
       is_set(@bytes, @bands, 2 * first + 1, y)
         and (strip - first >= narrow or is_set(@bytes, @bands, 2 * first, y))

@@ -25,9 +25,6 @@ pub proof fn runs_are_in_order(a: Int, i: Int, b: Int, j: Int, length: Int) {
   } else {
     slot(a, i, length) - i + length <= slot(b, j, length) - j
   }
-
-  unfold slot(a, i, length)
-  unfold slot(b, j, length)
 }
 
 pub proof fn slot_is_in_table(run: Int, at: Int, length: Int, runs: Int) {
@@ -41,6 +38,4 @@ pub proof fn loaded_word_has_bits(bytes: [u8], at: Int) {
   claim every k in 0..64 {
     has_bit(bytes.load_le64(at), k) == has_bit(bytes[at + k / 8], k % 8)
   }
-
-  loaded_word_has_bytes(bytes, at)
 }

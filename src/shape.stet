@@ -69,8 +69,6 @@ pub fn Shape.new(canvas: Canvas, bounds: Bounds) -> Shape {
   Bounds { min_x, min_y, max_x, max_y } = bounds
   var core = [u64(0); 2]
   for row in 0..2 * core_reach {
-    invariant is_core(core, canvas)
-
     if has_whole_word(canvas, row - core_reach) { core[row / 8] |= full_byte(row % 8) }
   }
 

@@ -52,7 +52,6 @@ pub fn Timeline.new(canvas: Canvas) -> Timeline {
   corners = corners_by_time(canvas)
   var patches = List<Patch>(), words = List<u16>()
   for index, (earliest, corner) in corners {
-    invariant words.size == size_of(patches) and has_patches(words, patches, patches.size, canvas)
     invariant are_tiles_listed(corners[..index], patches, patches.size, canvas, true)
 
     if earliest == 0 {
@@ -62,9 +61,6 @@ pub fn Timeline.new(canvas: Canvas) -> Timeline {
 
   start_count = patches.size
   for index, (_, corner) in corners {
-    invariant start_count <= patches.size
-    invariant words.size == size_of(patches) and has_patches(words, patches, start_count, canvas)
-    invariant are_tiles_listed(corners, patches, start_count, canvas, true)
     invariant are_tiles_listed(corners[..index], patches, start_count, canvas, false)
 
     add_tile(edit patches, edit words, canvas, corner, false, proof_only(start_count))
@@ -87,14 +83,6 @@ fn corners_by_time(canvas: Canvas) -> List<(u32, Cell)> {
   bounds = canvas.trimmed_bounds() else panic("an outline always touches a cell")
   var corners = List<(u32, Cell)>()
   for up in 0..bounds.height().ceil_div(tile_height) {
-    invariant every x: Offset {
-      every y: Offset {
-        if canvas.has(x, y) and y < bounds.min_y + up * tile_height {
-          is_tiled(corners, canvas, x, y)
-        }
-      }
-    }
-
     for across in 0..bounds.width().ceil_div(tile_width) {
       spec bottom = bounds.min_y + up * tile_height
 
@@ -108,11 +96,6 @@ fn corners_by_time(canvas: Canvas) -> List<(u32, Cell)> {
 
       corner = Cell { x: bounds.min_x + across * tile_width, y: bounds.min_y + up * tile_height }
       earliest = Tile(canvas, corner.x, corner.y).earliest()
-      prove every x: Offset {
-        every y: Offset {
-          if is_in_tile(corner, x, y) { earliest <= canvas.step(x, y) }
-        }
-      }
 
       if earliest != untouched { corners.push((earliest, corner)) }
     }
@@ -178,8 +161,6 @@ fn add_tile(
   tile = Tile(canvas, corner.x, corner.y)
   patch = tile.add_planes(is_start, edit words, proof_only(canvas)) else return
   patches.push(patch)
-  prove every index in 0..patches.size { patches[..index] == (old patches)[..index] }
-  proof one_more_patch(patches, patches.size - 1)
 }
 
 // Adds the words of such a patch, and returns it.
@@ -234,16 +215,12 @@ simd fn Tile.add_planes(
   prove slot(0, 0, patch.height) == 0
   for plane in 1..depth + 1 {
     invariant (old words).is_prefix_of(words) and words.size == start + slot(plane, 0, patch.height)
-    invariant has_words(words, start, words.size, patch, canvas, is_start)
 
     for row in 0..Int(patch.height) {
-      invariant (old words).is_prefix_of(words)
-        and words.size == start + slot(plane, row, patch.height)
       invariant has_words(words, start, words.size, patch, canvas, is_start)
 
       // This wraps only for cells that the patch doesn't have, whose bits are never looked at.
       word = @cells_where(low + row, step => ((step -% earliest) >> (depth - plane)) & 1 == 1)
-      prove has_digits(word, patch, canvas, row, plane)
       words.push(word)
     }
   }

@@ -180,7 +180,6 @@ proof fn words_meet_at_a_closed_cell(
 
   claim words_meet(words, at, block, grid, corner) == not is_block_free(block, shape, grid, x, y)
 
-  unfold has_block(words, at, block, shape.drawn, -shape.left - shift, -shape.below)
   prove every strip in 0..Int(block.width) {
     every row in 0..Int(block.height) {
       every k in 0..word_bits {

@@ -158,7 +158,6 @@ proof fn slicing_keeps_a_patch(
     has_cells(words.get(start + row) else 0, canvas, patch.x, patch.y + row, is_start)
   }
 
-  unfold has_patch(words, start, patch, canvas, is_start)
   prove every row in 0..Int(patch.height) {
     slot(0, row, patch.height) == row and row < patch.word_count()
   }
@@ -223,19 +222,6 @@ proof fn patches_leave_nothing_out(timeline: Timeline, step: Int, grid: Grid, x:
   }
 
   claim is_free_before(step, canvas, grid, x, y)
-
-  prove every index, patch in timeline.patches {
-    every column: Offset {
-      every row: Offset {
-        own = canvas.step(column, row)
-        if patch.has(column, row)
-            and is_included(own, index < timeline.start_count)
-            and own < step {
-          grid.is_free(x + column, y + row)
-        }
-      }
-    }
-  }
 }
 
 // The number that a cell's first few planes spell.
