@@ -49,6 +49,8 @@ Refusal is Shown {
 // The floor that one move sweeps.
 pub type Sweep { pub readonly move: Move, mask: Mask, timeline: Timeline, stops: steps.Stops }
   claim identical(@mask.drawn(), @timeline.drawn)
+
+  // A cell of a later step always has a stop before it.
   claim @stops.has_legs() or @mask.drawn().has_only_start()
 
 // Draws each move for a robot that's made of these outlines, and returns the sweeps in the same
@@ -67,6 +69,7 @@ pub fn prepare(
     every index, sweep in result { identical(sweep.move, moves[index]) }
   }
 
+  // A sweep answers from just what was drawn for its own move.
   claim if succeeds {
     every index, sweep in result {
       drawing.draw(drawing.Body(outlines, cell_size), moves[index], max_reach) returns drawn

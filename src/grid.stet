@@ -4,6 +4,8 @@
 // mask is much taller than it is wide when it's counted in words, so this way the words that it
 // covers lie in a few long runs.
 
+part proofs/grid
+
 import ./overview { Overview, is_used }
 import ./runs { item_at, loaded_word_has_bits, slot, slot_is_in_table }
 import ./sparse { SparseWords }
@@ -136,30 +138,7 @@ inline fn word_at(bits: u64, shift: Int) -> Word {
   Word.wrap(bits >> shift)
 }
 
-// The first `done` words have been copied from the bitmaps, and the others are as in a free map.
-spec fn is_loaded(
-  closed: [Word],
-  unknowns: SparseWords,
-  blocked: [u64],
-  unknown: [u64],
-  width: Int,
-  height: Int,
-  done: Int,
-) -> Bool {
-  closed.size == unknowns.size
-    and 0 <= done <= closed.size
-    and (every at in done..closed.size { unknowns.get(at) == 0 })
-    and every x in 0..width {
-      every y in 0..height {
-        at = slot(x / word_bits, y, height)
-        if 0 <= at < done {
-          floor_of(closed[at], unknowns.get(at), x % word_bits)
-            == floor_in(blocked, unknown, width, x, y)
-        }
-      }
-    }
-}
-
+// What a pair of words says of the cell at one bit.
 spec fn floor_of(closed: Word, unknown: Word, bit: Int) -> Floor {
   if not has_bit(closed, bit) { :free } else if has_bit(unknown, bit) { :unknown } else { :blocked }
 }
@@ -368,13 +347,6 @@ internal spec fn Grid.is_tile(self, rows: Rows, x: Int, y: Int) -> Bool {
   }
 }
 
-// The same for a strip's word, as far as column `end`.
-spec fn Grid.is_word(self, word: Word, strip: Int, y: Int, end: Int) -> Bool {
-  every x in strip * word_bits..min((strip + 1) * word_bits, end) {
-    has_bit(word, x - strip * word_bits) == not @is_free(x, y)
-  }
-}
-
 fn Grid.closed_tile_at_edge(self, x: Int, y: Int) -> Rows {
   claim @is_tile(result, x, y)
 
@@ -430,20 +402,6 @@ inline fn straddling_row(low: Word, middle: Word, high: Word, shift: Bit) -> u16
 
   later = u16(middle) + u16(high) * 256
   (u16(low) >> shift) | (later <<% (word_bits - shift))
-}
-
-spec fn is_straddling(row: u16, low: Word, middle: Word, high: Word, shift: Int) -> Bool {
-  every k in 0..tile_width {
-    bit = k + shift
-    has_bit(row, k)
-      == if bit < 8 {
-        has_bit(low, bit)
-      } else if bit < 16 {
-        has_bit(middle, bit - 8)
-      } else {
-        has_bit(high, bit - 16)
-      }
-  }
 }
 
 // A bit's position in a word.

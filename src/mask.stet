@@ -33,11 +33,15 @@ pub type Mask {
 } where Int(box.second) <= shape.left + shape.right
   claim @box.width == @shape.left + @shape.right + 1
   claim @box.height == @shape.below + @shape.above + 1
+
+  // No block is read from beyond the end of the words or of the map.
   claim @alignment_size == size_of(@blocks)
   claim @words.size == word_bits * @alignment_size + block_rows
   claim every block in @blocks {
     block.is_within((@box.width + word_bits - 1).ceil_div(word_bits), @box.height)
   }
+
+  // At every alignment, the words have each cell that was drawn, and no other.
   claim are_covered(@blocks, @shape.drawn, @shape.left, @shape.below)
   claim every shift in 0..word_bits {
     has_blocks(

@@ -215,6 +215,8 @@ pub type Lookup {
   rows: u64,
   is_wide: Bool,
   pub readonly second: u8,
+
+  // The box's size, in cells.
   pub readonly width: ProofOnly<Int>,
   pub readonly height: ProofOnly<Int>,
 }

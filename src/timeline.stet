@@ -31,9 +31,11 @@ pub type Timeline {
   start_count: Size,
   patches: List<Patch>,
   words: List<u16>,
-  pub readonly drawn: ProofOnly<Canvas>,
+  pub readonly drawn: ProofOnly<Canvas>,  // The canvas that it was made from.
 }
   claim @start_count <= @patches.size and @words.size == size_of(@patches) + tile_height
+
+  // The patches have each cell that was drawn, with its step, and no other.
   claim has_patches(@words, @patches, @start_count, @drawn)
   claim every x: Offset {
     every y: Offset {
@@ -96,7 +98,6 @@ fn corners_by_time(canvas: Canvas) -> List<(u32, Cell)> {
 
       corner = Cell { x: bounds.min_x + across * tile_width, y: bounds.min_y + up * tile_height }
       earliest = Tile(canvas, corner.x, corner.y).earliest()
-
       if earliest != untouched { corners.push((earliest, corner)) }
     }
   }
