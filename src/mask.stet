@@ -31,6 +31,7 @@ pub type Mask {
   words: List<Word>,
   blocks: List<Block>,
 } where Int(box.second) <= shape.left + shape.right
+  claim @shape.has_all()
   claim @box.width == @shape.left + @shape.right + 1
   claim @box.height == @shape.below + @shape.above + 1
 
@@ -61,8 +62,8 @@ pub inline spec fn Mask.drawn(self) -> Canvas { @shape.drawn }
 pub fn Mask.new(canvas: Canvas) -> Mask {
   claim identical(result.drawn(), canvas)
 
-  bounds = canvas.trimmed_bounds() else panic("an outline always touches a cell")
-  strips = Strips(canvas, bounds)
+  strips = Strips(canvas)
+  bounds = strips.bounds
   blocks = strips.blocks()
   alignment_size = blocks.sum(block => Int(block.width) * Int(block.height))
   prove alignment_size == size_of(blocks)
@@ -97,8 +98,8 @@ type Strips {
   count: Size,
   height: Size,
   words: List<Word>,
+  bounds: Bounds,
   drawn: ProofOnly<Canvas>,
-  bounds: ProofOnly<Bounds>,
 }
   claim @count == (@bounds.width() + word_bits - 1).ceil_div(word_bits)
     and @height == @bounds.height()
@@ -114,10 +115,10 @@ type Strips {
     }
   }
 
-fn Strips.new(canvas: Canvas, bounds: Bounds) -> Strips {
-  proved require canvas.is_within(bounds)
-  claim identical(result.drawn, canvas) and result.bounds == bounds
+fn Strips.new(canvas: Canvas) -> Strips {
+  claim identical(result.drawn, canvas)
 
+  bounds = canvas.trimmed_bounds() else panic("an outline always touches a cell")
   count = (bounds.width() + word_bits - 1).ceil_div(word_bits)
   height = bounds.height()
   var words = List.filled((1 + count) * height, Word(0))
@@ -134,7 +135,7 @@ fn Strips.new(canvas: Canvas, bounds: Bounds) -> Strips {
     }
   }
 
-  Strips { count, height, words, drawn: proof_only(canvas), bounds: proof_only(bounds) }
+  Strips { count, height, words, bounds, drawn: proof_only(canvas) }
 }
 
 inline fn with_cell_if(word: Word, bit: Bit, is_set: Bool) -> Word {
@@ -147,34 +148,54 @@ inline fn with_cell_if(word: Word, bit: Bit, is_set: Bool) -> Word {
 
 // Adds the words of all the blocks, for when the mask's left edge is at bit `shift` of a word.
 fn Strips.add_alignment(self, blocks: [Block], shift: Bit, edit words: List<Word>) {
-  proved require every block in blocks { block.is_within(@count, @height) }
+  spec are_within = every block in blocks { block.is_within(@count, @height) }
   claim (old words).is_prefix_of(words) and words.size == old words.size + size_of(blocks)
-  claim has_blocks(words, old words.size, blocks, @drawn, @bounds.min_x - shift, @bounds.min_y)
+  claim if are_within {
+    has_blocks(words, old words.size, blocks, @drawn, @bounds.min_x - shift, @bounds.min_y)
+  }
 
   for index, block in blocks {
     invariant (old words).is_prefix_of(words)
       and words.size == old words.size + size_of(blocks[..index])
+    invariant if are_within {
+      has_blocks(
+        words,
+        old words.size,
+        blocks[..index],
+        @drawn,
+        @bounds.min_x - shift,
+        @bounds.min_y,
+      )
+    }
 
+    proof one_more_block(blocks, index)
     @add_block(block, shift, edit words)
   }
 }
 
 inline fn Strips.add_block(self, block: Block, shift: Bit, edit words: List<Word>) {
-  proved require block.is_within(@count, @height)
+  spec is_within = block.is_within(@count, @height)
   claim (old words).is_prefix_of(words) and words.size == old words.size + block.size()
-  claim has_block(words, old words.size, block, @drawn, @bounds.min_x - shift, @bounds.min_y)
+  claim if is_within {
+    has_block(words, old words.size, block, @drawn, @bounds.min_x - shift, @bounds.min_y)
+  }
 
   spec start = old words.size
   spec x = @bounds.min_x - shift
   for own in 0..Int(block.width) {
     invariant (old words).is_prefix_of(words) and words.size == start + slot(own, 0, block.height)
-    invariant has_words(words, start, words.size, block, @drawn, x, @bounds.min_y)
+    invariant if is_within {
+      has_words(words, start, words.size, block, @drawn, x, @bounds.min_y)
+    }
 
     strip = Int(block.strip) + own
     before = @rows_of(strip - 1, block)
     for row, word in @rows_of(strip, block) {
       invariant (old words).is_prefix_of(words)
         and words.size == start + slot(own, row, block.height)
+      invariant if is_within {
+        has_words(words, start, words.size, block, @drawn, x, @bounds.min_y)
+      }
 
       words.push(shifted(word, before[row], shift))
     }
@@ -314,14 +335,15 @@ pub fn Mask.cells(self) -> List<Cell> {
 
 // Adds the cells of a block's first alignment, whose words start at `start`.
 fn Block.add_cells(self, words: [Word], start: Int, shape: Shape, edit cells: List<Cell>) {
-  proved require has_block(words, start, self, shape.drawn, -shape.left, -shape.below)
-  claim has_added(cells, old cells, self, shape, @width, 0)
+  spec is_there =
+    shape.has_all() and has_block(words, start, self, shape.drawn, -shape.left, -shape.below)
+  claim if is_there { has_added(cells, old cells, self, shape, @width, 0) }
 
   proof unfold has_block(words, start, self, shape.drawn, -shape.left, -shape.below)
   for strip in 0..Int(@width) {
     (left, bottom) = (word_bits * (Int(@strip) + strip) - shape.left, Int(@row) - shape.below)
     for row in 0..Int(@height) {
-      invariant has_added(cells, old cells, self, shape, strip, row)
+      invariant if is_there { has_added(cells, old cells, self, shape, strip, row) }
 
       at = start + strip * Int(@height) + row
       prove at == start + slot(strip, row, @height)
@@ -399,10 +421,6 @@ simd fn Mask.meets_nothing(self, grid: Grid, x: Int, y: Int) -> Bool {
 
 // Whether the block's words, which start at `at`, share a cell with the map's from `corner` on.
 inline fn Block.meets(self, all_words: [Word], at: Size, grid: Grid, corner: Int) -> Bool {
-  proved require at + @size() + block_rows <= all_words.size
-  proved require 0 <= corner
-    and corner + (@width - 1) * grid.height + block_rows <= grid.closed.size
-  claim never panics
   claim result == words_meet(all_words, at, self, grid, corner)
 
   // The strips at 0, near, far and near + far are all of a block's, whatever its width, so a

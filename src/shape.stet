@@ -25,14 +25,18 @@ pub type Shape {
     and -left <= top_tip <= right
     and -below <= left_tip <= above
     and -below <= right_tip <= above
-  claim every x: Offset {
+  claim @drawn.has(@bottom_tip, -@below) and @drawn.has(@top_tip, @above)
+  claim @drawn.has(-@left, @left_tip) and @drawn.has(@right, @right_tip)
+  claim is_core(@core, @drawn)
+
+// Whether no cell that was drawn lies beyond the bounds.
+pub spec fn Shape.has_all(self) -> Bool {
+  every x: Offset {
     every y: Offset {
       if @drawn.has(x, y) { -@left <= x <= @right and -@below <= y <= @above }
     }
   }
-  claim @drawn.has(@bottom_tip, -@below) and @drawn.has(@top_tip, @above)
-  claim @drawn.has(-@left, @left_tip) and @drawn.has(@right, @right_tip)
-  claim is_core(@core, @drawn)
+}
 
 // Each bit of a core is a cell that was drawn, wherever in its word the origin is.
 spec fn is_core(core: [u64; 2], canvas: Canvas) -> Bool {
@@ -61,7 +65,6 @@ const core_reach = 8
 
 // The bounds are the canvas's trimmed ones.
 pub fn Shape.new(canvas: Canvas, bounds: Bounds) -> Shape {
-  proved require canvas.is_within(bounds)
   claim identical(result.drawn, canvas)
   claim result.left == -bounds.min_x and result.right == bounds.max_x
   claim result.below == -bounds.min_y and result.above == bounds.max_y

@@ -46,7 +46,12 @@ pub type Timeline {
 pub data Hit { cell: Cell, step: Int }
 
 // The steps of a tile's cells, row by row.
-type Tile { x: i32, y: i32, steps: [u32; tile_width * tile_height] }
+type Tile { x: i32, y: i32, steps: [u32; tile_width * tile_height], drawn: ProofOnly<Canvas> }
+  claim every row in 0..tile_height {
+    every k in 0..tile_width {
+      @steps[row * tile_width + k] == @drawn.step(@x + k, @y + row)
+    }
+  }
 
 pub fn Timeline.new(canvas: Canvas) -> Timeline {
   claim identical(result.drawn, canvas)
@@ -107,7 +112,7 @@ fn corners_by_time(canvas: Canvas) -> List<(u32, Cell)> {
 }
 
 simd fn Tile.new(canvas: Canvas, x: Int, y: Int) -> Tile {
-  claim result.x == x and result.y == y and result.is_from(canvas)
+  claim result.x == x and result.y == y and identical(result.drawn, canvas)
 
   var steps = [untouched; tile_width * tile_height]
   for row in 0..min(tile_height, canvas.bounds.max_y + 1 - y) {
@@ -122,7 +127,7 @@ simd fn Tile.new(canvas: Canvas, x: Int, y: Int) -> Tile {
     steps[row * tile_width..][..drawn.size].copy_from(drawn)
   }
 
-  Tile { x: i32(x), y: i32(y), steps }
+  Tile { x: i32(x), y: i32(y), steps, drawn: proof_only(canvas) }
 }
 
 simd fn Tile.earliest(self) -> u32 {
@@ -147,31 +152,31 @@ fn add_tile(
   is_start: Bool,
   start_count: ProofOnly<Int>,
 ) {
-  proved require words.size == size_of(patches) and has_patches(words, patches, start_count, canvas)
-  proved require is_start == (patches.size < start_count)
-  claim words.size == size_of(patches) and has_patches(words, patches, start_count, canvas)
+  spec is_next = is_start == (old patches.size < start_count)
+  claim words.size - size_of(patches) == old words.size - size_of(old patches)
+  claim if is_next
+      and old words.size == size_of(old patches)
+      and has_patches(old words, old patches, start_count, canvas) {
+    has_patches(words, patches, start_count, canvas)
+  }
+
   claim (old patches).is_prefix_of(patches) and patches.size <= old patches.size + 1
   claim every x: Offset {
     every y: Offset {
-      if is_in_tile(corner, x, y) and is_included(canvas.step(x, y), is_start) {
+      if is_next and is_in_tile(corner, x, y) and is_included(canvas.step(x, y), is_start) {
         is_listed(patches, start_count, canvas, x, y)
       }
     }
   }
 
   tile = Tile(canvas, corner.x, corner.y)
-  patch = tile.add_planes(is_start, edit words, proof_only(canvas)) else return
+  patch = tile.add_planes(is_start, edit words) else return
   patches.push(patch)
 }
 
 // Adds the words of such a patch, and returns it.
-simd fn Tile.add_planes(
-  self,
-  is_start: Bool,
-  edit words: List<u16>,
-  canvas: ProofOnly<Canvas>,
-) -> Patch? {
-  proved require @is_from(canvas)
+simd fn Tile.add_planes(self, is_start: Bool, edit words: List<u16>) -> Patch? {
+  spec canvas = @drawn
   claim (old words).is_prefix_of(words)
   claim if result is some(patch) {
     words.size == old words.size + patch.word_count()
@@ -324,21 +329,15 @@ inline fn Patch.keep_earliest(
   words: [u16],
   canvas: ProofOnly<Canvas>,
 ) -> Int {
-  proved require has_patch(words, 0, self, canvas, false) and has_any(met)
-  proved require every row in 0..tile_height {
-    every k in 0..tile_width {
-      if has_bit(met[row], k) {
-        row < @height and is_included(canvas.step(@x + k, @y + row), false)
+  spec is_valid = has_patch(words, 0, self, canvas, false) and @has_only_own(old met, canvas)
+  claim has_any(met) == has_any(old met)
+  claim if is_valid {
+    every row in 0..tile_height {
+      every k in 0..tile_width {
+        step = canvas.step(@x + k, @y + row)
+        has_bit(met[row], k) == (has_bit((old met)[row], k) and step == result)
+          and if has_bit((old met)[row], k) { step >= result }
       }
-    }
-  }
-
-  claim has_any(met)
-  claim every row in 0..tile_height {
-    every k in 0..tile_width {
-      step = canvas.step(@x + k, @y + row)
-      has_bit(met[row], k) == (has_bit((old met)[row], k) and step == result)
-        and if has_bit((old met)[row], k) { step >= result }
     }
   }
 
@@ -349,9 +348,11 @@ inline fn Patch.keep_earliest(
   // holds.
   var start = 0
   while start < Int(@depth) {
-    invariant 0 <= start <= @depth and 0 <= delay < 1 << start and has_any(met)
+    invariant 0 <= start <= @depth and 0 <= delay < 1 << start and has_any(met) == has_any(old met)
     invariant every row in 0..tile_height {
-      @has_least(met[row], (old met)[row], delay, canvas, row, start)
+      if is_valid {
+        @has_least(met[row], (old met)[row], delay, canvas, row, start)
+      }
     }
 
     count = min(Int(@depth) - start, 16)
@@ -368,14 +369,16 @@ inline fn Patch.keep_earliest(
       }
 
       invariant every row in 0..tile_height {
-        @has_least(met[row], (old met)[row], base + delays[row], canvas, row, index)
+        if is_valid {
+          @has_least(met[row], (old met)[row], base + delays[row], canvas, row, index)
+        }
       }
 
       plane = words[(1 + index) * Int(@height)..][..tile_height]
       prove unit <= 1 << 15
       prove slot(1 + index, 0, @height) == (1 + index) * @height
       prove every row in 0..Int(@height) {
-        has_digits(plane[row], self, canvas, row, 1 + index)
+        if is_valid { has_digits(plane[row], self, canvas, row, 1 + index) }
       } by {
         prove slot(1 + index, row, @height) < @word_count()
       }
@@ -383,7 +386,9 @@ inline fn Patch.keep_earliest(
       spec (was_met, were_delays) = (met, delays)
       narrow_rows(edit met, edit delays, plane)
       prove every row in 0..tile_height {
-        @has_least(met[row], (old met)[row], 2 * base + delays[row], canvas, row, index + 1)
+        if is_valid {
+          @has_least(met[row], (old met)[row], 2 * base + delays[row], canvas, row, index + 1)
+        }
       } by {
         one_more_digit(
           self,
@@ -453,8 +458,9 @@ inline fn used_rows(rows: Rows) -> u32 {
 inline fn Patch.first_cell(self, cells: Rows, x: Coordinate, y: Coordinate) -> Cell {
   spec k = result.x - x - @x
   spec line = result.y - y - @y
-  proved require has_any(cells)
-  claim 0 <= line < tile_height and 0 <= k < tile_width and has_bit(cells[line], k)
+  claim if has_any(cells) {
+    0 <= line < tile_height and 0 <= k < tile_width and has_bit(cells[line], k)
+  }
 
   row = used_rows(cells).trailing_zeros()
   Cell { x: x + @x + cells[row].trailing_zeros(), y: y + @y + row }

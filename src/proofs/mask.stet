@@ -176,6 +176,7 @@ proof fn words_meet_at_a_closed_cell(
   spec corner = slot(left / word_bits + block.strip, bottom + block.row, grid.height)
 
   require shape.left <= x < grid.width - shape.right, shape.below <= y < grid.height - shape.above
+  require shape.has_all()
   require has_block(words, at, block, shape.drawn, -shape.left - shift, -shape.below)
 
   claim words_meet(words, at, block, grid, corner) == not is_block_free(block, shape, grid, x, y)

@@ -2,14 +2,6 @@
 
 part of timeline
 
-spec fn Tile.is_from(self, canvas: Canvas) -> Bool {
-  every row in 0..tile_height {
-    every k in 0..tile_width {
-      @steps[row * tile_width + k] == canvas.step(@x + k, @y + row)
-    }
-  }
-}
-
 spec fn is_in_tile(corner: Cell, x: Int, y: Int) -> Bool {
   corner.x <= x < corner.x + tile_width and corner.y <= y < corner.y + tile_height
 }
@@ -187,6 +179,17 @@ spec fn Patch.has_closed(
         == (row < @height
           and is_included(canvas.step(@x + k, @y + row), is_start)
           and not grid.is_free(x + @x + k, y + @y + row))
+    }
+  }
+}
+
+// Whether these rows have none but a later patch's own cells.
+spec fn Patch.has_only_own(self, rows: Rows, canvas: Canvas) -> Bool {
+  every row in 0..tile_height {
+    every k in 0..tile_width {
+      if has_bit(rows[row], k) {
+        row < @height and is_included(canvas.step(@x + k, @y + row), false)
+      }
     }
   }
 }
