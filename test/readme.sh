@@ -1,6 +1,6 @@
 #!/bin/sh
 # Tries README.md's example as a user would, in a new program that adds this package. It has to
-# check with no warning, and print what its comments say.
+# check with no warning, owe no proofs, and print what its comments say.
 set -eu
 package=$PWD
 program=$(mktemp -d)
@@ -13,6 +13,10 @@ sed -n '/^```stet$/,/^```$/{/^```/!p}' "$package/README.md" > src/main.stet
 
 stet check -v > checked 2>&1 || { cat checked; exit 1; }
 if grep warning checked; then exit 1; fi
+
+# A `proved require` anywhere in the package would make each user prove the code around it.
+stet prove > proved 2>&1 || { cat proved; exit 1; }
+if grep '^Proved' proved; then exit 1; fi
 
 sed -n 's|.*Console.print.*  // ||p' src/main.stet > expected
 test -s expected
