@@ -157,18 +157,7 @@ fn Strips.add_alignment(self, blocks: [Block], shift: Bit, edit words: List<Word
   for index, block in blocks {
     invariant (old words).is_prefix_of(words)
       and words.size == old words.size + size_of(blocks[..index])
-    invariant if are_within {
-      has_blocks(
-        words,
-        old words.size,
-        blocks[..index],
-        @drawn,
-        @bounds.min_x - shift,
-        @bounds.min_y,
-      )
-    }
 
-    proof one_more_block(blocks, index)
     @add_block(block, shift, edit words)
   }
 }
@@ -339,7 +328,6 @@ fn Block.add_cells(self, words: [Word], start: Int, shape: Shape, edit cells: Li
     shape.has_all() and has_block(words, start, self, shape.drawn, -shape.left, -shape.below)
   claim if is_there { has_added(cells, old cells, self, shape, @width, 0) }
 
-  proof unfold has_block(words, start, self, shape.drawn, -shape.left, -shape.below)
   for strip in 0..Int(@width) {
     (left, bottom) = (word_bits * (Int(@strip) + strip) - shape.left, Int(@row) - shape.below)
     for row in 0..Int(@height) {

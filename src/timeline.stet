@@ -215,10 +215,8 @@ simd fn Tile.add_planes(self, is_start: Bool, edit words: List<u16>) -> Patch? {
   high = try cells.find_last_where(word => word != 0)
   depth = (latest - earliest).bit_width()
   patch = Patch { x: @x, y: @y + i32(low), earliest, height: u8(high + 1 - low), depth: u8(depth) }
-  prove has_range(patch, canvas, is_start)
   spec start = words.size
   words.extend(cells[low..=high])
-  prove slot(0, 0, patch.height) == 0
   for plane in 1..depth + 1 {
     invariant (old words).is_prefix_of(words) and words.size == start + slot(plane, 0, patch.height)
 

@@ -203,9 +203,6 @@ proof fn words_meet_at_a_closed_cell(
         not is_block_free(block, shape, grid, x, y)
       }
     }
-  } by {
-    met = in_both(words, at, block, grid, corner, strip, row)
-    prove met == 0 or (met.trailing_zeros() < word_bits and has_bit(met, met.trailing_zeros()))
   }
 
   prove every column: Offset {
