@@ -80,20 +80,41 @@ clear. All of these times are from one core of a shared 2.1 GHz Xeon with AVX-51
 
 ## What's proved, and what's tested
 
-**Proved:** A new map has the floor that you asked for in every cell. Setting a cell changes what
-`get` says of that cell and of no other. Reading a cell beyond the edge gives `:blocked`.
-`is_clear` and `first_block` never allocate, and `first_block` returns none exactly when `is_clear`
-is true.
+Drawing a move decides which cells its mask has, and in which step each is first touched. That's
+floating-point geometry, and is only tested. The proofs start from that drawing, and end at the
+answers that you get.
 
-**Only tested:** everything about the masks themselves, and loading or filling a map.
-- That a mask has every touched cell and no distant one, and that the last clear pose is safe. Random
-  outlines and moves are compared with separate, slow geometry in src/plain.tests, and there are
-  cases that graze a cell for only an instant.
-- That `is_clear` and the cell from `first_block` agree with looking at one cell at a time, at every
-  alignment and at the map's edges. That includes the shortcuts, and that `set`, `fill` and
-  `from_bitmaps` keep the overview true.
+**Proved,** for every map, drawing and placement:
+- `is_clear` is true exactly when every cell of the mask is on the map and free. That holds at every
+  alignment, and whichever shortcut gives the answer. Those are the same cells that `cells` lists.
+- `first_block` returns none exactly when `is_clear` is true. Otherwise the cell that it names is in
+  the mask and isn't free, and every cell of an earlier step is on the map and free. `last_clear` is
+  the stop before that cell's step, or none if the cell is under the robot at the start. Working out
+  that stop's leg, fraction and pose is only tested.
+- `is_clear` and `first_block` never panic or allocate.
+- A new map has the floor that you asked for in every cell, and `from_bitmaps` gives each cell what
+  its bits say. It fails exactly when a bitmap has the wrong size. `set` and `fill` change what `get`
+  says of their own cells and of no others. Reading a cell beyond the edge gives `:blocked`.
+- However a map is made or changed, its overview never shows a closed cell as free.
+- `from_bitmaps` never panics, and nor do `set` and `fill` for cells that are on the map.
+- If `prepare` succeeds, it gives one sweep for each move, in order, made from that move's drawing.
+  It fails if there are no outlines, or if the cell size is bad.
+
+**Only tested:**
+- That a mask has every touched cell and no distant one, that no cell is touched before its step,
+  and so that the last clear pose is safe. Random outlines and moves are compared with separate,
+  slow geometry in src/plain.tests. They include moves at the greatest reach, nearly straight arcs,
+  legs that turn more than once, very large and small units, and cells that are grazed for only an
+  instant. test/largest.stet tries a full turn at the default reach.
 - That the vector drawing gives the same cells and steps as drawing one edge and one step at a time.
+- That `prepare` accepts a valid move without a panic, and refuses one that's out of reach or isn't
+  finite. The same goes for which outlines are accepted.
+- That `cells` is in order and has no repeats, and which cell `first_block` names in a tie.
+- That the overview shows open floor as free, which only matters for speed.
 
-**Checked at run time:** indexes and arithmetic that the compiler couldn't prove safe. `set` and
-`fill` panic if they're given a cell that's off the map, and `first_block` does if it finds no cell
-in the way of a blocked move.
+**Checked at run time:** `set` and `fill` panic if they're given a cell that's off the map, and
+`first_block` if its placement is more than 2^62 cells away. `prepare` checks the indexes and
+arithmetic that the compiler couldn't prove safe.
+
+The claims on the calls are in sweeps.stet and src/grid.stet, and the terms and lemmas that only
+their proofs use are in src/proofs/ and src/runs.stet. Using the package asks no proofs of you.
