@@ -256,6 +256,14 @@ test "rounding doesn't lose a touched border at the greatest reach" {
     == List.filled_by(15, at => Cell { x: far - 1 + at % 5, y: at / 5 - 1 })
 }
 
+// Each leg's end is rounded down here, and together they lose 4 millionths of a cell.
+test "a move of many short legs touches the border that it ends on" {
+  set_time_limit(120s)
+  creep = Move { start: Pose { x: 1_000_000.5 }, legs: List.filled(100_000, Leg { forward: 1e-5 }) }
+  expect prepare([Outline(points([(0.0, 0.0)]))], [creep], 1.0, max_reach: 1 << 20)[0].cells()
+    == List.filled_by(3, at => Cell { x: 1_000_000 + at, y: 0 })
+}
+
 test "a robot can stand around a post that's in a hole in its outline" {
   outer = [(-4.0, -4.0), (4.0, -4.0), (4.0, 4.0), (-4.0, 4.0), (-4.0, -4.0)]
   inner = [(-2.0, -2.0), (-2.0, 2.0), (2.0, 2.0), (2.0, -2.0), (-2.0, -2.0)]
