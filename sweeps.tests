@@ -264,6 +264,44 @@ test "a move of many short legs touches the border that it ends on" {
     == List.filled_by(3, at => Cell { x: 1_000_000 + at, y: 0 })
 }
 
+// Equal pieces are all rounded the same way, so their errors add up as fast as they can.
+test "however finely a leg is split, its mask has the cells that it ends on" (seed: u64) {
+  set_time_limit(120s)
+  var rng = random.new(seed)
+  (pieces, far) = (1 << 15, Cell { x: rng.between(600_000, 740_000), y: -740_000 })
+
+  // The robot is either far away, or at the origin with its outline on a long arm.
+  has_arm = each(false, true)
+  arm = if has_arm { 1_040_000.0 } else { 0.0 }
+  var start = Pose { heading: 6.0 * rng.float() - 3.0 }
+  whole = Leg {
+    forward: rng.float(),
+    left: rng.float(),
+    turn: each(0.0, rng.float() / (1.0 + arm)),
+  }
+
+  // Start it so that a speck ends on the corner between four cells.
+  speck = points([(arm - 1e-7, -1e-7), (arm + 1e-7, -1e-7), (arm + 1e-7, 1e-7), (arm - 1e-7, 1e-7)])
+  end = polygon_at(points([(arm, 0.0)]), Move { start, legs: [whole] }, 1.0)[0]
+  cell = if has_arm {
+    Cell { x: end.x.to_int_clamped(), y: end.y.to_int_clamped() }
+  } else {
+    far
+  }
+
+  (start.x, start.y) = (F64(cell.x) + 0.5 - end.x, F64(cell.y) + 0.5 - end.y)
+
+  move = Move { start, legs: List.filled(pieces, whole.part(1.0 / F64(pieces))) }
+  cells = prepare([Outline(speck)], [move], 1.0, max_reach: 1 << 20)[0].cells()
+  for k in 0..4 {
+    expect cells.has(Cell { x: cell.x + k % 2, y: cell.y + k / 2 })
+  }
+
+  for Cell { x, y } in cells {
+    expect comes_near(speck, Move { start, legs: [whole] }, x, y, 0.02, 1.0)
+  }
+}
+
 test "a robot can stand around a post that's in a hole in its outline" {
   outer = [(-4.0, -4.0), (4.0, -4.0), (4.0, 4.0), (-4.0, 4.0), (-4.0, -4.0)]
   inner = [(-2.0, -2.0), (-2.0, 2.0), (2.0, 2.0), (2.0, -2.0), (-2.0, -2.0)]
