@@ -27,6 +27,9 @@
 - `max_reach` can be raised to 2^20 cells, and it applies to the robot's turning point as well as to
   its outlines.
 - A move with no legs is the robot standing still, and a leg may turn any number of times.
+- To allow for rounding, each leg is drawn wider than the one before, by 1e-14 of `max_reach`. So a
+  mask may stray by more than README.md's 1/50 of a cell if a move's legs times `max_reach` is over
+  3e11, which takes about 300,000 legs at the greatest reach.
 - A cell that's both blocked and unknown in a pair of bitmaps is blocked.
 - If a move meets several cells in the same step, `first_block` names any one of them, but always
   the same one for the same map and placement.

@@ -104,8 +104,9 @@ answers that you get.
 - That a mask has every touched cell and no distant one, that no cell is touched before its step,
   and so that the last clear pose is safe. Random outlines and moves are compared with separate,
   slow geometry in src/plain.tests. They include moves at the greatest reach, nearly straight arcs,
-  legs that turn more than once, very large and small units, and cells that are grazed for only an
-  instant. test/largest.stet tries a full turn at the default reach.
+  legs that turn more than once, moves of many thousands of legs, very large and small units, and
+  cells that are grazed for only an instant. test/largest.stet tries a full turn at the default
+  reach.
 - That the vector drawing gives the same cells and steps as drawing one edge and one step at a time.
 - That `prepare` accepts a valid move without a panic, and refuses one that's out of reach or isn't
   finite. The same goes for which outlines are accepted.

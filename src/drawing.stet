@@ -72,17 +72,17 @@ pub fn draw(body: Body, move: Move, reach: Reach) -> Drawing {
   }
 
   var first = 1
-  for leg, Run { motion, steps } in runs {
+  for leg, run in runs {
     for edge in edges {
-      if pivot(edge, motion) is some(point) {
-        draw_edge(edit canvas, Edge { ..edge, to: point }, motion, batches[leg], first)
-        draw_edge(edit canvas, Edge { ..edge, from: point }, motion, batches[leg], first)
+      if pivot(edge, run.motion) is some(point) {
+        draw_edge(edit canvas, Edge { ..edge, to: point }, run, batches[leg], first)
+        draw_edge(edit canvas, Edge { ..edge, from: point }, run, batches[leg], first)
       } else {
-        draw_edge(edit canvas, edge, motion, batches[leg], first)
+        draw_edge(edit canvas, edge, run, batches[leg], first)
       }
     }
 
-    first += steps.size
+    first += run.steps.size
   }
 
   Drawing { canvas, stops }
@@ -151,9 +151,9 @@ inline fn widen(edit low: Points, edit high: Points, points: Points) {
 
 // If each point of the edge went in a straight line, it would stay in the hull of the edge's two
 // positions. It really follows an arc, so the hull is widened by the most that any arc bulges.
-simd fn draw_edge(edit canvas: Canvas, edge: Edge, motion: Leg, batches: [Batch], first: Int) {
-  farthest = max(travel(motion, edge.from), travel(motion, edge.to))
-  margin = bulge(motion, farthest) + rounding_margin
+simd fn draw_edge(edit canvas: Canvas, edge: Edge, run: Run, batches: [Batch], first: Int) {
+  farthest = max(travel(run.motion, edge.from), travel(run.motion, edge.to))
+  margin = bulge(run.motion, farthest) + rounding_margin + run.drift
   for index, Batch { from, to } in batches {
     hulls = [from.place(edge.from), from.place(edge.to), to.place(edge.from), to.place(edge.to)]
     canvas.draw_hulls(hulls, margin, u32(first + index * lanes))

@@ -81,7 +81,7 @@ fn plain_draw(outlines: [Outline], move: Move, cell_size: F64, bounds: Bounds) -
     canvas.draw_polygon(placed, rounding_margin, 0)
   }
 
-  for index, Run { motion, steps } in cut(move, polygons.flatten(), cell_size, 100).runs {
+  for index, Run { motion, steps, drift } in cut(move, polygons.flatten(), cell_size, 100).runs {
     leg = move.legs[index]
     for done in 0..steps.size {
       fraction = min(1.0, 2.0 * pi / leg.turn.abs()) * (F64(done) / F64(steps.size))
@@ -91,7 +91,8 @@ fn plain_draw(outlines: [Outline], move: Move, cell_size: F64, bounds: Bounds) -
       for edge in polygons.flat_map(polygon => edges_of(polygon)) {
         middle = pivot(edge, motion)
         for (a, b) in [(edge.from, middle else edge.to), (middle else edge.from, edge.to)] {
-          margin = bulge(motion, max(travel(motion, a), travel(motion, b))) + rounding_margin
+          margin =
+            bulge(motion, max(travel(motion, a), travel(motion, b))) + rounding_margin + drift
           canvas.draw_hull([from.place(a), from.place(b), to.place(a), to.place(b)], margin, number)
         }
       }

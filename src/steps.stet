@@ -11,9 +11,13 @@ pub const max_travel = 0.5
 // No point of the robot strays further than this from the straight line between a step's two ends.
 pub const max_bulge = 1.0 / 512.0
 
-// How far a move may go from its origin, in cells. Up to here, rounding errors are far smaller than
-// the margin that's drawn for them.
+// How far a move may go from its origin, in cells. Up to here, the rounding errors within one leg
+// are far smaller than the margin that's drawn for them.
 pub type Reach = Int where 1 <= it <= 1 << 20
+
+// Each leg starts from the rounded end of the one before, so those errors add up. Rounding one
+// end's place and heading moves no later point by more than this part of the reach.
+const drift_per_leg = 1e-14
 
 pub data OutOfReach {}
 
@@ -43,8 +47,9 @@ pub fn Stops.before(self, step: Size) -> Stop {
 
 pub data Step { from: Frame, to: Frame }
 
-// The steps of one leg, each of which makes the same motion.
-pub data Run { motion: Leg, steps: List<Step> }
+// The steps of one leg, each of which makes the same motion. Rounding in the legs before it may
+// have put them as far as `drift` from where they should be.
+pub data Run { motion: Leg, steps: List<Step>, drift: F64 }
 
 pub data Cut { runs: List<Run>, stops: Stops }
 
@@ -58,7 +63,7 @@ pub fn cut(move: Move, corners: [Point], cell_size: F64, reach: Reach) -> Cut {
 
   var size = 0.0
   for corner in corners { size = max(size, corner.x.abs() + corner.y.abs()) }
-  for leg in move.legs {
+  for index, leg in move.legs {
     // A leg that turns more than once only goes over its first lap again.
     lap = min(1.0, tau / leg.turn.abs())
     whole = leg_in_cells(leg.part(lap), cell_size)
@@ -72,7 +77,7 @@ pub fn cut(move: Move, corners: [Point], cell_size: F64, reach: Reach) -> Cut {
       step
     })
 
-    runs.push(Run { motion, steps })
+    runs.push(Run { motion, steps, drift: F64(index) * drift_per_leg * F64(reach) })
     stretches.push(stretch)
     (start, first) = (start.after(leg), first + count)
   }
