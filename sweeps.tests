@@ -265,9 +265,9 @@ test "a move of many short legs touches the border that it ends on" {
 }
 
 // Equal pieces are all rounded the same way, so their errors add up as fast as they can.
-test "however finely a leg is split, its mask has the cells that it ends on" (seed: u64) {
+test "however finely a leg is split, its mask has the cells that it ends on" {
   set_time_limit(120s)
-  var rng = random.new(seed)
+  var rng = random.new(u64(each(0..16)))
   (pieces, far) = (1 << 15, Cell { x: rng.between(600_000, 740_000), y: -740_000 })
 
   // The robot is either far away, or at the origin with its outline on a long arm.
