@@ -13,7 +13,9 @@ test "a point, a line and a concave polygon are outlines" {
 }
 
 test "a box whose corners are out of order is refused" {
-  expect Outline(points([(0.0, 0.0), (1.0, 0.0), (0.0, 1.0), (1.0, 1.0)])) fails :edges_cross(1, 3)
+  side = each(1.0, 1e-300, 1e300)
+  bow_tie = points([(0.0, 0.0), (side, 0.0), (0.0, side), (side, side)])
+  expect Outline(bow_tie) fails :edges_cross(1, 3)
 }
 
 test "an outline needs corners, and they have to be finite" {
