@@ -30,3 +30,42 @@ test "rounding doesn't make the pieces of a straight side cross" (turn: u8) {
   side = List.filled_by(30, i => Point { x: F64(i) / 10.0, y: 0.0 })
   expect Outline((side + [Point { x: 1.0, y: 1.0 }]).map(corner => pose.place(corner))) succeeds
 }
+
+// On so few pegs, edges often touch, overlap or share a corner.
+type Along = Int where -3 <= it <= 3
+data Peg { x: Along, y: Along }
+
+// Whether two edges meet at one point that's an end of neither, in exact arithmetic.
+fn do_edges_cross(pegs: [Peg], first: Int, second: Int) -> Bool {
+  (a, b) = (pegs[first], pegs[(first + 1) % pegs.size])
+  (c, d) = (pegs[second], pegs[(second + 1) % pegs.size])
+
+  // Their lines meet `part / whole` of the way along each.
+  whole = (b.x - a.x) * (d.y - c.y) - (b.y - a.y) * (d.x - c.x)
+  parts = [
+    (c.x - a.x) * (d.y - c.y) - (c.y - a.y) * (d.x - c.x),
+    (c.x - a.x) * (b.y - a.y) - (c.y - a.y) * (b.x - a.x),
+  ]
+
+  parts.all(part => 0 < part * whole < whole * whole)
+}
+
+// The corners are the pegs, wherever they've been put and in whatever unit.
+fn expect_refused_only_if_crossed(pegs: [Peg], corners: [Point]) {
+  _ = Outline(corners) catch :edges_cross(first, second) {
+    expect do_edges_cross(pegs, first, second)
+    return
+  }
+
+  for second in 0..pegs.size {
+    for first in 0..second { expect not do_edges_cross(pegs, first, second) }
+  }
+}
+
+test "an outline is refused exactly when its edges cross, in any unit" (pegs: [Peg; 7]) {
+  unit = each(5e-324, 1e-300, 1e-162, 0.1, 1.0, 1e154, 1e300, 5e307)
+  corners = pegs.map(peg => Point { x: F64(peg.x) * unit, y: F64(peg.y) * unit })
+  for size in 1..=pegs.size {
+    expect_refused_only_if_crossed(pegs[..size], corners[..size])
+  }
+}
