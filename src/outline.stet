@@ -28,7 +28,7 @@ pub fn Outline.new(corners: [Point]) -> Outline fails BadOutline {
   }
 
   // A box whose corners are listed out of order is a bow tie, which leaves half of the box out.
-  edges = edges_of(corners)
+  edges = edges_of(at_unit_size(corners))
   for later, edge in edges {
     if edges[..later].find_where(other => edge.crosses(other)) is some(earlier) {
       fail :edges_cross(earlier, later)
@@ -52,6 +52,15 @@ pub fn Outline.rectangle(
     Point { x: front, y: left },
     Point { x: back, y: left },
   ])
+}
+
+// The same shape, scaled exactly so that its largest coordinate is between 1/2 and 1. In the
+// caller's unit, a product of two lengths could overflow or round to 0.
+fn at_unit_size(corners: [Point]) -> List<Point> {
+  var largest = 0.0
+  for corner in corners { largest = max(largest, max(corner.x.abs(), corner.y.abs())) }
+  (_, exponent) = largest.frexp()
+  corners.map(corner => Point { x: corner.x.ldexp(-exponent), y: corner.y.ldexp(-exponent) })
 }
 
 internal data Edge { from: Point, to: Point }
