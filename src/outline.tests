@@ -1,3 +1,4 @@
+import math { tau }
 import ./motion { Pose }
 import ./plain { points }
 
@@ -29,6 +30,19 @@ test "rounding doesn't make the pieces of a straight side cross" (turn: u8) {
   pose = Pose { x: 0.3, y: 0.1, heading: F64(turn) / 40.0 }
   side = List.filled_by(30, i => Point { x: F64(i) / 10.0, y: 0.0 })
   expect Outline((side + [Point { x: 1.0, y: 1.0 }]).map(corner => pose.place(corner))) succeeds
+}
+
+// Its last corner is its first, but for rounding.
+fn circle(radius: F64, start: F64) -> List<Point> {
+  List.filled_by(25, corner => {
+    angle = start + tau * F64(corner) / 24.0
+    Point { x: radius * angle.cos(), y: radius * angle.sin() }
+  })
+}
+
+test "a ring is an outline, wherever its two circles are joined" {
+  start = F64(each(0..360)).to_radians()
+  expect Outline(circle(0.6, start) + circle(0.4, start).reversed()) succeeds
 }
 
 // On so few pegs, edges often touch, overlap or share a corner.
