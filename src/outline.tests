@@ -1,4 +1,5 @@
 import math { tau }
+import random
 import ./motion { Pose }
 import ./plain { points }
 
@@ -81,5 +82,22 @@ test "an outline is refused exactly when its edges cross, in any unit" (pegs: [P
   corners = pegs.map(peg => Point { x: F64(peg.x) * unit, y: F64(peg.y) * unit })
   for size in 1..=pegs.size {
     expect_refused_only_if_crossed(pegs[..size], corners[..size])
+  }
+}
+
+// Each corner is rounded its own way, as it is when a caller works out the same place twice.
+test "rounding doesn't make edges cross that only touch" (pegs: [Peg; 7], seed: u64) {
+  var rng = random.new(seed)
+  (unit, away) = (each(1e-300, 0.1, 1e300), each(0.0, 1e6))
+  pose = Pose { x: away, y: -away, heading: tau * rng.float() }
+  for size in 1..=pegs.size {
+    placed = pegs[..size].map(peg => pose.place(Point { x: F64(peg.x), y: F64(peg.y) }))
+    var error = 0.0
+    for Point { x, y } in placed { error = max(error, 8.0 * F64.epsilon() * x.hypot(y)) }
+    corners = placed.map(at => {
+      Point { x: (at.x + error * rng.float()) * unit, y: (at.y + error * rng.float()) * unit }
+    })
+
+    expect_refused_only_if_crossed(pegs[..size], corners)
   }
 }
