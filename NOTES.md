@@ -18,7 +18,7 @@
 
 ## Other rules
 - An outline is refused if it has no corners, a number that isn't finite, or edges that cross. Edges
-  may touch or overlap, and a single point or a line is an outline.
+  may touch or overlap, to within rounding, and a single point or a line is an outline.
 - Floor that an outline goes round twice is inside it. Floor that it goes round once in each
   direction is a hole.
 - `prepare` refuses an empty list of outlines, a cell size that isn't a finite number above 0 or is

@@ -109,7 +109,9 @@ answers that you get.
   reach.
 - That the vector drawing gives the same cells and steps as drawing one edge and one step at a time.
 - That `prepare` accepts a valid move without a panic, and refuses one that's out of reach or isn't
-  finite. The same goes for which outlines are accepted.
+  finite.
+- Which outlines are accepted. That's compared with exact arithmetic, in very large and small units
+  and with rounded corners.
 - That `cells` is in order and has no repeats, and which cell `first_block` names in a tie.
 - That the overview shows open floor as free, which only matters for speed.
 

@@ -74,11 +74,14 @@ fn Edge.crosses(self, other: Edge) -> Bool {
   @side(other.from) * @side(other.to) < 0 and other.side(@from) * other.side(@to) < 0
 }
 
-// 1 for a point on the edge's left, -1 on its right, and 0 if it's in line to within rounding.
+// 1 for a point on the edge's left, -1 on its right, and 0 if it's in line to within rounding. Both
+// are at unit size.
 fn Edge.side(self, point: Point) -> Int {
   (along_x, along_y) = (@to.x - @from.x, @to.y - @from.y)
   (out_x, out_y) = (point.x - @from.x, point.y - @from.y)
   cross = along_x * out_y - along_y * out_x
-  rounding = 1e-9 * along_x.hypot(along_y) * out_x.hypot(out_y)
+
+  // A corner's error goes by the size of the whole outline, however near the edge's start it is.
+  rounding = along_x.hypot(along_y) * max(1e-9 * out_x.hypot(out_y), 1e-12)
   Int(cross > rounding) - Int(cross < -rounding)
 }
