@@ -6,6 +6,12 @@
   that's known to be clear.
 - **Can the load turn by itself, as on a turntable?** The spec doesn't say so, and the package takes
   the load to be fixed to the robot.
+- **Should a map know its cell size?** Today it doesn't, so a move that was prepared for 10 cm cells
+  can be called clear on a map of 5 cm cells, where the robot is really twice as wide. If a map
+  carried its cell size, that could be refused, but every caller would have to supply it.
+- **Should an outline be refused if it crosses itself exactly at one of its corners?** Today that
+  counts as touching, so a bow tie with a corner at its middle is drawn as two triangles. Refusing
+  it would catch more corners that are listed out of order, but also shapes that were meant.
 
 ## Rules that must always hold
 1. A mask has every cell that the robot or its load touches at any moment, even by a corner.
@@ -25,7 +31,7 @@
   subnormal (below about 2.2e-308), and a move with a number that isn't finite. One bad move fails
   the whole call, which names it.
 - `max_reach` can be raised to 2^20 cells, and it applies to the robot's turning point as well as to
-  its outlines.
+  its outlines. It's checked at the ends of each step, so a point may pass beyond it within one.
 - A move with no legs is the robot standing still, and a leg may turn any number of times.
 - To allow for rounding, each leg is drawn wider than the one before, by 1e-14 of `max_reach`. So a
   mask may stray by more than README.md's 1/50 of a cell if a move's legs times `max_reach` is over

@@ -51,7 +51,9 @@ demo/main.stet draws that turn in the terminal: `stet build demo/main.stet -o tm
   that's missed by less than 1/50 of a cell. For a safety margin, enlarge the outlines.
 - `first_block` follows a move in steps in which no point of the robot travels more than half a cell.
 - A move may go 2,048 cells from its origin, unless you raise `max_reach`. A full turn at that
-  reach takes about 2 seconds and 110 MB to prepare.
+  reach takes about 2 seconds and 110 MB to prepare, and each further one in the same move adds
+  4 MB. Memory grows with the area of the box around a move, even for a thin diagonal one.
+- `Outline` compares every pair of edges, which takes 10 ms for 1,000 corners and 3 s for 16,000.
 
 ## Speed
 
