@@ -1,43 +1,51 @@
 # Notes
 
 ## Open questions
-- **What does "where a move is first blocked" ask for?** It could be a cell, or a point along the
-  move. The package gives both: the cell that the outline reaches first, and the last pose before it
-  that's known to be clear.
-- **Can the load turn by itself, as on a turntable?** The spec doesn't say so, and the package takes
-  the load to be fixed to the robot.
-- **Should a map know its cell size?** Today it doesn't, so a move that was prepared for 10 cm cells
-  can be called clear on a map of 5 cm cells, where the robot is really twice as wide. If a map
-  carried its cell size, that could be refused, but every caller would have to supply it.
-- **Should an outline be refused if it crosses itself exactly at one of its corners?** Today that
-  counts as touching, so a bow tie with a corner at its middle is drawn as two triangles. Refusing
-  it would catch more corners that are listed out of order, but also shapes that were meant.
+- **Does "today's calls, written as they are" cover patterns too?** It's taken to mean calls, and
+  the records that callers build. A leg's load turn, a pose's load angle and a block's part are new
+  fields, so a pattern that lists all the old fields of `Leg`, `Pose` or `Block` needs a `..`, and a
+  `match` on `Refusal` needs the new case. The compiler points out each one.
+- **Does the greatest reach apply to the load's axis?** It's taken to, as it does to the robot's
+  turning point. Otherwise a load could hang from an axis so far off that rounding would lose cells.
 
 ## Rules that must always hold
-1. A mask has every cell that the robot or its load touches at any moment, even by a corner.
+1. A mask has every cell that the robot or its load touches at any moment, even by a corner, and
+   however each of them turns.
 2. A move is never called clear if its mask meets a blocked or unknown cell.
 3. A move is never called clear if its mask goes beyond the map's edge.
-4. A move with room to spare is never refused: a mask has no cell that the outline stays well away
-   from, and a mask that meets only free cells is clear, wherever it falls within a word.
-5. A robot that stops where it's told that a blocked move is still clear has touched nothing, and
-   the cell that it's told of is really in its way.
+4. A move with room to spare is never refused: a mask has no cell that both the robot and its load
+   stay well away from, and a mask that meets only free cells is clear, wherever it falls within a
+   word.
+5. A stop's pose and load angle are where the robot and its load really are. Neither has touched
+   anything up to there, and the part that's named really meets the cell that's named.
 
 ## Other rules
 - An outline is refused if it has no corners, a number that isn't finite, or edges that cross. Edges
-  may touch or overlap, to within rounding, and a single point or a line is an outline.
+  may touch or overlap, to within rounding, so an outline may cross itself exactly at a corner. A
+  single point or a line is an outline.
+- A load is refused if it has no outlines, or if its axis isn't finite.
 - Floor that an outline goes round twice is inside it. Floor that it goes round once in each
   direction is a hole.
-- `prepare` refuses an empty list of outlines, a cell size that isn't a finite number above 0 or is
-  subnormal (below about 2.2e-308), and a move with a number that isn't finite. One bad move fails
-  the whole call, which names it.
-- `max_reach` can be raised to 2^20 cells, and it applies to the robot's turning point as well as to
-  its outlines. It's checked at the ends of each step, so a point may pass beyond it within one.
-- A move with no legs is the robot standing still, and a leg may turn any number of times.
+- `prepare` refuses a robot with no outlines of its own, a cell size that isn't a finite number
+  above 0 or is subnormal (below about 2.2e-308), and a move with a number that isn't finite. That
+  includes a load angle or a load turn, even with no load. One bad move fails the whole call, which
+  names it.
+- With a load, a leg whose load turn isn't 0 is refused if its turn or its load turn is more than
+  100 radians either way. Any other leg may turn any number of times.
+- If a move has several faults, a number that isn't finite is given as the reason first, then
+  turning too far, and then the reach.
+- `max_reach` can be raised to 2^20 cells. It applies to the robot's turning point and the load's
+  axis, as well as to the outlines of both. It's checked at the ends of each step, so a point may
+  pass beyond it within one.
+- A move with no legs is the robot standing still. Its end has the start's heading as it was given,
+  but its load angle is between -pi and pi, like that of every end and stop.
 - To allow for rounding, each leg is drawn wider than the one before, by 1e-14 of `max_reach`. So a
   mask may stray by more than README.md's 1/50 of a cell if a move's legs times `max_reach` is over
   3e11, which takes about 300,000 legs at the greatest reach.
 - A cell that's both blocked and unknown in a pair of bitmaps is blocked.
 - If a move meets several cells in the same step, `first_block` names any one of them, but always
   the same one for the same map and placement.
+- If the robot and the load first reach the named cell in the same step, or both are on it at the
+  start, the part named is the robot, since turning the load wouldn't help.
 - A map's side is less than 2^31 cells. `is_clear` takes any placement, and `first_block` takes one
   within 2^62 cells of the map's corner.
