@@ -1,4 +1,4 @@
-import math { pi }
+import math { pi, tau }
 import random
 import ./src/plain { any_move, any_polygon, comes_near, length, points, polygon_at }
 
@@ -322,6 +322,42 @@ test "max_reach holds for the turning point, even if the outline stays near" {
     1.0,
     max_reach: 10,
   ) fails :out_of_reach(0)
+}
+
+// A shelf carrier, in meters.
+fn carrier() -> List<Outline> { [Outline.rectangle(0.8, 0.6)] }
+
+// A free map with one cell that isn't.
+fn map_with_post(x: Int, y: Int, floor: Floor) -> Grid {
+  var map = Grid(200, 40, :free)
+  map.set(x, y, floor)
+  map
+}
+
+test "with no load, a load turn draws nothing, but the end gives its angle" {
+  turn = Move { start: Pose { load_angle: 3.0 }, legs: [Leg { load_turn: 1.0 }] }
+  sweeps = prepare(carrier(), [turn, Move {}, Move { legs: [Leg { load_turn: 1000.0 }] }], 0.1)
+  expect sweeps.all(sweep => sweep.cells() == sweeps[1].cells()) and sweeps[1].cells().size == 63
+  expect turn.end().load_angle.is_near(4.0 - tau, 1e-12)
+}
+
+test "with no load, a stop gives the load's angle, and is otherwise the same" {
+  (leg, map) = (Leg { forward: 0.1, turn: each(0.0, 2.0, 1000.0) }, map_with_post(55, 21, :blocked))
+  turning = Move { start: Pose { load_angle: 3.0 }, legs: [Leg { ..leg, load_turn: 1000.0 }] }
+  stops = prepare(carrier(), [Move { legs: [leg] }, turning], 0.1).map(sweep => {
+    sweep.first_block(map, 50, 20)?.last_clear else panic("it has no stop")
+  })
+
+  Stop { fraction, pose, .. } = stops[1]
+  expect Stop { ..stops[1], pose: Pose { ..pose, load_angle: 0.0 } } == stops[0]
+  laps = (3.0 + 1000.0 * fraction - pose.load_angle) / tau
+  expect pose.load_angle.abs() <= pi and laps.is_near(laps.round(), 1e-12)
+}
+
+test "a load angle or a load turn that isn't finite is refused" {
+  bad = each(F64.nan(), F64.infinity(), -F64.infinity())
+  move = each(Move { start: Pose { load_angle: bad } }, Move { legs: [Leg { load_turn: bad }] })
+  expect prepare(carrier(), [Move {}, move], 0.1) fails :not_finite(1)
 }
 
 fn mixed(digest: u64, numbers: [u64]) -> u64 {

@@ -6,30 +6,36 @@ import math { pi }
 
 pub data Point { x: F64, y: F64 }
 
-pub data Pose { x: F64 = 0.0, y: F64 = 0.0, heading: F64 = 0.0 }
+// `load_angle` is measured from the robot's heading. At 0, the load's +x points ahead.
+pub data Pose { x: F64 = 0.0, y: F64 = 0.0, heading: F64 = 0.0, load_angle: F64 = 0.0 }
 
 // A part of a move in which the robot drives, slides and turns at steady rates. `forward` alone is
 // a straight line, `turn` alone is a turn on the spot, and the two together are an arc whose length
 // is `forward`. Negative numbers go backward, right and clockwise.
-pub data Leg { forward: F64 = 0.0, left: F64 = 0.0, turn: F64 = 0.0 }
+//
+// Meanwhile the load's angle changes steadily by `load_turn`. If that's the opposite of `turn`, the
+// load keeps its heading.
+pub data Leg { forward: F64 = 0.0, left: F64 = 0.0, turn: F64 = 0.0, load_turn: F64 = 0.0 }
 
 // `start` is measured from the center of the cell at which the move is placed. A move with no legs
 // stands still.
 pub data Move { start: Pose = Pose {}, legs: List<Leg> = [] }
 
-// Where the robot is when the move is over.
+// Where the robot is when the move is over. The load's angle is between -pi and pi.
 pub fn Move.end(self) -> Pose {
-  var pose = @start
+  var pose = Pose { ..@start, load_angle: wrapped(@start.load_angle) }
   for leg in @legs { pose = pose.after(leg) }
   pose
 }
 
 pub fn Move.is_finite(self) -> Bool {
-  [@start.x, @start.y, @start.heading].all(number => number.is_finite())
-    and @legs.all(leg => [leg.forward, leg.left, leg.turn].all(number => number.is_finite()))
+  [@start.x, @start.y, @start.heading, @start.load_angle].all(number => number.is_finite())
+    and @legs.all(
+      leg => [leg.forward, leg.left, leg.turn, leg.load_turn].all(number => number.is_finite())
+    )
 }
 
-// Where a leg takes the robot from here. The new heading is between -pi and pi.
+// Where a leg takes the robot from here. The new heading and load angle are between -pi and pi.
 pub fn Pose.after(self, leg: Leg) -> Pose {
   // An arc's chord points halfway through its turn. Working from the chord, and not from the arc's
   // center, stays accurate when the arc is nearly straight.
@@ -37,7 +43,12 @@ pub fn Pose.after(self, leg: Leg) -> Pose {
   shrink = if half == 0.0 { 1.0 } else { half.sin_full_range() / half }
   chord = Point { x: leg.forward * shrink, y: leg.left * shrink }
   end = Pose { ..self, heading: wrapped(@heading) + wrapped(half) }.place(chord)
-  Pose { x: end.x, y: end.y, heading: wrapped(wrapped(@heading) + wrapped(leg.turn)) }
+  Pose {
+    x: end.x,
+    y: end.y,
+    heading: wrapped(wrapped(@heading) + wrapped(leg.turn)),
+    load_angle: wrapped(wrapped(@load_angle) + wrapped(leg.load_turn)),
+  }
 }
 
 // Where a point of the robot is on the floor. The robot's own +x is ahead, and its +y is left.
@@ -58,12 +69,13 @@ internal fn Frame.place(self, point: Point) -> Point {
 internal type Track {
   internal readonly leg: Leg,
   heading: F64,
+  load_angle: F64,
   internal readonly start: Frame,
   needs_sines: Bool,
 }
 
 internal fn Track.new(start: Pose, leg: Leg) -> Track {
-  heading = wrapped(start.heading)
+  (heading, load_angle) = (wrapped(start.heading), wrapped(start.load_angle))
 
   // Even on the spot, a sine decides whether a start of -0 keeps its sign.
   is_on_spot = leg.forward == 0.0
@@ -71,7 +83,7 @@ internal fn Track.new(start: Pose, leg: Leg) -> Track {
     and not is_minus_zero(start.x)
     and not is_minus_zero(start.y)
   needs_sines = leg.turn != 0.0 and not is_on_spot
-  Track { leg, heading, start: Pose { ..start, heading }.frame(), needs_sines }
+  Track { leg, heading, load_angle, start: Pose { ..start, heading }.frame(), needs_sines }
 }
 
 fn is_minus_zero(number: F64) -> Bool { number.bits() == u64(1) << 63 }
@@ -81,11 +93,16 @@ fn is_minus_zero(number: F64) -> Bool { number.bits() == u64(1) << 63 }
 internal fn Track.pose_at(self, fraction: F64) -> Pose {
   part = @leg.part(fraction)
   if @needs_sines {
-    return Pose { x: @start.x, y: @start.y, heading: @heading }.after(part)
+    return Pose { x: @start.x, y: @start.y, heading: @heading, load_angle: @load_angle }.after(part)
   }
 
   end = @start.place(Point { x: part.forward, y: part.left })
-  Pose { x: end.x, y: end.y, heading: wrapped(@heading + wrapped(part.turn)) }
+  Pose {
+    x: end.x,
+    y: end.y,
+    heading: wrapped(@heading + wrapped(part.turn)),
+    load_angle: wrapped(@load_angle + wrapped(part.load_turn)),
+  }
 }
 
 // The same direction as an angle between -pi and pi, so that adding to it loses no precision.
@@ -95,5 +112,10 @@ fn wrapped(angle: F64) -> F64 {
 
 // The first `fraction` of a leg.
 pub fn Leg.part(self, fraction: F64) -> Leg {
-  Leg { forward: @forward * fraction, left: @left * fraction, turn: @turn * fraction }
+  Leg {
+    forward: @forward * fraction,
+    left: @left * fraction,
+    turn: @turn * fraction,
+    load_turn: @load_turn * fraction,
+  }
 }

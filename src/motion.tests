@@ -29,6 +29,24 @@ test "a small turn isn't lost in a huge heading" {
   expect is_at(pose.after(Leg { turn: 0.25 }), 0.0, 0.0, pose.after(Leg {}).heading + 0.25)
 }
 
+test "a small load turn isn't lost in a huge load angle" {
+  start = Pose { load_angle: 1e20 }
+  turned = Move { start, legs: [Leg { load_turn: 0.25 }] }.end()
+  expect turned.load_angle.is_near(Move { start }.end().load_angle + 0.25, 1e-12)
+}
+
+test "load turns add up to an angle between -pi and pi, and don't move the robot" (
+  start: i8,
+  turns: List<i8>,
+) {
+  legs = turns.map(turn => Leg { forward: 1.0, turn: 0.5, load_turn: F64(turn) })
+  end = Move { start: Pose { load_angle: F64(start) }, legs }.end()
+  laps = (F64(start + turns.sum(turn => Int(turn))) - end.load_angle) / tau
+  expect end.load_angle.abs() <= pi and laps.is_near(laps.round(), 1e-12)
+  expect Pose { ..end, load_angle: 0.0 }
+    == Move { legs: legs.map(leg => Leg { ..leg, load_turn: 0.0 }) }.end()
+}
+
 test "a leg in two parts ends where the whole leg does" (forward: i8, left: i8, turn: i8) {
   leg = Leg { forward: F64(forward), left: F64(left), turn: F64(turn) / 8.0 }
   start = Pose { x: 1.0, y: -2.0, heading: 0.7 }
@@ -38,15 +56,22 @@ test "a leg in two parts ends where the whole leg does" (forward: i8, left: i8, 
 }
 
 test "a track has exactly the poses that its leg leads to" (
-  start: [i8; 3],
-  rates: [i8; 3],
+  start: [i8; 4],
+  rates: [i8; 4],
   part: u8,
 ) {
-  pose = Pose { x: F64(start[0]) / 7.0, y: F64(start[1]) / 7.0, heading: F64(start[2]) / 7.0 }
+  pose = Pose {
+    x: F64(start[0]) / 7.0,
+    y: F64(start[1]) / 7.0,
+    heading: F64(start[2]) / 7.0,
+    load_angle: F64(start[3]) / 7.0,
+  }
+
   leg = Leg {
     forward: each(0.0, F64(rates[0]) / 9.0),
     left: each(0.0, F64(rates[1]) / 9.0),
     turn: each(0.0, F64(rates[2]) / 9.0),
+    load_turn: each(0.0, F64(rates[3]) / 9.0),
   }
 
   fraction = F64(part) / 255.0
