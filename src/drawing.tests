@@ -81,7 +81,12 @@ fn plain_draw(outlines: [Outline], move: Move, cell_size: F64, bounds: Bounds) -
     canvas.draw_polygon(placed, rounding_margin, 0)
   }
 
-  for index, Run { motion, steps, drift } in cut(move, polygons.flatten(), cell_size, 100).runs {
+  for index, Run { motion, steps, drift, .. } in cut(
+    move,
+    polygons.flatten(),
+    cell_size,
+    100,
+  ).runs {
     leg = move.legs[index]
     for done in 0..steps.size {
       fraction = min(1.0, 2.0 * pi / leg.turn.abs()) * (F64(done) / F64(steps.size))

@@ -54,6 +54,12 @@ pub fn Pose.after(self, leg: Leg) -> Pose {
 // Where a point of the robot is on the floor. The robot's own +x is ahead, and its +y is left.
 pub fn Pose.place(self, point: Point) -> Point { @frame().place(point) }
 
+// Where a load that turns about this point of the robot is on the floor, and which way it faces.
+internal fn Pose.load_frame(self, axis: Point) -> Frame {
+  Point { x, y } = @place(axis)
+  Pose { x, y, heading: wrapped(@heading) + wrapped(@load_angle) }.frame()
+}
+
 // A pose whose sine and cosine have been worked out, for placing many points.
 internal data Frame { x: F64, y: F64, sin: F64, cos: F64 }
 

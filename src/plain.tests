@@ -63,9 +63,10 @@ fn distance_to_line(point: Point, a: Point, b: Point) -> F64 {
 }
 
 // Where a polygon is at a time from 0 to the number of legs. Each leg takes one unit of time.
-pub fn polygon_at(polygon: [Point], move: Move, time: F64) -> List<Point> {
+// It's a part of the robot, or with an axis, a part of a load that turns about that.
+pub fn polygon_at(polygon: [Point], move: Move, time: F64, axis: Point? = none) -> List<Point> {
   polygon.map(corner => {
-    var point = corner
+    var point = if axis is some(center) { on_robot(corner, center, move, time) } else { corner }
     for index, leg in reverse move.legs {
       point = carried(point, leg, (time - F64(index)).clamp(0.0, 1.0))
     }
@@ -73,6 +74,16 @@ pub fn polygon_at(polygon: [Point], move: Move, time: F64) -> List<Point> {
     turned = rotated(point, move.start.heading)
     Point { x: move.start.x + turned.x, y: move.start.y + turned.y }
   })
+}
+
+// The point of the robot that a point of the load is over.
+fn on_robot(point: Point, axis: Point, move: Move, time: F64) -> Point {
+  var turned = rotated(point, move.start.load_angle)
+  for index, leg in move.legs {
+    turned = rotated(turned, leg.load_turn * (time - F64(index)).clamp(0.0, 1.0))
+  }
+
+  Point { x: axis.x + turned.x, y: axis.y + turned.y }
 }
 
 // A leg that turns is a rotation about a fixed center.

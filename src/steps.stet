@@ -5,10 +5,10 @@
 import math { tau }
 import ./motion { Frame, Leg, Move, Point, Pose, Track }
 
-// No point of the robot travels further than this in one step.
+// No point of the robot or its load travels further than this in one step.
 pub const max_travel = 0.5
 
-// No point of the robot strays further than this from the straight line between a step's two ends.
+// No point of either strays further than this from the straight line between a step's two ends.
 pub const max_bulge = 1.0 / 512.0
 
 // How far a move may go from its origin, in cells. Up to here, the rounding errors within one leg
@@ -16,7 +16,7 @@ pub const max_bulge = 1.0 / 512.0
 pub type Reach = Int where 1 <= it <= 1 << 20
 
 // Each leg starts from the rounded end of the one before, so those errors add up. Rounding one
-// end's place and heading moves no later point by more than this part of the reach.
+// end's place and angles moves no later point by more than this part of the reach.
 const drift_per_leg = 1e-14
 
 pub data OutOfReach {}
@@ -25,7 +25,10 @@ pub data OutOfReach {}
 // measured as the move's start is, and is in the move's own unit.
 pub data Stop { leg: Size, fraction: F64, pose: Pose }
 
-// A leg's first lap, cut into `count` equal steps. `first` is the number of steps before it.
+// A load's corners, measured from the point of the robot that it turns about. Both are in cells.
+pub data Turntable { axis: Point, corners: List<Point> }
+
+// The first `lap` of a leg, cut into `count` equal steps. `first` is the number of steps before it.
 data Stretch { track: Track, lap: F64, first: Size, count: Size }
 
 fn Stretch.fraction(self, done: Int) -> F64 { @lap * (F64(done) / F64(@count)) }
@@ -47,27 +50,40 @@ pub fn Stops.before(self, step: Size) -> Stop {
 
 pub data Step { from: Frame, to: Frame }
 
-// The steps of one leg, each of which makes the same motion. Rounding in the legs before it may
-// have put them as far as `drift` from where they should be.
-pub data Run { motion: Leg, steps: List<Step>, drift: F64 }
+// The steps of one leg, each of which makes the same motion. `load_steps` has the same steps as the
+// load takes them, if there is one. Rounding in the legs before may have put them all as far as
+// `drift` from where they should be.
+pub data Run { motion: Leg, steps: List<Step>, load_steps: List<Step>, drift: F64 }
 
 pub data Cut { runs: List<Run>, stops: Stops }
 
-// The corners are those of all the outlines, in cells.
-pub fn cut(move: Move, corners: [Point], cell_size: F64, reach: Reach) -> Cut {
+// The corners are those of all the robot's outlines, in cells.
+pub fn cut(
+  move: Move,
+  corners: [Point],
+  cell_size: F64,
+  reach: Reach,
+  load: Turntable? = none,
+) -> Cut {
   claim if succeeds { result.stops.has_legs() == (result.runs.size > 0) }
 
   var runs = List<Run>(), stretches = List<Stretch>(), start = move.start, first = 0
   stretches.reserve_exact(move.legs.size)
   check_reach(pose_in_cells(start, cell_size).frame(), corners, reach)
+  if load is some(turntable) { _ = turntable.frame_within(reach, start, cell_size) }
 
   var size = 0.0
   for corner in corners { size = max(size, corner.x.abs() + corner.y.abs()) }
   for index, leg in move.legs {
-    // A leg that turns more than once only goes over its first lap again.
-    lap = min(1.0, tau / leg.turn.abs())
+    // A leg that turns more than once only goes over its first lap again, unless a load turns too.
+    lap = if load is not none and leg.load_turn != 0.0 {
+      1.0
+    } else {
+      min(1.0, tau / leg.turn.abs())
+    }
+
     whole = leg_in_cells(leg.part(lap), cell_size)
-    count = step_count(whole, corners, reach)
+    count = step_count(whole, corners, load, reach)
     stretch = Stretch { track: Track(start, leg), lap, first, count }
     motion = whole.part(1.0 / F64(count))
     steps = List.filled_by(count, done => {
@@ -77,7 +93,13 @@ pub fn cut(move: Move, corners: [Point], cell_size: F64, reach: Reach) -> Cut {
       step
     })
 
-    runs.push(Run { motion, steps, drift: F64(index) * drift_per_leg * F64(reach) })
+    load_steps: List<Step> = if load is some(turntable) {
+      stretch.load_steps(turntable, cell_size, reach)
+    } else {
+      []
+    }
+
+    runs.push(Run { motion, steps, load_steps, drift: F64(index) * drift_per_leg * F64(reach) })
     stretches.push(stretch)
     (start, first) = (start.after(leg), first + count)
   }
@@ -98,16 +120,49 @@ fn Stretch.step(self, done: Int, motion: Leg, cell_size: F64) -> Step {
   Step { from, to: Frame { ..from, x: end.x, y: end.y } }
 }
 
-fn step_count(leg: Leg, corners: [Point], reach: Reach) -> Int {
+fn Stretch.load_steps(self, load: Turntable, cell_size: F64, reach: Reach) -> List<Step> {
+  frames = List.filled_by(@count + 1, done => {
+    load.frame_within(reach, @track.pose_at(@fraction(done)), cell_size)
+  })
+
+  List.filled_by(@count, done => Step { from: frames[done], to: frames[done + 1] })
+}
+
+// Where the load is at a pose that's in the move's own unit. It fails if that's out of reach.
+fn Turntable.frame_within(self, reach: Reach, pose: Pose, cell_size: F64) -> Frame {
+  frame = pose_in_cells(pose, cell_size).load_frame(@axis)
+  check_reach(frame, @corners, reach)
+  frame
+}
+
+fn step_count(leg: Leg, corners: [Point], load: Turntable?, reach: Reach) -> Int {
   var farthest = 0.0
   for corner in corners { farthest = max(farthest, travel(leg, corner)) }
+  check_travel(leg, farthest, reach)
+  count = steps_for(farthest, bulge(leg, farthest))
+
+  turntable = load else return count
+  check_travel(leg, travel(leg, turntable.axis), reach)
+  farthest = 0.0
+  for corner in turntable.corners {
+    farthest = max(farthest, load_travel(leg, turntable.axis, corner))
+  }
+
+  max(count, steps_for(farthest, load_bulge(leg, farthest)))
+}
+
+// Twice as many steps have half the travel, and a quarter of the bulge.
+fn steps_for(length: F64, whole_bulge: F64) -> Int {
+  count = max(length / max_travel, (whole_bulge / max_bulge).sqrt())
+  max(1, count.ceil().to_int() else panic("a leg within reach has a finite length"))
+}
+
+// Fails if a point of the robot can't travel this far during the leg and stay within reach.
+fn check_travel(leg: Leg, length: F64, reach: Reach) {
+  laps = max(1.0, leg.turn.abs() / tau)
 
   // No circle within reach is this long. The test is written so that a NaN fails it.
-  if not farthest <= 7.0 * F64(reach) { fail OutOfReach {} }
-
-  // Twice as many steps have a quarter of the bulge.
-  count = max(farthest / max_travel, (bulge(leg, farthest) / max_bulge).sqrt())
-  max(1, count.ceil().to_int() else panic("a lap within reach has a finite length"))
+  if not length / laps <= 7.0 * F64(reach) { fail OutOfReach {} }
 }
 
 fn check_reach(frame: Frame, corners: [Point], reach: Reach) {
@@ -134,6 +189,18 @@ pub fn travel(leg: Leg, point: Point) -> F64 {
 // between its ends. That's at most an eighth of its acceleration, which is its speed times the
 // turn.
 pub fn bulge(leg: Leg, length: F64) -> F64 { length * leg.turn.abs() / 8.0 }
+
+// The most that a point of the load can travel during a leg. It goes along with the axis, and
+// around it by the robot's turn and the load's together.
+pub fn load_travel(leg: Leg, axis: Point, point: Point) -> F64 {
+  travel(leg, axis) + (leg.turn + leg.load_turn).abs() * point.x.hypot(point.y)
+}
+
+// What `bulge` is for the robot, given a point's `load_travel`. Each of those two motions turns at
+// its own rate, so the faster one limits their acceleration.
+pub fn load_bulge(leg: Leg, length: F64) -> F64 {
+  length * max(leg.turn.abs(), (leg.turn + leg.load_turn).abs()) / 8.0
+}
 
 pub fn point_in_cells(point: Point, cell_size: F64) -> Point {
   Point { x: point.x / cell_size, y: point.y / cell_size }

@@ -1,4 +1,4 @@
-import ./plain { length, points }
+import ./plain { length, points, polygon_at }
 
 fn distance(a: Point, b: Point) -> F64 { length(a.x - b.x, a.y - b.y) }
 
@@ -51,4 +51,62 @@ test "a move may go right up to its reach, and no further" {
   far = each(8.1, 1e9, 1e308)
   expect cut(Move { legs: [Leg { forward: far }] }, corners, 1.0, 10) fails OutOfReach {}
   expect cut(Move { start: Pose { x: far } }, corners, 1.0, 10) fails OutOfReach {}
+}
+
+test "a load's steps are short, nearly straight, and where the load is" (
+  forward: Small,
+  turn: Small,
+  load_turn: Small,
+  x: Small,
+  axis_x: Small,
+) {
+  load = Turntable {
+    axis: Point { x: F64(axis_x) / 4.0, y: -0.25 },
+    corners: points([(F64(x) / 4.0, 0.5)]),
+  }
+
+  leg = Leg { forward: F64(forward), turn: F64(turn) / 4.0, load_turn: F64(load_turn) / 2.0 }
+  move = Move { start: Pose { heading: 4.0, load_angle: -5.0 }, legs: [leg, Leg { left: 1.0 }] }
+  for index, run in cut(move, points([(0.0, 0.0)]), 1.0, 100, load).runs {
+    expect run.load_steps.size == run.steps.size
+    for done, step in run.load_steps {
+      [start, halfway, end] = [0.0, 0.5, 1.0].map(part => {
+        time = F64(index) + (F64(done) + part) / F64(run.steps.size)
+        polygon_at(load.corners, move, time, load.axis)[0]
+      }) else panic("there are three times")
+
+      (from, to) = (step.from.place(load.corners[0]), step.to.place(load.corners[0]))
+      expect distance(from, start) < 1e-12 and distance(to, end) < 1e-12
+      expect distance(from, halfway) + distance(halfway, to) < 0.5 + 1e-12
+      expect distance(halfway, Point { x: (from.x + to.x) / 2.0, y: (from.y + to.y) / 2.0 }) < 0.002
+    }
+  }
+}
+
+test "a leg is cut past its first lap only if a load turns in it" {
+  corners = points([(3.0, 0.0)])
+  load = each(none, some(Turntable { axis: Point { x: 1.0, y: 0.0 }, corners }))
+  leg = Leg { turn: 10.0 * tau, load_turn: each(0.0, 1e-300, -1.0) }
+  stops = cut(Move { legs: [leg] }, corners, 1.0, 10, load).stops
+  last = stops.before(stops.size() - 1).fraction
+  expect if load is none or leg.load_turn == 0.0 { 0.09 < last < 0.1 } else { 0.99 < last < 1.0 }
+}
+
+test "a load may go right up to the reach, for any number of laps, and no further" {
+  robot = points([(0.0, 0.0)])
+  swing = Move { legs: [Leg { turn: each(0.0, 100.0), load_turn: each(100.0, -100.0) }] }
+  load = Turntable { axis: Point { x: 4.0, y: 0.0 }, corners: points([(0.0, 5.99)]) }
+  expect cut(swing, robot, 1.0, 10, load) succeeds
+
+  longer = Turntable { ..load, corners: points([(0.0, 6.1)]) }
+  expect cut(Move {}, robot, 1.0, 10, longer) succeeds
+  expect cut(swing, robot, 1.0, 10, longer) fails OutOfReach {}
+  expect cut(Move { start: Pose { load_angle: -1.5 } }, robot, 1.0, 10, longer) fails OutOfReach {}
+}
+
+test "the reach holds for the axis, even if the load stays near" {
+  robot = points([(0.0, 0.0)])
+  load = Turntable { axis: Point { x: 8.0, y: 0.0 }, corners: points([(-8.0, 0.0)]) }
+  expect cut(Move { legs: [Leg { forward: 2.0 }] }, robot, 1.0, 10, load) succeeds
+  expect cut(Move { legs: [Leg { forward: 2.1 }] }, robot, 1.0, 10, load) fails OutOfReach {}
 }
