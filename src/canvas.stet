@@ -126,6 +126,14 @@ pub fn Canvas.trimmed_bounds(self) -> Bounds? {
   trimmed
 }
 
+// Draws all that's on another canvas with the same bounds.
+pub fn Canvas.overlay(edit self, other: Canvas) {
+  require other.bounds == @bounds
+  claim if (old self).has_only_start() and other.has_only_start() { @has_only_start() }
+
+  for at, step in other.steps { @steps[at] = min(@steps[at], step) }
+}
+
 // Draws each cell of row y that the span from `left` to `right` touches.
 fn Canvas.draw_span(edit self, y: Int, left: F64, right: F64, step: u32) {
   claim if step == 0 and (old self).has_only_start() { @has_only_start() }

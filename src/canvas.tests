@@ -110,3 +110,11 @@ test "a line that only just comes within the margin is drawn the same side by si
   together.draw_hulls(hulls, margin, 0)
   expect together == apart
 }
+
+test "an overlaid cell keeps the earlier of its two steps" {
+  var canvas = blank(), other = blank()
+  canvas.draw_hull(points([(0.0, 0.0), (3.0, 0.0)]), 0.0, 3)
+  for x in 1..=4 { other.draw_polygon(points([(F64(x), 0.0)]), 0.0, u32(5 - x)) }
+  canvas.overlay(other)
+  expect List.filled_by(6, x => canvas.step_at(x, 0)) == [3, 3, 3, 2, 1, none]
+}

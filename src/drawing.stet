@@ -4,11 +4,12 @@
 // So the outlines are filled once, as step 0, and each later step only draws what the edges sweep.
 
 import ./canvas { Bounds, Canvas, Lanes, Points, greater, lanes, lesser }
+import ./load { Load }
 import ./motion { Frame, Leg, Move, Point }
 import ./outline { Edge, Outline, edges_of }
 import ./steps {
-  Cut, Reach, Run, Step, Stops, bulge, cut, max_travel, point_in_cells, pose_in_cells, travel,
-  velocity,
+  Cut, Reach, Run, Step, Stops, Turntable, bulge, cut, load_bulge, load_travel, max_travel,
+  point_in_cells, pose_in_cells, travel, velocity,
 }
 
 // Everything is drawn this many cells wider, so that rounding can't lose a cell that's just
@@ -18,7 +19,7 @@ const rounding_margin = 1e-6
 // Step n of the canvas starts at `stops.before(n - 1)`.
 pub data Drawing { canvas: Canvas, stops: Stops }
 
-// The outlines of a robot and its load, in cells. `edges` leaves out those that are hidden.
+// Outlines that move as one, in cells. `edges` leaves out those that are hidden.
 pub type Body {
   cell_size: F64,
   polygons: List<List<Point>>,
@@ -58,34 +59,81 @@ fn is_deep_inside(point: Point, rim: [Edge]) -> Bool {
   side != 0.0
 }
 
-pub fn draw(body: Body, move: Move, reach: Reach) -> Drawing {
+// A load in cells. It moves apart from the robot, so neither hides the other's edges.
+pub type Cargo { body: Body, turntable: Turntable }
+
+pub fn Cargo.new(load: Load, cell_size: F64) -> Cargo {
+  body = Body(load.outlines, cell_size)
+  turntable = Turntable { axis: point_in_cells(load.axis, cell_size), corners: body.corners }
+  Cargo { body, turntable }
+}
+
+pub fn draw(body: Body, move: Move, reach: Reach, load: Cargo? = none) -> Drawing {
   claim if succeeds { result.stops.has_legs() or result.canvas.has_only_start() }
 
-  Body { cell_size, polygons, corners, edges } = body
-  Cut { runs, stops } = take cut(move, corners, cell_size, reach)
-  start = pose_in_cells(move.start, cell_size).frame()
-  batches = runs.map(run => run.steps.chunks(lanes).map(steps => Batch(steps)))
+  Cut { runs, stops } = take cut(move, body.corners, body.cell_size, reach, load?.turntable)
+  start = pose_in_cells(move.start, body.cell_size)
+  route = Route { start: start.frame(), batches: runs.map(run => batches_of(run.steps)) }
+  bounds = bounds_of(body.corners, route)
+  cargo = load else return Drawing { canvas: draw_robot(body, runs, route, bounds), stops }
 
-  var canvas = Canvas(bounds_of(corners, start, batches))
-  for polygon in polygons {
+  load_route = Route {
+    start: start.load_frame(cargo.turntable.axis),
+    batches: runs.map(run => batches_of(run.load_steps)),
+  }
+
+  both = bounds.union(bounds_of(cargo.body.corners, load_route))
+  var canvas = draw_robot(body, runs, route, both)
+  canvas.overlay(draw_load(cargo, runs, load_route, both))
+  Drawing { canvas, stops }
+}
+
+// Where the robot or its load starts, and the steps that it takes in each leg.
+data Route { start: Frame, batches: List<List<Batch>> }
+
+fn draw_start(body: Body, start: Frame, bounds: Bounds) -> Canvas {
+  var canvas = Canvas(bounds)
+  for polygon in body.polygons {
     canvas.draw_polygon(polygon.map(corner => start.place(corner)), rounding_margin, 0)
   }
 
-  var first = 1
+  canvas
+}
+
+fn draw_robot(body: Body, runs: [Run], route: Route, bounds: Bounds) -> Canvas {
+  claim runs.size > 0 or result.has_only_start()
+
+  var canvas = draw_start(body, route.start, bounds), first = 1
   for leg, run in runs {
-    for edge in edges {
+    batches = route.batches[leg]
+    for edge in body.edges {
       if pivot(edge, run.motion) is some(point) {
-        draw_edge(edit canvas, Edge { ..edge, to: point }, run, batches[leg], first)
-        draw_edge(edit canvas, Edge { ..edge, from: point }, run, batches[leg], first)
+        draw_edge(edit canvas, Edge { ..edge, to: point }, run, batches, first)
+        draw_edge(edit canvas, Edge { ..edge, from: point }, run, batches, first)
       } else {
-        draw_edge(edit canvas, edge, run, batches[leg], first)
+        draw_edge(edit canvas, edge, run, batches, first)
       }
     }
 
     first += run.steps.size
   }
 
-  Drawing { canvas, stops }
+  canvas
+}
+
+fn draw_load(cargo: Cargo, runs: [Run], route: Route, bounds: Bounds) -> Canvas {
+  claim runs.size > 0 or result.has_only_start()
+
+  var canvas = draw_start(cargo.body, route.start, bounds), first = 1
+  for leg, run in runs {
+    for edge in cargo.body.edges {
+      draw_load_edge(edit canvas, edge, cargo.turntable.axis, run, route.batches[leg], first)
+    }
+
+    first += run.steps.size
+  }
+
+  canvas
 }
 
 // A frame for each lane.
@@ -122,7 +170,10 @@ fn Batch.new(steps: [Step]) -> Batch {
   }
 }
 
-simd fn bounds_of(corners: [Point], start: Frame, batches: [List<Batch>]) -> Bounds {
+fn batches_of(steps: [Step]) -> List<Batch> { steps.chunks(lanes).map(few => Batch(few)) }
+
+simd fn bounds_of(corners: [Point], route: Route) -> Bounds {
+  Route { start, batches } = route
   at_start = Frames.of(_ => start)
   var low = at_start.place(corners[0]), high = low
   for corner in corners {
@@ -170,4 +221,51 @@ fn pivot(edge: Edge, motion: Leg) -> Point? {
   if from_across * to_across >= 0.0 { return none }
   part = from_across / (from_across - to_across)
   Point { x: edge.from.x + part * along_x, y: edge.from.y + part * along_y }
+}
+
+// Draws an edge of the load as `draw_edge` does the robot's. The point at which it seesaws shifts
+// as the load turns, so that's found again for each step.
+simd fn draw_load_edge(
+  edit canvas: Canvas,
+  edge: Edge,
+  axis: Point,
+  run: Run,
+  batches: [Batch],
+  first: Int,
+) {
+  farthest = max(load_travel(run.motion, axis, edge.from), load_travel(run.motion, axis, edge.to))
+  margin = load_bulge(run.motion, farthest) + rounding_margin + run.drift
+  for index, Batch { from, to } in batches {
+    (a, b) = (from.place(edge.from), from.place(edge.to))
+    (next_a, next_b) = (to.place(edge.from), to.place(edge.to))
+    parts = pivots(a, b, next_a, next_b)
+    (middle, next_middle) = (between(a, b, parts), between(next_a, next_b, parts))
+    canvas.draw_hulls([a, middle, next_a, next_middle], margin, u32(first + index * lanes))
+    canvas.draw_hulls([middle, b, next_middle, next_b], margin, u32(first + index * lanes))
+  }
+}
+
+// How far from a to b an edge seesaws, given where its ends are before and after a step. If it
+// doesn't, it can be cut anywhere, and this gives its middle.
+inline fn pivots(a: Points, b: Points, next_a: Points, next_b: Points) -> Lanes {
+  var parts: Lanes = [0.0; lanes]
+  for k in 0..lanes {
+    along_x = (b.x[k] - a.x[k]) + (next_b.x[k] - next_a.x[k])
+    along_y = (b.y[k] - a.y[k]) + (next_b.y[k] - next_a.y[k])
+    a_across = along_x * (next_a.y[k] - a.y[k]) - along_y * (next_a.x[k] - a.x[k])
+    b_across = along_x * (next_b.y[k] - b.y[k]) - along_y * (next_b.x[k] - b.x[k])
+    parts[k] = if a_across * b_across < 0.0 { a_across / (a_across - b_across) } else { 0.5 }
+  }
+
+  parts
+}
+
+inline fn between(a: Points, b: Points, parts: Lanes) -> Points {
+  var points = a
+  for k in 0..lanes {
+    points.x[k] += parts[k] * (b.x[k] - a.x[k])
+    points.y[k] += parts[k] * (b.y[k] - a.y[k])
+  }
+
+  points
 }

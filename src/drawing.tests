@@ -1,7 +1,7 @@
 import math { pi }
 import random
 import ./motion { Leg, Pose }
-import ./plain { any_move, any_polygon, comes_near, points }
+import ./plain { any_axis, any_move, any_polygon, comes_near, points, with_any_load_turns }
 
 fn drawn(polygon: [Point], move: Move) -> Canvas {
   draw(Body([Outline(polygon)], 1.0), move, 100).canvas
@@ -17,15 +17,22 @@ fn Drawing.end_of(self, step: Int, move: Move) -> F64 {
 // No cell is touched before the step that it's drawn in, or at all if it isn't drawn. And by the
 // end of that step, the polygon has come within a fiftieth of a cell of it.
 fn expect_matches_geometry(polygon: [Point], move: Move) {
-  drawing = draw(Body([Outline(polygon)], 1.0), move, 100)
+  expect_drawn_when_near(
+    draw(Body([Outline(polygon)], 1.0), move, 100),
+    move,
+    (x, y, near, until) => comes_near(polygon, move, x, y, near, until),
+  )
+}
+
+fn expect_drawn_when_near(drawing: Drawing, move: Move, is_near: fn(Int, Int, F64, F64) -> Bool) {
   bounds = drawing.canvas.trimmed_bounds() else panic("nothing was drawn")
   for y in bounds.min_y - 2..=bounds.max_y + 2 {
     for x in bounds.min_x - 2..=bounds.max_x + 2 {
       if drawing.canvas.step_at(x, y) is some(step) {
-        expect step == 0 or not comes_near(polygon, move, x, y, 0.0, drawing.end_of(step - 1, move))
-        expect comes_near(polygon, move, x, y, 0.02, drawing.end_of(step, move))
+        expect step == 0 or not is_near(x, y, 0.0, drawing.end_of(step - 1, move))
+        expect is_near(x, y, 0.02, drawing.end_of(step, move))
       } else {
-        expect not comes_near(polygon, move, x, y, 0.0, F64(move.legs.size))
+        expect not is_near(x, y, 0.0, F64(move.legs.size))
       }
     }
   }
@@ -69,6 +76,62 @@ test "the robot and its load are both drawn, and the floor between them isn't" {
   expect canvas.trimmed_bounds() == Bounds { min_x: 0, min_y: 0, max_x: 2, max_y: 2 }
   x = each(0, 1, 2)
   expect List.filled_by(3, y => canvas.step_at(x, y) is not none) == [true, false, true]
+}
+
+fn drawn_loaded(robot: [Point], load: [Point], axis: Point, move: Move) -> Drawing {
+  draw(Body([Outline(robot)], 1.0), move, 100, Cargo(Load([Outline(load)], axis), 1.0))
+}
+
+fn expect_load_matches_geometry(robot: [Point], load: [Point], axis: Point, move: Move) {
+  expect_drawn_when_near(drawn_loaded(robot, load, axis, move), move, (x, y, near, until) => {
+    comes_near(load, move, x, y, near, until, axis) or comes_near(robot, move, x, y, near, until)
+  })
+}
+
+const origin = Point { x: 0.0, y: 0.0 }
+
+test "any load on any move draws the cells that it touches, when it touches them" (seed: u64) {
+  set_time_limit(120s)
+  var rng = random.new(seed)
+  (robot, load) = (any_polygon(edit rng, 1.0), any_polygon(edit rng, 4.0))
+  (axis, move) = (any_axis(edit rng, 2.0), any_move(edit rng, 4.0))
+  expect_load_matches_geometry(robot, load, axis, with_any_load_turns(edit rng, move))
+}
+
+// Where its side seesaws, the hull of a whole step would stray by a good part of a cell.
+test "a long load draws the cells that it touches as it's held, turned or spun" {
+  set_time_limit(120s)
+  beam = points([(-8.1, 1.3), (8.1, 1.3)])
+  leg = Leg { forward: each(0.0, 6.0), turn: each(0.0, 1.5), load_turn: each(-1.5, 0.2, 3.0) }
+  expect_load_matches_geometry([origin], beam, Point { x: -2.0, y: 0.4 }, Move { legs: [leg] })
+}
+
+test "a load's corner that only grazes a cell draws it" (start: u8) {
+  leg = each(Leg { load_turn: 1.5 }, Leg { turn: -1.0, load_turn: 2.5 })
+  move = Move { start: Pose { load_angle: -F64(start) / 256.0 }, legs: [leg] }
+  expect drawn_loaded([origin], points([(10.5, 0.0)]), origin, move).canvas.step_at(11, 0)
+    is not none
+  expect drawn_loaded([origin], points([(10.48, 0.0)]), origin, move).canvas.step_at(11, 0) is none
+}
+
+// The load doesn't turn at all over the floor, but its axis follows an arc.
+test "a held load that only grazes a cell draws it" (start: u8) {
+  heading = -F64(start) / 256.0
+  move = Move {
+    start: Pose { heading, load_angle: -heading },
+    legs: [Leg { turn: 1.5, load_turn: -1.5 }],
+  }
+
+  axis = Point { x: 8.0, y: 0.0 }
+  expect drawn_loaded([origin], points([(2.5, 0.0)]), axis, move).canvas.step_at(11, 0) is not none
+  expect drawn_loaded([origin], points([(2.48, 0.0)]), axis, move).canvas.step_at(11, 0) is none
+}
+
+test "a part that starts out hidden by the other is drawn when it swings out" {
+  (wide, long) = (Outline.rectangle(16.0, 4.0).corners, Outline.rectangle(12.0, 1.0).corners)
+  (robot, load) = each((wide, long), (long, wide))
+  leg = each(Leg { load_turn: 1.5 }, Leg { turn: 1.5, load_turn: -1.5 })
+  expect_load_matches_geometry(robot, load, origin, Move { legs: [leg] })
 }
 
 // Draws one step and one edge at a time, and works out each pose afresh.

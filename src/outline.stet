@@ -2,8 +2,8 @@
 
 import ./motion { Point }
 
-// A polygon and all that's inside it. It's measured from the point that the robot turns about, with
-// +x ahead and +y to the left.
+// A polygon and all that's inside it. It's measured from the point that the robot or the load turns
+// about, with +x ahead and +y to the left.
 pub type Outline { pub readonly corners: List<Point> } where corners.size > 0
 
 // Each number is an index of a corner. An edge is named by the corner that it starts from.

@@ -107,17 +107,30 @@ fn rotated(point: Point, angle: F64) -> Point {
 
 // Whether a polygon comes within `near` of a cell by time `until`. It follows the move in hops that
 // are too short to get that near, or else no longer than 1/10,000 of a cell.
-pub fn comes_near(polygon: [Point], move: Move, x: Int, y: Int, near: F64, until: F64) -> Bool {
+pub fn comes_near(
+  polygon: [Point],
+  move: Move,
+  x: Int,
+  y: Int,
+  near: F64,
+  until: F64,
+  axis: Point? = none,
+) -> Bool {
   var speed = 1.0, time = 0.0
   for leg in move.legs {
     for corner in polygon {
-      speed =
-        max(speed, length(leg.forward, leg.left) + leg.turn.abs() * length(corner.x, corner.y))
+      radius = length(corner.x, corner.y)
+      var fastest = length(leg.forward, leg.left) + leg.turn.abs() * radius
+      if axis is some(center) {
+        fastest += leg.turn.abs() * length(center.x, center.y) + leg.load_turn.abs() * radius
+      }
+
+      speed = max(speed, fastest)
     }
   }
 
   loop {
-    apart = gap(polygon_at(polygon, move, time), x, y)
+    apart = gap(polygon_at(polygon, move, time, axis), x, y)
     if apart <= near { return true }
     if time == until { return false }
     time = min(until, time + max(apart - near, 1e-4) / speed)
@@ -148,6 +161,23 @@ pub fn any_move(edit rng: random.Rng, size: F64) -> Move {
   })
 
   Move { start, legs }
+}
+
+// The same move with a load angle, and with the load fixed, held or turned in each leg.
+pub fn with_any_load_turns(edit rng: random.Rng, move: Move) -> Move {
+  start = Pose { ..move.start, load_angle: between(edit rng, -7.0, 7.0) }
+  legs = move.legs.map(leg => {
+    turns = [0.0, -leg.turn, any_turn(edit rng), any_turn(edit rng)]
+    Leg { ..leg, load_turn: turns[rng.below(turns.size)] }
+  })
+
+  Move { start, legs }
+}
+
+// Often the turning point.
+pub fn any_axis(edit rng: random.Rng, size: F64) -> Point {
+  if rng.chance(0.3) { return Point { x: 0.0, y: 0.0 } }
+  Point { x: between(edit rng, -size, size), y: between(edit rng, -size, size) }
 }
 
 // Mostly small, but now and then more than a whole circle.
