@@ -8,6 +8,7 @@ pub module
 import ./src/canvas
 import ./src/drawing
 import ./src/grid
+import ./src/load as loads
 import ./src/mask { Mask }
 import ./src/motion
 import ./src/outline
@@ -25,15 +26,26 @@ pub type Move = motion.Move
 pub type Point = motion.Point
 pub type Pose = motion.Pose
 
+pub type BadLoad = loads.BadLoad
 pub type BadOutline = outline.BadOutline
+pub type Load = loads.Load
 pub type Outline = outline.Outline
 
 pub type Cell = canvas.Cell
 pub type Reach = steps.Reach
 pub type Stop = steps.Stop
 
+// How many radians the robot and the load may each turn in a leg in which the load turns. Such a
+// leg doesn't repeat its first lap, so all of it has to be drawn.
+const max_turn = 100.0
+
 // Why moves couldn't be prepared. The number is the index of the move.
-pub type Refusal = no_outlines | bad_cell_size | not_finite(Int) | out_of_reach(Int)
+pub type Refusal =
+  | no_outlines
+  | bad_cell_size
+  | not_finite(Int)
+  | out_of_reach(Int)
+  | turns_too_far(Int)
 
 Refusal is Shown {
   fn text(self) -> Text {
@@ -42,6 +54,8 @@ Refusal is Shown {
       :bad_cell_size => "the cell size has to be finite and more than 0, and not subnormal"
       :not_finite(move) => "move {move} has a number that isn't finite"
       :out_of_reach(move) => "move {move} goes more than max_reach cells from its origin"
+      :turns_too_far(move) =>
+        "move {move} turns too far: more than {max_turn} radians in a leg with a load turn"
     }
   }
 }
@@ -53,16 +67,18 @@ pub type Sweep { pub readonly move: Move, mask: Mask, timeline: Timeline, stops:
   // A cell of a later step always has a stop before it.
   claim @stops.has_legs() or @mask.drawn().has_only_start()
 
-// Draws each move for a robot that's made of these outlines, and returns the sweeps in the same
-// order. `cell_size` is the side of a map's cell, in the unit of the outlines and the moves.
+// Draws each move for a robot that's made of these outlines, with any load on its turntable, and
+// returns the sweeps in the same order. `cell_size` is the side of a map's cell, in the unit of the
+// outlines and the moves.
 //
 // Memory grows with the square of a move's size, so `max_reach` keeps a mix-up of units from
-// filling it. That's how many cells from a move's origin the robot may go.
+// filling it. That's how many cells from a move's origin the robot and its load may go.
 pub fn prepare(
   outlines: [Outline],
   moves: [Move],
   cell_size: F64,
   max_reach: Reach = 2048,
+  load: Load? = none,
 ) -> List<Sweep> fails Refusal {
   claim if succeeds { result.size == moves.size }
   claim if succeeds {
@@ -72,27 +88,36 @@ pub fn prepare(
   // A sweep answers from just what was drawn for its own move.
   claim if succeeds {
     every index, sweep in result {
-      drawing.draw(drawing.Body(outlines, cell_size), moves[index], max_reach) returns drawn
-        and sweep.is_from(drawn)
+      drawing.draw(
+        drawing.Body(outlines, cell_size),
+        moves[index],
+        max_reach,
+        cargo_of(load, cell_size),
+      ) returns drawn and sweep.is_from(drawn)
     }
   }
 
   claim if outlines.is_empty() or moves.any(move => not move.is_finite()) { fails }
   claim if not (cell_size.is_finite() and cell_size >= F64.smallest_normal()) { fails }
 
+  // A turn is refused for its size only with a load, and in a leg in which that turns.
+  claim if load is not none and moves.any(move => turns_too_far(move)) { fails }
+  claim if fails :turns_too_far(index) { load is not none and turns_too_far(moves[index]) }
+
   if outlines.is_empty() { fail :no_outlines }
 
   // Below this a float has fewer digits, and a pose could be rounded by enough to lose a cell.
   if not (cell_size.is_finite() and cell_size >= F64.smallest_normal()) { fail :bad_cell_size }
 
-  body = drawing.Body(outlines, cell_size)
+  (body, cargo) = (drawing.Body(outlines, cell_size), cargo_of(load, cell_size))
   var sweeps = List<Sweep>()
   sweeps.reserve_exact(moves.size)
   for index, move in moves {
     invariant sweeps.size == index
 
     if not move.is_finite() { fail :not_finite(index) }
-    drawn = drawing.draw(body, move, max_reach) catch steps.OutOfReach(_) {
+    if load is not none and turns_too_far(move) { fail :turns_too_far(index) }
+    drawn = drawing.draw(body, move, max_reach, cargo) catch steps.OutOfReach(_) {
       fail :out_of_reach(index)
     }
 
@@ -101,6 +126,14 @@ pub fn prepare(
   }
 
   sweeps
+}
+
+fn cargo_of(load: Load?, cell_size: F64) -> drawing.Cargo? { drawing.Cargo(try load, cell_size) }
+
+fn turns_too_far(move: Move) -> Bool {
+  move.legs.any(
+    leg => leg.load_turn != 0.0 and (leg.turn.abs() > max_turn or leg.load_turn.abs() > max_turn)
+  )
 }
 
 // Whether the move's mask has a cell, when it's placed at (0, 0).

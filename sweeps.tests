@@ -357,7 +357,149 @@ test "with no load, a stop gives the load's angle, and is otherwise the same" {
 test "a load angle or a load turn that isn't finite is refused" {
   bad = each(F64.nan(), F64.infinity(), -F64.infinity())
   move = each(Move { start: Pose { load_angle: bad } }, Move { legs: [Leg { load_turn: bad }] })
-  expect prepare(carrier(), [Move {}, move], 0.1) fails :not_finite(1)
+  expect prepare(
+    carrier(),
+    [Move {}, move],
+    0.1,
+    load: each(none, some(shelf())),
+  ) fails :not_finite(1)
+}
+
+fn shelf() -> Load { Load([Outline.rectangle(2.0, 0.6)]) }
+
+fn loaded(move: Move) -> Sweep { prepare(carrier(), [move], 0.1, load: shelf())[0] }
+
+fn aisle() -> Grid {
+  var map = Grid(200, 40, :blocked)
+  map.fill(0, 14, 200, 13, :free)
+  map
+}
+
+const held_turn = Leg { turn: pi / 2.0, load_turn: -pi / 2.0 }
+
+fn is_near(pose: Pose, other: Pose) -> Bool {
+  [
+    pose.x - other.x,
+    pose.y - other.y,
+    pose.heading - other.heading,
+    pose.load_angle - other.load_angle,
+  ].all(error => error.abs() < 1e-12)
+}
+
+test "a robot can turn under a held shelf in an aisle" {
+  sweep = loaded(Move { legs: [held_turn] })
+  (xs, ys) = (sweep.cells().map(cell => cell.x), sweep.cells().map(cell => cell.y))
+  expect xs.size == 173 and xs.min() == -10 and xs.max() == 10 and ys.min() == -5 and ys.max() == 5
+  expect sweep.is_clear(aisle(), 50, 20)
+  expect is_near(sweep.move.end(), Pose { heading: pi / 2.0, load_angle: -pi / 2.0 })
+}
+
+test "a shelf with no load turn sweeps what a fixed one does" {
+  turn = Move { legs: [Leg { turn: pi / 2.0 }] }
+  sweep = loaded(turn)
+  expect sweep.cells().size == 309
+  expect sweep.cells() == prepare(carrier() + shelf().outlines, [turn], 0.1)[0].cells()
+  expect not sweep.is_clear(aisle(), 50, 20)
+}
+
+test "a shelf that's held on a curve slides along it" {
+  sweep = loaded(Move { legs: [Leg { ..held_turn, forward: pi / 2.0 }] })
+  cells = sweep.cells()
+  expect cells.size == 439 and cells.has(Cell { x: 20, y: 13 }) and cells.has(Cell { x: 16, y: 2 })
+  expect not cells.has(Cell { x: 10, y: 15 })
+  expect is_near(sweep.move.end(), Pose {
+    x: 1.0,
+    y: 1.0,
+    heading: pi / 2.0,
+    load_angle: -pi / 2.0,
+  })
+}
+
+test "an axis behind the turning point turns with the robot" {
+  load = Load(shelf().outlines, axis: Point { x: -0.2, y: 0.0 })
+  standing = Move { start: Pose { heading: pi / 2.0, load_angle: pi / 2.0 } }
+  var expected = List<Cell>()
+  for y in -5..=4 {
+    half = if y <= 1 { 10 } else { 3 }
+    for x in -half..=half { expected.push(Cell { x, y }) }
+  }
+
+  expect expected.size == 168
+    and prepare(carrier(), [standing], 0.1, load: load)[0].cells() == expected
+}
+
+test "a second lap isn't the first again when the load turns" {
+  load = Load([Outline(points([(0.5, 0.0)]))], axis: Point { x: 1.0, y: 0.0 })
+  laps = Move { legs: [Leg { turn: 4.0 * pi, load_turn: pi }] }
+  sweep = prepare([Outline(points([(0.0, 0.0)]))], [laps], 0.1, load: load)[0]
+  expect not sweep.cells().has(Cell { x: -6, y: 0 }) and not sweep.cells().has(Cell { x: 0, y: 6 })
+
+  // Each new post is reached before all of those that are there already.
+  var map = Grid(200, 40, :free), time = 1.0
+  for (x, y) in reverse [(15, 0), (-14, -4), (10, 5), (-6, -4), (5, 0)] {
+    map.set(50 + x, 20 + y, :blocked)
+    block = sweep.first_block(map, 50, 20) else panic("it's clear")
+    reached = block.last_clear?.fraction else 0.0
+    expect block.cell == Cell { x: 50 + x, y: 20 + y } and reached < time
+    time = reached
+  }
+}
+
+test "with a load, a leg in which it turns may turn 100 radians and no more" {
+  set_time_limit(120s)
+  way = each(1.0, -1.0)
+  fine = [
+    Leg { turn: 100.0, load_turn: -100.0 },
+    Leg { turn: 100.0, load_turn: 100.0 },
+    Leg { turn: 1000.0 },
+  ]
+  expect prepare(
+    carrier(),
+    fine.map(leg => Move { legs: [leg.part(way)] }),
+    0.1,
+    load: shelf(),
+  ) succeeds
+
+  far = each(
+    Leg { turn: 100.5, load_turn: 0.1 },
+    Leg { load_turn: 100.5 },
+    Leg { turn: 1e300, load_turn: 5e-324 },
+  )
+  moves = [Move {}, Move { legs: [Leg {}, far.part(way)] }]
+  expect prepare(carrier(), moves, 0.1, load: shelf()) fails :turns_too_far(1)
+  expect prepare(carrier(), moves, 0.1) succeeds
+}
+
+expect "{Refusal.turns_too_far(1)}"
+  == "move 1 turns too far: more than 100 radians in a leg with a load turn"
+
+test "max_reach holds for the load" {
+  expect prepare(carrier(), [Move {}], 0.1, max_reach: 8, load: shelf()) fails :out_of_reach(0)
+  expect prepare(carrier(), [Move {}], 0.1, max_reach: 8) succeeds
+}
+
+test "a robot with a load still needs an outline of its own" {
+  expect prepare([], [Move {}], 0.1, load: shelf()) fails :no_outlines
+}
+
+test "any numbers at all in a load are either drawn or refused" (
+  corners: [Point; 3],
+  axis: Point,
+  move: Move,
+  size: F64,
+) {
+  load = Load([Outline(corners)], axis) catch _ { return }
+  sweeps = prepare(
+    [Outline(points([(0.0, 0.0)]))],
+    [move],
+    size,
+    max_reach: 12,
+    load: load,
+  ) catch _ {
+    return
+  }
+
+  expect not sweeps[0].cells().is_empty()
 }
 
 fn mixed(digest: u64, numbers: [u64]) -> u64 {
