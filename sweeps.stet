@@ -12,6 +12,7 @@ import ./src/load as loads
 import ./src/mask { Mask }
 import ./src/motion
 import ./src/outline
+import ./src/parts { Parts }
 import ./src/steps
 import ./src/timeline { Timeline }
 
@@ -32,6 +33,7 @@ pub type Load = loads.Load
 pub type Outline = outline.Outline
 
 pub type Cell = canvas.Cell
+pub type Part = parts.Part
 pub type Reach = steps.Reach
 pub type Stop = steps.Stop
 
@@ -61,8 +63,15 @@ Refusal is Shown {
 }
 
 // The floor that one move sweeps.
-pub type Sweep { pub readonly move: Move, mask: Mask, timeline: Timeline, stops: steps.Stops }
+pub type Sweep {
+  pub readonly move: Move,
+  mask: Mask,
+  timeline: Timeline,
+  stops: steps.Stops,
+  parts: Parts,
+}
   claim identical(@mask.drawn(), @timeline.drawn)
+  claim @parts.add_up_to(@mask.drawn())
 
   // A cell of a later step always has a stop before it.
   claim @stops.has_legs() or @mask.drawn().has_only_start()
@@ -97,6 +106,13 @@ pub fn prepare(
     }
   }
 
+  // With no load, only the robot touches anything.
+  claim if succeeds and load is none {
+    every sweep in result {
+      every cell: Cell { sweep.step_of(:load, cell) == canvas.untouched }
+    }
+  }
+
   claim if outlines.is_empty() or moves.any(move => not move.is_finite()) { fails }
   claim if not (cell_size.is_finite() and cell_size >= F64.smallest_normal()) { fails }
 
@@ -122,7 +138,13 @@ pub fn prepare(
     }
 
     (cells, times) = (Mask(drawn.canvas), Timeline(drawn.canvas))
-    sweeps.push(Sweep { move, mask: cells, timeline: times, stops: drawn.stops })
+    sweeps.push(Sweep {
+      move,
+      mask: cells,
+      timeline: times,
+      stops: drawn.stops,
+      parts: drawn.parts,
+    })
   }
 
   sweeps
@@ -143,13 +165,18 @@ pub spec fn Sweep.has(self, cell: Cell) -> Bool { @mask.drawn().has(cell.x, cell
 // isn't in the mask comes after every step.
 pub spec fn Sweep.step(self, cell: Cell) -> Int { @mask.drawn().step(cell.x, cell.y) }
 
+// The same for the robot or the load alone.
+pub spec fn Sweep.step_of(self, part: Part, cell: Cell) -> Int { @parts.step(part, cell.x, cell.y) }
+
 // Where the robot is when it has taken every step before this one.
 pub spec fn Sweep.stop_before(self, step: Size) -> Stop? {
   if step == 0 { none } else { @stops.before(step - 1) }
 }
 
 spec fn Sweep.is_from(self, drawn: drawing.Drawing) -> Bool {
-  identical(@mask.drawn(), drawn.canvas) and identical(@stops, drawn.stops)
+  identical(@mask.drawn(), drawn.canvas)
+    and identical(@stops, drawn.stops)
+    and identical(@parts, drawn.parts)
 }
 
 // Every cell that the move touches when it's placed at (0, 0), by row and then from left to right.
@@ -173,13 +200,17 @@ pub inline fn Sweep.is_clear(self, map: Grid, x: Int, y: Int) -> Bool {
 
 // Where a move is first blocked.
 pub data Block {
-  // The first cell in the way, which may be off the map. If the robot reaches several within the
+  // The first cell in the way, which may be off the map. If several are reached within the
   // same half a cell of travel, it's one of those.
   cell: Cell,
 
-  // The robot is clear up to here, and touches the cell, or very nearly, before any point of it has
-  // gone another half a cell. It's none if the robot is blocked where it starts.
+  // The robot and its load are clear up to here, and `part` touches the cell, or very nearly,
+  // before any point of either has gone another half a cell. It's none if they're blocked where
+  // they start.
   last_clear: Stop?,
+
+  // Which of the two reaches the cell first. If they reach it in the same step, it's the robot.
+  part: Part = :robot,
 }
 
 // A block's cell as the mask names it, for a move that's placed at (x, y).
@@ -210,6 +241,14 @@ pub fn Sweep.first_block(self, map: Grid, x: Coordinate, y: Coordinate) -> Block
     }
   }
 
+  // The part that's named touches the cell in that step, and neither touches it any sooner.
+  claim if result is some(block) {
+    cell = block.cell_from(x, y)
+    @step_of(block.part, cell) == @step(cell)
+      and @step_of(:load, cell) >= @step(cell)
+      and (@step_of(:robot, cell) > @step(cell)) == (block.part == :load)
+  }
+
   claim never allocates
   claim never panics
 
@@ -218,5 +257,6 @@ pub fn Sweep.first_block(self, map: Grid, x: Coordinate, y: Coordinate) -> Block
   Block {
     cell: hit.cell,
     last_clear: if hit.step == 0 { none } else { @stops.before(hit.step - 1) },
+    part: @parts.first_at(hit.cell.x - x, hit.cell.y - y),
   }
 }

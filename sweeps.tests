@@ -110,7 +110,8 @@ test "a robot that does as it's told hits nothing, and isn't stopped for nothing
   for _ in 0..6 {
     (x, y) = (rng.below(70), 3 + rng.below(10))
     var clear_until: F64? = F64(move.legs.size)
-    if sweep.first_block(map, x, y) is some(Block { cell, last_clear }) {
+    if sweep.first_block(map, x, y) is some(Block { cell, last_clear, part }) {
+      expect part == :robot
       expect map.get(cell.x, cell.y) != :free
       clear_until = last_clear.map(stop => F64(stop.leg) + stop.fraction)
       expect polygons.any(polygon => {
@@ -211,7 +212,8 @@ fn Scene.expect_right_about_each_post(self, cell_size: F64) {
 
   for post in posts {
     map.set(x + post.x, y + post.y, :blocked)
-    if sweep.first_block(map, x, y) is some(Block { cell, last_clear }) {
+    if sweep.first_block(map, x, y) is some(Block { cell, last_clear, part }) {
+      expect part == :robot
       expect cell == Cell { x: x + post.x, y: y + post.y }
       expect @reaches(post, 0.02, end)
       if last_clear is some(stop) {
@@ -399,7 +401,49 @@ test "a shelf with no load turn sweeps what a fixed one does" {
   sweep = loaded(turn)
   expect sweep.cells().size == 309
   expect sweep.cells() == prepare(carrier() + shelf().outlines, [turn], 0.1)[0].cells()
-  expect not sweep.is_clear(aisle(), 50, 20)
+  expect sweep.first_block(aisle(), 50, 20)?.part == :load
+}
+
+test "under a held shelf, it's the robot that hits" {
+  sweep = loaded(Move { legs: [held_turn] })
+  block = sweep.first_block(map_with_post(50, 25, :blocked), 50, 20) else panic("it's clear")
+  expect block.cell == Cell { x: 50, y: 25 } and block.part == :robot
+
+  Stop { leg, fraction, pose } = block.last_clear else panic("it's blocked at the start")
+  expect leg == 0 and 0.39 < fraction < 0.47
+  expect is_near(pose, Pose { heading: fraction * pi / 2.0, load_angle: -fraction * pi / 2.0 })
+}
+
+test "a shelf that turns alone stops short of a post, and can carry on from there" {
+  (sweep, map) =
+    (loaded(Move { legs: [Leg { load_turn: pi / 2.0 }] }), map_with_post(50, 28, :unknown))
+  block = sweep.first_block(map, 50, 20) else panic("it's clear")
+  expect block.cell == Cell { x: 50, y: 28 } and block.part == :load
+
+  Stop { leg, fraction, pose } = block.last_clear else panic("it's blocked at the start")
+  expect leg == 0 and 0.66 < fraction < 0.70
+  expect is_near(pose, Pose { load_angle: fraction * pi / 2.0 })
+  expect loaded(Move { start: pose }).is_clear(map, 50, 20)
+}
+
+test "the part that's named is the first to reach the cell, and the robot in a tie" {
+  // The shelf's end leads when it points ahead, and the robot's when the shelf is across it.
+  ahead = loaded(Move { legs: [Leg { forward: 1.0 }] })
+  across = loaded(Move { start: Pose { load_angle: pi / 2.0 }, legs: [Leg { forward: 1.0 }] })
+  expect ahead.first_block(map_with_post(62, 20, :blocked), 50, 20)?.part == :load
+  expect across.first_block(map_with_post(62, 20, :blocked), 50, 20)?.part == :robot
+
+  // Their sides are in line, and both are over the origin.
+  sideways = loaded(Move { legs: [Leg { left: 1.0 }] })
+  expect sideways.first_block(map_with_post(50, each(20, 28), :blocked), 50, 20)?.part == :robot
+  expect sideways.first_block(map_with_post(58, each(20, 28), :blocked), 50, 20)?.part == :load
+}
+
+test "a cell beyond the map's edge is blamed on the part that reaches it" {
+  ahead = loaded(Move { legs: [Leg { forward: 1.0 }] })
+  expect ahead.first_block(Grid(64, 16, :free), each(5, 50), 8)?.part == :load
+  far = each(-(1 << 62), 1 << 62)
+  expect ahead.first_block(Grid(64, 16, :free), far, far) is some(Block { last_clear: none, .. })
 }
 
 test "a shelf that's held on a curve slides along it" {

@@ -126,12 +126,36 @@ pub fn Canvas.trimmed_bounds(self) -> Bounds? {
   trimmed
 }
 
-// Draws all that's on another canvas with the same bounds.
-pub fn Canvas.overlay(edit self, other: Canvas) {
+// Some cells of a canvas, with a bit for each, in the order of its steps.
+pub type CellSet { bounds: Bounds, words: List<u64> }
+  where words.size == (bounds.width() * bounds.height()).ceil_div(64)
+
+pub fn CellSet.has(self, x: Int, y: Int) -> Bool {
+  if not @bounds.has(x, y) { return false }
+  at = (y - @bounds.min_y) * @bounds.width() + (x - @bounds.min_x)
+  (@words[at / 64] >> (at % 64)) & 1 == 1
+}
+
+// Draws all that's on another canvas with the same bounds, and returns the cells that it touched
+// sooner than this one.
+pub fn Canvas.overlay(edit self, other: Canvas) -> CellSet {
   require other.bounds == @bounds
+  claim every x: Int {
+    every y: Int {
+      (before, added) = ((old self).step(x, y), other.step(x, y))
+      @step(x, y) == min(before, added) and result.has(x, y) == (added < before)
+    }
+  }
+
   claim if (old self).has_only_start() and other.has_only_start() { @has_only_start() }
 
-  for at, step in other.steps { @steps[at] = min(@steps[at], step) }
+  var words = List.filled(@steps.size.ceil_div(64), u64(0))
+  for at, step in other.steps {
+    words[at / 64] |= u64(step < @steps[at]) << (at % 64)
+    @steps[at] = min(@steps[at], step)
+  }
+
+  CellSet { bounds: @bounds, words }
 }
 
 // Draws each cell of row y that the span from `left` to `right` touches.

@@ -115,6 +115,7 @@ test "an overlaid cell keeps the earlier of its two steps" {
   var canvas = blank(), other = blank()
   canvas.draw_hull(points([(0.0, 0.0), (3.0, 0.0)]), 0.0, 3)
   for x in 1..=4 { other.draw_polygon(points([(F64(x), 0.0)]), 0.0, u32(5 - x)) }
-  canvas.overlay(other)
+  sooner = canvas.overlay(other)
+  expect List.filled_by(9, x => x).filter(x => sooner.has(x, 0)) == [3, 4]
   expect List.filled_by(6, x => canvas.step_at(x, 0)) == [3, 3, 3, 2, 1, none]
 }

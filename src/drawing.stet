@@ -7,6 +7,7 @@ import ./canvas { Bounds, Canvas, Lanes, Points, greater, lanes, lesser }
 import ./load { Load }
 import ./motion { Frame, Leg, Move, Point }
 import ./outline { Edge, Outline, edges_of }
+import ./parts { Parts }
 import ./steps {
   Cut, Reach, Run, Step, Stops, Turntable, bulge, cut, load_bulge, load_travel, max_travel,
   point_in_cells, pose_in_cells, travel, velocity,
@@ -17,7 +18,7 @@ import ./steps {
 const rounding_margin = 1e-6
 
 // Step n of the canvas starts at `stops.before(n - 1)`.
-pub data Drawing { canvas: Canvas, stops: Stops }
+pub data Drawing { canvas: Canvas, stops: Stops, parts: Parts }
 
 // Outlines that move as one, in cells. `edges` leaves out those that are hidden.
 pub type Body {
@@ -70,12 +71,17 @@ pub fn Cargo.new(load: Load, cell_size: F64) -> Cargo {
 
 pub fn draw(body: Body, move: Move, reach: Reach, load: Cargo? = none) -> Drawing {
   claim if succeeds { result.stops.has_legs() or result.canvas.has_only_start() }
+  claim if succeeds { result.parts.add_up_to(result.canvas) }
+  claim if succeeds and load is none { not result.parts.has_load() }
 
   Cut { runs, stops } = take cut(move, body.corners, body.cell_size, reach, load?.turntable)
   start = pose_in_cells(move.start, body.cell_size)
   route = Route { start: start.frame(), batches: runs.map(run => batches_of(run.steps)) }
   bounds = bounds_of(body.corners, route)
-  cargo = load else return Drawing { canvas: draw_robot(body, runs, route, bounds), stops }
+  cargo = load else {
+    alone = draw_robot(body, runs, route, bounds)
+    return Drawing { parts: Parts.of_robot(alone), canvas: alone, stops }
+  }
 
   load_route = Route {
     start: start.load_frame(cargo.turntable.axis),
@@ -84,8 +90,8 @@ pub fn draw(body: Body, move: Move, reach: Reach, load: Cargo? = none) -> Drawin
 
   both = bounds.union(bounds_of(cargo.body.corners, load_route))
   var canvas = draw_robot(body, runs, route, both)
-  canvas.overlay(draw_load(cargo, runs, load_route, both))
-  Drawing { canvas, stops }
+  parts = Parts.merge(edit canvas, draw_load(cargo, runs, load_route, both))
+  Drawing { canvas, stops, parts }
 }
 
 // Where the robot or its load starts, and the steps that it takes in each leg.

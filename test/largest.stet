@@ -27,7 +27,7 @@ fn main() {
         none => distance > radius
 
         // The beam stops short of the post, by no more than about half a cell.
-        some(Block { cell, last_clear: some(stop) }) => {
+        some(Block { cell, last_clear: some(stop), part: :robot }) => {
           short_by = (first_touch(x, y) - stop.fraction * tau) * distance
           distance < radius and cell == post and 0.0 < short_by < 0.52
         }
