@@ -1,6 +1,8 @@
 import math { pi, tau }
 import random
-import ./src/plain { any_move, any_polygon, comes_near, length, points, polygon_at }
+import ./src/plain {
+  any_axis, any_move, any_polygon, comes_near, length, points, polygon_at, with_any_load_turns,
+}
 
 fn robot_with_shelf() -> List<Outline> {
   [Outline.rectangle(0.9, 0.8), Outline.rectangle(2.0, 0.6)]
@@ -133,8 +135,14 @@ test "a robot that does as it's told hits nothing, and isn't stopped for nothing
   }
 }
 
-// A robot and its move in cells, and a cell that the robot starts near.
-data Scene { polygons: List<List<Point>>, move: Move, center: Cell }
+// A robot, its move and any load in cells, and a cell that the robot starts near.
+data Scene {
+  polygons: List<List<Point>>,
+  move: Move,
+  center: Cell,
+  load: List<List<Point>> = [],
+  axis: Point = Point { x: 0.0, y: 0.0 },
+}
 
 // Where rounding or a shortcut is likeliest to matter.
 type Awkward = nested | far_away | long_arm | nearly_straight | spinning
@@ -167,12 +175,25 @@ fn Scene.new(kind: Awkward, edit rng: random.Rng) -> Scene {
   Scene { polygons, move, center }
 }
 
+// The same scene with a load that turns. A long arm is from the axis to the load, or from the
+// turning point to the axis.
+fn Scene.loaded(kind: Awkward, edit rng: random.Rng) -> Scene {
+  var scene = Scene(kind, edit rng)
+  scene.load = scene.polygons.split_off(if rng.chance(0.5) { 1 } else { 2 })
+  (scene.axis, scene.move) = (any_axis(edit rng, 1.0), with_any_load_turns(edit rng, scene.move))
+  if kind is :long_arm and rng.chance(0.5) {
+    scene.move.start.load_angle = 0.0
+    for edit leg in scene.move.legs { leg.load_turn = 1e-6 * (rng.float() - 0.5) }
+  } else if kind is :long_arm {
+    scene.load = [any_polygon(edit rng, 1.5)]
+    scene.axis = Point { x: F64(scene.center.x), y: F64(scene.center.y) }
+  }
+
+  scene
+}
+
 // Prepares the scene in some other unit than cells.
 fn Scene.sweep(self, cell_size: F64) -> Sweep {
-  outlines = @polygons.map(polygon => {
-    Outline(polygon.map(at => Point { x: at.x * cell_size, y: at.y * cell_size }))
-  })
-
   move = Move {
     start: Pose { ..@move.start, x: @move.start.x * cell_size, y: @move.start.y * cell_size },
     legs: @move.legs.map(leg => {
@@ -180,23 +201,41 @@ fn Scene.sweep(self, cell_size: F64) -> Sweep {
     }),
   }
 
-  prepare(outlines, [move], cell_size, max_reach: 1 << 20)[0]
+  axis = Point { x: @axis.x * cell_size, y: @axis.y * cell_size }
+  load: Load? = if @load.is_empty() { none } else { Load(scaled(@load, cell_size), axis) }
+  prepare(scaled(@polygons, cell_size), [move], cell_size, 1 << 20, load)[0]
 }
 
-fn Scene.reaches(self, cell: Cell, near: F64, until: F64) -> Bool {
-  @polygons.any(polygon => comes_near(polygon, @move, cell.x, cell.y, near, until))
+fn scaled(polygons: [List<Point>], cell_size: F64) -> List<Outline> {
+  polygons.map(polygon => {
+    Outline(polygon.map(at => Point { x: at.x * cell_size, y: at.y * cell_size }))
+  })
+}
+
+fn Scene.reaches(self, part: Part, cell: Cell, near: F64, until: F64) -> Bool {
+  match part {
+    :robot => @polygons.any(polygon => comes_near(polygon, @move, cell.x, cell.y, near, until))
+    :load => @load.any(polygon => comes_near(polygon, @move, cell.x, cell.y, near, until, @axis))
+  }
+}
+
+fn Scene.touches(self, cell: Cell, until: F64) -> Bool {
+  Part.all.any(part => @reaches(part, cell, 0.0, until))
+}
+
+fn Scene.corners_at(self, move: Move, time: F64) -> List<Point> {
+  polygon_at(@polygons.flatten(), move, time) + polygon_at(@load.flatten(), move, time, @axis)
 }
 
 // Whether a stop's pose puts every corner where the move has it at the stop's time.
 fn Scene.is_at(self, stop: Stop, cell_size: F64) -> Bool {
   pose = Pose { ..stop.pose, x: stop.pose.x / cell_size, y: stop.pose.y / cell_size }
-  corners = @polygons.flatten()
-  told = polygon_at(corners, Move { start: pose }, 0.0)
-  for index, corner in polygon_at(corners, @move, F64(stop.leg) + stop.fraction) {
+  told = @corners_at(Move { start: pose }, 0.0)
+  for index, corner in @corners_at(@move, F64(stop.leg) + stop.fraction) {
     if not length(corner.x - told[index].x, corner.y - told[index].y) < 1e-7 { return false }
   }
 
-  true
+  pose.load_angle.abs() <= pi
 }
 
 // Puts one post at a time in each cell near the mask, and asks only the slow geometry about it.
@@ -213,18 +252,17 @@ fn Scene.expect_right_about_each_post(self, cell_size: F64) {
   for post in posts {
     map.set(x + post.x, y + post.y, :blocked)
     if sweep.first_block(map, x, y) is some(Block { cell, last_clear, part }) {
-      expect part == :robot
       expect cell == Cell { x: x + post.x, y: y + post.y }
-      expect @reaches(post, 0.02, end)
+      expect @reaches(part, post, 0.02, end)
       if last_clear is some(stop) {
         time = F64(stop.leg) + stop.fraction
         expect @is_at(stop, cell_size)
-        expect not @reaches(post, 0.0, time) and @reaches(post, 0.52, time)
+        expect not @touches(post, time) and @reaches(part, post, 0.52, time)
       } else {
-        expect @reaches(post, 0.02, 0.0)
+        expect @reaches(part, post, 0.02, 0.0)
       }
     } else {
-      expect not @reaches(post, 0.0, end)
+      expect not @touches(post, end)
     }
 
     map.set(x + post.x, y + post.y, :free)
@@ -236,6 +274,30 @@ test "an awkward move stops short of each post that it would touch, in any unit"
   var rng = random.new(seed)
   cell_size = [1e-300, 0.001, 0.05, 0.3, 25.0, 1e300][rng.below(6)]
   Scene(each(Awkward.all), edit rng).expect_right_about_each_post(cell_size)
+}
+
+test "so does one with a load that turns, and it names a part that reaches the post" (seed: u64) {
+  set_time_limit(120s)
+  var rng = random.new(seed)
+  cell_size = [1e-300, 0.001, 0.05, 0.3, 25.0, 1e300][rng.below(6)]
+  Scene.loaded(each(Awkward.all), edit rng).expect_right_about_each_post(cell_size)
+}
+
+test "a move that starts from a stop is clear there, and carries on to the same end" (seed: u64) {
+  var rng = random.new(seed)
+  scene = Scene.loaded(:nested, edit rng)
+  sweep = scene.sweep(1.0)
+  for _ in 0..10 {
+    post = rng.choice(sweep.cells()) else panic("a mask has a cell")
+    var map = Grid(100, 100, :free)
+    map.set(50 + post.x, 50 + post.y, :blocked)
+    Stop { leg, fraction, pose } = sweep.first_block(map, 50, 50)?.last_clear else continue
+    expect Scene { ..scene, move: Move { start: pose } }.sweep(1.0).is_clear(map, 50, 50)
+
+    var rest = Move { start: pose, legs: copy scene.move.legs[leg..] }
+    rest.legs[0] = rest.legs[0].part(1.0 - fraction)
+    expect is_near(rest.end(), scene.move.end())
+  }
 }
 
 // With cells of 5e-324, this arc's mask used to lack cell (2, 1).
@@ -301,6 +363,29 @@ test "however finely a leg is split, its mask has the cells that it ends on" {
 
   for Cell { x, y } in cells {
     expect comes_near(speck, Move { start, legs: [whole] }, x, y, 0.02, 1.0)
+  }
+}
+
+// Equal load turns are all rounded the same way too, and a long arm makes the most of that.
+test "however finely a load turn is split, its mask has the cells that it ends on" {
+  set_time_limit(120s)
+  var rng = random.new(u64(each(0..16)))
+  (pieces, arm) = (1 << 15, 1_040_000.0)
+  var start = Pose { load_angle: 6.0 * rng.float() - 3.0 }
+  whole = Leg { load_turn: rng.float() / arm }
+
+  // Start it so that the load ends on the corner between four cells.
+  (origin, tip) = (points([(0.0, 0.0)]), points([(arm, 0.0)]))
+  end = polygon_at(tip, Move { start, legs: [whole] }, 1.0, origin[0])[0]
+  cell = Cell { x: end.x.to_int_clamped(), y: end.y.to_int_clamped() }
+  (start.x, start.y) = (F64(cell.x) + 0.5 - end.x, F64(cell.y) + 0.5 - end.y)
+
+  // The robot is beside the load, to keep the mask small.
+  beside = polygon_at(tip, Move { start }, 0.0, origin[0]).map(at => Point { ..at, y: at.y + 9.0 })
+  move = Move { start, legs: List.filled(pieces, whole.part(1.0 / F64(pieces))) }
+  cells = prepare([Outline(beside)], [move], 1.0, 1 << 20, Load([Outline(tip)]))[0].cells()
+  for k in 0..4 {
+    expect cells.has(Cell { x: cell.x + k % 2, y: cell.y + k / 2 })
   }
 }
 
