@@ -35,6 +35,13 @@ test "a small load turn isn't lost in a huge load angle" {
   expect turned.load_angle.is_near(Move { start }.end().load_angle + 0.25, 1e-12)
 }
 
+test "neither of a load's two angles is lost if the other is huge" {
+  pose = each(Pose { heading: 1e20, load_angle: 0.25 }, Pose { heading: 0.25, load_angle: 1e20 })
+  tip = pose.load_frame(Point { x: 0.0, y: 0.0 }).place(Point { x: 1.0, y: 0.0 })
+  expected = Pose { heading: 1e20 }.after(Leg { turn: 0.25 }).place(Point { x: 1.0, y: 0.0 })
+  expect tip.x.is_near(expected.x, 1e-12) and tip.y.is_near(expected.y, 1e-12)
+}
+
 test "load turns add up to an angle between -pi and pi, and don't move the robot" (
   start: i8,
   turns: List<i8>,

@@ -138,11 +138,14 @@ fn Turntable.frame_within(self, reach: Reach, pose: Pose, cell_size: F64) -> Fra
 fn step_count(leg: Leg, corners: [Point], load: Turntable?, reach: Reach) -> Int {
   var farthest = 0.0
   for corner in corners { farthest = max(farthest, travel(leg, corner)) }
-  check_travel(leg, farthest, reach)
+
+  // No circle within reach is this long. The test is written so that a NaN fails it.
+  laps = max(1.0, leg.turn.abs() / tau)
+  if not farthest / laps <= 7.0 * F64(reach) { fail OutOfReach {} }
   count = steps_for(farthest, bulge(leg, farthest))
 
+  // The load starts within reach and goes with the robot, so its travel needs no such test.
   turntable = load else return count
-  check_travel(leg, travel(leg, turntable.axis), reach)
   farthest = 0.0
   for corner in turntable.corners {
     farthest = max(farthest, load_travel(leg, turntable.axis, corner))
@@ -155,14 +158,6 @@ fn step_count(leg: Leg, corners: [Point], load: Turntable?, reach: Reach) -> Int
 fn steps_for(length: F64, whole_bulge: F64) -> Int {
   count = max(length / max_travel, (whole_bulge / max_bulge).sqrt())
   max(1, count.ceil().to_int() else panic("a leg within reach has a finite length"))
-}
-
-// Fails if a point of the robot can't travel this far during the leg and stay within reach.
-fn check_travel(leg: Leg, length: F64, reach: Reach) {
-  laps = max(1.0, leg.turn.abs() / tau)
-
-  // No circle within reach is this long. The test is written so that a NaN fails it.
-  if not length / laps <= 7.0 * F64(reach) { fail OutOfReach {} }
 }
 
 fn check_reach(frame: Frame, corners: [Point], reach: Reach) {

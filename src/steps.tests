@@ -110,3 +110,9 @@ test "the reach holds for the axis, even if the load stays near" {
   expect cut(Move { legs: [Leg { forward: 2.0 }] }, robot, 1.0, 10, load) succeeds
   expect cut(Move { legs: [Leg { forward: 2.1 }] }, robot, 1.0, 10, load) fails OutOfReach {}
 }
+
+test "a loaded leg that goes far out of reach is refused before it's cut" {
+  load = Turntable { axis: Point { x: 1.0, y: 0.0 }, corners: points([(1.0, 0.0)]) }
+  leg = Leg { forward: each(1e12, 1e308), turn: each(0.0, 100.0), load_turn: 100.0 }
+  expect cut(Move { legs: [leg] }, points([(0.0, 0.0)]), 0.5, 10, load) fails OutOfReach {}
+}
