@@ -117,8 +117,10 @@ pub fn prepare(
   claim if not (cell_size.is_finite() and cell_size >= F64.smallest_normal()) { fails }
 
   // A turn is refused for its size only with a load, and in a leg in which that turns.
-  claim if load is not none and moves.any(move => turns_too_far(move)) { fails }
-  claim if fails :turns_too_far(index) { load is not none and turns_too_far(moves[index]) }
+  claim if load is not none and moves.any(move => not has_only_short_turns(move)) { fails }
+  claim if fails :turns_too_far(index) {
+    load is not none and not has_only_short_turns(moves[index])
+  }
 
   if outlines.is_empty() { fail :no_outlines }
 
@@ -156,6 +158,12 @@ fn turns_too_far(move: Move) -> Bool {
   move.legs.any(
     leg => leg.load_turn != 0.0 and (leg.turn.abs() > max_turn or leg.load_turn.abs() > max_turn)
   )
+}
+
+spec fn has_only_short_turns(move: Move) -> Bool {
+  every leg in move.legs {
+    leg.load_turn == 0.0 or (-100.0 <= leg.turn <= 100.0 and -100.0 <= leg.load_turn <= 100.0)
+  }
 }
 
 // Whether the move's mask has a cell, when it's placed at (0, 0).

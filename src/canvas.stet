@@ -139,7 +139,7 @@ pub fn CellSet.has(self, x: Int, y: Int) -> Bool {
 // Draws all that's on another canvas with the same bounds, and returns the cells that it touched
 // sooner than this one.
 pub fn Canvas.overlay(edit self, other: Canvas) -> CellSet {
-  require other.bounds == @bounds
+  require other.bounds == @bounds, other.steps.size == @steps.size
   claim every x: Int {
     every y: Int {
       (before, added) = ((old self).step(x, y), other.step(x, y))
@@ -151,6 +151,14 @@ pub fn Canvas.overlay(edit self, other: Canvas) -> CellSet {
 
   var words = List.filled(@steps.size.ceil_div(64), u64(0))
   for at, step in other.steps {
+    invariant every k in 0..@steps.size {
+      @steps[k] == if k < at { min((old @steps)[k], other.steps[k]) } else { (old @steps)[k] }
+    }
+
+    invariant every k in 0..64 * words.size {
+      has_bit(words[k / 64], k % 64) == (k < at and other.steps[k] < (old @steps)[k])
+    }
+
     words[at / 64] |= u64(step < @steps[at]) << (at % 64)
     @steps[at] = min(@steps[at], step)
   }
