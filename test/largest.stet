@@ -1,8 +1,9 @@
 // Turns a beam through a full circle at the default reach, which is the largest mask that a caller
-// gets without asking for more, and puts posts around it.
+// gets without asking for more, and puts posts around it. The beam is first the robot, and then a
+// load on a robot that turns the other way.
 
 import math { tau }
-import sweeps { Block, Cell, Grid, Leg, Move, Outline, Point }
+import sweeps { Block, Cell, Grid, Leg, Load, Move, Outline, Part, Point, Sweep }
 
 const radius = 2047.0
 const center = 2050
@@ -11,7 +12,15 @@ data WrongAnswer { post: Cell }
 
 fn main() {
   beam = Outline([Point { x: 0.0, y: 0.0 }, Point { x: radius, y: 0.0 }])
-  sweep = sweeps.prepare([beam], [Move { legs: [Leg { turn: tau }] }], cell_size: 1.0)[0]
+  turn = Move { legs: [Leg { turn: tau }] }
+  try_posts(sweeps.prepare([beam], [turn], cell_size: 1.0)[0], :robot)
+
+  (robot, load) = ([Outline.rectangle(8.0, 6.0)], Load([beam]))
+  swing = Move { legs: [Leg { turn: -tau, load_turn: 2.0 * tau }] }
+  try_posts(sweeps.prepare(robot, [swing], cell_size: 1.0, load: load)[0], :load)
+}
+
+fn try_posts(sweep: Sweep, beam: Part) {
   var map = Grid(2 * center, 2 * center, :free)
   for degrees in 1..360 {
     angle = F64(degrees).to_radians()
@@ -27,9 +36,9 @@ fn main() {
         none => distance > radius
 
         // The beam stops short of the post, by no more than about half a cell.
-        some(Block { cell, last_clear: some(stop), part: :robot }) => {
+        some(Block { cell, last_clear: some(stop), part }) => {
           short_by = (first_touch(x, y) - stop.fraction * tau) * distance
-          distance < radius and cell == post and 0.0 < short_by < 0.52
+          distance < radius and cell == post and part == beam and 0.0 < short_by < 0.52
         }
 
         else => false
