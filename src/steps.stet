@@ -70,7 +70,13 @@ pub fn cut(
   var runs = List<Run>(), stretches = List<Stretch>(), start = move.start, first = 0
   stretches.reserve_exact(move.legs.size)
   check_reach(pose_in_cells(start, cell_size).frame(), corners, reach)
-  if load is some(turntable) { _ = turntable.frame_within(reach, start, cell_size) }
+  if load is some(turntable) {
+    check_reach(
+      pose_in_cells(start, cell_size).load_frame(turntable.axis),
+      turntable.corners,
+      reach,
+    )
+  }
 
   var size = 0.0
   for corner in corners { size = max(size, corner.x.abs() + corner.y.abs()) }
@@ -86,18 +92,21 @@ pub fn cut(
     count = step_count(whole, corners, load, reach)
     stretch = Stretch { track: Track(start, leg), lap, first, count }
     motion = whole.part(1.0 / F64(count))
+
+    // Both take each step together, so a long leg is refused as soon as either is out of reach.
+    var load_steps = List<Step>()
     steps = List.filled_by(count, done => {
+      if load is some(turntable) {
+        load_step = stretch.load_step(done, turntable.axis, cell_size)
+        check_reach(load_step.to, turntable.corners, reach)
+        load_steps.push(load_step)
+      }
+
       step = stretch.step(done, motion, cell_size)
       is_well_within = step.to.x.abs() + step.to.y.abs() + size < F64(reach - 1)
       if not is_well_within { check_reach(step.to, corners, reach) }
       step
     })
-
-    load_steps: List<Step> = if load is some(turntable) {
-      stretch.load_steps(turntable, cell_size, reach)
-    } else {
-      []
-    }
 
     runs.push(Run { motion, steps, load_steps, drift: F64(index) * drift_per_leg * F64(reach) })
     stretches.push(stretch)
@@ -120,19 +129,10 @@ fn Stretch.step(self, done: Int, motion: Leg, cell_size: F64) -> Step {
   Step { from, to: Frame { ..from, x: end.x, y: end.y } }
 }
 
-fn Stretch.load_steps(self, load: Turntable, cell_size: F64, reach: Reach) -> List<Step> {
-  frames = List.filled_by(@count + 1, done => {
-    load.frame_within(reach, @track.pose_at(@fraction(done)), cell_size)
-  })
-
-  List.filled_by(@count, done => Step { from: frames[done], to: frames[done + 1] })
-}
-
-// Where the load is at a pose that's in the move's own unit. It fails if that's out of reach.
-fn Turntable.frame_within(self, reach: Reach, pose: Pose, cell_size: F64) -> Frame {
-  frame = pose_in_cells(pose, cell_size).load_frame(@axis)
-  check_reach(frame, @corners, reach)
-  frame
+fn Stretch.load_step(self, done: Int, axis: Point, cell_size: F64) -> Step {
+  from = pose_in_cells(@track.pose_at(@fraction(done)), cell_size)
+  to = pose_in_cells(@track.pose_at(@fraction(done + 1)), cell_size)
+  Step { from: from.load_frame(axis), to: to.load_frame(axis) }
 }
 
 fn step_count(leg: Leg, corners: [Point], load: Turntable?, reach: Reach) -> Int {

@@ -116,3 +116,12 @@ test "a loaded leg that goes far out of reach is refused before it's cut" {
   leg = Leg { forward: each(1e12, 1e308), turn: each(0.0, 100.0), load_turn: 100.0 }
   expect cut(Move { legs: [leg] }, points([(0.0, 0.0)]), 0.5, 10, load) fails OutOfReach {}
 }
+
+// The whole leg has 200 million steps, and cutting the robot's first used to take gigabytes.
+test "a long leg is refused as soon as either part is out of reach" {
+  (near, far) = (points([(0.0, 0.0)]), points([(1e6, 0.0)]))
+  (robot, carried) = each((near, far), (far, near))
+  load = Turntable { axis: Point { x: 0.0, y: 0.0 }, corners: carried }
+  move = Move { start: Pose { y: 3e5 }, legs: [Leg { turn: 100.0, load_turn: 1.0 }] }
+  expect cut(move, robot, 1.0, 1 << 20, load) fails OutOfReach {}
+}
