@@ -30,17 +30,54 @@ fn main() {
 
 demo/main.stet draws that turn in the terminal: `stet build demo/main.stet -o tmp/demo && tmp/demo`.
 
+## A shelf on a turntable
+
+That turn fits the aisle if the shelf keeps its heading. Give the shelf as a `Load`, and turn it
+back as far as the robot turns.
+
+```stet
+import math { pi }
+import robots/sweeps { Grid, Leg, Load, Move, Outline }
+
+fn main() {
+  robot = [Outline.rectangle(0.8, 0.6)]
+  shelf = Load([Outline.rectangle(2.0, 0.6)])
+  held = Move { legs: [Leg { turn: pi / 2.0, load_turn: -pi / 2.0 }] }
+  fixed = Move { legs: [Leg { turn: pi / 2.0 }] }
+  prepared = sweeps.prepare(robot, [held, fixed], cell_size: 0.1, load: shelf)
+
+  var map = Grid(200, 40)
+  map.fill(x: 0, y: 14, width: 200, height: 13, :free)
+
+  Console.print("{prepared[0].is_clear(map, 50, 20)}")  // true
+  Console.print("{held.end().load_angle.to_fixed(2)}")  // -1.57
+  if prepared[1].first_block(map, 50, 20) is some(block) {
+    Console.print("{block.part}")  // load
+  }
+}
+```
+
+- The load turns about its axis, which is a point of the robot, and its outlines are measured from
+  there. Its angle is measured from the robot's heading, and at 0 its +x points ahead.
+- The angle is a pose's `load_angle`, so `Move { start: held.end() }` carries on from just there, as
+  does a move that starts from a stop's pose. Ends and stops give it between -pi and pi.
+- A leg with only a `load_turn` turns the load alone.
+- The same moves can be prepared with no load. They then draw just the robot, but their ends and
+  stops still give the angle.
+- With a load, a leg that has a `load_turn` may turn each of the two by 100 radians at most.
+
 ## Using it
 
 | Call | What it does |
 |-|-|
 | `Outline(corners)`, `Outline.rectangle(length, width, center)` | A polygon, which may be concave, with +x ahead and +y to the left |
+| `Load(outlines, axis)` | What's on the turntable. By default, its axis is the robot's turning point |
 | `Move { start, legs }`, `move.end()` | A starting pose and the legs that follow it, and the pose where they end |
-| `Leg { forward, left, turn }` | A line, a turn on the spot, a sideways slide, or any steady mix, such as an arc |
-| `prepare(outlines, moves, cell_size, max_reach)` | Returns a Sweep for each move |
+| `Leg { forward, left, turn, load_turn }` | A line, a turn on the spot, a sideways slide, a turn of the load, or any steady mix, such as an arc |
+| `prepare(outlines, moves, cell_size, max_reach, load)` | Returns a Sweep for each move, with one mask for the robot and any load |
 | `Grid(width, height, floor)`, `Grid.from_bitmaps(…)` | A map of `:free`, `:blocked` and `:unknown` cells, with `get`, `set` and `fill` |
 | `sweep.is_clear(map, x, y)` | Whether the move stays on the map and touches only free cells |
-| `sweep.first_block(map, x, y)` | The first cell in the way and the last clear pose, or none if the move is clear |
+| `sweep.first_block(map, x, y)` | The first cell in the way, the part that reaches it first and the last clear pose, or none if the move is clear |
 | `sweep.cells()` | The mask's cells |
 
 - A move is placed at the **center** of cell (x, y). Its start, and the poses that you get back, are
@@ -49,10 +86,13 @@ demo/main.stet draws that turn in the terminal: `stet build demo/main.stet -o tm
 - A map only knows cells. It's up to you that they're the size that the moves were prepared for.
 - A mask has every cell that's touched, even along a border or at a corner. It may also have one
   that's missed by less than 1/50 of a cell. For a safety margin, enlarge the outlines.
-- `first_block` follows a move in steps in which no point of the robot travels more than half a cell.
+- `first_block` follows a move in steps in which no point of the robot or its load travels more than
+  half a cell.
 - A move may go 2,048 cells from its origin, unless you raise `max_reach`. A full turn at that
   reach takes about 2 seconds and 110 MB to prepare, and each further one in the same move adds
   4 MB. Memory grows with the area of the box around a move, even for a thin diagonal one.
+- A load's full turn at that reach takes 135 MB. Each lap of a leg with a `load_turn` is drawn, so
+  the longest, where both turn by 100 radians, takes about 15 seconds and 280 MB.
 - `Outline` compares every pair of edges, which takes 10 ms for 1,000 corners and 3 s for 16,000.
 
 ## Speed
@@ -82,17 +122,20 @@ clear. All of these times are from one core of a shared 2.1 GHz Xeon with AVX-51
 
 ## What's proved, and what's tested
 
-Drawing a move decides which cells its mask has, and in which step each is first touched. That's
-floating-point geometry, and is only tested. The proofs start from that drawing, and end at the
-answers that you get.
+Drawing a move decides which cells the robot and the load touch, and in which step each first does.
+That's floating-point geometry, and is only tested. The proofs start from those two drawings, and
+end at the answers that you get.
 
 **Proved,** for every map, drawing and placement:
+- A mask has the cells of both drawings and no others, each with the earlier of its steps.
 - `is_clear` is true exactly when every cell of the mask is on the map and free. That holds at every
   alignment, and whichever shortcut gives the answer. Those are the same cells that `cells` lists.
 - `first_block` returns none exactly when `is_clear` is true. Otherwise the cell that it names is in
   the mask and isn't free, and every cell of an earlier step is on the map and free. `last_clear` is
-  the stop before that cell's step, or none if the cell is under the robot at the start. Working out
-  that stop's leg, fraction and pose is only tested.
+  the stop before that cell's step, or none if the cell is touched at the start. Working out that
+  stop's leg, fraction, pose and load angle is only tested.
+- The part that `first_block` names is drawn on that cell in that step, and the other no sooner. In
+  a tie, or with no load, it's the robot.
 - `is_clear` and `first_block` never panic or allocate.
 - A new map has the floor that you asked for in every cell, and `from_bitmaps` gives each cell what
   its bits say. It fails exactly when a bitmap has the wrong size. `set` and `fill` change what `get`
@@ -101,15 +144,20 @@ answers that you get.
 - `from_bitmaps` never panics, and nor do `set` and `fill` for cells that are on the map.
 - If `prepare` succeeds, it gives one sweep for each move, in order, made from that move's drawing.
   It fails if there are no outlines, or if the cell size is bad.
+- With a load, `prepare` fails if a leg has a load turn, and that or its turn is over 100 radians.
+  It gives that reason for no other move, and never with no load.
+- `Load` fails exactly when it has no outlines or its axis isn't finite.
 
 **Only tested:**
 - That a mask has every touched cell and no distant one, that no cell is touched before its step,
-  and so that the last clear pose is safe. Random outlines and moves are compared with separate,
-  slow geometry in src/plain.tests. They include moves at the greatest reach, nearly straight arcs,
-  legs that turn more than once, moves of many thousands of legs, very large and small units, and
-  cells that are grazed for only an instant. test/largest.stet tries a full turn at the default
-  reach.
-- That the vector drawing gives the same cells and steps as drawing one edge and one step at a time.
+  and so that the last clear pose is safe and the part that's named really meets the cell. Random
+  outlines, loads and moves are compared with separate, slow geometry in src/plain.tests. They
+  include moves at the greatest reach, nearly straight arcs, legs that turn more than once, moves of
+  many thousands of legs, very large and small units, and cells that are grazed for only an instant.
+  test/largest.stet tries a full turn at the default reach, of a robot and of a load.
+- That a move's end is right, and that a move which starts from a stop carries on from there.
+- That the vector drawing of the robot gives the same cells and steps as drawing one edge and one
+  step at a time.
 - That `prepare` accepts a valid move without a panic, and refuses one that's out of reach or isn't
   finite.
 - Which outlines are accepted. That's compared with exact arithmetic, in very large and small units
@@ -121,5 +169,6 @@ answers that you get.
 `first_block` if its placement is more than 2^62 cells away. `prepare` checks the indexes and
 arithmetic that the compiler couldn't prove safe.
 
-The claims on the calls are in sweeps.stet and src/grid.stet, and the terms and lemmas that only
-their proofs use are in src/proofs/ and src/runs.stet. Using the package asks no proofs of you.
+The claims on the calls are in sweeps.stet, src/grid.stet and src/load.stet, and the terms and
+lemmas that only their proofs use are in src/proofs/ and src/runs.stet. Using the package asks no
+proofs of you.

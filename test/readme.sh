@@ -1,5 +1,5 @@
 #!/bin/sh
-# Tries README.md's example as a user would, in a new program that adds this package. It has to
+# Tries README.md's examples as a user would, in a new program that adds this package. Each has to
 # check with no warning, owe no proofs, and print what its comments say.
 set -eu
 package=$PWD
@@ -9,16 +9,21 @@ cd "$program"
 
 stet new . tool empty
 stet add "$package" robots/sweeps
-sed -n '/^```stet$/,/^```$/{/^```/!p}' "$package/README.md" > src/main.stet
+examples=$(grep -c '^```stet$' "$package/README.md")
 
-stet check -v > checked 2>&1 || { cat checked; exit 1; }
-if grep warning checked; then exit 1; fi
+for example in $(seq "$examples"); do
+  awk -v wanted="$example" '/^```/ { is_in = $0 == "```stet" && ++seen == wanted; next } is_in' \
+    "$package/README.md" > src/main.stet
 
-# A `proved require` anywhere in the package would make each user prove the code around it.
-stet prove > proved 2>&1 || { cat proved; exit 1; }
-if grep '^Proved' proved; then exit 1; fi
+  stet check -v > checked 2>&1 || { cat checked; exit 1; }
+  if grep warning checked; then exit 1; fi
 
-sed -n 's|.*Console.print.*  // ||p' src/main.stet > expected
-test -s expected
-stet run src/main.stet > printed
-diff expected printed
+  # A `proved require` anywhere in the package would make each user prove the code around it.
+  stet prove > proved 2>&1 || { cat proved; exit 1; }
+  if grep '^Proved' proved; then exit 1; fi
+
+  sed -n 's|.*Console.print.*  // ||p' src/main.stet > expected
+  test -s expected
+  stet run src/main.stet > printed
+  diff expected printed
+done
