@@ -72,7 +72,7 @@ pub fn Cargo.new(load: Load, cell_size: F64) -> Cargo {
 pub fn draw(body: Body, move: Move, reach: Reach, load: Cargo? = none) -> Drawing {
   claim if succeeds { result.stops.has_legs() or result.canvas.has_only_start() }
   claim if succeeds { result.parts.add_up_to(result.canvas) }
-  claim if succeeds and load is none { not result.parts.has_load() }
+  claim if succeeds { result.parts.has_load() == (load is not none) }
 
   Cut { runs, stops } = take cut(move, body.corners, body.cell_size, reach, load?.turntable)
   start = pose_in_cells(move.start, body.cell_size)

@@ -46,7 +46,14 @@ pub fn Parts.of_robot(robot: Canvas) -> Parts {
 
 // Adds the load's drawing to a canvas that has only the robot's.
 pub fn Parts.merge(edit canvas: Canvas, load: Canvas) -> Parts {
-  claim result.add_up_to(canvas)
+  claim result.add_up_to(canvas) and result.has_load()
+  claim every x: Int {
+    every y: Int {
+      result.step(:robot, x, y) == (old canvas).step(x, y)
+        and result.step(:load, x, y) == load.step(x, y)
+    }
+  }
+
   claim if (old canvas).has_only_start() and load.has_only_start() { canvas.has_only_start() }
 
   spec robot = canvas
