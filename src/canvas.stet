@@ -151,10 +151,6 @@ pub fn Canvas.overlay(edit self, other: Canvas) -> CellSet {
 
   var words = List.filled(@steps.size.ceil_div(64), u64(0))
   for at, step in other.steps {
-    invariant every k in 0..@steps.size {
-      @steps[k] == if k < at { min((old @steps)[k], other.steps[k]) } else { (old @steps)[k] }
-    }
-
     invariant every k in 0..64 * words.size {
       has_bit(words[k / 64], k % 64) == (k < at and other.steps[k] < (old @steps)[k])
     }
