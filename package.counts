@@ -19,9 +19,12 @@
 =x_at#3eeb9bbb 512f5913 131072 fffc80
 @./src/drawing
 =Batch_new#dd2df461 fb2e713e 4096 0001801b7486f707860001801b74861f2d86000080
+=batches_of#fe1be4b1 b9a1f117 512 00018010dd8600018010308510dd86585b85000080
 =bounds_of#a9f21473 92d77ce2 512 0001801b7486bb3486988c801b7486c641860001801b748a0001891b7490c6418f0001891b74901b748f00018f00018b1b748f00018f00018b1b748f00018f00018b1b748f00018f00018bbb348f0001891b748b0001891b748f00018f1b7495c6419500018f1b74951b749500019400018c1b749500019400018c1b749500019400018c1b749500019400018cbb3495bb348fbb3489bb348943af801b74830001821b748821e488bb3482000080
-=draw#270b61cb 80891c60 512 abc38043af801b748200018010dd8600018010308510dd86585b85bb348043af801b74830001811b748ac64189c641810001801b74820001801b7488abc38843af83585b87bb3488eddc80000080000001
-=draw_edge#0a49e1d2 e0e42697 16384 e987801b74860001851b748cc6418b0001851b748cc6418b0001851b748cc6418b0001851b748cc6418b1bed85000080
+=draw#270b61cb 3efc6065 512 10dd80000101000180abc38043af801b7482c64180abc380585b011b7401c6410139680130fd80000001
+=draw_edge#0a49e1d2 63af9de2 16384 109a801b74860001851b748cc6418b0001851b748cc6418b0001851b748cc6418b0001851b748cc6418b1bed85000080
+=draw_robot#ae20f07f fd791cf3 512 585b801b7482988c801b7488abc38843af83585b87bb3488eddc80000080
+=draw_start#9210c8dc b56f4255 512 585b801b74830001811b748ac64189c64181000080
 =is_deep_inside#d47ac4b8 878c294a 128 0001801b74863e80869d5686d71085bb348500007e22f77e
 =pivot#4104830d 79a8a66a 8192 bfb38000007f644d7c
 @./src/grid
@@ -43,17 +46,17 @@
 =shifted#f992641a d3c3bc68 1048576 ac2380
 @./src/motion
 =Frame_place#a727bd31 fc518dd3 4194304 6f1780
-=Leg_part#7549b35c df67b77a 524288 6abc80
+=Leg_part#7549b35c b7abcf4d 524288 3ff480
 =Move_is_finite#88bdf58b 9053e837 512 3e80802a3280000001
-=Pose_after#e316d2ba d49f65da 131072 54668016ba80fb5280
+=Pose_after#e316d2ba 8cd8aa2b 131072 54668016ba802f2680
 =Pose_frame#715089b5 62aef67a 262144 30fd80
 =Pose_place#ccba2283 62aef67a 131072 30fd80
-=Track_new#be12ed08 4cda20b9 16384 abc38010dd7d3e807dbb017da3b8807479802a3280
-=Track_pose_at#5dfa9951 e1a8f3e5 524288 3e80802a327d0ddc7e
+=Track_new#be12ed08 ad602e32 16384 82518010dd7d3e807dbb017da3b8807479802a3280
+=Track_pose_at#5dfa9951 f93d9dcd 524288 3e80802a327dc8d17e
 =is_minus_zero#cc37d3ee 1cd9cdb7 16384 9c9380
-=wrapped#689d04a5 1afdc131 1048576 0e758000008004ab73
+=wrapped#689d04a5 1afdc131 2097152 0e758000008004ab71
 @./src/outline
-=Outline_new#8731a034 6a07cada 2 10dd800000010001801b74870e7587a9e487000287bb3487000001585b801b74870001871b748d3e808d000101bb348d00018710dd87000001bb3487000080
+=Outline_new#8731a034 ae6b5818 2 10dd800000010001801b74870e7587a9e487000287bb348700000143af801b74870001871b748d3e808d000101bb348d00018710dd87000001bb3487000080
 =edges_of#2d0ecbe6 8765cfee 1024 0001801b74888c5188000080
 @./src/overview
 =Lookup_new#29fc6090 5574079e 512 b15980cb1080cb1080baff801b7401a0d001dbd301e488801b748030fd701b7480b65a80
@@ -76,9 +79,10 @@
 =Stretch_step#f2a1ffb4 0d7ad9ce 32768 d81b8004ab7f2a327d
 =bulge#03bf094f 7db64813 16384 5ebe80
 =check_reach#da32fb70 05987088 512 585b801b748a44e08abb348a000001000080
-=cut#d0be6c33 da74d686 512 fd09800001801b748a0c6f890001801b74823bd480d15a800ad8804b23801b748b9d238babc30100010100018b00010110dd8bbb348b00010100018010dd80b85e80000001000001000001000001000080000001
+=cut#d0be6c33 6f543b3d 512 fd098010dd80fd09010001010000010001801b748a0c6f890001801b748210dd80a3b801b3e880fd0980d15a800ad8804b23801b748b10dd8b8251010001010001019d238babc30100010100018b00010110dd8bbb348b00010100018010dd806a4f80000001000001000001000001000080000001
 =pose_in_cells#fc19897b bde3bccb 32768 02c080
-=step_count#e289f2e9 cf22014e 512 0001801b748a3d308916f3806b0b801b7401186101cb10801b7480186180cb1080cb1080000180000101585b0110dd80f2e780000001000001
+=step_count#e289f2e9 e1616d62 512 0001801b748a3d3089f09f808251800001011b74013d3001d97b01000080000001
+=steps_for#1d952bfb f432bb71 512 7292801b7401186101cb10801b7480186180cb1080cb1080000180000101585b0110dd80f2e780000001
 =travel#31c6da10 62aef67a 32768 30fd80
 =velocity#e76d2ee0 8459ec9f 65536 17c380
 @./src/timeline
@@ -91,5 +95,5 @@
 =add_tile#ad1152a0 c59aae2e 4096 825180000080000079
 =corners_by_time#3aeafeee 2eeba556 512 abc380d15a80cb1080cb1080baff801b7401a0d001dbd3010001801b7483d15a82cb1082cb1082baff821b7401a0d001dbd3010001821b7486fca285000185bb3485bb34821b74800001801b7485000285000101bb34850001800001802a3280000001
 @./sweeps
-=Sweep_first_block#f6d3b1c3 6439c0d5 2097152 cb10801b7480cb108054c88007818000017500028000017ecb107e54c87ecb107e2e167e00017500017500027ee3aa7e000101585b7e000178000280000001abc38010dd8000017f23267bffa17b000080000001000001
-=prepare#16a43d13 43ccdc05 2 10dd800000010e7580cdcb80000280585b801b74913e8091abc39121e491000001000001000080000001
+=Sweep_first_block#f6d3b1c3 0706427d 2097152 cb10801b7480cb108054c88007818000017500028000017ecb107e54c87ecb107e2e167e00017500017500027ee3aa7e000101585b7e000178000280000001abc38010dd8000017f23267bffa17bbe76803e8001000101000180000080000001000001
+=prepare#16a43d13 9567d7af 2 10dd800000010e7580cdcb8000028043af801b74913e809110dd913e8001000001abc39121e491000001000001000080000001
