@@ -1,16 +1,15 @@
 # Notes
 
 ## Open questions
-- **Does "today's calls, written as they are" cover patterns too?** It's taken to mean calls, and
-  the records that callers build. A leg's load turn, a pose's load angle and a block's part are new
-  fields, so a pattern that lists all the old fields of `Leg`, `Pose` or `Block` needs a `..`, and a
-  `match` on `Refusal` needs the new case. The compiler points out each one.
-- **Does the greatest reach apply to the load's axis?** It's taken to, as it does to the robot's
-  turning point. Otherwise a load could hang from an axis so far off that rounding would lose cells.
+- **Is floor "passed" if the move comes back to it?** The ticket for what's left of a move takes out
+  every cell that the robot or its load has been on and isn't on now. But a robot that backs up, or
+  a shelf whose tail swings to where its nose was, goes over such cells again, and would hit a cart
+  there after being told that it's clear. That breaks rule 1, so those cells stay in the mask.
 
 ## Rules that must always hold
 1. A mask has every cell that the robot or its load touches at any moment, even by a corner, and
-   however each of them turns.
+   however each of them turns. For what's left of a move, that's from its moment on, even where
+   they've been before.
 2. A move is never called clear if its mask meets a blocked or unknown cell.
 3. A move is never called clear if its mask goes beyond the map's edge.
 4. A move with room to spare is never refused: a mask has no cell that both the robot and its load
@@ -18,6 +17,7 @@
    word.
 5. A stop's pose and load angle are where the robot and its load really are. Neither has touched
    anything up to there, and the part that's named really meets the cell that's named.
+6. Something that's behind the robot, and out of its way, never blocks what's left of a move.
 
 ## Other rules
 - An outline is refused if it has no corners, a number that isn't finite, or edges that cross. Edges
@@ -49,3 +49,9 @@
   start, the part named is the robot, since turning the load wouldn't help.
 - A map's side is less than 2^31 cells. `is_clear` takes any placement, and `first_block` takes one
   within 2^62 cells of the map's corner.
+- If a moment has several faults, a leg that the move doesn't have is given as the reason first,
+  then a bad fraction, and then being too early. What's left is never refused for its reach.
+- A leg that goes nowhere still has moments of its own, so its start is earlier than its end.
+- What's left of a leg that turns many times is one lap from the moment, or less if the leg ends
+  sooner. A stop's fraction there is rounded as any number near the moment's is, so in a leg of
+  billions of radians, it's the stop's pose that says just where to stop.
