@@ -25,34 +25,47 @@ pub data OutOfReach {}
 // measured as the move's start is, and is in the move's own unit.
 pub data Stop { leg: Size, fraction: F64, pose: Pose }
 
+// A moment that's named as a stop's is.
+pub data Progress { leg: Size, fraction: F64 }
+
 // A load's corners, measured from the point of the robot that it turns about. Both are in cells.
 pub data Turntable { axis: Point, corners: List<Point> }
 
 // The first `lap` of a leg, cut into `count` equal steps. `first` is the number of steps before it.
-data Stretch { track: Track, lap: F64, first: Size, count: Size }
+//
+// In a leg that's under way, either the track starts `offset` of the way along the leg, or the
+// robot starts `passed` of the way along the track.
+data Stretch {
+  track: Track,
+  lap: F64,
+  first: Size,
+  count: Size,
+  offset: F64 = 0.0,
+  passed: F64 = 0.0,
+}
 
-fn Stretch.fraction(self, done: Int) -> F64 { @lap * (F64(done) / F64(@count)) }
+fn Stretch.fraction(self, done: Int) -> F64 { max(@passed, @lap * (F64(done) / F64(@count))) }
 
 // Where each step of a move starts. The poses are worked out when they're asked for, since a list
-// of them would be as large as the masks.
-pub type Stops { stretches: List<Stretch> }
+// of them would be as large as the masks. They're numbered from the first that isn't `skipped`.
+pub type Stops { stretches: List<Stretch>, skipped: Size = 0 }
 
-pub fn Stops.size(self) -> Int { @stretches.sum(stretch => stretch.count) }
+pub fn Stops.size(self) -> Int { @stretches.sum(stretch => stretch.count) - @skipped }
 
 pub spec fn Stops.has_legs(self) -> Bool { @stretches.size > 0 }
 
 pub fn Stops.before(self, step: Size) -> Stop {
-  leg = @stretches[1..].partition_point(stretch => stretch.first <= step)
+  leg = @stretches[1..].partition_point(stretch => stretch.first <= @skipped + step)
   stretch = @stretches[leg]
-  fraction = stretch.fraction(step - stretch.first)
-  Stop { leg, fraction, pose: stretch.track.pose_at(fraction) }
+  fraction = stretch.fraction(@skipped + step - stretch.first)
+  Stop { leg, fraction: stretch.offset + fraction, pose: stretch.track.pose_at(fraction) }
 }
 
 pub data Step { from: Frame, to: Frame }
 
-// The steps of one leg, each of which makes the same motion. `load_steps` has the same steps as the
-// load takes them, if there is one. Rounding in the legs before may have put them all as far as
-// `drift` from where they should be.
+// The steps of one leg, each of which makes the same motion, or a part of it if the leg is under
+// way. `load_steps` has the same steps as the load takes them, if there is one. Rounding in the
+// legs before may have put them all as far as `drift` from where they should be.
 pub data Run { motion: Leg, steps: List<Step>, load_steps: List<Step>, drift: F64 }
 
 pub data Cut { runs: List<Run>, stops: Stops }
@@ -116,8 +129,42 @@ pub fn cut(
   Cut { runs, stops: Stops { stretches } }
 }
 
+// Leaves only what a whole move does from a moment on. None of that is new, so its reach isn't
+// checked again.
+pub fn Cut.skip_to(edit self, from: Progress, cell_size: F64, load: Turntable? = none) {
+  claim @stops.has_legs() and @runs.size > 0
+
+  edit stretch = @stops.stretches[from.leg]
+  skipped = stretch.skip_to(from.fraction)
+  left = stretch.count - skipped
+  @runs.remove_range(0, from.leg)
+  @runs[0].steps = List.filled_by(left, done => stretch.robot_step(skipped + done, cell_size))
+  if load is some(turntable) {
+    @runs[0].load_steps =
+      List.filled_by(left, done => stretch.load_step(skipped + done, turntable.axis, cell_size))
+  }
+
+  @stops.skipped = stretch.first + skipped
+}
+
+// Starts a stretch at a fraction of its leg, and returns how many of its steps are over by then.
+fn Stretch.skip_to(edit self, fraction: F64) -> Size {
+  // Keeping the whole move's steps keeps its stops too.
+  if @lap == 1.0 {
+    @passed = fraction
+    return (fraction * F64(@count)).floor().to_int() else panic("a fraction is finite")
+  }
+
+  // A leg that repeats its lap needs a new one, from here. What's left is worked out from the
+  // angle, as it was rounded, so that the leg ends where it should however far it turns.
+  leg = @track.leg
+  @lap = min(@lap, (leg.turn - leg.part(fraction).turn) / leg.turn)
+  (@track, @offset) = (Track(@track.pose_at(fraction), leg), fraction)
+  0
+}
+
 fn Stretch.step(self, done: Int, motion: Leg, cell_size: F64) -> Step {
-  pose = pose_in_cells(@track.pose_at(@fraction(done)), cell_size)
+  pose = @pose(done, cell_size)
   if @track.leg.turn != 0.0 {
     track = Track(pose, motion)
     return Step { from: track.start, to: track.pose_at(1.0).frame() }
@@ -129,10 +176,18 @@ fn Stretch.step(self, done: Int, motion: Leg, cell_size: F64) -> Step {
   Step { from, to: Frame { ..from, x: end.x, y: end.y } }
 }
 
+// Unlike `step`, this allows for a step that's been cut short.
+fn Stretch.robot_step(self, done: Int, cell_size: F64) -> Step {
+  Step { from: @pose(done, cell_size).frame(), to: @pose(done + 1, cell_size).frame() }
+}
+
 fn Stretch.load_step(self, done: Int, axis: Point, cell_size: F64) -> Step {
-  from = pose_in_cells(@track.pose_at(@fraction(done)), cell_size)
-  to = pose_in_cells(@track.pose_at(@fraction(done + 1)), cell_size)
+  (from, to) = (@pose(done, cell_size), @pose(done + 1, cell_size))
   Step { from: from.load_frame(axis), to: to.load_frame(axis) }
+}
+
+fn Stretch.pose(self, done: Int, cell_size: F64) -> Pose {
+  pose_in_cells(@track.pose_at(@fraction(done)), cell_size)
 }
 
 fn step_count(leg: Leg, corners: [Point], load: Turntable?, reach: Reach) -> Int {

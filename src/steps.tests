@@ -125,3 +125,59 @@ test "a long leg is refused as soon as either part is out of reach" {
   move = Move { start: Pose { y: 3e5 }, legs: [Leg { turn: 100.0, load_turn: 1.0 }] }
   expect cut(move, robot, 1.0, 1 << 20, load) fails OutOfReach {}
 }
+
+fn cut_from(move: Move, corners: [Point], from: Progress, load: Turntable? = none) -> Cut {
+  var rest = cut(move, corners, 1.0, 100, load)
+  rest.skip_to(from, 1.0, load)
+  rest
+}
+
+fn Stops.list(self) -> List<Stop> { List.filled_by(@size(), step => @before(step)) }
+
+test "what's left starts at its moment, and then has the whole move's stops" {
+  move = Move { legs: [Leg { forward: 1.0 }, Leg { left: 2.0 }, Leg { turn: 0.1 }] }
+  corners = points([(0.0, 0.0)])
+  whole = cut(move, corners, 1.0, 100).stops.list()
+  stops = cut_from(move, corners, Progress { leg: 1, fraction: 0.375 }).stops.list()
+  expect stops[0] == Stop { leg: 1, fraction: 0.375, pose: Pose { x: 1.0, y: 0.75 } }
+  expect stops[1..] == whole[4..]
+  expect cut_from(move, corners, Progress { leg: 0, fraction: 0.0 }).stops.list() == whole
+  expect cut_from(move, corners, Progress { leg: 2, fraction: 1.0 }).stops.size() == 0
+}
+
+test "the steps that are left start at their stops, and are short and end to end" (
+  forward: Small,
+  turn: Small,
+  load_turn: Small,
+  part: u8,
+) {
+  leg = Leg { forward: F64(forward), turn: F64(turn), load_turn: each(0.0, F64(load_turn)) }
+  move = Move { legs: [Leg { left: 1.0 }, leg, Leg { left: 1.0 }] }
+  (corners, from) = (points([(2.0, 0.5)]), Progress { leg: 1, fraction: F64(part) / 255.0 })
+  load = Turntable { axis: Point { x: -1.0, y: 0.0 }, corners }
+  Cut { runs, stops } = cut_from(move, corners, from, load)
+  axis = each(none, some(load.axis))
+  steps = runs.flat_map(run => if axis is none { run.steps } else { run.load_steps })
+  expect steps.size == stops.size()
+
+  // Once a whole lap has been drawn, the next leg starts from somewhere on it.
+  is_lapped = leg.load_turn == 0.0 and leg.turn.abs() * (1.0 - from.fraction) > tau
+  var last = polygon_at(corners, move, 1.0 + from.fraction, axis)[0]
+  for index, step in steps {
+    stop = stops.before(index)
+    (start, end) = (step.from.place(corners[0]), step.to.place(corners[0]))
+    expect (stop.leg, stop.fraction) >= (from.leg, from.fraction) and stop.fraction <= 1.0
+    expect distance(start, polygon_at(corners, move, F64(stop.leg) + stop.fraction, axis)[0]) < 1e-9
+    expect distance(start, last) < 1e-9 or (is_lapped and index == runs[0].steps.size)
+    expect distance(start, end) < 0.5 + 1e-12
+    last = end
+  }
+}
+
+test "the last of a huge turn ends where the whole of it does" {
+  turn = each(1e12, -3e15, 1.7e16)
+  (move, corner) = (Move { legs: [Leg { turn }] }, Point { x: 3.0, y: 0.0 })
+  from = Progress { leg: 0, fraction: 1.0 - each(0.0, 3.0) / turn.abs() }
+  last = cut_from(move, [corner], from).runs[0].steps.last() else panic("it has no steps")
+  expect distance(last.to.place(corner), move.end().place(corner)) < 1e-12
+}
