@@ -9,8 +9,8 @@ import ./motion { Frame, Leg, Move, Point }
 import ./outline { Edge, Outline, edges_of }
 import ./parts { Parts }
 import ./steps {
-  Cut, Reach, Run, Step, Stops, Turntable, bulge, cut, load_bulge, load_travel, max_travel,
-  point_in_cells, pose_in_cells, travel, velocity,
+  Cut, Progress, Reach, Run, Step, Stops, Turntable, bulge, cut, load_bulge, load_travel,
+  max_travel, point_in_cells, pose_in_cells, travel, velocity,
 }
 
 // Everything is drawn this many cells wider, so that rounding can't lose a cell that's just
@@ -69,13 +69,24 @@ pub fn Cargo.new(load: Load, cell_size: F64) -> Cargo {
   Cargo { body, turntable }
 }
 
-pub fn draw(body: Body, move: Move, reach: Reach, load: Cargo? = none) -> Drawing {
+// With `from`, this draws only what's left at that moment. Floor that was touched before then is
+// drawn just if it's touched again.
+pub fn draw(
+  body: Body,
+  move: Move,
+  reach: Reach,
+  load: Cargo? = none,
+  from: Progress? = none,
+) -> Drawing {
   claim if succeeds { result.stops.has_legs() or result.canvas.has_only_start() }
   claim if succeeds { result.parts.add_up_to(result.canvas) }
   claim if succeeds { result.parts.has_load() == (load is not none) }
 
-  Cut { runs, stops } = take cut(move, body.corners, body.cell_size, reach, load?.turntable)
-  start = pose_in_cells(move.start, body.cell_size)
+  var path = cut(move, body.corners, body.cell_size, reach, load?.turntable)
+  if from is some(moment) { path.skip_to(moment, body.cell_size, load?.turntable) }
+  Cut { runs, stops } = take path
+  start =
+    pose_in_cells(if from is none { move.start } else { stops.before(0).pose }, body.cell_size)
   route = Route { start: start.frame(), batches: runs.map(run => batches_of(run.steps)) }
   bounds = bounds_of(body.corners, route)
   cargo = load else {
@@ -97,10 +108,12 @@ pub fn draw(body: Body, move: Move, reach: Reach, load: Cargo? = none) -> Drawin
 // Where the robot or its load starts, and the steps that it takes in each leg.
 data Route { start: Frame, batches: List<List<Batch>> }
 
-fn draw_start(body: Body, start: Frame, bounds: Bounds) -> Canvas {
+fn draw_start(body: Body, runs: [Run], start: Frame, bounds: Bounds) -> Canvas {
+  // A start that's partway through a move has drifted as far as its leg has.
+  margin = rounding_margin + (runs.first()?.drift else 0.0)
   var canvas = Canvas(bounds)
   for polygon in body.polygons {
-    canvas.draw_polygon(polygon.map(corner => start.place(corner)), rounding_margin, 0)
+    canvas.draw_polygon(polygon.map(corner => start.place(corner)), margin, 0)
   }
 
   canvas
@@ -109,7 +122,7 @@ fn draw_start(body: Body, start: Frame, bounds: Bounds) -> Canvas {
 fn draw_robot(body: Body, runs: [Run], route: Route, bounds: Bounds) -> Canvas {
   claim runs.size > 0 or result.has_only_start()
 
-  var canvas = draw_start(body, route.start, bounds), first = 1
+  var canvas = draw_start(body, runs, route.start, bounds), first = 1
   for leg, run in runs {
     batches = route.batches[leg]
     for edge in body.edges {
@@ -130,7 +143,7 @@ fn draw_robot(body: Body, runs: [Run], route: Route, bounds: Bounds) -> Canvas {
 fn draw_load(cargo: Cargo, runs: [Run], route: Route, bounds: Bounds) -> Canvas {
   claim runs.size > 0 or result.has_only_start()
 
-  var canvas = draw_start(cargo.body, route.start, bounds), first = 1
+  var canvas = draw_start(cargo.body, runs, route.start, bounds), first = 1
   for leg, run in runs {
     for edge in cargo.body.edges {
       draw_load_edge(edit canvas, edge, cargo.turntable.axis, run, route.batches[leg], first)

@@ -1,7 +1,9 @@
 import math { pi }
 import random
 import ./motion { Leg, Pose }
-import ./plain { any_axis, any_move, any_polygon, comes_near, points, with_any_load_turns }
+import ./plain {
+  any_axis, any_moment, any_move, any_polygon, comes_near, points, with_any_load_turns,
+}
 
 fn drawn(polygon: [Point], move: Move) -> Canvas {
   draw(Body([Outline(polygon)], 1.0), move, 100).canvas
@@ -132,6 +134,43 @@ test "a part that starts out hidden by the other is drawn when it swings out" {
   (robot, load) = each((wide, long), (long, wide))
   leg = each(Leg { load_turn: 1.5 }, Leg { turn: 1.5, load_turn: -1.5 })
   expect_load_matches_geometry(robot, load, origin, Move { legs: [leg] })
+}
+
+// Checks what's left at a moment as a whole move is checked, but forgets all that came before.
+fn expect_rest_matches_geometry(
+  robot: [Point],
+  load: [Point],
+  axis: Point,
+  move: Move,
+  from: Progress,
+) {
+  cargo: Cargo? = if load.is_empty() { none } else { Cargo(Load([Outline(load)], axis), 1.0) }
+  drawing = draw(Body([Outline(robot)], 1.0), move, 100, cargo, from)
+  since = F64(from.leg) + from.fraction
+  expect_drawn_when_near(drawing, move, (x, y, near, until) => {
+    comes_near(robot, move, x, y, near, until, since: since)
+      or (not load.is_empty() and comes_near(load, move, x, y, near, until, axis, since))
+  })
+}
+
+test "what's left of any move draws the cells that it touches, when it touches them" (seed: u64) {
+  set_time_limit(120s)
+  var rng = random.new(seed)
+  (robot, load) = (any_polygon(edit rng, 2.0), any_polygon(edit rng, 4.0))
+  (axis, plain_move) = (any_axis(edit rng, 2.0), any_move(edit rng, 4.0))
+  move = with_any_load_turns(edit rng, plain_move)
+  if move.legs.is_empty() { return }
+  (leg, fraction) = any_moment(edit rng, move)
+  expect_rest_matches_geometry(robot, each([], load), axis, move, Progress { leg, fraction })
+}
+
+test "what's left of a leg of several laps is a lap from the moment, or as far as it goes" {
+  set_time_limit(120s)
+  move = Move { legs: [Leg { forward: 50.0, turn: each(20.0, -20.0) }, Leg { left: 1.0 }] }
+  from = Progress { leg: 0, fraction: each(0.1, 0.5, 0.7, 0.9, 1.0) }
+  beam = points([(1.2, 0.3), (3.1, 0.3)])
+  expect_rest_matches_geometry([origin], beam, Point { x: 0.5, y: 0.0 }, move, from)
+  expect_rest_matches_geometry(beam, [], origin, move, from)
 }
 
 // Draws one step and one edge at a time, and works out each pose afresh.

@@ -105,8 +105,8 @@ fn rotated(point: Point, angle: F64) -> Point {
   Point { x: point.x * cos - point.y * sin, y: point.x * sin + point.y * cos }
 }
 
-// Whether a polygon comes within `near` of a cell by time `until`. It follows the move in hops that
-// are too short to get that near, or else no longer than 1/10,000 of a cell.
+// Whether a polygon comes within `near` of a cell between the times `since` and `until`. It follows
+// the move in hops that are too short to get that near, or else no longer than 1/10,000 of a cell.
 pub fn comes_near(
   polygon: [Point],
   move: Move,
@@ -115,8 +115,9 @@ pub fn comes_near(
   near: F64,
   until: F64,
   axis: Point? = none,
+  since: F64 = 0.0,
 ) -> Bool {
-  var speed = 1.0, time = 0.0
+  var speed = 1.0, time = since
   for leg in move.legs {
     for corner in polygon {
       radius = length(corner.x, corner.y)
@@ -172,6 +173,11 @@ pub fn with_any_load_turns(edit rng: random.Rng, move: Move) -> Move {
   })
 
   Move { start, legs }
+}
+
+// A leg and a fraction of it, which is often one of its ends. The move has to have a leg.
+pub fn any_moment(edit rng: random.Rng, move: Move) -> (Size, F64) {
+  (rng.below(move.legs.size), [0.0, 1.0, rng.float(), rng.float(), rng.float()][rng.below(5)])
 }
 
 // Often the turning point.
