@@ -13,7 +13,7 @@ import ./src/mask { Mask }
 import ./src/motion
 import ./src/outline
 import ./src/parts { Parts }
-import ./src/steps
+import ./src/steps { Progress }
 import ./src/timeline { Timeline }
 
 pub type Coordinate = grid.Coordinate
@@ -62,13 +62,31 @@ Refusal is Shown {
   }
 }
 
-// The floor that one move sweeps.
+// Why a sweep can't be cut at a moment. It's too early if the sweep was already cut at a later one.
+pub type BadMoment = no_such_leg | bad_fraction | too_early
+
+BadMoment is Shown {
+  fn text(self) -> Text {
+    match self {
+      :no_such_leg => "the move has no such leg"
+      :bad_fraction => "the fraction has to be a number from 0 to 1"
+      :too_early => "the moment is earlier than the start of what's left"
+    }
+  }
+}
+
+// What a set of moves was drawn with. Their sweeps share it, to draw what's left of one later.
+data Rig { body: drawing.Body, cargo: drawing.Cargo?, reach: Reach }
+
+// The floor that one move sweeps, or that it has yet to sweep.
 pub type Sweep {
-  pub readonly move: Move,
+  pub readonly move: Move,  // The whole move, even if only some of it is left.
   mask: Mask,
   timeline: Timeline,
   stops: steps.Stops,
   parts: Parts,
+  from: Progress,
+  rig: Frozen<Rig>,
 }
   claim identical(@mask.drawn(), @timeline.drawn)
   claim @parts.add_up_to(@mask.drawn())
@@ -127,7 +145,12 @@ pub fn prepare(
   // Below this a float has fewer digits, and a pose could be rounded by enough to lose a cell.
   if not (cell_size.is_finite() and cell_size >= F64.smallest_normal()) { fail :bad_cell_size }
 
-  (body, cargo) = (drawing.Body(outlines, cell_size), cargo_of(load, cell_size))
+  rig = Frozen.of(Rig {
+    body: drawing.Body(outlines, cell_size),
+    cargo: cargo_of(load, cell_size),
+    reach: max_reach,
+  })
+
   var sweeps = List<Sweep>()
   sweeps.reserve_exact(moves.size)
   for index, move in moves {
@@ -135,21 +158,19 @@ pub fn prepare(
 
     if not move.is_finite() { fail :not_finite(index) }
     if load is not none and turns_too_far(move) { fail :turns_too_far(index) }
-    drawn = drawing.draw(body, move, max_reach, cargo) catch steps.OutOfReach(_) {
+    drawn = drawing.draw(rig.body, move, rig.reach, rig.cargo) catch steps.OutOfReach(_) {
       fail :out_of_reach(index)
     }
 
-    (cells, times) = (Mask(drawn.canvas), Timeline(drawn.canvas))
-    sweeps.push(Sweep {
-      move,
-      mask: cells,
-      timeline: times,
-      stops: drawn.stops,
-      parts: drawn.parts,
-    })
+    sweeps.push(Sweep.of(drawn, move, Progress { leg: 0, fraction: 0.0 }, rig))
   }
 
   sweeps
+}
+
+fn Sweep.of(take drawn: drawing.Drawing, move: Move, from: Progress, rig: Frozen<Rig>) -> Sweep {
+  (cells, times) = (Mask(drawn.canvas), Timeline(drawn.canvas))
+  Sweep { move, mask: cells, timeline: times, stops: drawn.stops, parts: drawn.parts, from, rig }
 }
 
 fn cargo_of(load: Load?, cell_size: F64) -> drawing.Cargo? { drawing.Cargo(try load, cell_size) }
@@ -164,6 +185,30 @@ spec fn has_only_short_turns(move: Move) -> Bool {
   every leg in move.legs {
     leg.load_turn == 0.0 or (-100.0 <= leg.turn <= 100.0 and -100.0 <= leg.load_turn <= 100.0)
   }
+}
+
+// What's left of the move when it's `fraction` of the way through the leg with that index. It has
+// the cells that are touched from then on, and is placed at the same cell as the whole. Moments and
+// stops are always those of the whole move.
+//
+// This draws the move again, so it takes about as long as preparing it did.
+pub fn Sweep.remainder(self, leg: Int, fraction: F64) -> Sweep fails BadMoment {
+  if not 0 <= leg < @move.legs.size { fail :no_such_leg }
+  if not 0.0 <= fraction <= 1.0 { fail :bad_fraction }
+
+  // The end of one leg is the start of the next.
+  from = if fraction == 1.0 and leg + 1 < @move.legs.size {
+    Progress { leg: leg + 1, fraction: 0.0 }
+  } else {
+    Progress { leg, fraction }
+  }
+
+  if (from.leg, from.fraction) < (@from.leg, @from.fraction) { fail :too_early }
+  drawn = drawing.draw(@rig.body, @move, @rig.reach, @rig.cargo, from) catch steps.OutOfReach(_) {
+    panic("the move was within reach when it was prepared")
+  }
+
+  Sweep.of(drawn, @move, from, @rig)
 }
 
 // Whether the move's mask has a cell, when it's placed at (0, 0).

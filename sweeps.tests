@@ -631,6 +631,131 @@ test "any numbers at all in a load are either drawn or refused" (
   expect not sweeps[0].cells().is_empty()
 }
 
+fn drive() -> Sweep { loaded(Move { legs: [Leg { forward: 2.0 }] }) }
+
+fn cells_in(min_x: Int, max_x: Int, min_y: Int, max_y: Int) -> List<Cell> {
+  width = max_x - min_x + 1
+  List.filled_by(width * (max_y - min_y + 1), at => Cell {
+    x: min_x + at % width,
+    y: min_y + at / width,
+  })
+}
+
+fn map_with_carts(carts: [(Int, Int)]) -> Grid {
+  var map = Grid(200, 40, :free)
+  for (x, y) in carts { map.set(x, y, :blocked) }
+  map
+}
+
+// What's left of the drive at 0.75, whether it's cut once or twice.
+fn last_quarter() -> Sweep { each(drive(), drive().remainder(0, 0.25)).remainder(0, 0.75) }
+
+test "a cart behind the robot doesn't block what's left" {
+  var map = map_with_carts([(42, 20)])
+  map.set(54, 20, :unknown)
+  rest = last_quarter()
+  expect drive().cells().size == 287 and not drive().is_clear(map, 50, 20)
+  expect rest.cells().size == 182 and rest.cells() == cells_in(5, 30, -3, 3)
+  expect rest.is_clear(map, 50, 20) and rest.first_block(map, 50, 20) is none
+  expect rest.move == drive().move
+}
+
+test "a cart ahead blocks what's left, with a stop that's measured as the whole move's is" {
+  map = map_with_carts([(42, 20), (78, 20)])
+  block = last_quarter().first_block(map, 50, 20) else panic("it's clear")
+  expect block.cell == Cell { x: 78, y: 20 } and block.part == :load
+
+  Stop { leg, fraction, pose } = block.last_clear else panic("it's blocked at the start")
+  expect leg == 0 and 0.84 < fraction < 0.875 and is_near(pose, Pose { x: fraction * 2.0 })
+  expect block == drive().first_block(map_with_carts([(78, 20)]), 50, 20)
+}
+
+test "what's left has no stop if it's blocked where it is" {
+  expect last_quarter().first_block(map_with_carts([(55, 20)]), 50, 20)
+    == Block { cell: Cell { x: 55, y: 20 }, last_clear: none, part: :load }
+}
+
+test "all of a move is left at its start, and only where it stands at its end" {
+  expect drive().remainder(0, each(0.0, -0.0)).cells() == drive().cells()
+  end = drive().remainder(0, 1.0)
+  expect end.cells().size == 147 and end.cells() == cells_in(10, 30, -3, 3)
+  expect end.first_block(map_with_carts([(80, 23)]), 50, 20) is some(Block { last_clear: none, .. })
+}
+
+fn two_legs() -> Sweep {
+  prepare(carrier(), [Move { legs: [Leg { forward: 1.0 }, Leg { left: 1.0 }] }], 0.1)[0]
+}
+
+test "the end of one leg and the start of the next are the same moment" {
+  (leg, fraction) = each((0, 1.0), (1, 0.0))
+  rest = two_legs().remainder(leg, fraction)
+  expect rest.cells().size == 153 and rest.cells() == cells_in(6, 14, -3, 13)
+  expect rest.remainder(0, 1.0).cells() == rest.cells()
+  expect rest.remainder(1, each(0.0, -0.0)).cells() == rest.cells()
+  expect rest.remainder(0, 0.999) fails :too_early
+}
+
+test "what's left in a later leg has stops in that leg" {
+  rest = two_legs().remainder(1, 0.5)
+  expect rest.cells().size == 108 and rest.cells() == cells_in(6, 14, 2, 13)
+  block = rest.first_block(map_with_carts([(60, 20), (60, 32)]), 50, 20) else panic("it's clear")
+  expect block.cell == Cell { x: 60, y: 32 } and block.part == :robot
+
+  Stop { leg, fraction, pose } = block.last_clear else panic("it's blocked at the start")
+  expect leg == 1 and 0.79 < fraction < 0.85 and is_near(pose, Pose { x: 1.0, y: fraction })
+}
+
+test "what's left of a shelf's turn starts from the angle that it has reached" {
+  rest = loaded(Move { legs: [Leg { load_turn: pi / 2.0 }] }).remainder(0, 0.5)
+  var map = map_with_carts([(58, 20)])
+  expect rest.is_clear(map, 50, 20)
+  map.set(50, 28, :unknown)
+  block = rest.first_block(map, 50, 20) else panic("it's clear")
+  expect block.cell == Cell { x: 50, y: 28 } and block.part == :load
+
+  Stop { leg, fraction, pose } = block.last_clear else panic("it's blocked at the start")
+  expect leg == 0 and 0.66 < fraction < 0.70
+  expect is_near(pose, Pose { load_angle: fraction * pi / 2.0 })
+}
+
+test "what's left can be cut again at the same moment, but not at an earlier one" {
+  rest = drive().remainder(0, 0.25)
+  expect rest.remainder(0, 0.25).cells() == rest.cells()
+  expect rest.remainder(0, 0.1) fails :too_early
+  expect two_legs().remainder(1, 0.5).remainder(0, each(0.75, 1.0)) fails :too_early
+  expect two_legs().remainder(0, 0.5).remainder(1, 0.25) succeeds
+}
+
+test "a moment that isn't in the move is refused" {
+  sweep = each(drive(), drive().remainder(0, 0.5))
+  for leg in [1, -1, Int.max_value(), Int.min_value()] {
+    expect sweep.remainder(leg, 0.0) fails :no_such_leg
+  }
+
+  for fraction in [-0.1, 1.1, F64.nan(), F64.infinity(), -5e-324] {
+    expect sweep.remainder(0, fraction) fails :bad_fraction
+  }
+
+  expect loaded(Move {}).remainder(0, 0.0) fails :no_such_leg
+}
+
+test "floor that's been passed still blocks a move that comes back to it" {
+  there_and_back = loaded(Move { legs: [Leg { forward: 2.0 }, Leg { forward: -2.0 }] })
+  map = map_with_carts([(42, 20)])
+  block = there_and_back.remainder(0, 0.75).first_block(map, 50, 20) else panic("it's clear")
+  expect block.last_clear is some(stop) and stop.leg == 1 and 0.84 < stop.fraction < 0.875
+
+  // The shelf's tail swings to where its nose was.
+  half_turn = loaded(Move { legs: [Leg { load_turn: pi }] })
+  expect half_turn.remainder(0, 0.5).first_block(map, 50, 20)?.last_clear is not none
+}
+
+test "a map's edge that's behind the robot doesn't block what's left" {
+  map = Grid(64, 16, :free)
+  expect not drive().is_clear(map, -5, 8) and last_quarter().is_clear(map, -5, 8)
+  expect not last_quarter().is_clear(map, -6, 8)
+}
+
 fn mixed(digest: u64, numbers: [u64]) -> u64 {
   var result = digest
   for number in numbers {
