@@ -75,8 +75,14 @@ BadMoment is Shown {
   }
 }
 
-// What a set of moves was drawn with. Their sweeps share it, to draw what's left of one later.
-data Rig { body: drawing.Body, cargo: drawing.Cargo?, reach: Reach }
+// What a move was prepared with, for drawing what's left of it later. Each sweep has its own copy,
+// since one that shared it through a Frozen couldn't be a caller's constant.
+data Setup { outlines: List<Outline>, cell_size: F64, max_reach: Reach, load: Load? }
+
+fn Setup.draw(self, move: Move, from: Progress) -> drawing.Drawing {
+  (body, cargo) = (drawing.Body(@outlines, @cell_size), cargo_of(@load, @cell_size))
+  drawing.draw(body, move, @max_reach, cargo, from)
+}
 
 // The floor that one move sweeps, or that it has yet to sweep.
 pub type Sweep {
@@ -86,7 +92,7 @@ pub type Sweep {
   stops: steps.Stops,
   parts: Parts,
   from: Progress,
-  rig: Frozen<Rig>,
+  setup: Box<Setup>,
 }
   claim identical(@mask.drawn(), @timeline.drawn)
   claim @parts.add_up_to(@mask.drawn())
@@ -145,12 +151,8 @@ pub fn prepare(
   // Below this a float has fewer digits, and a pose could be rounded by enough to lose a cell.
   if not (cell_size.is_finite() and cell_size >= F64.smallest_normal()) { fail :bad_cell_size }
 
-  rig = Frozen.of(Rig {
-    body: drawing.Body(outlines, cell_size),
-    cargo: cargo_of(load, cell_size),
-    reach: max_reach,
-  })
-
+  setup = Setup { outlines: copy outlines, cell_size, max_reach, load }
+  (body, cargo) = (drawing.Body(outlines, cell_size), cargo_of(load, cell_size))
   var sweeps = List<Sweep>()
   sweeps.reserve_exact(moves.size)
   for index, move in moves {
@@ -158,19 +160,27 @@ pub fn prepare(
 
     if not move.is_finite() { fail :not_finite(index) }
     if load is not none and turns_too_far(move) { fail :turns_too_far(index) }
-    drawn = drawing.draw(rig.body, move, rig.reach, rig.cargo) catch steps.OutOfReach(_) {
+    drawn = drawing.draw(body, move, max_reach, cargo) catch steps.OutOfReach(_) {
       fail :out_of_reach(index)
     }
 
-    sweeps.push(Sweep.of(drawn, move, Progress { leg: 0, fraction: 0.0 }, rig))
+    sweeps.push(Sweep.of(drawn, move, Progress { leg: 0, fraction: 0.0 }, setup))
   }
 
   sweeps
 }
 
-fn Sweep.of(take drawn: drawing.Drawing, move: Move, from: Progress, rig: Frozen<Rig>) -> Sweep {
+fn Sweep.of(take drawn: drawing.Drawing, move: Move, from: Progress, setup: Setup) -> Sweep {
   (cells, times) = (Mask(drawn.canvas), Timeline(drawn.canvas))
-  Sweep { move, mask: cells, timeline: times, stops: drawn.stops, parts: drawn.parts, from, rig }
+  Sweep {
+    move,
+    mask: cells,
+    timeline: times,
+    stops: drawn.stops,
+    parts: drawn.parts,
+    from,
+    setup: Box.of(setup),
+  }
 }
 
 fn cargo_of(load: Load?, cell_size: F64) -> drawing.Cargo? { drawing.Cargo(try load, cell_size) }
@@ -204,11 +214,11 @@ pub fn Sweep.remainder(self, leg: Int, fraction: F64) -> Sweep fails BadMoment {
   }
 
   if (from.leg, from.fraction) < (@from.leg, @from.fraction) { fail :too_early }
-  drawn = drawing.draw(@rig.body, @move, @rig.reach, @rig.cargo, from) catch steps.OutOfReach(_) {
+  drawn = @setup.draw(@move, from) catch steps.OutOfReach(_) {
     panic("the move was within reach when it was prepared")
   }
 
-  Sweep.of(drawn, @move, from, @rig)
+  Sweep.of(drawn, @move, from, @setup.value)
 }
 
 // Whether the move's mask has a cell, when it's placed at (0, 0).

@@ -756,6 +756,12 @@ test "a map's edge that's behind the robot doesn't block what's left" {
   expect not last_quarter().is_clear(map, -6, 8)
 }
 
+const built_in_drive: Sweep = drive() catch _ { panic("the drive is valid") }
+
+test "a sweep can be prepared when a program is built, and cut when it runs" {
+  expect built_in_drive.remainder(0, 0.75).cells() == cells_in(5, 30, -3, 3)
+}
+
 fn mixed(digest: u64, numbers: [u64]) -> u64 {
   var result = digest
   for number in numbers {
