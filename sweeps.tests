@@ -1,7 +1,8 @@
 import math { pi, tau }
 import random
 import ./src/plain {
-  any_axis, any_move, any_polygon, comes_near, length, points, polygon_at, with_any_load_turns,
+  any_axis, any_moment, any_move, any_polygon, comes_near, length, points, polygon_at,
+  with_any_load_turns,
 }
 
 fn robot_with_shelf() -> List<Outline> {
@@ -135,14 +136,18 @@ test "a robot that does as it's told hits nothing, and isn't stopped for nothing
   }
 }
 
-// A robot, its move and any load in cells, and a cell that the robot starts near.
+// A robot, its move and any load in cells, and a cell that the robot starts near. With `from`, only
+// what's left at that moment counts.
 data Scene {
   polygons: List<List<Point>>,
   move: Move,
   center: Cell,
   load: List<List<Point>> = [],
   axis: Point = Point { x: 0.0, y: 0.0 },
+  from: Progress? = none,
 }
+
+fn Scene.since(self) -> F64 { @from.map(from => F64(from.leg) + from.fraction) else 0.0 }
 
 // Where rounding or a shortcut is likeliest to matter.
 type Awkward = nested | far_away | long_arm | nearly_straight | spinning
@@ -203,7 +208,8 @@ fn Scene.sweep(self, cell_size: F64) -> Sweep {
 
   axis = Point { x: @axis.x * cell_size, y: @axis.y * cell_size }
   load: Load? = if @load.is_empty() { none } else { Load(scaled(@load, cell_size), axis) }
-  prepare(scaled(@polygons, cell_size), [move], cell_size, 1 << 20, load)[0]
+  whole = prepare(scaled(@polygons, cell_size), [move], cell_size, 1 << 20, load)[0]
+  if @from is some(from) { whole.remainder(from.leg, from.fraction) } else { whole }
 }
 
 fn scaled(polygons: [List<Point>], cell_size: F64) -> List<Outline> {
@@ -213,10 +219,12 @@ fn scaled(polygons: [List<Point>], cell_size: F64) -> List<Outline> {
 }
 
 fn Scene.reaches(self, part: Part, cell: Cell, near: F64, until: F64) -> Bool {
-  match part {
-    :robot => @polygons.any(polygon => comes_near(polygon, @move, cell.x, cell.y, near, until))
-    :load => @load.any(polygon => comes_near(polygon, @move, cell.x, cell.y, near, until, @axis))
+  (polygons, axis): ([List<Point>], Point?) = match part {
+    :robot => (@polygons, none)
+    :load => (@load, some(@axis))
   }
+
+  polygons.any(polygon => comes_near(polygon, @move, cell.x, cell.y, near, until, axis, @since()))
 }
 
 fn Scene.touches(self, cell: Cell, until: F64) -> Bool {
@@ -256,10 +264,10 @@ fn Scene.expect_right_about_each_post(self, cell_size: F64) {
       expect @reaches(part, post, 0.02, end)
       if last_clear is some(stop) {
         time = F64(stop.leg) + stop.fraction
-        expect @is_at(stop, cell_size)
+        expect time >= @since() and stop.fraction <= 1.0 and @is_at(stop, cell_size)
         expect not @touches(post, time) and @reaches(part, post, 0.52, time)
       } else {
-        expect @reaches(part, post, 0.02, 0.0)
+        expect @reaches(part, post, 0.02, @since())
       }
     } else {
       expect not @touches(post, end)
@@ -281,6 +289,31 @@ test "so does one with a load that turns, and it names a part that reaches the p
   var rng = random.new(seed)
   cell_size = [1e-300, 0.001, 0.05, 0.3, 25.0, 1e300][rng.below(6)]
   Scene.loaded(each(Awkward.all), edit rng).expect_right_about_each_post(cell_size)
+}
+
+test "so does what's left of either, and no post that's out of its way blocks it" (seed: u64) {
+  set_time_limit(120s)
+  var rng = random.new(seed)
+  (cell_size, kind) = ([1e-300, 0.001, 0.05, 0.3, 25.0, 1e300][rng.below(6)], each(Awkward.all))
+  scene = if rng.chance(0.5) { Scene(kind, edit rng) } else { Scene.loaded(kind, edit rng) }
+  if scene.move.legs.is_empty() { return }
+  (leg, fraction) = any_moment(edit rng, scene.move)
+  Scene { ..scene, from: Progress { leg, fraction } }.expect_right_about_each_post(cell_size)
+}
+
+test "a robot that's cut at each stop in turn is clear there, and never goes back" (seed: u64) {
+  var rng = random.new(seed)
+  whole = Scene.loaded(each(Awkward.nested, Awkward.spinning), edit rng).sweep(1.0)
+  var rest = whole
+  for _ in 0..10 {
+    post = rng.choice(rest.cells()) else panic("a mask has a cell")
+    var map = Grid(100, 100, :free)
+    map.set(50 + post.x, 50 + post.y, :blocked)
+    Stop { leg, fraction, .. } = rest.first_block(map, 50, 50)?.last_clear else continue
+    rest = rest.remainder(leg, fraction)
+    expect rest.first_block(map, 50, 50) is not some(Block { last_clear: none, .. })
+    expect rest.cells() == whole.remainder(leg, fraction).cells()
+  }
 }
 
 test "a move that starts from a stop is clear there, and carries on to the same end" (seed: u64) {
@@ -754,6 +787,54 @@ test "a map's edge that's behind the robot doesn't block what's left" {
   map = Grid(64, 16, :free)
   expect not drive().is_clear(map, -5, 8) and last_quarter().is_clear(map, -5, 8)
   expect not last_quarter().is_clear(map, -6, 8)
+}
+
+test "what's left of a spin has its whole circle, until less than a lap is left" {
+  turn = each(1000.0, -1e9, 1e300)
+  spin = loaded(Move { legs: [Leg { turn }] })
+  rest = spin.remainder(0, each(0.001, 0.5, 0.99))
+  expect rest.cells() == spin.cells()
+  expect spin.remainder(0, 1.0).cells() == loaded(Move { start: spin.move.end() }).cells()
+}
+
+test "with no load, a stop in what's left of a spin gives the load's angle" {
+  move = Move { start: Pose { load_angle: 3.0 }, legs: [Leg { turn: 10.0 * tau, load_turn: 7.0 }] }
+  rest = prepare(carrier(), [move], 0.1)[0].remainder(0, 0.5)
+  stop = rest.first_block(map_with_carts([(50, 25)]), 50, 20)?.last_clear else panic("no stop")
+  expect 0.5 < stop.fraction < 0.525
+  expect is_near(stop.pose, move.start.after(move.legs[0].part(stop.fraction)))
+}
+
+// The point is beyond the reach only between the ends of two steps, where prepare doesn't look.
+test "what's left is never refused for its reach" {
+  move = Move { start: Pose { x: 5.0001, heading: -0.025 }, legs: [Leg { turn: each(0.05, 20.0) }] }
+  whole = prepare([Outline(points([(5.0, 0.0)]))], [move], 1.0, max_reach: 10)[0]
+  expect whole.remainder(0, 0.025 / move.legs[0].turn).cells().has(Cell { x: 10, y: 0 })
+}
+
+// Rounding has lost 4 millionths of a cell by the last leg.
+test "what's left of many short legs is blocked by the border that it stands on" {
+  set_time_limit(120s)
+  creep = Move { start: Pose { x: 1_000_000.5 }, legs: List.filled(100_000, Leg { forward: 1e-5 }) }
+  whole = prepare([Outline(points([(0.0, 0.0)]))], [creep], 1.0, max_reach: 1 << 20)[0]
+  expect whole.remainder(99_999, 1.0).first_block(map_with_carts([(2, 20)]), -1_000_000, 20)
+    is some(Block { last_clear: none, .. })
+}
+
+test "any fraction of any turn is either drawn or refused" (
+  turn: F64,
+  load_turn: F64,
+  fraction: F64,
+) {
+  move = Move { legs: [Leg { forward: 1.0, turn, load_turn: each(0.0, load_turn) }, Leg {}] }
+  sweeps = prepare(carrier(), [move], 0.5, 12, each(none, some(shelf()))) catch _ { return }
+  for part in [fraction, 1.0 / fraction, 1.0 - 1.0 / fraction] {
+    if 0.0 <= part <= 1.0 {
+      expect not sweeps[0].remainder(0, part).cells().is_empty()
+    } else {
+      expect sweeps[0].remainder(0, part) fails :bad_fraction
+    }
+  }
 }
 
 const built_in_drive: Sweep = drive() catch _ { panic("the drive is valid") }
