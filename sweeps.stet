@@ -99,6 +99,14 @@ pub type Sweep {
 
   // A cell of a later step always has a stop before it.
   claim @stops.has_legs() or @mask.drawn().has_only_start()
+  claim is_canonical(@from, @move)
+
+// A moment between two legs is kept as the start of the later one, so that it has just one name. A
+// move with no legs stays at the start of leg 0.
+fn is_canonical(from: Progress, move: Move) -> Bool {
+  last = max(move.legs.size - 1, 0)
+  from.leg == last or (from.leg < last and from.fraction < 1.0)
+}
 
 // Draws each move for a robot that's made of these outlines, with any load on its turntable, and
 // returns the sweeps in the same order. `cell_size` is the side of a map's cell, in the unit of the
@@ -127,6 +135,17 @@ pub fn prepare(
         max_reach,
         cargo_of(load, cell_size),
       ) returns drawn and sweep.is_from(drawn)
+    }
+  }
+
+  // All of each move is left, and it can be drawn again with what it was prepared with.
+  claim if succeeds {
+    every sweep in result {
+      sweep.starts_at(0, 0.0)
+        and identical(sweep.setup.outlines[..], outlines)
+        and identical(sweep.setup.load, load)
+        and identical(sweep.setup.cell_size, cell_size)
+        and sweep.setup.max_reach == max_reach
     }
   }
 
@@ -171,6 +190,8 @@ pub fn prepare(
 }
 
 fn Sweep.of(take drawn: drawing.Drawing, move: Move, from: Progress, setup: Setup) -> Sweep {
+  require is_canonical(from, move)
+
   (cells, times) = (Mask(drawn.canvas), Timeline(drawn.canvas))
   Sweep {
     move,
@@ -203,6 +224,24 @@ spec fn has_only_short_turns(move: Move) -> Bool {
 //
 // This draws the move again, so it takes about as long as preparing it did.
 pub fn Sweep.remainder(self, leg: Int, fraction: F64) -> Sweep fails BadMoment {
+  spec is_in_move = 0 <= leg < @move.legs.size and 0.0 <= fraction <= 1.0
+  claim succeeds == (is_in_move and not @starts_after(leg, fraction))
+  claim (fails :no_such_leg) == (leg < 0 or leg >= @move.legs.size)
+  claim if fails :too_early { is_in_move }
+
+  // It's drawn from the whole move and the moment alone, however often that was cut before.
+  claim if succeeds {
+    result.starts_at(leg, fraction)
+      and identical(result.move, @move)
+      and identical(result.setup, @setup)
+      and @setup.draw(@move, result.from) returns drawn
+      and result.is_from(drawn)
+  }
+
+  claim if succeeds and @setup.load is none {
+    every cell: Cell { result.step_of(:load, cell) == canvas.untouched }
+  }
+
   if not 0 <= leg < @move.legs.size { fail :no_such_leg }
   if not 0.0 <= fraction <= 1.0 { fail :bad_fraction }
 
@@ -219,6 +258,16 @@ pub fn Sweep.remainder(self, leg: Int, fraction: F64) -> Sweep fails BadMoment {
   }
 
   Sweep.of(drawn, @move, from, @setup.value)
+}
+
+spec fn Sweep.starts_at(self, leg: Int, fraction: F64) -> Bool {
+  (@from.leg == leg and @from.fraction == fraction)
+    or (@from.leg == leg + 1 and @from.fraction == 0.0 and fraction == 1.0)
+}
+
+spec fn Sweep.starts_after(self, leg: Int, fraction: F64) -> Bool {
+  not @starts_at(leg, fraction)
+    and (@from.leg > leg or (@from.leg == leg and @from.fraction > fraction))
 }
 
 // Whether the move's mask has a cell, when it's placed at (0, 0).

@@ -18,7 +18,13 @@ import ./steps {
 const rounding_margin = 1e-6
 
 // Step n of the canvas starts at `stops.before(n - 1)`.
-pub data Drawing { canvas: Canvas, stops: Stops, parts: Parts }
+pub type Drawing {
+  pub readonly canvas: Canvas,
+  pub readonly stops: Stops,
+  pub readonly parts: Parts,
+}
+  claim @stops.has_legs() or @canvas.has_only_start()
+  claim @parts.add_up_to(@canvas)
 
 // Outlines that move as one, in cells. `edges` leaves out those that are hidden.
 pub type Body {
@@ -78,8 +84,6 @@ pub fn draw(
   load: Cargo? = none,
   from: Progress? = none,
 ) -> Drawing {
-  claim if succeeds { result.stops.has_legs() or result.canvas.has_only_start() }
-  claim if succeeds { result.parts.add_up_to(result.canvas) }
   claim if succeeds { result.parts.has_load() == (load is not none) }
 
   var path = cut(move, body.corners, body.cell_size, reach, load?.turntable)

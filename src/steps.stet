@@ -26,7 +26,7 @@ pub data OutOfReach {}
 pub data Stop { leg: Size, fraction: F64, pose: Pose }
 
 // A moment that's named as a stop's is.
-pub data Progress { leg: Size, fraction: F64 }
+pub data Progress { leg: Size, fraction: F64 } where 0.0 <= fraction <= 1.0
 
 // A load's corners, measured from the point of the robot that it turns about. Both are in cells.
 pub data Turntable { axis: Point, corners: List<Point> }
