@@ -51,6 +51,8 @@
   within 2^62 cells of the map's corner.
 - If a moment has several faults, a leg that the move doesn't have is given as the reason first,
   then a bad fraction, and then being too early. What's left is never refused for its reach.
+- What's left may stray by 1/50 of a cell where the whole move didn't. So once in a long while it's
+  blocked by a cell that it very nearly touches, though the whole move is clear.
 - A leg that goes nowhere still has moments of its own, so its start is earlier than its end.
 - What's left of a leg that turns many times is one lap from the moment, or less if the leg ends
   sooner. A stop's fraction there is rounded as any number near the moment's is, so in a leg of

@@ -66,6 +66,46 @@ fn main() {
   stops still give the angle.
 - With a load, a leg that has a `load_turn` may turn each of the two by 100 radians at most.
 
+## A move that's under way
+
+The map changes while a robot drives. Check only what's left of its move, and a cart that pulls in
+behind it is no longer in the way.
+
+```stet
+import robots/sweeps { Grid, Leg, Load, Move, Outline }
+
+fn main() {
+  (robot, shelf) = ([Outline.rectangle(0.8, 0.6)], Load([Outline.rectangle(2.0, 0.6)]))
+  moves = [Move { legs: [Leg { forward: 2.0 }] }]
+  drive = sweeps.prepare(robot, moves, cell_size: 0.1, load: shelf)[0]
+
+  // The robot set off from (50, 20), and is three quarters of the way along its first leg.
+  rest = drive.remainder(leg: 0, fraction: 0.75)
+
+  var map = Grid(200, 40, :free)
+  map.set(42, 20, :blocked)
+  Console.print("{drive.is_clear(map, 50, 20)}")  // false
+  Console.print("{rest.is_clear(map, 50, 20)}")  // true
+
+  map.set(78, 20, :blocked)
+  if rest.first_block(map, 50, 20)?.last_clear is some(stop) {
+    Console.print("{stop.fraction.to_fixed(2)}, {stop.pose.x.to_fixed(2)}")  // 0.85, 1.70
+  }
+}
+```
+
+- What's left is a Sweep like any other, and is placed at the same cell as the whole move.
+- Its mask has the cells that the robot or its load touches from that moment on. That includes floor
+  that they've been on already, if the move comes back to it.
+- Its `move` is still the whole move, and its stops give that move's legs, fractions and poses. A
+  stop is never before the moment, and a block at the moment itself has none.
+- The end of one leg and the start of the next are the same moment.
+- It can be cut again, at the same or a later moment of the whole move.
+- `remainder` fails with a `BadMoment`: `:no_such_leg`, `:bad_fraction` if that isn't a number from
+  0 to 1, or `:too_early` if the sweep was already cut at a later moment.
+- It draws the move again, which takes up to about as long as preparing that one move. For that,
+  each Sweep keeps a copy of the outlines.
+
 ## Using it
 
 | Call | What it does |
@@ -78,6 +118,7 @@ fn main() {
 | `Grid(width, height, floor)`, `Grid.from_bitmaps(…)` | A map of `:free`, `:blocked` and `:unknown` cells, with `get`, `set` and `fill` |
 | `sweep.is_clear(map, x, y)` | Whether the move stays on the map and touches only free cells |
 | `sweep.first_block(map, x, y)` | The first cell in the way, the part that reaches it first and the last clear pose, or none if the move is clear |
+| `sweep.remainder(leg, fraction)` | A Sweep for what's left of the move at that moment |
 | `sweep.cells()` | The mask's cells |
 
 - A move is placed at the **center** of cell (x, y). Its start, and the poses that you get back, are
@@ -104,7 +145,7 @@ map keeps a coarse overview of itself.
 
 bench/planner/main.stet is a lattice planner on a map of 4,000 by 2,000. It prepares 960 moves in
 80 ms, then tests 50 million placements and asks for 2.7 million first blocks in 1.4 s, and uses
-5.1 MB in all. bench/main.stet tests 80 moves of about 1,400 cells, with a third of the placements
+5.7 MB in all. bench/main.stet tests 80 moves of about 1,400 cells, with a third of the placements
 clear. All of these times are from one core of a shared 2.1 GHz Xeon with AVX-512.
 
 | Placements | `is_clear` | `first_block` | A cell at a time |
@@ -146,6 +187,10 @@ end at the answers that you get.
   It fails if there are no outlines, or if the cell size is bad.
 - With a load, `prepare` fails if a leg has a load turn, and that or its turn is over 100 radians.
   It gives that reason for no other move, and never with no load.
+- `remainder` refuses a moment exactly when the move has no such leg, the fraction isn't from 0 to
+  1, or it's earlier than the sweep's own. Otherwise its answer is made from a drawing of the whole
+  move from that moment on, with the outlines, load and cell size that `prepare` was given. All
+  that's proved above of masks, `is_clear` and `first_block` holds for it too.
 - `Load` fails exactly when it has no outlines or its axis isn't finite.
 
 **Only tested:**
@@ -154,7 +199,11 @@ end at the answers that you get.
   outlines, loads and moves are compared with separate, slow geometry in src/plain.tests. They
   include moves at the greatest reach, nearly straight arcs, legs that turn more than once, moves of
   many thousands of legs, very large and small units, and cells that are grazed for only an instant.
-  test/largest.stet tries a full turn at the default reach, of a robot and of a load.
+  test/largest.stet tries a full turn at the default reach, of a robot and of a load, both whole and
+  under way.
+- The same for what's left of a move, from its moment on. So it's only tested that floor which is
+  behind the robot and out of its way is left out, that floor which it comes back to is kept, that a
+  stop is never before the moment, and that `remainder` doesn't panic.
 - That a move's end is right, and that a move which starts from a stop carries on from there.
 - That the vector drawing of the robot gives the same cells and steps as drawing one edge and one
   step at a time.
@@ -166,8 +215,8 @@ end at the answers that you get.
 - That the overview shows open floor as free, which only matters for speed.
 
 **Checked at run time:** `set` and `fill` panic if they're given a cell that's off the map, and
-`first_block` if its placement is more than 2^62 cells away. `prepare` checks the indexes and
-arithmetic that the compiler couldn't prove safe.
+`first_block` if its placement is more than 2^62 cells away. `prepare` and `remainder` check the
+indexes and arithmetic that the compiler couldn't prove safe.
 
 The claims on the calls are in sweeps.stet, src/grid.stet and src/load.stet, and the terms and
 lemmas that only their proofs use are in src/proofs/ and src/runs.stet. Using the package asks no

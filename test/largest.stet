@@ -1,6 +1,7 @@
 // Turns a beam through a full circle at the default reach, which is the largest mask that a caller
 // gets without asking for more, and puts posts around it. The beam is first the robot, and then a
-// load on a robot that turns the other way.
+// load on a robot that turns the other way. Each turn is tried whole, and then while it's under
+// way.
 
 import math { tau }
 import sweeps { Block, Cell, Grid, Leg, Load, Move, Outline, Part, Point, Sweep }
@@ -20,7 +21,13 @@ fn main() {
   try_posts(sweeps.prepare(robot, [swing], cell_size: 1.0, load: load)[0], :load)
 }
 
-fn try_posts(sweep: Sweep, beam: Part) {
+fn try_posts(whole: Sweep, beam: Part) {
+  try_posts_from(0.0, whole, beam)
+  try_posts_from(90.5, whole.remainder(0, 90.5 / 360.0), beam)
+}
+
+// The beam has turned by `passed` degrees.
+fn try_posts_from(passed: F64, sweep: Sweep, beam: Part) {
   var map = Grid(2 * center, 2 * center, :free)
   for degrees in 1..360 {
     angle = F64(degrees).to_radians()
@@ -32,13 +39,14 @@ fn try_posts(sweep: Sweep, beam: Part) {
       }
 
       map.set(post.x, post.y, :unknown)
+      is_in_way = distance < radius and F64(degrees) > passed
       is_right = match sweep.first_block(map, center, center) {
-        none => distance > radius
+        none => not is_in_way
 
         // The beam stops short of the post, by no more than about half a cell.
         some(Block { cell, last_clear: some(stop), part }) => {
           short_by = (first_touch(x, y) - stop.fraction * tau) * distance
-          distance < radius and cell == post and part == beam and 0.0 < short_by < 0.52
+          is_in_way and cell == post and part == beam and 0.0 < short_by < 0.52
         }
 
         else => false
