@@ -79,11 +79,6 @@ BadMoment is Shown {
 // since one that shared it through a Frozen couldn't be a caller's constant.
 data Setup { outlines: List<Outline>, cell_size: F64, max_reach: Reach, load: Load? }
 
-fn Setup.draw(self, move: Move, from: Progress) -> drawing.Drawing {
-  (body, cargo) = (drawing.Body(@outlines, @cell_size), cargo_of(@load, @cell_size))
-  drawing.draw(body, move, @max_reach, cargo, from)
-}
-
 // The floor that one move sweeps, or that it has yet to sweep.
 pub type Sweep {
   pub readonly move: Move,  // The whole move, even if only some of it is left.
@@ -234,7 +229,13 @@ pub fn Sweep.remainder(self, leg: Int, fraction: F64) -> Sweep fails BadMoment {
     result.starts_at(leg, fraction)
       and identical(result.move, @move)
       and identical(result.setup, @setup)
-      and @setup.draw(@move, result.from) returns drawn
+      and drawing.draw(
+        drawing.Body(@setup.outlines, @setup.cell_size),
+        @move,
+        @setup.max_reach,
+        cargo_of(@setup.load, @setup.cell_size),
+        result.from,
+      ) returns drawn
       and result.is_from(drawn)
   }
 
@@ -253,7 +254,10 @@ pub fn Sweep.remainder(self, leg: Int, fraction: F64) -> Sweep fails BadMoment {
   }
 
   if (from.leg, from.fraction) < (@from.leg, @from.fraction) { fail :too_early }
-  drawn = @setup.draw(@move, from) catch steps.OutOfReach(_) {
+
+  Setup { outlines, cell_size, max_reach, load } = @setup.value
+  (body, cargo) = (drawing.Body(outlines, cell_size), cargo_of(load, cell_size))
+  drawn = drawing.draw(body, @move, max_reach, cargo, from) catch steps.OutOfReach(_) {
     panic("the move was within reach when it was prepared")
   }
 
