@@ -21,10 +21,10 @@
 =Batch_new#dd2df461 fb2e713e 4096 0001801b7486f707860001801b74861f2d86000080
 =batches_of#fe1be4b1 b9a1f117 512 00018010dd8600018010308510dd86585b85000080
 =bounds_of#a9f21473 92d77ce2 512 0001801b7486bb3486988c801b7486c641860001801b748a0001891b7490c6418f0001891b74901b748f00018f00018b1b748f00018f00018b1b748f00018f00018b1b748f00018f00018bbb348f0001891b748b0001891b748f00018f1b7495c6419500018f1b74951b749500019400018c1b749500019400018c1b749500019400018c1b749500019400018cbb3495bb348fbb3489bb348943af801b74830001821b748821e488bb3482000080
-=draw#270b61cb 3efc6065 512 10dd80000101000180abc38043af801b7482c64180abc380585b011b7401c6410139680130fd80000001
+=draw#270b61cb 39c1c569 512 10dd80000101000180abc38010dd8010dd01000101000101585b0110dd80000180585b0143af801b7482c64180abc380585b011b7401c6410139680130fd80000001
 =draw_edge#0a49e1d2 63af9de2 16384 109a801b74860001851b748cc6418b0001851b748cc6418b0001851b748cc6418b0001851b748cc6418b1bed85000080
 =draw_robot#ae20f07f fd791cf3 512 585b801b7482988c801b7488abc38843af83585b87bb3488eddc80000080
-=draw_start#9210c8dc b56f4255 512 585b801b74830001811b748ac64189c64181000080
+=draw_start#9210c8dc 25948a4d 512 1b74800001809c27801b74830001811b748ac64189c64181000080
 =is_deep_inside#d47ac4b8 878c294a 128 0001801b74863e80869d5686d71085bb348500007e22f77e
 =pivot#4104830d 79a8a66a 8192 bfb38000007f644d7c
 @./src/grid
@@ -74,9 +74,10 @@
 =SparseWords_get#dd20d6f6 6d4dfc4a 1048576 546680a4107a000080
 =SparseWords_set#bb280582 d1005e72 1048576 546680ce497aa3b88095b06c000180000080
 @./src/steps
-=Stops_before#8858e1d4 7972cbae 262144 f368801b74808ea20137760100010131ab80
-=Stretch_fraction#3a1d7cf2 3e0b1a55 524288 58a680
-=Stretch_step#f2a1ffb4 0d7ad9ce 32768 d81b8004ab7f2a327d
+=Stops_before#8858e1d4 be399287 262144 f368801b74802aaf013776010001015b0880
+=Stretch_fraction#3a1d7cf2 85af4bfa 524288 a5ec80
+=Stretch_pose#3a0cc6e3 f8ea1c00 32768 04ab80
+=Stretch_step#f2a1ffb4 bcf26b66 32768 cd498004ab7f2a327d
 =bulge#03bf094f 7db64813 16384 5ebe80
 =check_reach#da32fb70 05987088 512 585b801b748a44e08abb348a000001000080
 =cut#d0be6c33 6f543b3d 512 fd098010dd80fd09010001010000010001801b748a0c6f890001801b748210dd80a3b801b3e880fd0980d15a800ad8804b23801b748b10dd8b8251010001010001019d238babc30100010100018b00010110dd8bbb348b00010100018010dd806a4f80000001000001000001000001000080000001
@@ -96,4 +97,4 @@
 =corners_by_time#3aeafeee 2eeba556 512 abc380d15a80cb1080cb1080baff801b7401a0d001dbd3010001801b7483d15a82cb1082cb1082baff821b7401a0d001dbd3010001821b7486fca285000185bb3485bb34821b74800001801b7485000285000101bb34850001800001802a3280000001
 @./sweeps
 =Sweep_first_block#f6d3b1c3 0706427d 2097152 cb10801b7480cb108054c88007818000017500028000017ecb107e54c87ecb107e2e167e00017500017500027ee3aa7e000101585b7e000178000280000001abc38010dd8000017f23267bffa17bbe76803e8001000101000180000080000001000001
-=prepare#16a43d13 9567d7af 2 10dd800000010e7580cdcb8000028043af801b74913e809110dd913e8001000001abc39121e491000001000001000080000001
+=prepare#16a43d13 7ce3a9a9 2 10dd800000010e7580cdcb80000280ba8a801b74913e809110dd913e8001000001abc391c64191000001000001000080000001
