@@ -163,9 +163,10 @@ clear. All of these times are from one core of a shared 2.1 GHz Xeon with AVX-51
 
 ## What's proved, and what's tested
 
-Drawing a move decides which cells the robot and the load touch, and in which step each first does.
-That's floating-point geometry, and is only tested. The proofs start from those two drawings, and
-end at the answers that you get.
+A move has one drawing for the robot and one for any load. A drawing says which cells that part
+touches, and in which step it first touches each. The proofs start from the drawings, and end at the
+answers that you get. It's only tested that the drawings match your outlines, load, cell size, move
+and moment, or even that your load is drawn at all.
 
 **Proved,** for every map, drawing and placement:
 - A mask has the cells of both drawings and no others, each with the earlier of its steps.
@@ -175,8 +176,9 @@ end at the answers that you get.
   the mask and isn't free, and every cell of an earlier step is on the map and free. `last_clear` is
   the stop before that cell's step, or none if the cell is touched at the start. Working out that
   stop's leg, fraction, pose and load angle is only tested.
-- The part that `first_block` names is drawn on that cell in that step, and the other no sooner. In
-  a tie, or with no load, it's the robot.
+- The part that `first_block` names is the first to be drawn on the cell that it names. If both reach
+  that cell in one step, or there's no load, it's the robot. The other part may meet a different
+  cell in the same step.
 - `is_clear` and `first_block` never panic or allocate.
 - A new map has the floor that you asked for in every cell, and `from_bitmaps` gives each cell what
   its bits say. It fails exactly when a bitmap has the wrong size. `set` and `fill` change what `get`
@@ -188,9 +190,8 @@ end at the answers that you get.
 - With a load, `prepare` fails if a leg has a load turn, and that or its turn is over 100 radians.
   It gives that reason for no other move, and never with no load.
 - `remainder` refuses a moment exactly when the move has no such leg, the fraction isn't from 0 to
-  1, or it's earlier than the sweep's own. Otherwise its answer is made from a drawing of the whole
-  move from that moment on, with the outlines, load and cell size that `prepare` was given. All
-  that's proved above of masks, `is_clear` and `first_block` holds for it too.
+  1, or the sweep was already cut at a later moment. Earlier cuts make no other difference to what's
+  left. All that's proved above of masks, `is_clear` and `first_block` holds for it too.
 - `Load` fails exactly when it has no outlines or its axis isn't finite.
 
 **Only tested:**
