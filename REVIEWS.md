@@ -55,3 +55,57 @@ a free map of 200 by 40.
 - Two slips in a scratch copy: leaving out the load when cells are small, and always drawing what's
   left from the end of its leg. The claims of `prepare`, `remainder` and `draw` still proved. So
   README.md now says that the load's being drawn, and drawing from the right moment, are only tested.
+
+## 2027-01-07, at 2f72a41
+
+No new bug. The code hasn't changed since the review above, so its bug is still open.
+
+### For the owner to decide
+
+I saw each of these, and count none as a bug. The robot, load, cells, map and placement are as above.
+
+1. **`fill` panics for a cart that's partly off the map,** as in `fill(195, 10, 8, 6, :blocked)`.
+   README.md says so, but a caller that draws what its sensors see has to clip each box itself.
+2. **A robot can't back away from a cell that it touches.** A robot of 0.7 by 0.6 only meets the
+   border of (54, 20). With that blocked, forward -1.0 is blocked with no stop. Nothing tells a move
+   that leaves the cell from one that drives into it.
+3. **An outline that's traced there and back is hollow.** With the corners a, b, c, d, d, c, b, a of
+   a 2.0 by 1.0 box, a quarter turn is called clear over a blocked (50, 20). That's the rule for
+   holes in NOTES.md.
+4. **An unknown cell can be named while a blocked one is as near.** With (70, 18) unknown and
+   (70, 20) blocked, a loaded drive of 2.0 names (70, 18). So a caller can't take an unknown cell to
+   mean that nothing solid is in that step.
+5. **Moves that start from each other's ends run out of reach.** With cells of 0.01 and no load, the
+   21st drive of 1.0, each with `start: last.end()` as README.md shows, is refused. The caller has to
+   move the placement and take that off the start, which README.md doesn't say.
+6. **A closed circle that's worked out in F32 can be refused.** Take 33 corners at radius 0.4 and
+   angles `F32(tau) * F32(i) / 32.0`. The last passes the first by about 7e-8, so its "edges from
+   corners 0 and 31 cross". The same circle in F64 is accepted.
+7. **README.md's "longest" leg, at 15 s, isn't the longest.** With cells of 1.0, a square load of
+   side 2,890 and a turn and load turn of 100 took 37 s to prepare, and 39 s to cut. Long inner edges
+   cost too: 960 arcs at cells of 0.02 took 27 s for a round load of radius 1.0 as a fan of 360
+   triangles, and 1.8 s as one outline.
+8. **`remainder` can panic on a move that `prepare` accepted,** though in no unit that a user would
+   have. With cells of 1e307 and no load, start at x 1e308 and go forward 0.8e308.
+   `remainder(0, 0.5)` panics with "only points in reach are drawn".
+
+### What I tried
+
+All of it ran from separate programs that add the package.
+
+- 204,000 scenes built from a known answer, in which a point of the robot or its load is just on a
+  cell's corner at a chosen moment. Outlines had radii of up to 400 cells and down to under 0.01, and
+  half the scenes were up to 700,000 cells from the origin on each axis. Each of the four cells
+  blocked the whole move and two cuts of it, with the right pose and no late stop. With a post on one
+  of them, standing at the stop was clear, and cutting there still gave a stop.
+- A hill-climbing search, over 430,000 small scenes, for the mask cell that's furthest from the true
+  sweep. The worst was 0.0073 of a cell away, where 0.02 is allowed.
+- 10,000 maps that kept changing by `set`, `fill` and `from_bitmaps` (with its spare bits set), while
+  one sweep was cut again and again. 8 million placements agreed with a plain list of cells, and
+  earlier copies of each map stayed as they were.
+- 500 of those scenes and 500 of those maps in development, plain, release, AVX2, JavaScript and Wasm
+  builds. All six gave the same digest of masks, blocks and stops. 48 sweeps that were made as a
+  constant matched those made at run time.
+- Maps of 20,000 by 20,000, of one row or column of 20 million, and of the greatest width with no
+  rows. Each was filled or loaded in under a second. `first_block` took about 0.1 ms on a full turn
+  near the default reach. The demo and the planner ran as README.md says.
