@@ -557,6 +557,46 @@ test "the part that's named is the first to reach the cell, and the robot in a t
   expect sideways.first_block(map_with_post(58, each(20, 28), :blocked), 50, 20)?.part == :load
 }
 
+// The robot's side and the shelf's are in line, so they reach each row together.
+fn slide() -> Sweep { loaded(Move { legs: [Leg { left: 1.0 }] }) }
+
+fn map_with_wall() -> Grid {
+  var map = Grid(200, 40, :free)
+  map.fill(0, 28, 200, 1, :blocked)
+  map
+}
+
+test "the robot is named if it hits a wall in the same step as its load" {
+  sweep = each(slide(), slide().remainder(0, 0.25))
+  block = sweep.first_block(map_with_wall(), 50, 20) else panic("it's clear")
+  expect block.part == :robot and block.cell.y == 28 and 46 <= block.cell.x <= 54
+  expect block.last_clear is some(stop) and stop.leg == 0 and 0.39 < stop.fraction < 0.45
+}
+
+test "the robot is named if it leaves the map in the same step as its load" {
+  block = slide().first_block(Grid(200, 40, :free), 50, 32) else panic("it's clear")
+  expect block.part == :robot and block.cell.y == 40 and 46 <= block.cell.x <= 54
+}
+
+test "the load is named if the robot only hits in a later step" {
+  var map = map_with_wall()
+  map.fill(46, 28, 9, 1, :free)
+  map.set(50, 29, :blocked)
+  Block { cell, last_clear, part } = slide().first_block(map, 50, 20) else panic("it's clear")
+  expect part == :load and cell.y == 28 and (40 <= cell.x <= 45 or 55 <= cell.x <= 60)
+  expect last_clear == slide().first_block(map_with_wall(), 50, 20)?.last_clear
+}
+
+test "the robot is named if it's blocked where it stands, even if its load is too" {
+  var map = map_with_post(42, 17, :blocked)
+  expect loaded(Move {}).first_block(map, 50, 20)
+    == Block { cell: Cell { x: 42, y: 17 }, last_clear: none, part: :load }
+
+  map.set(50, 20, each(Floor.blocked, Floor.unknown))
+  expect loaded(Move {}).first_block(map, 50, 20)
+    == Block { cell: Cell { x: 50, y: 20 }, last_clear: none, part: :robot }
+}
+
 test "a cell beyond the map's edge is blamed on the part that reaches it" {
   ahead = loaded(Move { legs: [Leg { forward: 1.0 }] })
   expect ahead.first_block(Grid(64, 16, :free), each(5, 50), 8)?.part == :load
