@@ -365,6 +365,15 @@ pub fn Sweep.first_block(self, map: Grid, x: Coordinate, y: Coordinate) -> Block
       and (@step_of(:robot, cell) > @step(cell)) == (block.part == :load)
   }
 
+  // The load is named only if the robot itself is clear up to the end of that step.
+  claim if result is some(block) and block.part == :load {
+    every cell: Cell {
+      if @step_of(:robot, cell) <= @step(block.cell_from(x, y)) {
+        map.is_free(x + cell.x, y + cell.y)
+      }
+    }
+  }
+
   claim never allocates
   claim never panics
 
