@@ -18,6 +18,8 @@
 5. A stop's pose and load angle are where the robot and its load really are. Neither has touched
    anything up to there, and the part that's named really meets the cell that's named.
 6. Something that's behind the robot, and out of its way, never blocks what's left of a move.
+7. The load is named only if the robot itself is clear up to the end of the step in which the move is
+   first blocked.
 
 ## Other rules
 - An outline is refused if it has no corners, a number that isn't finite, or edges that cross. Edges
@@ -45,8 +47,6 @@
 - A cell that's both blocked and unknown in a pair of bitmaps is blocked.
 - If a move meets several cells in the same step, `first_block` names any one of them, but always
   the same one for the same map and placement.
-- If the robot and the load first reach the named cell in the same step, or both are on it at the
-  start, the part named is the robot, since turning the load wouldn't help.
 - A map's side is less than 2^31 cells. `is_clear` takes any placement, and `first_block` takes one
   within 2^62 cells of the map's corner.
 - If a moment has several faults, a leg that the move doesn't have is given as the reason first,

@@ -117,7 +117,7 @@ fn main() {
 | `prepare(outlines, moves, cell_size, max_reach, load)` | Returns a Sweep for each move, with one mask for the robot and any load |
 | `Grid(width, height, floor)`, `Grid.from_bitmaps(…)` | A map of `:free`, `:blocked` and `:unknown` cells, with `get`, `set` and `fill` |
 | `sweep.is_clear(map, x, y)` | Whether the move stays on the map and touches only free cells |
-| `sweep.first_block(map, x, y)` | The first cell in the way, the part that reaches it first and the last clear pose, or none if the move is clear |
+| `sweep.first_block(map, x, y)` | The first cell in the way, the part that meets it and the last clear pose, or none if the move is clear |
 | `sweep.remainder(leg, fraction)` | A Sweep for what's left of the move at that moment |
 | `sweep.cells()` | The mask's cells |
 
@@ -128,7 +128,8 @@ fn main() {
 - A mask has every cell that's touched, even along a border or at a corner. It may also have one
   that's missed by less than 1/50 of a cell. For a safety margin, enlarge the outlines.
 - `first_block` follows a move in steps in which no point of the robot or its load travels more than
-  half a cell.
+  half a cell. If the robot meets anything in the step in which the move is first blocked, it names
+  the robot and a cell that the robot meets, since turning the load wouldn't help.
 - A move may go 2,048 cells from its origin, unless you raise `max_reach`. A full turn at that
   reach takes about 2 seconds and 110 MB to prepare, and each further one in the same move adds
   4 MB. Memory grows with the area of the box around a move, even for a thin diagonal one.
@@ -176,9 +177,9 @@ and moment, or even that your load is drawn at all.
   the mask and isn't free, and every cell of an earlier step is on the map and free. `last_clear` is
   the stop before that cell's step, or none if the cell is touched at the start. Working out that
   stop's leg, fraction, pose and load angle is only tested.
-- The part that `first_block` names is the first to be drawn on the cell that it names. If both reach
-  that cell in one step, or there's no load, it's the robot. The other part may meet a different
-  cell in the same step.
+- The part that `first_block` names is drawn on the cell that it names, in the step in which the move
+  is first blocked. It's the load only if each of the robot's own cells, up to the end of that step,
+  is on the map and free. With no load, it's the robot.
 - `is_clear` and `first_block` never panic or allocate.
 - A new map has the floor that you asked for in every cell, and `from_bitmaps` gives each cell what
   its bits say. It fails exactly when a bitmap has the wrong size. `set` and `fill` change what `get`

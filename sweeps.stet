@@ -325,7 +325,7 @@ pub data Block {
   // they start.
   last_clear: Stop?,
 
-  // Which of the two reaches the cell first. If they reach it in the same step, it's the robot.
+  // Which of the two meets the cell. It's the load only if the robot meets nothing in that step.
   part: Part = :robot,
 }
 
@@ -379,9 +379,6 @@ pub fn Sweep.first_block(self, map: Grid, x: Coordinate, y: Coordinate) -> Block
 
   if @is_clear(map, x, y) { return none }
   hit = @timeline.first_hit(map, x, y) else panic("a timeline has the same cells as its mask")
-  Block {
-    cell: hit.cell,
-    last_clear: if hit.step == 0 { none } else { @stops.before(hit.step - 1) },
-    part: @parts.first_at(hit.cell.x - x, hit.cell.y - y),
-  }
+  (part, cell) = @parts.blame(hit, map, x, y)
+  Block { cell, last_clear: if hit.step == 0 { none } else { @stops.before(hit.step - 1) }, part }
 }

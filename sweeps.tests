@@ -301,6 +301,33 @@ test "so does what's left of either, and no post that's out of its way blocks it
   Scene { ..scene, from: Progress { leg, fraction } }.expect_right_about_each_post(cell_size)
 }
 
+// The time at which the step after a stop ends.
+fn Sweep.end_of_step(self, stop: Stop) -> F64 {
+  times = List.filled_by(
+    @stops.size(),
+    step => F64(@stops.before(step).leg) + @stops.before(step).fraction,
+  )
+  times.first_where(time => time > F64(stop.leg) + stop.fraction) else F64(@move.legs.size)
+}
+
+test "among many posts, the load is named only if the robot meets none in that step" (seed: u64) {
+  set_time_limit(120s)
+  var rng = random.new(seed), scene = Scene.loaded(:nested, edit rng)
+  if scene.move.legs.is_empty() { return }
+  (leg, fraction) = any_moment(edit rng, scene.move)
+  scene.from = each(none, some(Progress { leg, fraction }))
+  sweep = scene.sweep(1.0)
+  for _ in 0..10 {
+    posts = sweep.cells().filter(_ => rng.chance(0.15))
+    var map = Grid(100, 100, :free)
+    for post in posts { map.set(50 + post.x, 50 + post.y, :blocked) }
+    Block { cell, last_clear, part } = sweep.first_block(map, 50, 50) else continue
+    until = last_clear.map(stop => sweep.end_of_step(stop)) else scene.since()
+    expect scene.reaches(part, Cell { x: cell.x - 50, y: cell.y - 50 }, 0.02, until)
+    expect part == :robot or not posts.any(post => scene.reaches(:robot, post, 0.0, until))
+  }
+}
+
 test "a robot that's cut at each stop in turn is clear there, and never goes back" (seed: u64) {
   var rng = random.new(seed)
   whole = Scene.loaded(each(Awkward.nested, Awkward.spinning), edit rng).sweep(1.0)

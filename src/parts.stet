@@ -1,13 +1,18 @@
-// Which part, the robot or its load, is the first to touch each cell of a move.
+// Which part, the robot or its load, is to blame when a move is blocked.
 //
-// This is kept apart from the mask and the timeline, so it's only read once a cell has been named.
+// This is kept apart from the move's mask and timeline, so it's only read once there's been a hit.
 
-import ./canvas { Canvas, CellSet, untouched }
+import ./canvas { Canvas, Cell, CellSet, untouched }
+import ./grid { Coordinate, Grid }
+import ./timeline { Hit, Timeline }
 
 pub type Part = robot | load
 
+// The cells that the load touches before the robot does, and when the robot touches its own.
+data Loaded { load_first: CellSet, robot_alone: Timeline }
+
 pub type Parts {
-  load_first: Box<CellSet>?,
+  loaded: Box<Loaded>?,
 
   // What was drawn for each part alone.
   robot: ProofOnly<Canvas>,
@@ -15,9 +20,12 @@ pub type Parts {
 }
   claim every x: Int {
     every y: Int {
-      (@load_first is some(cells) and cells.has(x, y)) == (@step(:load, x, y) < @step(:robot, x, y))
+      (@loaded is some(loaded) and loaded.load_first.has(x, y))
+        == (@step(:load, x, y) < @step(:robot, x, y))
     }
   }
+
+  claim if @loaded is some(loaded) { identical(loaded.robot_alone.drawn, @robot) }
 
 // The first step in which a part touched a cell, or else `untouched`.
 pub spec fn Parts.step(self, part: Part, x: Int, y: Int) -> u32 {
@@ -41,7 +49,7 @@ pub spec fn Parts.has_load(self) -> Bool { @load is not none }
 pub fn Parts.of_robot(robot: Canvas) -> Parts {
   claim result.add_up_to(robot) and not result.has_load()
 
-  Parts { load_first: none, robot: proof_only(robot), load: proof_only(none) }
+  Parts { loaded: none, robot: proof_only(robot), load: proof_only(none) }
 }
 
 // Adds the load's drawing to a canvas that has only the robot's.
@@ -57,13 +65,22 @@ pub fn Parts.merge(edit canvas: Canvas, load: Canvas) -> Parts {
   claim if (old canvas).has_only_start() and load.has_only_start() { canvas.has_only_start() }
 
   spec robot = canvas
-  load_first = Box.of(canvas.overlay(load))
-  Parts { load_first, robot: proof_only(robot), load: proof_only(some(load)) }
+  robot_alone = Timeline(canvas)
+  loaded = Box.of(Loaded { load_first: canvas.overlay(load), robot_alone })
+  Parts { loaded, robot: proof_only(robot), load: proof_only(some(load)) }
 }
 
-// A tie goes to the robot, since turning the load wouldn't help.
-pub inline fn Parts.first_at(self, x: Int, y: Int) -> Part {
-  claim (result == :load) == (@step(:load, x, y) < @step(:robot, x, y))
-
-  if @load_first is some(cells) and cells.has(x, y) { :load } else { :robot }
+// The part and the cell to name for a move's first hit, when its origin is at (x, y). If the robot
+// meets anything in that step, it's the robot, since turning the load wouldn't help.
+pub inline fn Parts.blame(
+  self,
+  first: Hit,
+  grid: Grid,
+  x: Coordinate,
+  y: Coordinate,
+) -> (Part, Cell) {
+  loaded = @loaded else return (:robot, first.cell)
+  if not loaded.load_first.has(first.cell.x - x, first.cell.y - y) { return (:robot, first.cell) }
+  own = loaded.robot_alone.first_hit(grid, x, y, first.step) else return (:load, first.cell)
+  (:robot, own.cell)
 }

@@ -11,7 +11,6 @@ import masks
 import ./canvas { Canvas, Cell, Offset, untouched }
 import ./grid { Coordinate, Grid, Rows, tile_height, tile_width }
 import ./runs { slot }
-import ./shape { lands_on_free }
 
 type PatchHeight = u8 where 1 <= it <= tile_height
 type Depth = u8 where it <= 32
@@ -44,6 +43,8 @@ pub type Timeline {
   }
 
 pub data Hit { cell: Cell, step: Int }
+
+pub type StepNumber = Int where 0 <= it < untouched
 
 // The steps of a tile's cells, row by row.
 type Tile { x: i32, y: i32, steps: [u32; tile_width * tile_height], drawn: ProofOnly<Canvas> }
@@ -232,11 +233,18 @@ simd fn Tile.add_planes(self, is_start: Bool, edit words: List<u16>) -> Patch? {
   patch
 }
 
-// One of the earliest cells that isn't free, when the move's origin is at (x, y).
-pub simd fn Timeline.first_hit(self, grid: Grid, x: Coordinate, y: Coordinate) -> Hit? {
+// One of the earliest cells that isn't free, when the move's origin is at (x, y). Cells that are
+// first touched after `last_step` don't count.
+pub simd fn Timeline.first_hit(
+  self,
+  grid: Grid,
+  x: Coordinate,
+  y: Coordinate,
+  last_step: StepNumber = untouched - 1,
+) -> Hit? {
   claim never panics
-  claim (result is none) == lands_on_free(@drawn, grid, x, y)
-  claim if result is some(hit) { is_hit(hit, @drawn, grid, x, y) }
+  claim (result is none) == is_free_before(last_step + 1, @drawn, grid, x, y)
+  claim if result is some(hit) { is_hit(hit, @drawn, grid, x, y) and hit.step <= last_step }
   claim if result is some(hit) { is_free_before(hit.step, @drawn, grid, x, y) }
 
   var at: Size = 0
@@ -255,31 +263,37 @@ pub simd fn Timeline.first_hit(self, grid: Grid, x: Coordinate, y: Coordinate) -
   // The rest is seldom in the cache, so its lines are fetched together and not one after another.
   for line in 0..12 { @words.prefetch(at + line * tile_height) }
 
-  var first: Hit? = none
+  var first: Hit? = none, limit = last_step + 1
   for later, patch in @patches[@start_count..] {
     spec index = @start_count + later
 
     invariant at == size_of(@patches[..index])
-    invariant if first is some(hit) { is_hit(hit, @drawn, grid, x, y) }
+    invariant if first is some(hit) {
+      is_hit(hit, @drawn, grid, x, y) and hit.step == limit <= last_step
+    } else {
+      limit == last_step + 1
+    }
+
     invariant every done in @patches[@start_count..index] {
-      done.is_free_before(step_of(first), @drawn, false, grid, x, y)
+      done.is_free_before(limit, @drawn, false, grid, x, y)
     }
 
     proof one_more_patch(@patches, index)
     proof slicing_keeps_a_patch(@words, at, patch, @drawn, false)
     words = @words[at..]
     at += patch.size()
-    if first is some(hit) and hit.step <= patch.earliest { continue }
+    if limit <= patch.earliest { continue }
     var met = patch.closed_cells(words, grid, x, y)
     prove patch.has_closed(met, @drawn, false, grid, x, y)
     if used_rows(met) == 0 { continue }
     step = patch.keep_earliest(edit met, words, @drawn)
     prove patch.is_free_before(step, @drawn, false, grid, x, y)
-    if first is some(hit) and hit.step <= step { continue }
+    if limit <= step { continue }
     first = Hit { cell: patch.first_cell(met, x, y), step }
+    limit = step
   }
 
-  proof patches_leave_nothing_out(self, step_of(first), grid, x, y)
+  proof patches_leave_nothing_out(self, limit, grid, x, y)
   first
 }
 

@@ -159,10 +159,6 @@ spec fn has_any(rows: Rows) -> Bool {
   any row in rows { row != 0 }
 }
 
-spec fn step_of(first: Hit?) -> Int {
-  if first is some(hit) { hit.step } else { Int(untouched) }
-}
-
 // Whether these rows have the patch's cells that aren't free, and no others.
 spec fn Patch.has_closed(
   self,
