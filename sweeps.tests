@@ -850,6 +850,22 @@ test "floor that's been passed still blocks a move that comes back to it" {
   expect half_turn.remainder(0, 0.5).first_block(map, 50, 20)?.last_clear is not none
 }
 
+// The arc only just misses the cart.
+test "what's left of a clear arc is clear" {
+  move = Move { start: Pose { heading: 0.1 }, legs: [Leg { forward: 0.3, turn: 1.9 }] }
+  (whole, map) = (prepare(carrier(), [move], 0.1)[0], map_with_carts([(49, 15)]))
+  expect whole.is_clear(map, 50, 20)
+  expect whole.remainder(0, F64(each(0..=100)) / 100.0).is_clear(map, 50, 20)
+}
+
+test "what's left of more than a clear lap is clear, however often it's cut" {
+  whole = loaded(Move { start: Pose { heading: 0.2 }, legs: [Leg { forward: 1.2, turn: 7.0 }] })
+  map = map_with_carts([(61, 19)])
+  expect whole.is_clear(map, 50, 20)
+  expect whole.remainder(0, 0.5).is_clear(map, 50, 20)
+  expect whole.remainder(0, 0.5).remainder(0, 0.75).is_clear(map, 50, 20)
+}
+
 test "a map's edge that's behind the robot doesn't block what's left" {
   map = Grid(64, 16, :free)
   expect not drive().is_clear(map, -5, 8) and last_quarter().is_clear(map, -5, 8)
