@@ -88,6 +88,7 @@ pub type Sweep {
   parts: Parts,
   from: Progress,
   setup: Box<Setup>,
+  whole: ProofOnly<canvas.Canvas>,  // The whole move's cells.
 }
   claim identical(@mask.drawn(), @timeline.drawn)
   claim @parts.add_up_to(@mask.drawn())
@@ -95,6 +96,13 @@ pub type Sweep {
   // A cell of a later step always has a stop before it.
   claim @stops.has_legs() or @mask.drawn().has_only_start()
   claim is_canonical(@from, @move)
+
+  // However it's been cut, it has no cell that the whole move lacks.
+  claim every x: Int {
+    every y: Int {
+      if @mask.drawn().has(x, y) { @whole.has(x, y) }
+    }
+  }
 
 // A moment between two legs is kept as the start of the later one, so that it has just one name. A
 // move with no legs stays at the start of leg 0.
@@ -144,6 +152,12 @@ pub fn prepare(
     }
   }
 
+  claim if succeeds {
+    every sweep in result {
+      every cell: Cell { sweep.whole_has(cell) == sweep.has(cell) }
+    }
+  }
+
   // With no load, only the robot touches anything.
   claim if succeeds and load is none {
     every sweep in result {
@@ -178,13 +192,20 @@ pub fn prepare(
       fail :out_of_reach(index)
     }
 
-    sweeps.push(Sweep.of(drawn, move, Progress { leg: 0, fraction: 0.0 }, setup))
+    spec whole = drawn.canvas
+    sweeps.push(Sweep.of(drawn, move, Progress { leg: 0, fraction: 0.0 }, setup, proof_only(whole)))
   }
 
   sweeps
 }
 
-fn Sweep.of(take drawn: drawing.Drawing, move: Move, from: Progress, setup: Setup) -> Sweep {
+fn Sweep.of(
+  take drawn: drawing.Drawing,
+  move: Move,
+  from: Progress,
+  setup: Setup,
+  whole: ProofOnly<canvas.Canvas>,
+) -> Sweep {
   require is_canonical(from, move)
 
   (cells, times) = (Mask(drawn.canvas), Timeline(drawn.canvas))
@@ -196,6 +217,7 @@ fn Sweep.of(take drawn: drawing.Drawing, move: Move, from: Progress, setup: Setu
     parts: drawn.parts,
     from,
     setup: Box.of(setup),
+    whole,
   }
 }
 
@@ -239,6 +261,10 @@ pub fn Sweep.remainder(self, leg: Int, fraction: F64) -> Sweep fails BadMoment {
       and result.is_from(drawn)
   }
 
+  claim if succeeds {
+    every cell: Cell { result.whole_has(cell) == @whole_has(cell) }
+  }
+
   claim if succeeds and @setup.load is none {
     every cell: Cell { result.step_of(:load, cell) == canvas.untouched }
   }
@@ -261,7 +287,7 @@ pub fn Sweep.remainder(self, leg: Int, fraction: F64) -> Sweep fails BadMoment {
     panic("the move was within reach when it was prepared")
   }
 
-  Sweep.of(drawn, @move, from, @setup.value)
+  Sweep.of(drawn, @move, from, @setup.value, @whole)
 }
 
 spec fn Sweep.starts_at(self, leg: Int, fraction: F64) -> Bool {
@@ -276,6 +302,9 @@ spec fn Sweep.starts_after(self, leg: Int, fraction: F64) -> Bool {
 
 // Whether the move's mask has a cell, when it's placed at (0, 0).
 pub spec fn Sweep.has(self, cell: Cell) -> Bool { @mask.drawn().has(cell.x, cell.y) }
+
+// The same for the mask that `prepare` gave the move, before any cut.
+pub spec fn Sweep.whole_has(self, cell: Cell) -> Bool { @whole.has(cell.x, cell.y) }
 
 // The step of the move in which it first touches a cell. Step 0 is where it starts, and a cell that
 // isn't in the mask comes after every step.
@@ -307,6 +336,13 @@ pub inline fn Sweep.is_clear(self, map: Grid, x: Int, y: Int) -> Bool {
   claim result == every cell: Cell {
     if @has(cell) { map.is_free(x + cell.x, y + cell.y) }
   }
+
+  // If a move is clear, so is whatever is left of it.
+  spec is_whole_clear = every cell: Cell {
+    if @whole_has(cell) { map.is_free(x + cell.x, y + cell.y) }
+  }
+
+  claim if is_whole_clear { result }
 
   claim never allocates
   claim never panics
