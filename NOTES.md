@@ -1,10 +1,10 @@
 # Notes
 
 ## Open questions
-- **Is floor "passed" if the move comes back to it?** The ticket for what's left of a move takes out
-  every cell that the robot or its load has been on and isn't on now. But a robot that backs up, or
-  a shelf whose tail swings to where its nose was, goes over such cells again, and would hit a cart
-  there after being told that it's clear. That breaks rule 1, so those cells stay in the mask.
+- **Should a second cut stay within the first, as well as within the whole move?** Today it depends
+  only on the move and the moment, so that earlier cuts make no difference. So if the whole move is
+  blocked and one cut is clear, a later cut may once in a long while be blocked, by a cell of the
+  whole move that it misses by less than 1/50 of a cell.
 
 ## Rules that must always hold
 1. A mask has every cell that the robot or its load touches at any moment, even by a corner, and
@@ -20,6 +20,8 @@
 6. Something that's behind the robot, and out of its way, never blocks what's left of a move.
 7. The load is named only if the robot itself is clear up to the end of the step in which the move is
    first blocked.
+8. If a move is clear, so is whatever is left of it, at the same place on the same map. What's left
+   never has a cell that the whole move lacks.
 
 ## Other rules
 - An outline is refused if it has no corners, a number that isn't finite, or edges that cross. Edges
@@ -51,8 +53,6 @@
   within 2^62 cells of the map's corner.
 - If a moment has several faults, a leg that the move doesn't have is given as the reason first,
   then a bad fraction, and then being too early. What's left is never refused for its reach.
-- What's left may stray by 1/50 of a cell where the whole move didn't. So once in a long while it's
-  blocked by a cell that it very nearly touches, though the whole move is clear.
 - A leg that goes nowhere still has moments of its own, so its start is earlier than its end.
 - What's left of a leg that turns many times is one lap from the moment, or less if the leg ends
   sooner. A stop's fraction there is rounded as any number near the moment's is, so in a leg of

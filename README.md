@@ -97,6 +97,7 @@ fn main() {
 - What's left is a Sweep like any other, and is placed at the same cell as the whole move.
 - Its mask has the cells that the robot or its load touches from that moment on. That includes floor
   that they've been on already, if the move comes back to it.
+- It never has a cell that the whole move lacks. So if a move is clear, so is whatever is left of it.
 - Its `move` is still the whole move, and its stops give that move's legs, fractions and poses. A
   stop is never before the moment, and a block at the moment itself has none.
 - The end of one leg and the start of the next are the same moment.
@@ -104,7 +105,7 @@ fn main() {
 - `remainder` fails with a `BadMoment`: `:no_such_leg`, `:bad_fraction` if that isn't a number from
   0 to 1, or `:too_early` if the sweep was already cut at a later moment.
 - It draws the move again, which takes up to about as long as preparing that one move. For that,
-  each Sweep keeps a copy of the outlines.
+  each Sweep keeps a copy of the outlines, and a bit for each cell of the box around the move.
 
 ## Using it
 
@@ -193,6 +194,8 @@ and moment, or even that your load is drawn at all.
 - `remainder` refuses a moment exactly when the move has no such leg, the fraction isn't from 0 to
   1, or the sweep was already cut at a later moment. Earlier cuts make no other difference to what's
   left. All that's proved above of masks, `is_clear` and `first_block` holds for it too.
+- However often a move is cut, what's left has no cell that `prepare` didn't give the whole move, and
+  is clear wherever that is.
 - `Load` fails exactly when it has no outlines or its axis isn't finite.
 
 **Only tested:**

@@ -88,7 +88,7 @@ pub type Sweep {
   parts: Parts,
   from: Progress,
   setup: Box<Setup>,
-  whole: ProofOnly<canvas.Canvas>,  // The whole move's cells.
+  whole: Box<canvas.CellSet>,  // The whole move's cells.
 }
   claim identical(@mask.drawn(), @timeline.drawn)
   claim @parts.add_up_to(@mask.drawn())
@@ -98,11 +98,7 @@ pub type Sweep {
   claim is_canonical(@from, @move)
 
   // However it's been cut, it has no cell that the whole move lacks.
-  claim every x: Int {
-    every y: Int {
-      if @mask.drawn().has(x, y) { @whole.has(x, y) }
-    }
-  }
+  claim @whole.has_all(@mask.drawn())
 
 // A moment between two legs is kept as the start of the later one, so that it has just one name. A
 // move with no legs stays at the start of leg 0.
@@ -192,20 +188,13 @@ pub fn prepare(
       fail :out_of_reach(index)
     }
 
-    spec whole = drawn.canvas
-    sweeps.push(Sweep.of(drawn, move, Progress { leg: 0, fraction: 0.0 }, setup, proof_only(whole)))
+    sweeps.push(Sweep.of(drawn, move, Progress { leg: 0, fraction: 0.0 }, setup))
   }
 
   sweeps
 }
 
-fn Sweep.of(
-  take drawn: drawing.Drawing,
-  move: Move,
-  from: Progress,
-  setup: Setup,
-  whole: ProofOnly<canvas.Canvas>,
-) -> Sweep {
+fn Sweep.of(take drawn: drawing.Drawing, move: Move, from: Progress, setup: Setup) -> Sweep {
   require is_canonical(from, move)
 
   (cells, times) = (Mask(drawn.canvas), Timeline(drawn.canvas))
@@ -217,7 +206,7 @@ fn Sweep.of(
     parts: drawn.parts,
     from,
     setup: Box.of(setup),
-    whole,
+    whole: Box.of(drawn.whole),
   }
 }
 
@@ -256,7 +245,7 @@ pub fn Sweep.remainder(self, leg: Int, fraction: F64) -> Sweep fails BadMoment {
         @move,
         @setup.max_reach,
         cargo_of(@setup.load, @setup.cell_size),
-        result.from,
+        drawing.Rest { from: result.from, whole: @whole.value },
       ) returns drawn
       and result.is_from(drawn)
   }
@@ -283,11 +272,12 @@ pub fn Sweep.remainder(self, leg: Int, fraction: F64) -> Sweep fails BadMoment {
 
   Setup { outlines, cell_size, max_reach, load } = @setup.value
   (body, cargo) = (drawing.Body(outlines, cell_size), cargo_of(load, cell_size))
-  drawn = drawing.draw(body, @move, max_reach, cargo, from) catch steps.OutOfReach(_) {
+  rest = drawing.Rest { from, whole: @whole.value }
+  drawn = drawing.draw(body, @move, max_reach, cargo, rest) catch steps.OutOfReach(_) {
     panic("the move was within reach when it was prepared")
   }
 
-  Sweep.of(drawn, @move, from, @setup.value, @whole)
+  Sweep.of(drawn, @move, from, @setup.value)
 }
 
 spec fn Sweep.starts_at(self, leg: Int, fraction: F64) -> Bool {

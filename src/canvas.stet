@@ -136,6 +136,59 @@ pub fn CellSet.has(self, x: Int, y: Int) -> Bool {
   (@words[at / 64] >> (at % 64)) & 1 == 1
 }
 
+pub spec fn CellSet.has_all(self, canvas: Canvas) -> Bool {
+  every x: Int {
+    every y: Int {
+      if canvas.has(x, y) { @has(x, y) }
+    }
+  }
+}
+
+pub simd fn Canvas.cell_set(self) -> CellSet {
+  require @steps.size == @bounds.width() * @bounds.height()
+  claim every x: Int {
+    every y: Int { result.has(x, y) == @has(x, y) }
+  }
+
+  words = List.filled_by(@steps.size.ceil_div(64), index => touched_bits(@steps[64 * index..]))
+  CellSet { bounds: @bounds, words }
+}
+
+// A bit for each of the first 64 cells, or as many as there are.
+inline fn touched_bits(steps: [u32]) -> u64 {
+  claim every k in 0..64 {
+    has_bit(result, k) == (k < steps.size and steps[k] != untouched)
+  }
+
+  if steps.size >= 64 { return masks.bitmask_x64(k => steps[k] != untouched) }
+  masks.bitmask_x64(k => k < steps.size and steps[k] != untouched)
+}
+
+// Rubs out each cell that isn't in a set, whose bounds may be different.
+pub fn Canvas.keep_only(edit self, cells: CellSet) {
+  claim every x: Int {
+    every y: Int {
+      @step(x, y) == if cells.has(x, y) { (old self).step(x, y) } else { untouched }
+    }
+  }
+
+  claim if (old self).has_only_start() { @has_only_start() }
+
+  for y in @bounds.min_y..@bounds.max_y + 1 {
+    for x in @bounds.min_x..@bounds.max_x + 1 {
+      invariant every column: Int {
+        every row: Int {
+          is_gone = (row < y or (row == y and column < x)) and not cells.has(column, row)
+          @step(column, row) == if is_gone { untouched } else { (old self).step(column, row) }
+        }
+      }
+
+      at = @index(x, y)
+      if @steps[at] != untouched and not cells.has(x, y) { @steps[at] = untouched }
+    }
+  }
+}
+
 // Draws all that's on another canvas with the same bounds, and returns the cells that it touched
 // sooner than this one.
 pub fn Canvas.overlay(edit self, other: Canvas) -> CellSet {

@@ -3,7 +3,7 @@
 // A cell that's touched is either under an outline at the start, or met later by one of its edges.
 // So the outlines are filled once, as step 0, and each later step only draws what the edges sweep.
 
-import ./canvas { Bounds, Canvas, Lanes, Points, greater, lanes, lesser }
+import ./canvas { Bounds, Canvas, CellSet, Lanes, Points, greater, lanes, lesser }
 import ./load { Load }
 import ./motion { Frame, Leg, Move, Point }
 import ./outline { Edge, Outline, edges_of }
@@ -22,9 +22,11 @@ pub type Drawing {
   pub readonly canvas: Canvas,
   pub readonly stops: Stops,
   pub readonly parts: Parts,
+  pub readonly whole: CellSet,  // The whole move's cells, even if only some of it was drawn.
 }
   claim @stops.has_legs() or @canvas.has_only_start()
   claim @parts.add_up_to(@canvas)
+  claim @whole.has_all(@canvas)
 
 // Outlines that move as one, in cells. `edges` leaves out those that are hidden.
 pub type Body {
@@ -75,27 +77,46 @@ pub fn Cargo.new(load: Load, cell_size: F64) -> Cargo {
   Cargo { body, turntable }
 }
 
-// With `from`, this draws only what's left at that moment. Floor that was touched before then is
+// A moment to draw from, and the cells that were drawn for the whole move.
+pub data Rest { from: Progress, whole: CellSet }
+
+// With `rest`, this draws only what's left at that moment. Floor that was touched before then is
 // drawn just if it's touched again.
+//
+// What's left has steps of its own, which may stray into cells that the whole move's didn't. The
+// whole move has every cell that's really touched, so it's safe to rub those out.
 pub fn draw(
   body: Body,
   move: Move,
   reach: Reach,
   load: Cargo? = none,
-  from: Progress? = none,
+  rest: Rest? = none,
 ) -> Drawing {
   claim if succeeds { result.parts.has_load() == (load is not none) }
+  claim if succeeds {
+    every x: Int {
+      every y: Int {
+        result.whole.has(x, y)
+          == if rest is some(left) { left.whole.has(x, y) } else { result.canvas.has(x, y) }
+      }
+    }
+  }
 
   var path = cut(move, body.corners, body.cell_size, reach, load?.turntable)
-  if from is some(moment) { path.skip_to(moment, body.cell_size, load?.turntable) }
+  if rest is some(left) { path.skip_to(left.from, body.cell_size, load?.turntable) }
   Cut { runs, stops } = take path
   start =
-    pose_in_cells(if from is none { move.start } else { stops.before(0).pose }, body.cell_size)
+    pose_in_cells(if rest is none { move.start } else { stops.before(0).pose }, body.cell_size)
   route = Route { start: start.frame(), batches: runs.map(run => batches_of(run.steps)) }
   bounds = bounds_of(body.corners, route)
   cargo = load else {
-    alone = draw_robot(body, runs, route, bounds)
-    return Drawing { parts: Parts.of_robot(alone), canvas: alone, stops }
+    alone = without_strays(draw_robot(body, runs, route, bounds), rest)
+    return Drawing {
+      parts: Parts.of_robot(alone),
+      whole: whole_of(alone, rest),
+      canvas: alone,
+      stops,
+    }
   }
 
   load_route = Route {
@@ -104,9 +125,18 @@ pub fn draw(
   }
 
   both = bounds.union(bounds_of(cargo.body.corners, load_route))
-  var canvas = draw_robot(body, runs, route, both)
-  parts = Parts.merge(edit canvas, draw_load(cargo, runs, load_route, both))
-  Drawing { canvas, stops, parts }
+  var canvas = without_strays(draw_robot(body, runs, route, both), rest)
+  parts = Parts.merge(edit canvas, without_strays(draw_load(cargo, runs, load_route, both), rest))
+  Drawing { whole: whole_of(canvas, rest), canvas, stops, parts }
+}
+
+fn without_strays(take canvas: Canvas, rest: Rest?) -> Canvas {
+  if rest is some(left) { canvas.keep_only(left.whole) }
+  canvas
+}
+
+fn whole_of(canvas: Canvas, rest: Rest?) -> CellSet {
+  if rest is some(left) { left.whole } else { canvas.cell_set() }
 }
 
 // Where the robot or its load starts, and the steps that it takes in each leg.

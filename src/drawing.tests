@@ -145,7 +145,8 @@ fn expect_rest_matches_geometry(
   from: Progress,
 ) {
   cargo: Cargo? = if load.is_empty() { none } else { Cargo(Load([Outline(load)], axis), 1.0) }
-  drawing = draw(Body([Outline(robot)], 1.0), move, 100, cargo, from)
+  body = Body([Outline(robot)], 1.0)
+  drawing = draw(body, move, 100, cargo, Rest { from, whole: draw(body, move, 100, cargo).whole })
   since = F64(from.leg) + from.fraction
   expect_drawn_when_near(drawing, move, (x, y, near, until) => {
     comes_near(robot, move, x, y, near, until, since: since)
