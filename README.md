@@ -137,6 +137,8 @@ fn main() {
 - A load's full turn at that reach takes 135 MB. Each lap of a leg with a `load_turn` is drawn, so
   the longest, where both turn by 100 radians, takes about 15 seconds and 280 MB.
 - `Outline` compares every pair of edges, which takes 10 ms for 1,000 corners and 3 s for 16,000.
+- `prepare` and `remainder` take time in proportion to the number of outlines. A quarter turn of
+  20,000 small squares takes 70 ms, or 160 ms as a load.
 
 ## Speed
 
@@ -209,6 +211,8 @@ and moment, or even that your load is drawn at all.
 - The same for what's left of a move, from its moment on. So it's only tested that floor which is
   behind the robot and out of its way is left out, that floor which it comes back to is kept, that a
   stop is never before the moment, and that `remainder` doesn't panic.
+- That many outlines give the same cells together as a few at a time, in about as long.
+  test/many_outlines.stet tries thousands, both apart and piled up.
 - That a move's end is right, and that a move which starts from a stop carries on from there.
 - That the vector drawing of the robot gives the same cells and steps as drawing one edge and one
   step at a time.

@@ -4,6 +4,7 @@
 // So the outlines are filled once, as step 0, and each later step only draws what the edges sweep.
 
 import ./canvas { Bounds, Canvas, CellSet, Lanes, Points, greater, lanes, lesser }
+import ./covers { Covers }
 import ./load { Load }
 import ./motion { Frame, Leg, Move, Point }
 import ./outline { Edge, Outline, edges_of }
@@ -41,31 +42,9 @@ pub fn Body.new(outlines: [Outline], cell_size: F64) -> Body {
 
   polygons =
     outlines.map(outline => outline.corners.map(corner => point_in_cells(corner, cell_size)))
-  rims = polygons.map(polygon => edges_of(polygon))
-  edges = rims.flatten().filter(edge => {
-    not rims.any(rim => is_deep_inside(edge.from, rim) and is_deep_inside(edge.to, rim))
-  })
-
+  covers = Covers(polygons)
+  edges = polygons.flat_map(polygon => edges_of(polygon)).filter(edge => not covers.hide(edge))
   Body { cell_size, corners: polygons.flatten(), polygons, edges }
-}
-
-// An edge that's this far inside an outline is hidden. All that it would draw in a step was under
-// that outline when the step began, and so has been drawn already.
-const hidden_depth = max_travel + 0.01
-
-// Whether a point is well to the same side of all of a polygon's edges. If two points are, then so
-// is the line between them, even in a concave polygon.
-fn is_deep_inside(point: Point, rim: [Edge]) -> Bool {
-  var side = 0.0
-  for Edge { from, to } in rim {
-    if from == to { continue }
-    (along_x, along_y) = (to.x - from.x, to.y - from.y)
-    depth = (along_x * (point.y - from.y) - along_y * (point.x - from.x)) / along_x.hypot(along_y)
-    if not (depth.abs() > hidden_depth and depth * side >= 0.0) { return false }
-    side = depth
-  }
-
-  side != 0.0
 }
 
 // A load in cells. It moves apart from the robot, so neither hides the other's edges.

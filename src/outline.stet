@@ -63,6 +63,25 @@ fn at_unit_size(corners: [Point]) -> List<Point> {
   corners.map(corner => Point { x: corner.x.ldexp(-exponent), y: corner.y.ldexp(-exponent) })
 }
 
+// The box around some points.
+internal data Extent { low: Point, high: Point }
+
+internal fn Extent.new(points: [Point]) -> Extent {
+  var extent = Extent { low: points[0], high: points[0] }
+  for point in points { extent = extent.union(Extent { low: point, high: point }) }
+  extent
+}
+
+internal fn Extent.union(self, other: Extent) -> Extent {
+  Extent {
+    low: Point { x: min(@low.x, other.low.x), y: min(@low.y, other.low.y) },
+    high: Point { x: max(@high.x, other.high.x), y: max(@high.y, other.high.y) },
+  }
+}
+
+internal fn Extent.width(self) -> F64 { @high.x - @low.x }
+internal fn Extent.height(self) -> F64 { @high.y - @low.y }
+
 internal data Edge { from: Point, to: Point }
 
 internal fn edges_of(corners: [Point]) -> List<Edge> {

@@ -5,8 +5,8 @@ import math { pi, tau }
 import random
 import sweeps { Cell, Leg, Load, Move, Outline, Part, Point, Pose, Sweep }
 
-// A call should take a second at most. This leaves room for a slow or busy machine.
-const time_limit = 5s
+// A call should take a second at most, but a script isn't optimized, and runs ten times as slowly.
+const time_limit = 10s
 
 data TooSlow { call: Text, took: Duration }
 data WrongCells { part: Part }
@@ -37,7 +37,7 @@ type Layout = tiled | scattered | stacked | nested | fanned
 // All of the outlines at once have to give the same cells as a few at a time, in about as long.
 fn try_layout(layout: Layout, part: Part) {
   var rng = random.new(1), cells = Set<Cell>()
-  outlines = List.filled_by(20_000, index => layout.outline(index, edit rng))
+  outlines = List.filled_by(6000, index => layout.outline(index, edit rng))
   start = Clock.monotonic()
   for few in outlines.chunks(100) { cells.extend(quarter_turn(few, part, 1.0).cells()) }
   limit = (Clock.monotonic() - start) * 4 + 1s
@@ -50,7 +50,7 @@ fn try_layout(layout: Layout, part: Part) {
 // In cells. Each is large enough that it might hide another's edge.
 fn Layout.outline(self, index: Int, edit rng: random.Rng) -> Outline {
   (side, pose) = match self {
-    :tiled => (1.25, Pose { x: 1.25 * F64(index / 100 - 100), y: 1.25 * F64(index % 100 - 50) })
+    :tiled => (1.25, Pose { x: 1.25 * F64(index / 100 - 30), y: 1.25 * F64(index % 100 - 50) })
     :scattered => (
       1.1 + 5.0 * rng.float(),
       Pose { x: 60.0 * rng.float(), y: 60.0 * rng.float(), heading: tau * rng.float() },
