@@ -460,6 +460,17 @@ test "a robot can stand around a post that's in a hole in its outline" {
     == [true, false]
 }
 
+test "a circle's last corner may pass its first by a rounding error, but not by a centimeter" {
+  circle = List.filled_by(32, corner => {
+    angle = tau * F64(corner) / 32.0
+    Point { x: 0.4 * angle.cos(), y: 0.4 * angle.sin() }
+  })
+
+  expect Outline(circle + points([(0.4, 0.01)])) fails :edges_cross(0, 31)
+  closed = Outline(circle + points([(0.4, 0.00000007)]))
+  expect prepare([closed], [Move {}], 0.1)[0].cells().size == 69
+}
+
 test "max_reach holds for the turning point, even if the outline stays near" {
   behind = Outline.rectangle(1.0, 1.0, Point { x: -8.0, y: 0.0 })
   expect prepare([behind], [Move { legs: [Leg { forward: 10.0 }] }], 1.0, max_reach: 10) succeeds

@@ -46,6 +46,16 @@ test "a ring is an outline, wherever its two circles are joined" {
   expect Outline(circle(0.6, start) + circle(0.4, start).reversed()) succeeds
 }
 
+test "a closed circle that's worked out in single precision is an outline" {
+  (radius, sides) = (F32(each(0.05, 0.4, 30.0)), each(3..100))
+  corners = List.filled_by(sides + 1, corner => {
+    angle = F32(tau) * F32(corner) / F32(sides)
+    Point { x: radius * angle.cos(), y: radius * angle.sin() }
+  })
+
+  expect Outline(corners) succeeds
+}
+
 // On so few pegs, edges often touch, overlap or share a corner.
 type Along = Int where -3 <= it <= 3
 data Peg { x: Along, y: Along }
