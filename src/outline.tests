@@ -111,3 +111,46 @@ test "rounding doesn't make edges cross that only touch" (pegs: [Peg; 7], seed: 
     expect_refused_only_if_crossed(pegs[..size], corners)
   }
 }
+
+// The longer side of the box around the corners.
+fn size_of(corners: [Point]) -> F64 {
+  var size = 0.0
+  for a in corners {
+    for b in corners { size = max(size, max(a.x - b.x, a.y - b.y)) }
+  }
+
+  size
+}
+
+// A box with a notch from the top, whose tip goes through the bottom by `depth`.
+fn notched(height: F64, tip: F64, depth: F64) -> List<Point> {
+  points([(0.0, 0.0), (1.0, 0.0), (1.0, height), (tip, -depth), (0.0, height)])
+}
+
+test "edges only touch if they cross by less than a millionth of the outline's size" (seed: u64) {
+  var rng = random.new(seed)
+  (millionths, unit, away) =
+    (each(0.01, 0.99, 1.01, 100.0), each(1e-300, 1.0, 1e300), each(0.0, 1e4))
+  (height, tip) = (0.01 + 3.0 * rng.float(), 0.1 + 0.8 * rng.float())
+  pose = Pose { x: away, y: -away, heading: tau * rng.float() }
+  size = size_of(notched(height, tip, 0.0).map(corner => pose.place(corner)))
+  var corners = notched(height, tip, millionths * 1e-6 * size)
+    .map(corner => pose.place(corner))
+    .map(at => Point { x: at.x * unit, y: at.y * unit })
+  if rng.chance(0.5) { corners.reverse() }
+  first = rng.below(corners.size)
+  listed = corners[first..] + corners[..first]
+  if millionths < 1.0 {
+    expect Outline(listed) succeeds
+  } else {
+    expect Outline(listed) fails :edges_cross(_, _)
+  }
+}
+
+test "long edges that cross at a slight angle are measured by how far they part" {
+  expect Outline(points([(0.0, 0.0), (1.0, 0.0), (1.0, 0.9e-6), (0.0, -0.1)])) succeeds
+  expect Outline(points([(0.0, 0.0), (1.0, 0.0), (1.0, 1.1e-6), (0.0, -0.1)])) fails :edges_cross(
+    0,
+    2,
+  )
+}
