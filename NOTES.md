@@ -25,8 +25,11 @@
 
 ## Other rules
 - An outline is refused if it has no corners, a number that isn't finite, or edges that cross. Edges
-  may touch or overlap, to within rounding, so an outline may cross itself exactly at a corner. A
-  single point or a line is an outline.
+  may touch or overlap, so an outline may cross itself at a corner. A single point or a line is an
+  outline.
+- Two edges cross by the least distance from an end of either to the other's line. An outline that's
+  about a million times its own size from the origin may cross by more than README.md's limit, since
+  about 1e-12 of its largest coordinate is allowed for rounding.
 - A load is refused if it has no outlines, or if its axis isn't finite.
 - Floor that an outline goes round twice is inside it. Floor that it goes round once in each
   direction is a hole.

@@ -136,6 +136,8 @@ fn main() {
   4 MB. Memory grows with the area of the box around a move, even for a thin diagonal one.
 - A load's full turn at that reach takes 135 MB. Each lap of a leg with a `load_turn` is drawn, so
   the longest, where both turn by 100 radians, takes about 15 seconds and 280 MB.
+- `Outline` refuses edges that cross. Those that cross by less than a millionth of the outline's size
+  only touch, and are accepted. Its size is the longer side of the box around its corners.
 - `Outline` compares every pair of edges, which takes 10 ms for 1,000 corners and 3 s for 16,000.
 - `prepare` and `remainder` take time in proportion to the number of outlines. A quarter turn of
   20,000 small squares takes 70 ms, or 160 ms as a load.
@@ -219,7 +221,7 @@ and moment, or even that your load is drawn at all.
 - That `prepare` accepts a valid move without a panic, and refuses one that's out of reach or isn't
   finite.
 - Which outlines are accepted. That's compared with exact arithmetic, in very large and small units
-  and with rounded corners.
+  and with rounded corners, and tried on both sides of the limit on crossing.
 - That `cells` is in order and has no repeats, and which cell `first_block` names in a tie.
 - That the overview shows open floor as free, which only matters for speed.
 

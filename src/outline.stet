@@ -19,6 +19,10 @@ BadOutline is Shown {
   }
 }
 
+// Edges that cross by less than this part of an outline's size only touch. That allows for corners
+// that were worked out in single precision.
+const crossing_limit = 1e-6
+
 // Makes an outline from its corners, listed in either direction around it. It may be concave, or
 // just a line or a point.
 pub fn Outline.new(corners: [Point]) -> Outline fails BadOutline {
@@ -27,10 +31,13 @@ pub fn Outline.new(corners: [Point]) -> Outline fails BadOutline {
     if not (corner.x.is_finite() and corner.y.is_finite()) { fail :not_finite(index) }
   }
 
+  scaled = at_unit_size(corners)
+  (edges, extent) = (edges_of(scaled), Extent(scaled))
+  slack = crossing_limit * max(extent.width(), extent.height())
+
   // A box whose corners are listed out of order is a bow tie, which leaves half of the box out.
-  edges = edges_of(at_unit_size(corners))
   for later, edge in edges {
-    if edges[..later].find_where(other => edge.crosses(other)) is some(earlier) {
+    if edges[..later].find_where(other => edge.crosses(other, slack)) is some(earlier) {
       fail :edges_cross(earlier, later)
     }
   }
@@ -88,19 +95,23 @@ internal fn edges_of(corners: [Point]) -> List<Edge> {
   List.filled_by(corners.size, i => Edge { from: corners[i], to: corners[(i + 1) % corners.size] })
 }
 
-// Edges that only touch, or that run along each other, don't cross.
-fn Edge.crosses(self, other: Edge) -> Bool {
-  @side(other.from) * @side(other.to) < 0 and other.side(@from) * other.side(@to) < 0
+// Edges that only touch, or that run along each other, don't cross. Nor do they if an end of either
+// is less than `slack` past the other.
+fn Edge.crosses(self, other: Edge, slack: F64) -> Bool {
+  @side(other.from, slack) * @side(other.to, slack) < 0
+    and other.side(@from, slack) * other.side(@to, slack) < 0
 }
 
-// 1 for a point on the edge's left, -1 on its right, and 0 if it's in line to within rounding. Both
-// are at unit size.
-fn Edge.side(self, point: Point) -> Int {
+// 1 for a point on the edge's left, -1 on its right, and 0 if it's in line to within `slack` or
+// rounding. All are at unit size.
+fn Edge.side(self, point: Point, slack: F64) -> Int {
   (along_x, along_y) = (@to.x - @from.x, @to.y - @from.y)
   (out_x, out_y) = (point.x - @from.x, point.y - @from.y)
   cross = along_x * out_y - along_y * out_x
+  length = along_x.hypot(along_y)
+  if cross.abs() < length * slack { return 0 }
 
   // A corner's error goes by the size of the whole outline, however near the edge's start it is.
-  rounding = along_x.hypot(along_y) * max(1e-9 * out_x.hypot(out_y), 1e-12)
+  rounding = length * max(1e-9 * out_x.hypot(out_y), 1e-12)
   Int(cross > rounding) - Int(cross < -rounding)
 }
