@@ -931,6 +931,15 @@ test "any fraction of any turn is either drawn or refused" (
   }
 }
 
+fn from_far_out(forward: F64) -> Sweep {
+  prepare(carrier(), [Move { start: Pose { x: 1e308 }, legs: [Leg { forward }] }], 1e307)[0]
+}
+
+test "a move that ends beyond the largest number is refused, and one that's short of it is cut" {
+  expect from_far_out(0.5e308).remainder(0, 0.6).cells() == cells_in(13, 15, 0, 0)
+  expect from_far_out(0.8e308) fails :out_of_reach(0)
+}
+
 const built_in_drive: Sweep = drive() catch _ { panic("the drive is valid") }
 
 test "a sweep can be prepared when a program is built, and cut when it runs" {
