@@ -940,6 +940,60 @@ test "a move that ends beyond the largest number is refused, and one that's shor
   expect from_far_out(0.8e308) fails :out_of_reach(0)
 }
 
+// A move with cells of 1e307, whose start has been shifted by so many of them.
+fn shifted_sweep(move: Move, way: Point, cells: F64) -> Sweep {
+  start = Pose { ..move.start, x: move.start.x + way.x * cells, y: move.start.y + way.y * cells }
+  Scene {
+    polygons: [points([(0.0, 0.0)])],
+    move: Move { ..move, start },
+    center: Cell { x: 0, y: 0 },
+  }.sweep(1e307)
+}
+
+// An arc is usually at its furthest in the middle of a step.
+test "a move is refused if it ever passes the largest number, and can be cut if not" (seed: u64) {
+  set_time_limit(120s)
+  var rng = random.new(seed)
+  move = any_move(edit rng, 4.0)
+  way = points([(1.0, 0.0), (-1.0, 0.0), (0.0, 1.0), (0.0, -1.0)])[each(0..4)]
+  gone = List.filled_by(1000 * move.legs.size + 1, tick => {
+    at = polygon_at(points([(0.0, 0.0)]), move, F64(tick) / 1000.0)[0]
+    at.x * way.x + at.y * way.y
+  })
+
+  furthest = gone.find_max_by(distance => distance) else panic("a move has a start")
+  if gone[furthest] < gone[0] + 0.001 { return }  // Its start wouldn't be finite.
+  room = F64.max_value() / 1e307 - gone[furthest]
+  var accepted = room - 1e-4, refused = room + 1e-4
+  expect shifted_sweep(move, way, accepted) succeeds
+  expect shifted_sweep(move, way, refused) fails :out_of_reach(0)
+
+  // Rounding matters most for the very last start that's accepted.
+  for _ in 0..40 {
+    middle = (accepted + refused) / 2.0
+    _ = shifted_sweep(move, way, middle) catch :out_of_reach(_) {
+      refused = middle
+      continue
+    }
+
+    accepted = middle
+  }
+
+  sweep = shifted_sweep(move, way, accepted)
+  expect sweep.move.end().x.is_finite() and sweep.move.end().y.is_finite()
+  at_furthest: (Size, F64) = ((furthest - 1) / 1000, F64((furthest - 1) % 1000 + 1) / 1000.0)
+  for (leg, fraction) in [at_furthest] + List.filled_by(10, _ => any_moment(edit rng, move)) {
+    expect not sweep.remainder(leg, fraction).cells().is_empty()
+  }
+}
+
+test "a move may stand on the largest number, and go along it or away from it" {
+  leg = each(Leg {}, Leg { turn: 9.0 }, Leg { left: 1e307 }, Leg { forward: -1e307, turn: 1.0 })
+  move = Move { start: Pose { x: F64.max_value() }, legs: [leg] }
+  rest = prepare(carrier(), [move], 1e307)[0].remainder(0, each(0.0, 1e-17, 0.3))
+  expect rest.cells().has(Cell { x: 18, y: 0 })
+}
+
 const built_in_drive: Sweep = drive() catch _ { panic("the drive is valid") }
 
 test "a sweep can be prepared when a program is built, and cut when it runs" {
