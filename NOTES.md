@@ -44,6 +44,9 @@
 - `max_reach` can be raised to 2^20 cells. It applies to the robot's turning point and the load's
   axis, as well as to the outlines of both. It's checked at the ends of each step, so a point may
   pass beyond it within one.
+- A move is also out of reach if the robot's position, in the move's own unit, is ever too large to
+  be a finite number, even within a step. So is one that gets that far from the start of a leg. For
+  an arc or a diagonal, coming within a part in 1e14 of that counts, to allow for rounding.
 - A move with no legs is the robot standing still. Its end has the start's heading as it was given,
   but its load angle is between -pi and pi, like that of every end and stop.
 - To allow for rounding, each leg is drawn wider than the one before, by 1e-14 of `max_reach`. So a

@@ -219,7 +219,7 @@ and moment, or even that your load is drawn at all.
 - That the vector drawing of the robot gives the same cells and steps as drawing one edge and one
   step at a time.
 - That `prepare` accepts a valid move without a panic, and refuses one that's out of reach or isn't
-  finite.
+  finite. A move whose position gets too large to be a finite number is out of reach.
 - Which outlines are accepted. That's compared with exact arithmetic, in very large and small units
   and with rounded corners, and tried on both sides of the limit on crossing.
 - That `cells` is in order and has no repeats, and which cell `first_block` names in a tie.

@@ -2,7 +2,7 @@
 //
 // Lengths are in any one unit, such as meters. Angles are in radians, from +x toward +y.
 
-import math { pi }
+import math { pi, tau }
 
 pub data Point { x: F64, y: F64 }
 
@@ -109,6 +109,42 @@ internal fn Track.pose_at(self, fraction: F64) -> Pose {
     heading: wrapped(@heading + wrapped(part.turn)),
     load_angle: wrapped(@load_angle + wrapped(part.load_turn)),
   }
+}
+
+// Rounding can't take a position that's this large to infinity.
+const safely_finite = F64.max_value() * (1.0 - 1e-14)
+
+// Whether `pose_at` gives a finite position for every fraction from 0 to 1.
+internal fn Track.stays_finite(self) -> Bool {
+  Leg { forward, left, turn, .. } = @leg
+  if max(@start.x.abs(), @start.y.abs()) + forward.abs() + left.abs() <= safely_finite {
+    return true
+  }
+
+  // With just one kind of motion, not even rounding takes the robot past its end.
+  if [forward, left, turn].count(rate => rate != 0.0) <= 1 {
+    end = @pose_at(1.0)
+    return end.x.is_finite() and end.y.is_finite()
+  }
+
+  // A position is worked out from its distance from the start, so that has to be finite too.
+  @furthest_fractions().all(fraction => {
+    Pose { x, y, .. } = @pose_at(fraction)
+    [x, y, x - @start.x, y - @start.y].all(length => length.abs() <= safely_finite)
+  })
+}
+
+// Where x or y may be furthest from its start: at the end, and wherever an arc first runs along an
+// axis.
+fn Track.furthest_fractions(self) -> List<F64> {
+  var fractions: List<F64> = [1.0]
+  direction = @heading + @leg.left.atan2(@leg.forward)
+  for quarters in 0..4 {
+    angle = ((F64(quarters) * pi / 2.0 - direction) * @leg.turn.sign()).floor_mod(tau)
+    if 0.0 < angle < @leg.turn.abs() { fractions.push(angle / @leg.turn.abs()) }
+  }
+
+  fractions
 }
 
 // The same direction as an angle between -pi and pi, so that adding to it loses no precision.

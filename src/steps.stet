@@ -106,6 +106,9 @@ pub fn cut(
     stretch = Stretch { track: Track(start, leg), lap, first, count }
     motion = whole.part(1.0 / F64(count))
 
+    // A position can be few cells away, and yet too large a number in the move's own unit.
+    if not stretch.track.stays_finite() { fail OutOfReach {} }
+
     // Both take each step together, so a long leg is refused as soon as either is out of reach.
     var load_steps = List<Step>()
     steps = List.filled_by(count, done => {
