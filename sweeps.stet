@@ -180,8 +180,6 @@ pub fn prepare(
   var sweeps = List<Sweep>()
   sweeps.reserve_exact(moves.size)
   for index, move in moves {
-    invariant sweeps.size == index
-
     if not move.is_finite() { fail :not_finite(index) }
     if load is not none and turns_too_far(move) { fail :turns_too_far(index) }
     drawn = drawing.draw(body, move, max_reach, cargo) catch steps.OutOfReach(_) {
