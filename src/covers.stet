@@ -35,6 +35,8 @@ pub fn Covers.new(polygons: [List<Point>]) -> Covers {
 }
 
 fn arrange(edit group: [Cover]) {
+  claim terminates
+
   largest = group.find_max_by(cover => cover.extent.width() * cover.extent.height()) else return
   group.swap(0, largest)
   var around = group[0].extent
@@ -45,8 +47,10 @@ fn arrange(edit group: [Cover]) {
   is_wide = around.width() > around.height()
   others.sort_by(cover => if is_wide { cover.extent.low.x } else { cover.extent.low.y })
   half = others.size / 2
-  arrange(edit others[..half])
-  arrange(edit others[half..])
+  for (start, end) in [(0, half), (half, others.size)] {
+    // allow(deep-input): each level has at most half as many covers as the one before.
+    arrange(edit others[start..end])
+  }
 }
 
 // True only if the edge is well inside one of the outlines.

@@ -74,6 +74,8 @@ fn at_unit_size(corners: [Point]) -> List<Point> {
 internal data Extent { low: Point, high: Point }
 
 internal fn Extent.new(points: [Point]) -> Extent {
+  require points.size > 0
+
   var extent = Extent { low: points[0], high: points[0] }
   for point in points { extent = extent.union(Extent { low: point, high: point }) }
   extent
