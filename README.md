@@ -160,6 +160,8 @@ clear. All of these times are from one core of a shared 2.1 GHz Xeon with AVX-51
 | In a search | 16 ns | 55 ns | 2,300 ns |
 | Scattered | 31 ns | 104 ns | 2,300 ns |
 
+- When the load hits something, `first_block` goes on to look at the robot's own cells of that step,
+  so it takes about a quarter longer with a load than it otherwise would.
 - To change many cells, use `fill` or `from_bitmaps`. `set` has to keep the overview up to date, and
   takes 8 to 80 ns a cell. `set` and `fill` may allocate, to record which cells are unknown.
 - The package starts no threads. `prepare` and the queries are pure, so you can run them in parallel.
