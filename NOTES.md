@@ -18,8 +18,8 @@
 5. A stop's pose and load angle are where the robot and its load really are. Neither has touched
    anything up to there, and the part that's named really meets the cell that's named.
 6. Something that's behind the robot, and out of its way, never blocks what's left of a move.
-7. The load is named only if the robot itself is clear up to the end of the step in which the move is
-   first blocked.
+7. The load is named only if the robot itself is clear up to the end of the step in which the move
+   is first blocked.
 8. If a move is clear, so is whatever is left of it, at the same place on the same map. What's left
    never has a cell that the whole move lacks.
 
