@@ -1049,3 +1049,96 @@ test "a warehouse robot gets the answers that it always has" {
 
   expect digest == 4_461_786_907_139_557_571
 }
+
+test "of a move's faults, a bad number is given first, then its turn, and then its reach" {
+  refused = Leg { forward: 500.0, load_turn: 101.0 }
+  not_finite = Leg { forward: F64.nan() }
+  expect loaded(Move { legs: [refused, not_finite] }) fails Refusal.not_finite(0)
+  expect loaded(Move { legs: [refused] }) fails :turns_too_far(0)
+  expect loaded(Move { legs: [Leg { ..refused, load_turn: 1.0 }] }) fails :out_of_reach(0)
+}
+
+test "of several bad moves, the first is named" {
+  moves = [Move { legs: [Leg { forward: 500.0 }] }, Move { legs: [Leg { forward: F64.nan() }] }]
+  expect prepare(carrier(), moves, 0.1, load: shelf()) fails :out_of_reach(0)
+}
+
+test "of a moment's faults, its leg is given first, then its fraction, and then being early" {
+  rest = prepare(carrier(), [Move { legs: [Leg { forward: 2.0 }] }], 0.1)[0].remainder(0, 0.5)
+  expect rest.remainder(-1, 2.0) fails :no_such_leg
+  expect rest.remainder(0, -0.5) fails :bad_fraction
+  expect rest.remainder(0, 0.25) fails :too_early
+}
+
+test "a leg that goes nowhere has the same cells left throughout, but its start is earlier" {
+  move = Move { legs: [Leg { forward: 1.0 }, Leg {}, Leg { forward: 1.0 }] }
+  whole = prepare(carrier(), [move], 0.1)[0]
+  (at_start, at_end) = (whole.remainder(1, 0.0), whole.remainder(1, 1.0))
+  expect at_start.cells().size == 133 and at_start.cells() == cells_in(6, 24, -3, 3)
+  expect at_end.cells() == at_start.cells()
+  expect at_start.remainder(1, 1.0).cells() == at_end.cells()
+  expect at_end.remainder(1, 0.0) fails :too_early
+}
+
+test "a move's end wraps its load angle, and its heading too if it has a leg" {
+  start = Pose { heading: 7.0, load_angle: 7.0 }
+  expect is_near(Move { start }.end(), Pose { heading: 7.0, load_angle: 7.0 - tau })
+  wrapped = Pose { heading: 7.0 - tau, load_angle: 7.0 - tau }
+  expect is_near(Move { start, legs: [Leg {}] }.end(), wrapped)
+}
+
+test "an outline that's traced there and back is hollow" {
+  corners = points([(-1.0, -0.5), (1.0, -0.5), (1.0, 0.5), (-1.0, 0.5)])
+  map = map_with_carts([(50, 20)])
+  hollow = prepare([Outline(corners + corners.reversed())], [Move {}], 0.1)[0]
+  expect hollow.cells().size == 51 and hollow.is_clear(map, 50, 20)
+
+  solid = prepare([Outline(corners)], [Move {}], 0.1)[0]
+  expect solid.cells().size == 231
+  expect solid.first_block(map, 50, 20) == Block { cell: Cell { x: 50, y: 20 }, last_clear: none }
+}
+
+test "a robot can't back away from a cell that it touches, but is clear once it has left" {
+  back = prepare([Outline.rectangle(0.7, 0.6)], [Move { legs: [Leg { forward: -1.0 }] }], 0.1)[0]
+  map = map_with_carts([(54, 20)])
+  expect back.first_block(map, 50, 20)
+    == Block { cell: Cell { x: 54, y: 20 }, last_clear: none, part: :robot }
+  expect back.remainder(0, 0.01).is_clear(map, 50, 20)
+}
+
+fn meter_from(x: F64) -> Sweep {
+  prepare(carrier(), [Move { start: Pose { x }, legs: [Leg { forward: 1.0 }] }], 0.01)[0]
+}
+
+test "a chain of moves runs out of reach, unless its placement moves with it" {
+  expect meter_from(19.0).cells().size == 11_041
+  expect meter_from(20.0) fails :out_of_reach(0)
+
+  var map = Grid(2200, 61, :free)
+  expect meter_from(0.0).is_clear(map, 2000, 30)
+  map.set(2140, 30, :blocked)
+  block = meter_from(0.0).first_block(map, 2000, 30) else panic("it's clear")
+  expect block.cell == Cell { x: 2140, y: 30 }
+  expect block.last_clear is some(stop) and stop.leg == 0 and 0.985 < stop.fraction < 0.995
+}
+
+fn refusal_of<T, E: Shown>(call: fn() -> T fails E) -> Text {
+  _ = call() catch refusal { return "{refusal}" }
+  panic("it's accepted")
+}
+
+test "a refusal to prepare says what's wrong" {
+  expect refusal_of(() => prepare([], [Move {}], 0.1)) == "there are no outlines to sweep"
+  robot = carrier()
+  expect refusal_of(() => prepare(robot, [Move {}], 0.0))
+    == "the cell size has to be finite and more than 0, and not subnormal"
+  expect refusal_of(() => Outline(points([(0.0, 0.0), (F64.nan(), 0.0)])))
+    == "corner 1 of the outline isn't finite"
+  expect refusal_of(() => Load([])) == "the load has no outlines"
+}
+
+test "a refusal to cut says what's wrong" {
+  expect "{BadMoment.no_such_leg}" == "the move has no such leg"
+  expect "{BadMoment.bad_fraction}" == "the fraction has to be a number from 0 to 1"
+  expect "{BadMoment.too_early}" == "the moment is earlier than the start of what's left"
+}
