@@ -5,6 +5,7 @@
 
 pub module
 
+import ./src/body { Rig }
 import ./src/canvas
 import ./src/drawing
 import ./src/grid
@@ -128,12 +129,8 @@ pub fn prepare(
   // A sweep answers from just what was drawn for its own move.
   claim if succeeds {
     every index, sweep in result {
-      drawing.draw(
-        drawing.Body(outlines, cell_size),
-        moves[index],
-        max_reach,
-        cargo_of(load, cell_size),
-      ) returns drawn and sweep.is_from(drawn)
+      drawing.draw(Rig(outlines, cell_size, load), moves[index], max_reach) returns drawn
+        and sweep.is_from(drawn)
     }
   }
 
@@ -176,13 +173,13 @@ pub fn prepare(
   if not (cell_size.is_finite() and cell_size >= F64.smallest_normal()) { fail :bad_cell_size }
 
   setup = Setup { outlines: copy outlines, cell_size, max_reach, load }
-  (body, cargo) = (drawing.Body(outlines, cell_size), cargo_of(load, cell_size))
+  rig = Rig(outlines, cell_size, load)
   var sweeps = List<Sweep>()
   sweeps.reserve_exact(moves.size)
   for index, move in moves {
     if not move.is_finite() { fail :not_finite(index) }
     if load is not none and turns_too_far(move) { fail :turns_too_far(index) }
-    drawn = drawing.draw(body, move, max_reach, cargo) catch steps.OutOfReach(_) {
+    drawn = drawing.draw(rig, move, max_reach) catch steps.OutOfReach(_) {
       fail :out_of_reach(index)
     }
 
@@ -207,8 +204,6 @@ fn Sweep.of(take drawn: drawing.Drawing, move: Move, from: Progress, setup: Setu
     whole: Box.of(drawn.whole),
   }
 }
-
-fn cargo_of(load: Load?, cell_size: F64) -> drawing.Cargo? { drawing.Cargo(try load, cell_size) }
 
 fn turns_too_far(move: Move) -> Bool {
   move.legs.any(
@@ -239,10 +234,9 @@ pub fn Sweep.remainder(self, leg: Int, fraction: F64) -> Sweep fails BadMoment {
       and identical(result.move, @move)
       and identical(result.setup, @setup)
       and drawing.draw(
-        drawing.Body(@setup.outlines, @setup.cell_size),
+        Rig(@setup.outlines, @setup.cell_size, @setup.load),
         @move,
         @setup.max_reach,
-        cargo_of(@setup.load, @setup.cell_size),
         drawing.Rest { from: result.from, whole: @whole.value },
       ) returns drawn
       and result.is_from(drawn)
@@ -269,9 +263,9 @@ pub fn Sweep.remainder(self, leg: Int, fraction: F64) -> Sweep fails BadMoment {
   if (from.leg, from.fraction) < (@from.leg, @from.fraction) { fail :too_early }
 
   Setup { outlines, cell_size, max_reach, load } = @setup.value
-  (body, cargo) = (drawing.Body(outlines, cell_size), cargo_of(load, cell_size))
+  rig = Rig(outlines, cell_size, load)
   rest = drawing.Rest { from, whole: @whole.value }
-  drawn = drawing.draw(body, @move, max_reach, cargo, rest) catch steps.OutOfReach(_) {
+  drawn = drawing.draw(rig, @move, max_reach, rest) catch steps.OutOfReach(_) {
     panic("the move was within reach when it was prepared")
   }
 

@@ -3,16 +3,12 @@
 // A cell that's touched is either under an outline at the start, or met later by one of its edges.
 // So the outlines are filled once, as step 0, and each later step only draws what the edges sweep.
 
+import ./body { Body, Rig, pose_in_cells, velocity }
 import ./canvas { Bounds, Canvas, CellSet, Lanes, Points, greater, lanes, lesser }
-import ./covers { Covers }
-import ./load { Load }
 import ./motion { Frame, Leg, Move, Point }
-import ./outline { Edge, Outline, edges_of }
+import ./outline { Edge }
 import ./parts { Parts }
-import ./steps {
-  Cut, Progress, Reach, Run, Step, Stops, Turntable, bulge, cut, load_bulge, load_travel,
-  max_travel, point_in_cells, pose_in_cells, travel, velocity,
-}
+import ./steps { Cut, Progress, Reach, Run, Step, Stops, cut }
 
 // Everything is drawn this many cells wider, so that rounding can't lose a cell that's just
 // touched.
@@ -29,33 +25,6 @@ pub type Drawing {
   claim @parts.add_up_to(@canvas)
   claim @whole.has_all(@canvas)
 
-// Outlines that move as one, in cells. `edges` leaves out those that are hidden.
-pub type Body {
-  cell_size: F64,
-  polygons: List<List<Point>>,
-  corners: List<Point>,
-  edges: List<Edge>,
-}
-
-pub fn Body.new(outlines: [Outline], cell_size: F64) -> Body {
-  require outlines.size > 0
-
-  polygons =
-    outlines.map(outline => outline.corners.map(corner => point_in_cells(corner, cell_size)))
-  covers = Covers(polygons)
-  edges = polygons.flat_map(polygon => edges_of(polygon)).filter(edge => not covers.hide(edge))
-  Body { cell_size, corners: polygons.flatten(), polygons, edges }
-}
-
-// A load in cells. It moves apart from the robot, so neither hides the other's edges.
-pub type Cargo { body: Body, turntable: Turntable }
-
-pub fn Cargo.new(load: Load, cell_size: F64) -> Cargo {
-  body = Body(load.outlines, cell_size)
-  turntable = Turntable { axis: point_in_cells(load.axis, cell_size), corners: body.corners }
-  Cargo { body, turntable }
-}
-
 // A moment to draw from, and the cells that were drawn for the whole move.
 pub data Rest { from: Progress, whole: CellSet }
 
@@ -64,14 +33,8 @@ pub data Rest { from: Progress, whole: CellSet }
 //
 // What's left has steps of its own, which may stray into cells that the whole move's didn't. The
 // whole move has every cell that's really touched, so it's safe to rub those out.
-pub fn draw(
-  body: Body,
-  move: Move,
-  reach: Reach,
-  load: Cargo? = none,
-  rest: Rest? = none,
-) -> Drawing {
-  claim if succeeds { result.parts.has_load() == (load is not none) }
+pub fn draw(rig: Rig, move: Move, reach: Reach, rest: Rest? = none) -> Drawing {
+  claim if succeeds { result.parts.has_load() == (rig.load is not none) }
   claim if succeeds {
     every x: Int {
       every y: Int {
@@ -81,15 +44,14 @@ pub fn draw(
     }
   }
 
-  var path = cut(move, body.corners, body.cell_size, reach, load?.turntable)
-  if rest is some(left) { path.skip_to(left.from, body.cell_size, load?.turntable) }
+  var path = cut(move, rig, reach)
+  if rest is some(left) { path.skip_to(left.from, rig) }
   Cut { runs, stops } = take path
-  start =
-    pose_in_cells(if rest is none { move.start } else { stops.before(0).pose }, body.cell_size)
+  start = pose_in_cells(if rest is none { move.start } else { stops.before(0).pose }, rig.cell_size)
   route = Route { start: start.frame(), batches: runs.map(run => batches_of(run.steps)) }
-  bounds = bounds_of(body.corners, route)
-  cargo = load else {
-    alone = without_strays(draw_robot(body, runs, route, bounds), rest)
+  bounds = bounds_of(rig.robot.corners, route)
+  load = rig.load else {
+    alone = without_strays(draw_robot(rig.robot, runs, route, bounds), rest)
     return Drawing {
       parts: Parts.of_robot(alone),
       whole: whole_of(alone, rest),
@@ -99,13 +61,13 @@ pub fn draw(
   }
 
   load_route = Route {
-    start: start.load_frame(cargo.turntable.axis),
+    start: load.frame(start),
     batches: runs.map(run => batches_of(run.load_steps)),
   }
 
-  both = bounds.union(bounds_of(cargo.body.corners, load_route))
-  var canvas = without_strays(draw_robot(body, runs, route, both), rest)
-  parts = Parts.merge(edit canvas, without_strays(draw_load(cargo, runs, load_route, both), rest))
+  both = bounds.union(bounds_of(load.corners, load_route))
+  var canvas = without_strays(draw_robot(rig.robot, runs, route, both), rest)
+  parts = Parts.merge(edit canvas, without_strays(draw_load(load, runs, load_route, both), rest))
   Drawing { whole: whole_of(canvas, rest), canvas, stops, parts }
 }
 
@@ -140,10 +102,10 @@ fn draw_robot(body: Body, runs: [Run], route: Route, bounds: Bounds) -> Canvas {
     batches = route.batches[leg]
     for edge in body.edges {
       if pivot(edge, run.motion) is some(point) {
-        draw_edge(edit canvas, Edge { ..edge, to: point }, run, batches, first)
-        draw_edge(edit canvas, Edge { ..edge, from: point }, run, batches, first)
+        draw_edge(edit canvas, body, Edge { ..edge, to: point }, run, batches, first)
+        draw_edge(edit canvas, body, Edge { ..edge, from: point }, run, batches, first)
       } else {
-        draw_edge(edit canvas, edge, run, batches, first)
+        draw_edge(edit canvas, body, edge, run, batches, first)
       }
     }
 
@@ -153,13 +115,13 @@ fn draw_robot(body: Body, runs: [Run], route: Route, bounds: Bounds) -> Canvas {
   canvas
 }
 
-fn draw_load(cargo: Cargo, runs: [Run], route: Route, bounds: Bounds) -> Canvas {
+fn draw_load(load: Body, runs: [Run], route: Route, bounds: Bounds) -> Canvas {
   claim runs.size > 0 or result.has_only_start()
 
-  var canvas = draw_start(cargo.body, runs, route.start, bounds), first = 1
+  var canvas = draw_start(load, runs, route.start, bounds), first = 1
   for leg, run in runs {
-    for edge in cargo.body.edges {
-      draw_load_edge(edit canvas, edge, cargo.turntable.axis, run, route.batches[leg], first)
+    for edge in load.edges {
+      draw_load_edge(edit canvas, load, edge, run, route.batches[leg], first)
     }
 
     first += run.steps.size
@@ -234,9 +196,16 @@ inline fn widen(edit low: Points, edit high: Points, points: Points) {
 
 // If each point of the edge went in a straight line, it would stay in the hull of the edge's two
 // positions. It really follows an arc, so the hull is widened by the most that any arc bulges.
-simd fn draw_edge(edit canvas: Canvas, edge: Edge, run: Run, batches: [Batch], first: Int) {
-  farthest = max(travel(run.motion, edge.from), travel(run.motion, edge.to))
-  margin = bulge(run.motion, farthest) + rounding_margin + run.drift
+simd fn draw_edge(
+  edit canvas: Canvas,
+  body: Body,
+  edge: Edge,
+  run: Run,
+  batches: [Batch],
+  first: Int,
+) {
+  farthest = max(body.travel(run.motion, edge.from), body.travel(run.motion, edge.to))
+  margin = body.bulge(run.motion, farthest) + rounding_margin + run.drift
   for index, Batch { from, to } in batches {
     hulls = [from.place(edge.from), from.place(edge.to), to.place(edge.from), to.place(edge.to)]
     canvas.draw_hulls(hulls, margin, u32(first + index * lanes))
@@ -259,14 +228,14 @@ fn pivot(edge: Edge, motion: Leg) -> Point? {
 // as the load turns, so that's found again for each step.
 simd fn draw_load_edge(
   edit canvas: Canvas,
+  body: Body,
   edge: Edge,
-  axis: Point,
   run: Run,
   batches: [Batch],
   first: Int,
 ) {
-  farthest = max(load_travel(run.motion, axis, edge.from), load_travel(run.motion, axis, edge.to))
-  margin = load_bulge(run.motion, farthest) + rounding_margin + run.drift
+  farthest = max(body.travel(run.motion, edge.from), body.travel(run.motion, edge.to))
+  margin = body.bulge(run.motion, farthest) + rounding_margin + run.drift
   for index, Batch { from, to } in batches {
     (a, b) = (from.place(edge.from), from.place(edge.to))
     (next_a, next_b) = (to.place(edge.from), to.place(edge.to))

@@ -1,12 +1,15 @@
 import math { pi }
 import random
+import ./body { point_in_cells }
+import ./load { Load }
 import ./motion { Leg, Pose }
+import ./outline { Outline, edges_of }
 import ./plain {
   any_axis, any_moment, any_move, any_polygon, comes_near, points, with_any_load_turns,
 }
 
 fn drawn(polygon: [Point], move: Move) -> Canvas {
-  draw(Body([Outline(polygon)], 1.0), move, 100).canvas
+  draw(Rig([Outline(polygon)], 1.0), move, 100).canvas
 }
 
 // The time, as plain.tests counts it, at which a step ends.
@@ -20,7 +23,7 @@ fn Drawing.end_of(self, step: Int, move: Move) -> F64 {
 // end of that step, the polygon has come within a fiftieth of a cell of it.
 fn expect_matches_geometry(polygon: [Point], move: Move) {
   expect_drawn_when_near(
-    draw(Body([Outline(polygon)], 1.0), move, 100),
+    draw(Rig([Outline(polygon)], 1.0), move, 100),
     move,
     (x, y, near, until) => comes_near(polygon, move, x, y, near, until),
   )
@@ -68,20 +71,20 @@ test "a side that only grazes a cell's corner, on the inside of a turn, draws it
 
 test "rounding doesn't lose a cell whose border is touched" {
   // 0.15 / 0.1 is a little less than 1.5.
-  canvas = draw(Body([Outline.rectangle(0.3, 0.3)], 0.1), Move {}, 100).canvas
+  canvas = draw(Rig([Outline.rectangle(0.3, 0.3)], 0.1), Move {}, 100).canvas
   expect canvas.trimmed_bounds() == Bounds { min_x: -2, min_y: -2, max_x: 2, max_y: 2 }
 }
 
 test "the robot and its load are both drawn, and the floor between them isn't" {
   outlines = [Outline.rectangle(0.4, 0.4), Outline.rectangle(0.4, 0.4, Point { x: 0.0, y: 1.0 })]
-  canvas = draw(Body(outlines, 0.5), Move { legs: [Leg { forward: 1.0 }] }, 100).canvas
+  canvas = draw(Rig(outlines, 0.5), Move { legs: [Leg { forward: 1.0 }] }, 100).canvas
   expect canvas.trimmed_bounds() == Bounds { min_x: 0, min_y: 0, max_x: 2, max_y: 2 }
   x = each(0, 1, 2)
   expect List.filled_by(3, y => canvas.step_at(x, y) is not none) == [true, false, true]
 }
 
 fn drawn_loaded(robot: [Point], load: [Point], axis: Point, move: Move) -> Drawing {
-  draw(Body([Outline(robot)], 1.0), move, 100, Cargo(Load([Outline(load)], axis), 1.0))
+  draw(Rig([Outline(robot)], 1.0, Load([Outline(load)], axis)), move, 100)
 }
 
 fn expect_load_matches_geometry(robot: [Point], load: [Point], axis: Point, move: Move) {
@@ -144,9 +147,9 @@ fn expect_rest_matches_geometry(
   move: Move,
   from: Progress,
 ) {
-  cargo: Cargo? = if load.is_empty() { none } else { Cargo(Load([Outline(load)], axis), 1.0) }
-  body = Body([Outline(robot)], 1.0)
-  drawing = draw(body, move, 100, cargo, Rest { from, whole: draw(body, move, 100, cargo).whole })
+  carried: Load? = if load.is_empty() { none } else { Load([Outline(load)], axis) }
+  rig = Rig([Outline(robot)], 1.0, carried)
+  drawing = draw(rig, move, 100, Rest { from, whole: draw(rig, move, 100).whole })
   since = F64(from.leg) + from.fraction
   expect_drawn_when_near(drawing, move, (x, y, near, until) => {
     comes_near(robot, move, x, y, near, until, since: since)
@@ -184,12 +187,8 @@ fn plain_draw(outlines: [Outline], move: Move, cell_size: F64, bounds: Bounds) -
     canvas.draw_polygon(placed, rounding_margin, 0)
   }
 
-  for index, Run { motion, steps, drift, .. } in cut(
-    move,
-    polygons.flatten(),
-    cell_size,
-    100,
-  ).runs {
+  rig = Rig(outlines, cell_size)
+  for index, Run { motion, steps, drift, .. } in cut(move, rig, 100).runs {
     leg = move.legs[index]
     for done in 0..steps.size {
       fraction = min(1.0, 2.0 * pi / leg.turn.abs()) * (F64(done) / F64(steps.size))
@@ -199,8 +198,8 @@ fn plain_draw(outlines: [Outline], move: Move, cell_size: F64, bounds: Bounds) -
       for edge in polygons.flat_map(polygon => edges_of(polygon)) {
         middle = pivot(edge, motion)
         for (a, b) in [(edge.from, middle else edge.to), (middle else edge.from, edge.to)] {
-          margin =
-            bulge(motion, max(travel(motion, a), travel(motion, b))) + rounding_margin + drift
+          travel = max(rig.robot.travel(motion, a), rig.robot.travel(motion, b))
+          margin = rig.robot.bulge(motion, travel) + rounding_margin + drift
           canvas.draw_hull([from.place(a), from.place(b), to.place(a), to.place(b)], margin, number)
         }
       }
@@ -213,7 +212,7 @@ fn plain_draw(outlines: [Outline], move: Move, cell_size: F64, bounds: Bounds) -
 }
 
 fn expect_matches_plain(outlines: [Outline], move: Move, cell_size: F64) {
-  canvas = draw(Body(outlines, cell_size), move, 100).canvas
+  canvas = draw(Rig(outlines, cell_size), move, 100).canvas
   expect canvas == plain_draw(outlines, move, cell_size, canvas.bounds)
 }
 
@@ -237,26 +236,4 @@ test "a round robot under a load is drawn exactly as the plain code draws it" {
     Move { start: Pose { heading: each(0.0, 4.0) }, legs: [leg] },
     0.05,
   )
-}
-
-test "an edge is hidden only if it's well inside another outline" {
-  robot = Outline.rectangle(4.0, 4.0)
-  expect Body([robot, Outline.rectangle(6.0, 6.0)], 1.0).edges.size == 4
-  expect Body([robot, Outline.rectangle(6.0, 5.0)], 1.0).edges.size == 8
-  expect Body([robot, robot], 1.0).edges.size == 8
-  expect Body([robot, Outline(points([(9.0, 9.0)]))], 1.0).edges.size == 5
-
-  // Both ends of the line are well inside the U, but its middle crosses the gap.
-  u = [
-    (-9.0, -9.0),
-    (9.0, -9.0),
-    (9.0, 9.0),
-    (3.0, 9.0),
-    (3.0, -3.0),
-    (-3.0, -3.0),
-    (-3.0, 9.0),
-    (-9.0, 9.0),
-  ]
-  expect Body([Outline(points(u)), Outline(points([(-6.0, 5.0), (6.0, 5.0)]))], 1.0).edges.size
-    == 10
 }

@@ -3,6 +3,7 @@
 // A step's lengths are in cells.
 
 import math { tau }
+import ./body { Body, Rig, leg_in_cells, pose_in_cells }
 import ./motion { Frame, Leg, Move, Point, Pose, Track }
 
 // No point of the robot or its load travels further than this in one step.
@@ -27,9 +28,6 @@ pub data Stop { leg: Size, fraction: F64, pose: Pose }
 
 // A moment that's named as a stop's is.
 pub data Progress { leg: Size, fraction: F64 } where 0.0 <= fraction <= 1.0
-
-// A load's corners, measured from the point of the robot that it turns about. Both are in cells.
-pub data Turntable { axis: Point, corners: List<Point> }
 
 // The first `lap` of a leg, cut into `count` equal steps. `first` is the number of steps before it.
 //
@@ -70,39 +68,29 @@ pub data Run { motion: Leg, steps: List<Step>, load_steps: List<Step>, drift: F6
 
 pub data Cut { runs: List<Run>, stops: Stops }
 
-// The corners are those of all the robot's outlines, in cells.
-pub fn cut(
-  move: Move,
-  corners: [Point],
-  cell_size: F64,
-  reach: Reach,
-  load: Turntable? = none,
-) -> Cut {
+pub fn cut(move: Move, rig: Rig, reach: Reach) -> Cut {
   claim if succeeds { result.stops.has_legs() == (result.runs.size > 0) }
 
+  (cell_size, corners) = (rig.cell_size, rig.robot.corners[..])
   var runs = List<Run>(), stretches = List<Stretch>(), start = move.start, first = 0
   stretches.reserve_exact(move.legs.size)
   check_reach(pose_in_cells(start, cell_size).frame(), corners, reach)
-  if load is some(turntable) {
-    check_reach(
-      pose_in_cells(start, cell_size).load_frame(turntable.axis),
-      turntable.corners,
-      reach,
-    )
+  if rig.load is some(load) {
+    check_reach(load.frame(pose_in_cells(start, cell_size)), load.corners, reach)
   }
 
   var size = 0.0
   for corner in corners { size = max(size, corner.x.abs() + corner.y.abs()) }
   for index, leg in move.legs {
     // A leg that turns more than once only goes over its first lap again, unless a load turns too.
-    lap = if load is not none and leg.load_turn != 0.0 {
+    lap = if rig.load is not none and leg.load_turn != 0.0 {
       1.0
     } else {
       min(1.0, tau / leg.turn.abs())
     }
 
     whole = leg_in_cells(leg.part(lap), cell_size)
-    count = step_count(whole, corners, load, reach)
+    count = step_count(whole, rig, reach)
     stretch = Stretch { track: Track(start, leg), lap, first, count }
     motion = whole.part(1.0 / F64(count))
 
@@ -112,9 +100,9 @@ pub fn cut(
     // Both take each step together, so a long leg is refused as soon as either is out of reach.
     var load_steps = List<Step>()
     steps = List.filled_by(count, done => {
-      if load is some(turntable) {
-        load_step = stretch.load_step(done, turntable.axis, cell_size)
-        check_reach(load_step.to, turntable.corners, reach)
+      if rig.load is some(load) {
+        load_step = stretch.load_step(done, load, cell_size)
+        check_reach(load_step.to, load.corners, reach)
         load_steps.push(load_step)
       }
 
@@ -134,17 +122,17 @@ pub fn cut(
 
 // Leaves only what a whole move does from a moment on. None of that is new, so its reach isn't
 // checked again.
-pub fn Cut.skip_to(edit self, from: Progress, cell_size: F64, load: Turntable? = none) {
+pub fn Cut.skip_to(edit self, from: Progress, rig: Rig) {
   claim @stops.has_legs() and @runs.size > 0
 
   edit stretch = @stops.stretches[from.leg]
   skipped = stretch.skip_to(from.fraction)
   left = stretch.count - skipped
   @runs.remove_range(0, from.leg)
-  @runs[0].steps = List.filled_by(left, done => stretch.robot_step(skipped + done, cell_size))
-  if load is some(turntable) {
+  @runs[0].steps = List.filled_by(left, done => stretch.robot_step(skipped + done, rig.cell_size))
+  if rig.load is some(load) {
     @runs[0].load_steps =
-      List.filled_by(left, done => stretch.load_step(skipped + done, turntable.axis, cell_size))
+      List.filled_by(left, done => stretch.load_step(skipped + done, load, rig.cell_size))
   }
 
   @stops.skipped = stretch.first + skipped
@@ -184,37 +172,37 @@ fn Stretch.robot_step(self, done: Int, cell_size: F64) -> Step {
   Step { from: @pose(done, cell_size).frame(), to: @pose(done + 1, cell_size).frame() }
 }
 
-fn Stretch.load_step(self, done: Int, axis: Point, cell_size: F64) -> Step {
+fn Stretch.load_step(self, done: Int, load: Body, cell_size: F64) -> Step {
   (from, to) = (@pose(done, cell_size), @pose(done + 1, cell_size))
-  Step { from: from.load_frame(axis), to: to.load_frame(axis) }
+  Step { from: load.frame(from), to: load.frame(to) }
 }
 
 fn Stretch.pose(self, done: Int, cell_size: F64) -> Pose {
   pose_in_cells(@track.pose_at(@fraction(done)), cell_size)
 }
 
-fn step_count(leg: Leg, corners: [Point], load: Turntable?, reach: Reach) -> Int {
-  var farthest = 0.0
-  for corner in corners { farthest = max(farthest, travel(leg, corner)) }
+fn step_count(leg: Leg, rig: Rig, reach: Reach) -> Int {
+  travel = greatest_travel(rig.robot, leg)
 
   // No circle within reach is this long. The test is written so that a NaN fails it.
   laps = max(1.0, leg.turn.abs() / tau)
-  if not farthest / laps <= 7.0 * F64(reach) { fail OutOfReach {} }
-  count = steps_for(farthest, bulge(leg, farthest))
+  if not travel / laps <= 7.0 * F64(reach) { fail OutOfReach {} }
+  count = steps_for(rig.robot, leg, travel)
 
   // The load starts within reach and goes with the robot, so its travel needs no such test.
-  turntable = load else return count
-  farthest = 0.0
-  for corner in turntable.corners {
-    farthest = max(farthest, load_travel(leg, turntable.axis, corner))
-  }
+  load = rig.load else return count
+  max(count, steps_for(load, leg, greatest_travel(load, leg)))
+}
 
-  max(count, steps_for(farthest, load_bulge(leg, farthest)))
+fn greatest_travel(body: Body, leg: Leg) -> F64 {
+  var greatest = 0.0
+  for corner in body.corners { greatest = max(greatest, body.travel(leg, corner)) }
+  greatest
 }
 
 // Twice as many steps have half the travel, and a quarter of the bulge.
-fn steps_for(length: F64, whole_bulge: F64) -> Int {
-  count = max(length / max_travel, (whole_bulge / max_bulge).sqrt())
+fn steps_for(body: Body, leg: Leg, travel: F64) -> Int {
+  count = max(travel / max_travel, (body.bulge(leg, travel) / max_bulge).sqrt())
   max(1, count.ceil().to_int() else panic("a leg within reach has a finite length"))
 }
 
@@ -223,46 +211,4 @@ fn check_reach(frame: Frame, corners: [Point], reach: Reach) {
     point = frame.place(corner)
     if not point.x.hypot(point.y) <= F64(reach) { fail OutOfReach {} }
   }
-}
-
-// How a point of the robot moves during a leg, along the robot's own axes. It's the same
-// throughout.
-pub fn velocity(leg: Leg, point: Point) -> Point {
-  Point { x: leg.forward - leg.turn * point.y, y: leg.left + leg.turn * point.x }
-}
-
-// The length of the arc that a point of the robot follows during a leg. Of all the points on an
-// edge, one of its ends goes furthest.
-pub fn travel(leg: Leg, point: Point) -> F64 {
-  moving = velocity(leg, point)
-  moving.x.hypot(moving.y)
-}
-
-// The furthest that a point on an arc of this length gets from one that takes the straight line
-// between its ends. That's at most an eighth of its acceleration, which is its speed times the
-// turn.
-pub fn bulge(leg: Leg, length: F64) -> F64 { length * leg.turn.abs() / 8.0 }
-
-// The most that a point of the load can travel during a leg. It goes along with the axis, and
-// around it by the robot's turn and the load's together.
-pub fn load_travel(leg: Leg, axis: Point, point: Point) -> F64 {
-  travel(leg, axis) + (leg.turn + leg.load_turn).abs() * point.x.hypot(point.y)
-}
-
-// What `bulge` is for the robot, given a point's `load_travel`. Each of those two motions turns at
-// its own rate, so the faster one limits their acceleration.
-pub fn load_bulge(leg: Leg, length: F64) -> F64 {
-  length * max(leg.turn.abs(), (leg.turn + leg.load_turn).abs()) / 8.0
-}
-
-pub fn point_in_cells(point: Point, cell_size: F64) -> Point {
-  Point { x: point.x / cell_size, y: point.y / cell_size }
-}
-
-pub fn pose_in_cells(pose: Pose, cell_size: F64) -> Pose {
-  Pose { ..pose, x: pose.x / cell_size, y: pose.y / cell_size }
-}
-
-fn leg_in_cells(leg: Leg, cell_size: F64) -> Leg {
-  Leg { ..leg, forward: leg.forward / cell_size, left: leg.left / cell_size }
 }

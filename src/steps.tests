@@ -1,14 +1,20 @@
+import ./load { Load }
+import ./outline { Outline }
 import ./plain { length, points, polygon_at }
 
 fn distance(a: Point, b: Point) -> F64 { length(a.x - b.x, a.y - b.y) }
 
+// A robot and a load of one outline each, whose unit is a cell.
+fn rig_of(corners: [Point], load: Load? = none) -> Rig { Rig([Outline(corners)], 1.0, load) }
+fn load_of(corners: [Point], axis: Point) -> Load { Load([Outline(corners)], axis) }
+
 test "standing still takes no steps" {
-  expect cut(Move {}, points([(1.0, 1.0)]), 1.0, 10).runs.is_empty()
+  expect cut(Move {}, rig_of(points([(1.0, 1.0)])), 10).runs.is_empty()
 }
 
 test "a step starts where its stop says, in cells" {
   move = Move { start: Pose { x: 1.0 }, legs: [Leg { forward: 0.5 }, Leg { left: 0.25 }] }
-  Cut { runs, stops } = cut(move, points([(0.0, 0.0)]), 0.5, 10)
+  Cut { runs, stops } = cut(move, Rig([Outline(points([(0.0, 0.0)]))], 0.5), 10)
   expect List.filled_by(stops.size(), step => stops.before(step)) == [
     Stop { leg: 0, fraction: 0.0, pose: Pose { x: 1.0 } },
     Stop { leg: 0, fraction: 0.5, pose: Pose { x: 1.25 } },
@@ -23,7 +29,7 @@ test "steps are short, nearly straight, and end to end" (forward: Small, turn: S
   corner = Point { x: F64(x) / 4.0, y: 0.5 }
   move = Move { legs: [Leg { forward: F64(forward), turn: F64(turn) / 4.0 }, Leg { left: 1.0 }] }
   var last = corner
-  for run in cut(move, [corner], 1.0, 100).runs {
+  for run in cut(move, rig_of([corner]), 100).runs {
     for step in run.steps {
       (from, to) = (step.from.place(corner), step.to.place(corner))
       halfway = step.from.place(Pose {}.after(run.motion.part(0.5)).place(corner))
@@ -39,18 +45,18 @@ test "steps are short, nearly straight, and end to end" (forward: Small, turn: S
 
 test "a leg that spins on and on is only cut for one lap" {
   corners = points([(3.0, 0.0)])
-  one_lap = cut(Move { legs: [Leg { turn: tau }] }, corners, 1.0, 10)
-  expect cut(Move { legs: [Leg { turn: each(100.0, -1e300) }] }, corners, 1.0, 10).stops.size()
+  one_lap = cut(Move { legs: [Leg { turn: tau }] }, rig_of(corners), 10)
+  expect cut(Move { legs: [Leg { turn: each(100.0, -1e300) }] }, rig_of(corners), 10).stops.size()
     == one_lap.stops.size()
 }
 
 test "a move may go right up to its reach, and no further" {
   corners = points([(2.0, 0.0)])
-  expect cut(Move { legs: [Leg { forward: 8.0 }] }, corners, 1.0, 10) succeeds
-  expect cut(Move { legs: [Leg { turn: tau }] }, points([(9.999, 0.0)]), 1.0, 10) succeeds
+  expect cut(Move { legs: [Leg { forward: 8.0 }] }, rig_of(corners), 10) succeeds
+  expect cut(Move { legs: [Leg { turn: tau }] }, rig_of(points([(9.999, 0.0)])), 10) succeeds
   far = each(8.1, 1e9, 1e308)
-  expect cut(Move { legs: [Leg { forward: far }] }, corners, 1.0, 10) fails OutOfReach {}
-  expect cut(Move { start: Pose { x: far } }, corners, 1.0, 10) fails OutOfReach {}
+  expect cut(Move { legs: [Leg { forward: far }] }, rig_of(corners), 10) fails OutOfReach {}
+  expect cut(Move { start: Pose { x: far } }, rig_of(corners), 10) fails OutOfReach {}
 }
 
 test "a load's steps are short, nearly straight, and where the load is" (
@@ -60,22 +66,19 @@ test "a load's steps are short, nearly straight, and where the load is" (
   x: Small,
   axis_x: Small,
 ) {
-  load = Turntable {
-    axis: Point { x: F64(axis_x) / 4.0, y: -0.25 },
-    corners: points([(F64(x) / 4.0, 0.5)]),
-  }
-
+  (corners, axis) = (points([(F64(x) / 4.0, 0.5)]), Point { x: F64(axis_x) / 4.0, y: -0.25 })
+  load = load_of(corners, axis)
   leg = Leg { forward: F64(forward), turn: F64(turn) / 4.0, load_turn: F64(load_turn) / 2.0 }
   move = Move { start: Pose { heading: 4.0, load_angle: -5.0 }, legs: [leg, Leg { left: 1.0 }] }
-  for index, run in cut(move, points([(0.0, 0.0)]), 1.0, 100, load).runs {
+  for index, run in cut(move, rig_of(points([(0.0, 0.0)]), load), 100).runs {
     expect run.load_steps.size == run.steps.size
     for done, step in run.load_steps {
       [start, halfway, end] = [0.0, 0.5, 1.0].map(part => {
         time = F64(index) + (F64(done) + part) / F64(run.steps.size)
-        polygon_at(load.corners, move, time, load.axis)[0]
+        polygon_at(corners, move, time, axis)[0]
       }) else panic("there are three times")
 
-      (from, to) = (step.from.place(load.corners[0]), step.to.place(load.corners[0]))
+      (from, to) = (step.from.place(corners[0]), step.to.place(corners[0]))
       expect distance(from, start) < 1e-12 and distance(to, end) < 1e-12
       expect distance(from, halfway) + distance(halfway, to) < 0.5 + 1e-12
       expect distance(halfway, Point { x: (from.x + to.x) / 2.0, y: (from.y + to.y) / 2.0 }) < 0.002
@@ -85,9 +88,9 @@ test "a load's steps are short, nearly straight, and where the load is" (
 
 test "a leg is cut past its first lap only if a load turns in it" {
   corners = points([(3.0, 0.0)])
-  load = each(none, some(Turntable { axis: Point { x: 1.0, y: 0.0 }, corners }))
+  load = each(none, some(load_of(corners, Point { x: 1.0, y: 0.0 })))
   leg = Leg { turn: 10.0 * tau, load_turn: each(0.0, 1e-300, -1.0) }
-  stops = cut(Move { legs: [leg] }, corners, 1.0, 10, load).stops
+  stops = cut(Move { legs: [leg] }, rig_of(corners, load), 10).stops
   last = stops.before(stops.size() - 1).fraction
   expect if load is none or leg.load_turn == 0.0 { 0.09 < last < 0.1 } else { 0.99 < last < 1.0 }
 }
@@ -95,40 +98,46 @@ test "a leg is cut past its first lap only if a load turns in it" {
 test "a load may go right up to the reach, for any number of laps, and no further" {
   robot = points([(0.0, 0.0)])
   swing = Move { legs: [Leg { turn: each(0.0, 100.0), load_turn: each(100.0, -100.0) }] }
-  load = Turntable { axis: Point { x: 4.0, y: 0.0 }, corners: points([(0.0, 5.99)]) }
-  expect cut(swing, robot, 1.0, 10, load) succeeds
+  load = load_of(points([(0.0, 5.99)]), Point { x: 4.0, y: 0.0 })
+  expect cut(swing, rig_of(robot, load), 10) succeeds
 
-  longer = Turntable { ..load, corners: points([(0.0, 6.1)]) }
-  expect cut(Move {}, robot, 1.0, 10, longer) succeeds
-  expect cut(swing, robot, 1.0, 10, longer) fails OutOfReach {}
-  expect cut(Move { start: Pose { load_angle: -1.5 } }, robot, 1.0, 10, longer) fails OutOfReach {}
+  longer = load_of(points([(0.0, 6.1)]), load.axis)
+  expect cut(Move {}, rig_of(robot, longer), 10) succeeds
+  expect cut(swing, rig_of(robot, longer), 10) fails OutOfReach {}
+  expect cut(
+    Move { start: Pose { load_angle: -1.5 } },
+    rig_of(robot, longer),
+    10,
+  ) fails OutOfReach {}
 }
 
 test "the reach holds for the axis, even if the load stays near" {
   robot = points([(0.0, 0.0)])
-  load = Turntable { axis: Point { x: 8.0, y: 0.0 }, corners: points([(-8.0, 0.0)]) }
-  expect cut(Move { legs: [Leg { forward: 2.0 }] }, robot, 1.0, 10, load) succeeds
-  expect cut(Move { legs: [Leg { forward: 2.1 }] }, robot, 1.0, 10, load) fails OutOfReach {}
+  load = load_of(points([(-8.0, 0.0)]), Point { x: 8.0, y: 0.0 })
+  expect cut(Move { legs: [Leg { forward: 2.0 }] }, rig_of(robot, load), 10) succeeds
+  expect cut(Move { legs: [Leg { forward: 2.1 }] }, rig_of(robot, load), 10) fails OutOfReach {}
 }
 
 test "a loaded leg that goes far out of reach is refused before it's cut" {
-  load = Turntable { axis: Point { x: 1.0, y: 0.0 }, corners: points([(1.0, 0.0)]) }
+  load = load_of(points([(1.0, 0.0)]), Point { x: 1.0, y: 0.0 })
   leg = Leg { forward: each(1e12, 1e308), turn: each(0.0, 100.0), load_turn: 100.0 }
-  expect cut(Move { legs: [leg] }, points([(0.0, 0.0)]), 0.5, 10, load) fails OutOfReach {}
+  rig = Rig([Outline(points([(0.0, 0.0)]))], 0.5, load)
+  expect cut(Move { legs: [leg] }, rig, 10) fails OutOfReach {}
 }
 
 // The whole leg has 200 million steps, and cutting the robot's first used to take gigabytes.
 test "a long leg is refused as soon as either part is out of reach" {
   (near, far) = (points([(0.0, 0.0)]), points([(1e6, 0.0)]))
   (robot, carried) = each((near, far), (far, near))
-  load = Turntable { axis: Point { x: 0.0, y: 0.0 }, corners: carried }
+  load = load_of(carried, Point { x: 0.0, y: 0.0 })
   move = Move { start: Pose { y: 3e5 }, legs: [Leg { turn: 100.0, load_turn: 1.0 }] }
-  expect cut(move, robot, 1.0, 1 << 20, load) fails OutOfReach {}
+  expect cut(move, rig_of(robot, load), 1 << 20) fails OutOfReach {}
 }
 
-fn cut_from(move: Move, corners: [Point], from: Progress, load: Turntable? = none) -> Cut {
-  var rest = cut(move, corners, 1.0, 100, load)
-  rest.skip_to(from, 1.0, load)
+fn cut_from(move: Move, corners: [Point], from: Progress, load: Load? = none) -> Cut {
+  rig = rig_of(corners, load)
+  var rest = cut(move, rig, 100)
+  rest.skip_to(from, rig)
   rest
 }
 
@@ -137,7 +146,7 @@ fn Stops.list(self) -> List<Stop> { List.filled_by(@size(), step => @before(step
 test "what's left starts at its moment, and then has the whole move's stops" {
   move = Move { legs: [Leg { forward: 1.0 }, Leg { left: 2.0 }, Leg { turn: 0.1 }] }
   corners = points([(0.0, 0.0)])
-  whole = cut(move, corners, 1.0, 100).stops.list()
+  whole = cut(move, rig_of(corners), 100).stops.list()
   stops = cut_from(move, corners, Progress { leg: 1, fraction: 0.375 }).stops.list()
   expect stops[0] == Stop { leg: 1, fraction: 0.375, pose: Pose { x: 1.0, y: 0.75 } }
   expect stops[1..] == whole[4..]
@@ -154,7 +163,7 @@ test "the steps that are left start at their stops, and are short and end to end
   leg = Leg { forward: F64(forward), turn: F64(turn), load_turn: each(0.0, F64(load_turn)) }
   move = Move { legs: [Leg { left: 1.0 }, leg, Leg { left: 1.0 }] }
   (corners, from) = (points([(2.0, 0.5)]), Progress { leg: 1, fraction: F64(part) / 255.0 })
-  load = Turntable { axis: Point { x: -1.0, y: 0.0 }, corners }
+  load = load_of(corners, Point { x: -1.0, y: 0.0 })
   Cut { runs, stops } = cut_from(move, corners, from, load)
   axis = each(none, some(load.axis))
   steps = runs.flat_map(run => if axis is none { run.steps } else { run.load_steps })
