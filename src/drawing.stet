@@ -51,7 +51,7 @@ pub fn draw(rig: Rig, move: Move, reach: Reach, rest: Rest? = none) -> Drawing {
   route = Route { start: start.frame(), batches: runs.map(run => batches_of(run.steps)) }
   bounds = bounds_of(rig.robot.corners, route)
   load = rig.load else {
-    alone = without_strays(draw_robot(rig.robot, runs, route, bounds), rest)
+    alone = without_strays(draw_body(rig.robot, runs, route, bounds), rest)
     return Drawing {
       parts: Parts.of_robot(alone),
       whole: whole_of(alone, rest),
@@ -66,8 +66,8 @@ pub fn draw(rig: Rig, move: Move, reach: Reach, rest: Rest? = none) -> Drawing {
   }
 
   both = bounds.union(bounds_of(load.corners, load_route))
-  var canvas = without_strays(draw_robot(rig.robot, runs, route, both), rest)
-  parts = Parts.merge(edit canvas, without_strays(draw_load(load, runs, load_route, both), rest))
+  var canvas = without_strays(draw_body(rig.robot, runs, route, both), rest)
+  parts = Parts.merge(edit canvas, without_strays(draw_body(load, runs, load_route, both), rest))
   Drawing { whole: whole_of(canvas, rest), canvas, stops, parts }
 }
 
@@ -94,34 +94,20 @@ fn draw_start(body: Body, runs: [Run], start: Frame, bounds: Bounds) -> Canvas {
   canvas
 }
 
-fn draw_robot(body: Body, runs: [Run], route: Route, bounds: Bounds) -> Canvas {
+fn draw_body(body: Body, runs: [Run], route: Route, bounds: Bounds) -> Canvas {
   claim runs.size > 0 or result.has_only_start()
 
   var canvas = draw_start(body, runs, route.start, bounds), first = 1
   for leg, run in runs {
     batches = route.batches[leg]
     for edge in body.edges {
-      if pivot(edge, run.motion) is some(point) {
+      // An edge of the robot seesaws about the same point throughout a leg, so it's split once.
+      if not body.is_load() and pivot(edge, run.motion) is some(point) {
         draw_edge(edit canvas, body, Edge { ..edge, to: point }, run, batches, first)
         draw_edge(edit canvas, body, Edge { ..edge, from: point }, run, batches, first)
       } else {
         draw_edge(edit canvas, body, edge, run, batches, first)
       }
-    }
-
-    first += run.steps.size
-  }
-
-  canvas
-}
-
-fn draw_load(load: Body, runs: [Run], route: Route, bounds: Bounds) -> Canvas {
-  claim runs.size > 0 or result.has_only_start()
-
-  var canvas = draw_start(load, runs, route.start, bounds), first = 1
-  for leg, run in runs {
-    for edge in load.edges {
-      draw_load_edge(edit canvas, load, edge, run, route.batches[leg], first)
     }
 
     first += run.steps.size
@@ -207,8 +193,18 @@ simd fn draw_edge(
   farthest = max(body.travel(run.motion, edge.from), body.travel(run.motion, edge.to))
   margin = body.bulge(run.motion, farthest) + rounding_margin + run.drift
   for index, Batch { from, to } in batches {
-    hulls = [from.place(edge.from), from.place(edge.to), to.place(edge.from), to.place(edge.to)]
-    canvas.draw_hulls(hulls, margin, u32(first + index * lanes))
+    (a, b) = (from.place(edge.from), from.place(edge.to))
+    (next_a, next_b) = (to.place(edge.from), to.place(edge.to))
+    step = u32(first + index * lanes)
+    if body.is_load() {
+      // The point at which its edge seesaws shifts as it turns, so that's found for each step.
+      fractions = pivots(a, b, next_a, next_b)
+      (middle, next_middle) = (between(a, b, fractions), between(next_a, next_b, fractions))
+      canvas.draw_hulls([a, middle, next_a, next_middle], margin, step)
+      canvas.draw_hulls([middle, b, next_middle, next_b], margin, step)
+    } else {
+      canvas.draw_hulls([a, b, next_a, next_b], margin, step)
+    }
   }
 }
 
@@ -220,52 +216,30 @@ fn pivot(edge: Edge, motion: Leg) -> Point? {
   from_across = along_x * at_from.y - along_y * at_from.x
   to_across = along_x * at_to.y - along_y * at_to.x
   if from_across * to_across >= 0.0 { return none }
-  part = from_across / (from_across - to_across)
-  Point { x: edge.from.x + part * along_x, y: edge.from.y + part * along_y }
-}
-
-// Draws an edge of the load as `draw_edge` does the robot's. The point at which it seesaws shifts
-// as the load turns, so that's found again for each step.
-simd fn draw_load_edge(
-  edit canvas: Canvas,
-  body: Body,
-  edge: Edge,
-  run: Run,
-  batches: [Batch],
-  first: Int,
-) {
-  farthest = max(body.travel(run.motion, edge.from), body.travel(run.motion, edge.to))
-  margin = body.bulge(run.motion, farthest) + rounding_margin + run.drift
-  for index, Batch { from, to } in batches {
-    (a, b) = (from.place(edge.from), from.place(edge.to))
-    (next_a, next_b) = (to.place(edge.from), to.place(edge.to))
-    parts = pivots(a, b, next_a, next_b)
-    (middle, next_middle) = (between(a, b, parts), between(next_a, next_b, parts))
-    canvas.draw_hulls([a, middle, next_a, next_middle], margin, u32(first + index * lanes))
-    canvas.draw_hulls([middle, b, next_middle, next_b], margin, u32(first + index * lanes))
-  }
+  fraction = from_across / (from_across - to_across)
+  Point { x: edge.from.x + fraction * along_x, y: edge.from.y + fraction * along_y }
 }
 
 // How far from a to b an edge seesaws, given where its ends are before and after a step. If it
-// doesn't, it can be cut anywhere, and this gives its middle.
+// doesn't, it can be split anywhere, and this gives its middle.
 inline fn pivots(a: Points, b: Points, next_a: Points, next_b: Points) -> Lanes {
-  var parts: Lanes = [0.0; lanes]
+  var fractions: Lanes = [0.0; lanes]
   for k in 0..lanes {
     along_x = (b.x[k] - a.x[k]) + (next_b.x[k] - next_a.x[k])
     along_y = (b.y[k] - a.y[k]) + (next_b.y[k] - next_a.y[k])
     a_across = along_x * (next_a.y[k] - a.y[k]) - along_y * (next_a.x[k] - a.x[k])
     b_across = along_x * (next_b.y[k] - b.y[k]) - along_y * (next_b.x[k] - b.x[k])
-    parts[k] = if a_across * b_across < 0.0 { a_across / (a_across - b_across) } else { 0.5 }
+    fractions[k] = if a_across * b_across < 0.0 { a_across / (a_across - b_across) } else { 0.5 }
   }
 
-  parts
+  fractions
 }
 
-inline fn between(a: Points, b: Points, parts: Lanes) -> Points {
+inline fn between(a: Points, b: Points, fractions: Lanes) -> Points {
   var points = a
   for k in 0..lanes {
-    points.x[k] += parts[k] * (b.x[k] - a.x[k])
-    points.y[k] += parts[k] * (b.y[k] - a.y[k])
+    points.x[k] += fractions[k] * (b.x[k] - a.x[k])
+    points.y[k] += fractions[k] * (b.y[k] - a.y[k])
   }
 
   points
