@@ -233,11 +233,12 @@ pub fn Sweep.remainder(self, leg: Int, fraction: F64) -> Sweep fails BadMoment {
     result.starts_at(leg, fraction)
       and identical(result.move, @move)
       and identical(result.setup, @setup)
-      and drawing.draw(
+      and drawing.draw_rest(
         Rig(@setup.outlines, @setup.cell_size, @setup.load),
         @move,
         @setup.max_reach,
-        drawing.Rest { from: result.from, whole: @whole.value },
+        result.from,
+        @whole.value,
       ) returns drawn
       and result.is_from(drawn)
   }
@@ -264,8 +265,7 @@ pub fn Sweep.remainder(self, leg: Int, fraction: F64) -> Sweep fails BadMoment {
 
   Setup { outlines, cell_size, max_reach, load } = @setup.value
   rig = Rig(outlines, cell_size, load)
-  rest = drawing.Rest { from, whole: @whole.value }
-  drawn = drawing.draw(rig, @move, max_reach, rest) catch steps.OutOfReach(_) {
+  drawn = drawing.draw_rest(rig, @move, max_reach, from, @whole.value) catch steps.OutOfReach(_) {
     panic("the move was within reach when it was prepared")
   }
 

@@ -3,7 +3,7 @@
 // A cell that's touched is either under an outline at the start, or met later by one of its edges.
 // So the outlines are filled once, as step 0, and each later step only draws what the edges sweep.
 
-import ./body { Body, Rig, pose_in_cells, velocity }
+import ./body { Body, Rig, velocity }
 import ./canvas { Bounds, Canvas, CellSet, Lanes, Points, greater, lanes, lesser }
 import ./motion { Frame, Leg, Move, Point }
 import ./outline { Edge }
@@ -25,88 +25,93 @@ pub type Drawing {
   claim @parts.add_up_to(@canvas)
   claim @whole.has_all(@canvas)
 
-// A moment to draw from, and the cells that were drawn for the whole move.
-pub data Rest { from: Progress, whole: CellSet }
-
-// With `rest`, this draws only what's left at that moment. Floor that was touched before then is
-// drawn just if it's touched again.
-//
-// What's left has steps of its own, which may stray into cells that the whole move's didn't. The
-// whole move has every cell that's really touched, so it's safe to rub those out.
-pub fn draw(rig: Rig, move: Move, reach: Reach, rest: Rest? = none) -> Drawing {
+// Draws a whole move.
+pub fn draw(rig: Rig, move: Move, reach: Reach) -> Drawing {
   claim if succeeds { result.parts.has_load() == (rig.load is not none) }
   claim if succeeds {
     every x: Int {
-      every y: Int {
-        result.whole.has(x, y)
-          == if rest is some(left) { left.whole.has(x, y) } else { result.canvas.has(x, y) }
-      }
+      every y: Int { result.whole.has(x, y) == result.canvas.has(x, y) }
     }
   }
+
+  Draft(rig, cut(move, rig, reach)).merge()
+}
+
+// Draws only what's left of a move at a moment. Floor that was touched before then is drawn just if
+// it's touched again. `whole` has the cells that were drawn for the whole move.
+pub fn draw_rest(rig: Rig, move: Move, reach: Reach, from: Progress, whole: CellSet) -> Drawing {
+  claim if succeeds { result.parts.has_load() == (rig.load is not none) }
+  claim if succeeds { identical(result.whole, whole) }
 
   var path = cut(move, rig, reach)
-  if rest is some(left) { path.skip_to(left.from, rig) }
-  Cut { runs, stops } = take path
-  start = pose_in_cells(if rest is none { move.start } else { stops.before(0).pose }, rig.cell_size)
-  route = Route { start: start.frame(), batches: runs.map(run => batches_of(run.steps)) }
-  bounds = bounds_of(rig.robot.corners, route)
-  load = rig.load else {
-    alone = without_strays(draw_body(rig.robot, runs, route, bounds), rest)
-    return Drawing {
-      parts: Parts.of_robot(alone),
-      whole: whole_of(alone, rest),
-      canvas: alone,
-      stops,
-    }
+  path.skip_to(from, rig)
+  var draft = Draft(rig, path)
+
+  // What's left has steps of its own, which may stray into cells that the whole move's didn't. The
+  // whole move has every cell that's really touched, so it's safe to rub those out.
+  draft.keep_within(whole)
+  draft.merge()
+}
+
+// A drawing whose parts are still on canvases of their own, with the same bounds.
+type Draft {
+  robot: Canvas,
+  load: Canvas?,
+  stops: Stops,
+  whole: CellSet? = none,  // The whole move's cells, if this is only what's left of it.
+}
+  claim @stops.has_legs() or @robot.has_only_start()
+  claim if @load is some(load) { @stops.has_legs() or load.has_only_start() }
+  claim if @whole is some(whole) {
+    whole.has_all(@robot) and if @load is some(load) { whole.has_all(load) }
   }
 
-  load_route = Route {
-    start: load.frame(start),
-    batches: runs.map(run => batches_of(run.load_steps)),
+fn Draft.new(rig: Rig, take path: Cut) -> Draft {
+  robot = Route(rig.robot, path)
+  load: Route? = if rig.load is some(body) { Route(body, path) } else { none }
+  var bounds = robot.bounds()
+  if load is some(route) { bounds = bounds.union(route.bounds()) }
+  Draft {
+    robot: robot.draw(bounds),
+    load: load.map(route => route.draw(bounds)),
+    stops: path.stops,
   }
-
-  both = bounds.union(bounds_of(load.corners, load_route))
-  var canvas = without_strays(draw_body(rig.robot, runs, route, both), rest)
-  parts = Parts.merge(edit canvas, without_strays(draw_body(load, runs, load_route, both), rest))
-  Drawing { whole: whole_of(canvas, rest), canvas, stops, parts }
 }
 
-fn without_strays(take canvas: Canvas, rest: Rest?) -> Canvas {
-  if rest is some(left) { canvas.keep_only(left.whole) }
-  canvas
+fn Draft.keep_within(edit self, whole: CellSet) {
+  @robot.keep_only(whole)
+  if edit @load is some(load) { load.keep_only(whole) }
+  @whole = whole
 }
 
-fn whole_of(canvas: Canvas, rest: Rest?) -> CellSet {
-  if rest is some(left) { left.whole } else { canvas.cell_set() }
+fn Draft.merge(take self) -> Drawing {
+  var canvas = take @robot
+  parts = if @load is some(load) { Parts.merge(edit canvas, load) } else { Parts.of_robot(canvas) }
+  Drawing { whole: take @whole else canvas.cell_set(), canvas, stops: @stops, parts }
 }
 
-// Where the robot or its load starts, and the steps that it takes in each leg.
-data Route { start: Frame, batches: List<List<Batch>> }
+// One body's way through a move: where it starts, and its steps in each run.
+data Route { body: read Body, start: Frame, runs: [Run], batches: List<List<Batch>> }
 
-fn draw_start(body: Body, runs: [Run], start: Frame, bounds: Bounds) -> Canvas {
-  // A start that's partway through a move has drifted as far as its leg has.
-  margin = rounding_margin + (runs.first()?.drift else 0.0)
-  var canvas = Canvas(bounds)
-  for polygon in body.polygons {
-    canvas.draw_polygon(polygon.map(corner => start.place(corner)), margin, 0)
-  }
-
-  canvas
+fn Route.new(body: Body, path: Cut) -> Route {
+  batches =
+    path.runs.map(run => batches_of(if body.is_load() { run.load_steps } else { run.steps }))
+  Route { body, start: body.frame(path.start), runs: path.runs, batches }
 }
 
-fn draw_body(body: Body, runs: [Run], route: Route, bounds: Bounds) -> Canvas {
-  claim runs.size > 0 or result.has_only_start()
+fn Route.draw(self, bounds: Bounds) -> Canvas {
+  claim @runs.size > 0 or result.has_only_start()
 
-  var canvas = draw_start(body, runs, route.start, bounds), first = 1
-  for leg, run in runs {
-    batches = route.batches[leg]
-    for edge in body.edges {
+  var canvas = @draw_start(bounds), first = 1
+  for index, run in @runs {
+    batches = @batches[index]
+    for edge in @body.edges {
       // An edge of the robot seesaws about the same point throughout a leg, so it's split once.
-      if not body.is_load() and pivot(edge, run.motion) is some(point) {
-        draw_edge(edit canvas, body, Edge { ..edge, to: point }, run, batches, first)
-        draw_edge(edit canvas, body, Edge { ..edge, from: point }, run, batches, first)
+      if not @body.is_load() and pivot(edge, run.motion) is some(point) {
+        draw_edge(edit canvas, @body, Edge { ..edge, to: point }, run, batches, first)
+        draw_edge(edit canvas, @body, Edge { ..edge, from: point }, run, batches, first)
       } else {
-        draw_edge(edit canvas, body, edge, run, batches, first)
+        draw_edge(edit canvas, @body, edge, run, batches, first)
       }
     }
 
@@ -114,6 +119,38 @@ fn draw_body(body: Body, runs: [Run], route: Route, bounds: Bounds) -> Canvas {
   }
 
   canvas
+}
+
+fn Route.draw_start(self, bounds: Bounds) -> Canvas {
+  // A start that's partway through a move has drifted as far as its leg has.
+  margin = rounding_margin + (@runs.first()?.drift else 0.0)
+  var canvas = Canvas(bounds)
+  for polygon in @body.polygons {
+    canvas.draw_polygon(polygon.map(corner => @start.place(corner)), margin, 0)
+  }
+
+  canvas
+}
+
+simd fn Route.bounds(self) -> Bounds {
+  corners = @body.corners
+  at_start = Frames.of(_ => @start)
+  var low = at_start.place(corners[0]), high = low
+  for corner in corners {
+    widen(edit low, edit high, at_start.place(corner))
+    for run in @batches {
+      for batch in run { widen(edit low, edit high, batch.to.place(corner)) }
+    }
+  }
+
+  var bounds = Bounds.around(@start.place(corners[0]))
+  for points in [low, high] {
+    for k in 0..lanes {
+      bounds = bounds.union(Bounds.around(Point { x: points.x[k], y: points.y[k] }))
+    }
+  }
+
+  bounds
 }
 
 // A frame for each lane.
@@ -151,27 +188,6 @@ fn Batch.new(steps: [Step]) -> Batch {
 }
 
 fn batches_of(steps: [Step]) -> List<Batch> { steps.chunks(lanes).map(few => Batch(few)) }
-
-simd fn bounds_of(corners: [Point], route: Route) -> Bounds {
-  Route { start, batches } = route
-  at_start = Frames.of(_ => start)
-  var low = at_start.place(corners[0]), high = low
-  for corner in corners {
-    widen(edit low, edit high, at_start.place(corner))
-    for run in batches {
-      for batch in run { widen(edit low, edit high, batch.to.place(corner)) }
-    }
-  }
-
-  var bounds = Bounds.around(start.place(corners[0]))
-  for points in [low, high] {
-    for k in 0..lanes {
-      bounds = bounds.union(Bounds.around(Point { x: points.x[k], y: points.y[k] }))
-    }
-  }
-
-  bounds
-}
 
 inline fn widen(edit low: Points, edit high: Points, points: Points) {
   for k in 0..lanes {

@@ -1,6 +1,6 @@
 import math { pi }
 import random
-import ./body { point_in_cells }
+import ./body { point_in_cells, pose_in_cells }
 import ./load { Load }
 import ./motion { Leg, Pose }
 import ./outline { Outline, edges_of }
@@ -149,7 +149,7 @@ fn expect_rest_matches_geometry(
 ) {
   carried: Load? = if load.is_empty() { none } else { Load([Outline(load)], axis) }
   rig = Rig([Outline(robot)], 1.0, carried)
-  drawing = draw(rig, move, 100, Rest { from, whole: draw(rig, move, 100).whole })
+  drawing = draw_rest(rig, move, 100, from, draw(rig, move, 100).whole)
   since = F64(from.leg) + from.fraction
   expect_drawn_when_near(drawing, move, (x, y, near, until) => {
     comes_near(robot, move, x, y, near, until, since: since)

@@ -66,11 +66,11 @@ pub data Step { from: Frame, to: Frame }
 // legs before may have put them all as far as `drift` from where they should be.
 pub data Run { motion: Leg, steps: List<Step>, load_steps: List<Step>, drift: F64 }
 
-pub data Cut { runs: List<Run>, stops: Stops }
+// `start` is the robot's pose before the first step.
+pub type Cut { pub readonly start: Pose, pub readonly runs: List<Run>, pub readonly stops: Stops }
+  claim @stops.has_legs() == (@runs.size > 0)
 
 pub fn cut(move: Move, rig: Rig, reach: Reach) -> Cut {
-  claim if succeeds { result.stops.has_legs() == (result.runs.size > 0) }
-
   (cell_size, corners) = (rig.cell_size, rig.robot.corners[..])
   var runs = List<Run>(), stretches = List<Stretch>(), start = move.start, first = 0
   stretches.reserve_exact(move.legs.size)
@@ -117,7 +117,7 @@ pub fn cut(move: Move, rig: Rig, reach: Reach) -> Cut {
     (start, first) = (start.after(leg), first + count)
   }
 
-  Cut { runs, stops: Stops { stretches } }
+  Cut { start: pose_in_cells(move.start, cell_size), runs, stops: Stops { stretches } }
 }
 
 // Leaves only what a whole move does from a moment on. None of that is new, so its reach isn't
@@ -136,6 +136,7 @@ pub fn Cut.skip_to(edit self, from: Progress, rig: Rig) {
   }
 
   @stops.skipped = stretch.first + skipped
+  @start = pose_in_cells(@stops.before(0).pose, rig.cell_size)
 }
 
 // Starts a stretch at a fraction of its leg, and returns how many of its steps are over by then.

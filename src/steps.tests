@@ -14,7 +14,7 @@ test "standing still takes no steps" {
 
 test "a step starts where its stop says, in cells" {
   move = Move { start: Pose { x: 1.0 }, legs: [Leg { forward: 0.5 }, Leg { left: 0.25 }] }
-  Cut { runs, stops } = cut(move, Rig([Outline(points([(0.0, 0.0)]))], 0.5), 10)
+  Cut { runs, stops, .. } = cut(move, Rig([Outline(points([(0.0, 0.0)]))], 0.5), 10)
   expect List.filled_by(stops.size(), step => stops.before(step)) == [
     Stop { leg: 0, fraction: 0.0, pose: Pose { x: 1.0 } },
     Stop { leg: 0, fraction: 0.5, pose: Pose { x: 1.25 } },
@@ -164,7 +164,7 @@ test "the steps that are left start at their stops, and are short and end to end
   move = Move { legs: [Leg { left: 1.0 }, leg, Leg { left: 1.0 }] }
   (corners, from) = (points([(2.0, 0.5)]), Progress { leg: 1, fraction: F64(part) / 255.0 })
   load = load_of(corners, Point { x: -1.0, y: 0.0 })
-  Cut { runs, stops } = cut_from(move, corners, from, load)
+  Cut { runs, stops, .. } = cut_from(move, corners, from, load)
   axis = each(none, some(load.axis))
   steps = runs.flat_map(run => if axis is none { run.steps } else { run.load_steps })
   expect steps.size == stops.size()
