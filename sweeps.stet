@@ -14,7 +14,7 @@ import ./src/mask { Mask }
 import ./src/motion
 import ./src/outline
 import ./src/parts { Parts }
-import ./src/steps { Progress }
+import ./src/steps { Moment }
 import ./src/timeline { Timeline }
 
 pub type Coordinate = grid.Coordinate
@@ -87,7 +87,7 @@ pub type Sweep {
   timeline: Timeline,
   stops: steps.Stops,
   parts: Parts,
-  from: Progress,
+  from: Moment,
   setup: Box<Setup>,
   whole: Box<canvas.CellSet>,  // The whole move's cells.
 }
@@ -103,7 +103,7 @@ pub type Sweep {
 
 // A moment between two legs is kept as the start of the later one, so that it has just one name. A
 // move with no legs stays at the start of leg 0.
-fn is_canonical(from: Progress, move: Move) -> Bool {
+fn is_canonical(from: Moment, move: Move) -> Bool {
   last = max(move.legs.size - 1, 0)
   from.leg == last or (from.leg < last and from.fraction < 1.0)
 }
@@ -183,13 +183,13 @@ pub fn prepare(
       fail :out_of_reach(index)
     }
 
-    sweeps.push(Sweep.of(drawn, move, Progress { leg: 0, fraction: 0.0 }, setup))
+    sweeps.push(Sweep.of(drawn, move, Moment { leg: 0, fraction: 0.0 }, setup))
   }
 
   sweeps
 }
 
-fn Sweep.of(take drawn: drawing.Drawing, move: Move, from: Progress, setup: Setup) -> Sweep {
+fn Sweep.of(take drawn: drawing.Drawing, move: Move, from: Moment, setup: Setup) -> Sweep {
   require is_canonical(from, move)
 
   (cells, times) = (Mask(drawn.canvas), Timeline(drawn.canvas))
@@ -256,9 +256,9 @@ pub fn Sweep.remainder(self, leg: Int, fraction: F64) -> Sweep fails BadMoment {
 
   // The end of one leg is the start of the next.
   from = if fraction == 1.0 and leg + 1 < @move.legs.size {
-    Progress { leg: leg + 1, fraction: 0.0 }
+    Moment { leg: leg + 1, fraction: 0.0 }
   } else {
-    Progress { leg, fraction }
+    Moment { leg, fraction }
   }
 
   if (from.leg, from.fraction) < (@from.leg, @from.fraction) { fail :too_early }

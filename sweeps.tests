@@ -144,7 +144,7 @@ data Scene {
   center: Cell,
   load: List<List<Point>> = [],
   axis: Point = Point { x: 0.0, y: 0.0 },
-  from: Progress? = none,
+  from: Moment? = none,
 }
 
 fn Scene.since(self) -> F64 { @from.map(from => F64(from.leg) + from.fraction) else 0.0 }
@@ -298,13 +298,13 @@ test "so does what's left of either, and no post that's out of its way blocks it
   scene = if rng.chance(0.5) { Scene(kind, edit rng) } else { Scene.loaded(kind, edit rng) }
   if scene.move.legs.is_empty() { return }
   (leg, fraction) = any_moment(edit rng, scene.move)
-  Scene { ..scene, from: Progress { leg, fraction } }.expect_right_about_each_post(cell_size)
+  Scene { ..scene, from: Moment { leg, fraction } }.expect_right_about_each_post(cell_size)
 }
 
 // The time at which the step after a stop ends.
 fn Sweep.end_of_step(self, stop: Stop) -> F64 {
   times = List.filled_by(
-    @stops.size(),
+    steps.count_of(@stops),
     step => F64(@stops.before(step).leg) + @stops.before(step).fraction,
   )
   times.first_where(time => time > F64(stop.leg) + stop.fraction) else F64(@move.legs.size)
@@ -315,7 +315,7 @@ test "among many posts, the load is named only if the robot meets none in that s
   var rng = random.new(seed), scene = Scene.loaded(:nested, edit rng)
   if scene.move.legs.is_empty() { return }
   (leg, fraction) = any_moment(edit rng, scene.move)
-  scene.from = each(none, some(Progress { leg, fraction }))
+  scene.from = each(none, some(Moment { leg, fraction }))
   sweep = scene.sweep(1.0)
   for _ in 0..10 {
     posts = sweep.cells().filter(_ => rng.chance(0.15))

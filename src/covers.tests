@@ -22,7 +22,7 @@ test "each of thousands of tiles is found to hide its own center" {
   expect centers.all(center => covers.hide(Edge { from: center, to: center }))
 }
 
-// They're refused as out of reach, but only once a move is cut.
+// They're refused as out of reach, but only once a move is divided into steps.
 test "outlines that are infinitely many cells across hide nothing" {
   far = F64.infinity()
   covers = Covers(List.filled(5, points([(-far, -far), (far, -far), (0.0, far)])))

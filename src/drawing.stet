@@ -8,7 +8,7 @@ import ./canvas { Bounds, Canvas, CellSet, Lanes, Points, greater, lanes, lesser
 import ./motion { Frame, Leg, Move, Point }
 import ./outline { Edge }
 import ./parts { Parts }
-import ./steps { Cut, Progress, Reach, Run, Step, Stops, cut }
+import ./steps { Course, Moment, Reach, Run, Step, Stops, divide }
 
 // Everything is drawn this many cells wider, so that rounding can't lose a cell that's just
 // touched.
@@ -34,18 +34,18 @@ pub fn draw(rig: Rig, move: Move, reach: Reach) -> Drawing {
     }
   }
 
-  Draft(rig, cut(move, rig, reach)).merge()
+  Draft(rig, divide(move, rig, reach)).merge()
 }
 
 // Draws only what's left of a move at a moment. Floor that was touched before then is drawn just if
 // it's touched again. `whole` has the cells that were drawn for the whole move.
-pub fn draw_rest(rig: Rig, move: Move, reach: Reach, from: Progress, whole: CellSet) -> Drawing {
+pub fn draw_rest(rig: Rig, move: Move, reach: Reach, from: Moment, whole: CellSet) -> Drawing {
   claim if succeeds { result.parts.has_load() == (rig.load is not none) }
   claim if succeeds { identical(result.whole, whole) }
 
-  var path = cut(move, rig, reach)
-  path.skip_to(from, rig)
-  var draft = Draft(rig, path)
+  var course = divide(move, rig, reach)
+  course.cut(from, rig)
+  var draft = Draft(rig, course)
 
   // What's left has steps of its own, which may stray into cells that the whole move's didn't. The
   // whole move has every cell that's really touched, so it's safe to rub those out.
@@ -66,15 +66,15 @@ type Draft {
     whole.has_all(@robot) and if @load is some(load) { whole.has_all(load) }
   }
 
-fn Draft.new(rig: Rig, take path: Cut) -> Draft {
-  robot = Route(rig.robot, path)
-  load: Route? = if rig.load is some(body) { Route(body, path) } else { none }
+fn Draft.new(rig: Rig, take course: Course) -> Draft {
+  robot = Route(rig.robot, course)
+  load: Route? = if rig.load is some(body) { Route(body, course) } else { none }
   var bounds = robot.bounds()
   if load is some(route) { bounds = bounds.union(route.bounds()) }
   Draft {
     robot: robot.draw(bounds),
     load: load.map(route => route.draw(bounds)),
-    stops: path.stops,
+    stops: course.stops,
   }
 }
 
@@ -93,10 +93,10 @@ fn Draft.merge(take self) -> Drawing {
 // One body's way through a move: where it starts, and its steps in each run.
 data Route { body: read Body, start: Frame, runs: [Run], batches: List<List<Batch>> }
 
-fn Route.new(body: Body, path: Cut) -> Route {
+fn Route.new(body: Body, course: Course) -> Route {
   batches =
-    path.runs.map(run => batches_of(if body.is_load() { run.load_steps } else { run.steps }))
-  Route { body, start: body.frame(path.start), runs: path.runs, batches }
+    course.runs.map(run => batches_of(if body.is_load() { run.load_steps } else { run.steps }))
+  Route { body, start: body.frame(course.start), runs: course.runs, batches }
 }
 
 fn Route.draw(self, bounds: Bounds) -> Canvas {

@@ -7,6 +7,7 @@ import ./outline { Outline, edges_of }
 import ./plain {
   any_axis, any_moment, any_move, any_polygon, comes_near, points, with_any_load_turns,
 }
+import ./steps { count_of }
 
 fn drawn(polygon: [Point], move: Move) -> Canvas {
   draw(Rig([Outline(polygon)], 1.0), move, 100).canvas
@@ -14,7 +15,7 @@ fn drawn(polygon: [Point], move: Move) -> Canvas {
 
 // The time, as plain.tests counts it, at which a step ends.
 fn Drawing.end_of(self, step: Int, move: Move) -> F64 {
-  if step == @stops.size() { return F64(move.legs.size) }
+  if step == count_of(@stops) { return F64(move.legs.size) }
   stop = @stops.before(step)
   F64(stop.leg) + stop.fraction
 }
@@ -145,7 +146,7 @@ fn expect_rest_matches_geometry(
   load: [Point],
   axis: Point,
   move: Move,
-  from: Progress,
+  from: Moment,
 ) {
   carried: Load? = if load.is_empty() { none } else { Load([Outline(load)], axis) }
   rig = Rig([Outline(robot)], 1.0, carried)
@@ -165,13 +166,13 @@ test "what's left of any move draws the cells that it touches, when it touches t
   move = with_any_load_turns(edit rng, plain_move)
   if move.legs.is_empty() { return }
   (leg, fraction) = any_moment(edit rng, move)
-  expect_rest_matches_geometry(robot, each([], load), axis, move, Progress { leg, fraction })
+  expect_rest_matches_geometry(robot, each([], load), axis, move, Moment { leg, fraction })
 }
 
 test "what's left of a leg of several laps is a lap from the moment, or as far as it goes" {
   set_time_limit(120s)
   move = Move { legs: [Leg { forward: 50.0, turn: each(20.0, -20.0) }, Leg { left: 1.0 }] }
-  from = Progress { leg: 0, fraction: each(0.1, 0.5, 0.7, 0.9, 1.0) }
+  from = Moment { leg: 0, fraction: each(0.1, 0.5, 0.7, 0.9, 1.0) }
   beam = points([(1.2, 0.3), (3.1, 0.3)])
   expect_rest_matches_geometry([origin], beam, Point { x: 0.5, y: 0.0 }, move, from)
   expect_rest_matches_geometry(beam, [], origin, move, from)
@@ -188,7 +189,7 @@ fn plain_draw(outlines: [Outline], move: Move, cell_size: F64, bounds: Bounds) -
   }
 
   rig = Rig(outlines, cell_size)
-  for index, Run { motion, steps, drift, .. } in cut(move, rig, 100).runs {
+  for index, Run { motion, steps, drift, .. } in divide(move, rig, 100).runs {
     leg = move.legs[index]
     for done in 0..steps.size {
       fraction = min(1.0, 2.0 * pi / leg.turn.abs()) * (F64(done) / F64(steps.size))

@@ -1,4 +1,4 @@
-// Cuts a move into steps that are short enough to draw with straight lines.
+// Divides a move into steps that are short enough to draw with straight lines.
 //
 // A step's lengths are in cells.
 
@@ -22,14 +22,15 @@ const drift_per_leg = 1e-14
 
 pub data OutOfReach {}
 
-// A moment in a move, which is `fraction` of the way through the leg with that index. The pose is
-// measured as the move's start is, and is in the move's own unit.
+// A moment in a move, which is `fraction` of the way through the leg with that index.
+pub data Moment { leg: Size, fraction: F64 } where 0.0 <= fraction <= 1.0
+
+// A moment and the robot's pose then, as one flat record for callers. The pose is measured as the
+// move's start is, and is in the move's own unit.
 pub data Stop { leg: Size, fraction: F64, pose: Pose }
 
-// A moment that's named as a stop's is.
-pub data Progress { leg: Size, fraction: F64 } where 0.0 <= fraction <= 1.0
-
-// The first `lap` of a leg, cut into `count` equal steps. `first` is the number of steps before it.
+// The first `lap` of a leg, divided into `count` equal steps. `first` is the number of steps before
+// it.
 //
 // In a leg that's under way, either the track starts `offset` of the way along the leg, or the
 // robot starts `passed` of the way along the track.
@@ -48,8 +49,6 @@ fn Stretch.fraction(self, done: Int) -> F64 { max(@passed, @lap * (F64(done) / F
 // of them would be as large as the masks. They're numbered from the first that isn't `skipped`.
 pub type Stops { stretches: List<Stretch>, skipped: Size = 0 }
 
-pub fn Stops.size(self) -> Int { @stretches.sum(stretch => stretch.count) - @skipped }
-
 pub spec fn Stops.has_legs(self) -> Bool { @stretches.size > 0 }
 
 pub fn Stops.before(self, step: Size) -> Stop {
@@ -67,10 +66,14 @@ pub data Step { from: Frame, to: Frame }
 pub data Run { motion: Leg, steps: List<Step>, load_steps: List<Step>, drift: F64 }
 
 // `start` is the robot's pose before the first step.
-pub type Cut { pub readonly start: Pose, pub readonly runs: List<Run>, pub readonly stops: Stops }
+pub type Course {
+  pub readonly start: Pose,
+  pub readonly runs: List<Run>,
+  pub readonly stops: Stops,
+}
   claim @stops.has_legs() == (@runs.size > 0)
 
-pub fn cut(move: Move, rig: Rig, reach: Reach) -> Cut {
+pub fn divide(move: Move, rig: Rig, reach: Reach) -> Course {
   (cell_size, corners) = (rig.cell_size, rig.robot.corners[..])
   var runs = List<Run>(), stretches = List<Stretch>(), start = move.start, first = 0
   stretches.reserve_exact(move.legs.size)
@@ -117,16 +120,16 @@ pub fn cut(move: Move, rig: Rig, reach: Reach) -> Cut {
     (start, first) = (start.after(leg), first + count)
   }
 
-  Cut { start: pose_in_cells(move.start, cell_size), runs, stops: Stops { stretches } }
+  Course { start: pose_in_cells(move.start, cell_size), runs, stops: Stops { stretches } }
 }
 
 // Leaves only what a whole move does from a moment on. None of that is new, so its reach isn't
 // checked again.
-pub fn Cut.skip_to(edit self, from: Progress, rig: Rig) {
+pub fn Course.cut(edit self, from: Moment, rig: Rig) {
   claim @stops.has_legs() and @runs.size > 0
 
   edit stretch = @stops.stretches[from.leg]
-  skipped = stretch.skip_to(from.fraction)
+  skipped = stretch.cut(from.fraction)
   left = stretch.count - skipped
   @runs.remove_range(0, from.leg)
   @runs[0].steps = List.filled_by(left, done => stretch.robot_step(skipped + done, rig.cell_size))
@@ -140,7 +143,7 @@ pub fn Cut.skip_to(edit self, from: Progress, rig: Rig) {
 }
 
 // Starts a stretch at a fraction of its leg, and returns how many of its steps are over by then.
-fn Stretch.skip_to(edit self, fraction: F64) -> Size {
+fn Stretch.cut(edit self, fraction: F64) -> Size {
   // Keeping the whole move's steps keeps its stops too.
   if @lap == 1.0 {
     @passed = fraction

@@ -4,18 +4,25 @@ import ./plain { length, points, polygon_at }
 
 fn distance(a: Point, b: Point) -> F64 { length(a.x - b.x, a.y - b.y) }
 
+// How many steps, and so how many stops, a move has left.
+pub fn count_of(stops: Stops) -> Int {
+  stops.stretches.sum(stretch => stretch.count) - stops.skipped
+}
+
+fn Stops.list(self) -> List<Stop> { List.filled_by(count_of(self), step => @before(step)) }
+
 // A robot and a load of one outline each, whose unit is a cell.
 fn rig_of(corners: [Point], load: Load? = none) -> Rig { Rig([Outline(corners)], 1.0, load) }
 fn load_of(corners: [Point], axis: Point) -> Load { Load([Outline(corners)], axis) }
 
 test "standing still takes no steps" {
-  expect cut(Move {}, rig_of(points([(1.0, 1.0)])), 10).runs.is_empty()
+  expect divide(Move {}, rig_of(points([(1.0, 1.0)])), 10).runs.is_empty()
 }
 
 test "a step starts where its stop says, in cells" {
   move = Move { start: Pose { x: 1.0 }, legs: [Leg { forward: 0.5 }, Leg { left: 0.25 }] }
-  Cut { runs, stops, .. } = cut(move, Rig([Outline(points([(0.0, 0.0)]))], 0.5), 10)
-  expect List.filled_by(stops.size(), step => stops.before(step)) == [
+  Course { runs, stops, .. } = divide(move, Rig([Outline(points([(0.0, 0.0)]))], 0.5), 10)
+  expect List.filled_by(count_of(stops), step => stops.before(step)) == [
     Stop { leg: 0, fraction: 0.0, pose: Pose { x: 1.0 } },
     Stop { leg: 0, fraction: 0.5, pose: Pose { x: 1.25 } },
     Stop { leg: 1, fraction: 0.0, pose: Pose { x: 1.5 } },
@@ -29,7 +36,7 @@ test "steps are short, nearly straight, and end to end" (forward: Small, turn: S
   corner = Point { x: F64(x) / 4.0, y: 0.5 }
   move = Move { legs: [Leg { forward: F64(forward), turn: F64(turn) / 4.0 }, Leg { left: 1.0 }] }
   var last = corner
-  for run in cut(move, rig_of([corner]), 100).runs {
+  for run in divide(move, rig_of([corner]), 100).runs {
     for step in run.steps {
       (from, to) = (step.from.place(corner), step.to.place(corner))
       halfway = step.from.place(Pose {}.after(run.motion.part(0.5)).place(corner))
@@ -43,20 +50,21 @@ test "steps are short, nearly straight, and end to end" (forward: Small, turn: S
   expect distance(last, move.end().place(corner)) < 1e-12
 }
 
-test "a leg that spins on and on is only cut for one lap" {
+test "a leg that spins on and on only has steps for one lap" {
   corners = points([(3.0, 0.0)])
-  one_lap = cut(Move { legs: [Leg { turn: tau }] }, rig_of(corners), 10)
-  expect cut(Move { legs: [Leg { turn: each(100.0, -1e300) }] }, rig_of(corners), 10).stops.size()
-    == one_lap.stops.size()
+  one_lap = divide(Move { legs: [Leg { turn: tau }] }, rig_of(corners), 10)
+  expect divide(Move { legs: [Leg { turn: each(100.0, -1e300) }] }, rig_of(corners), 10).stops
+      .list().size
+    == one_lap.stops.list().size
 }
 
 test "a move may go right up to its reach, and no further" {
   corners = points([(2.0, 0.0)])
-  expect cut(Move { legs: [Leg { forward: 8.0 }] }, rig_of(corners), 10) succeeds
-  expect cut(Move { legs: [Leg { turn: tau }] }, rig_of(points([(9.999, 0.0)])), 10) succeeds
+  expect divide(Move { legs: [Leg { forward: 8.0 }] }, rig_of(corners), 10) succeeds
+  expect divide(Move { legs: [Leg { turn: tau }] }, rig_of(points([(9.999, 0.0)])), 10) succeeds
   far = each(8.1, 1e9, 1e308)
-  expect cut(Move { legs: [Leg { forward: far }] }, rig_of(corners), 10) fails OutOfReach {}
-  expect cut(Move { start: Pose { x: far } }, rig_of(corners), 10) fails OutOfReach {}
+  expect divide(Move { legs: [Leg { forward: far }] }, rig_of(corners), 10) fails OutOfReach {}
+  expect divide(Move { start: Pose { x: far } }, rig_of(corners), 10) fails OutOfReach {}
 }
 
 test "a load's steps are short, nearly straight, and where the load is" (
@@ -70,7 +78,7 @@ test "a load's steps are short, nearly straight, and where the load is" (
   load = load_of(corners, axis)
   leg = Leg { forward: F64(forward), turn: F64(turn) / 4.0, load_turn: F64(load_turn) / 2.0 }
   move = Move { start: Pose { heading: 4.0, load_angle: -5.0 }, legs: [leg, Leg { left: 1.0 }] }
-  for index, run in cut(move, rig_of(points([(0.0, 0.0)]), load), 100).runs {
+  for index, run in divide(move, rig_of(points([(0.0, 0.0)]), load), 100).runs {
     expect run.load_steps.size == run.steps.size
     for done, step in run.load_steps {
       [start, halfway, end] = [0.0, 0.5, 1.0].map(part => {
@@ -86,12 +94,12 @@ test "a load's steps are short, nearly straight, and where the load is" (
   }
 }
 
-test "a leg is cut past its first lap only if a load turns in it" {
+test "a leg has steps past its first lap only if a load turns in it" {
   corners = points([(3.0, 0.0)])
   load = each(none, some(load_of(corners, Point { x: 1.0, y: 0.0 })))
   leg = Leg { turn: 10.0 * tau, load_turn: each(0.0, 1e-300, -1.0) }
-  stops = cut(Move { legs: [leg] }, rig_of(corners, load), 10).stops
-  last = stops.before(stops.size() - 1).fraction
+  stops = divide(Move { legs: [leg] }, rig_of(corners, load), 10).stops
+  last = stops.before(count_of(stops) - 1).fraction
   expect if load is none or leg.load_turn == 0.0 { 0.09 < last < 0.1 } else { 0.99 < last < 1.0 }
 }
 
@@ -99,12 +107,12 @@ test "a load may go right up to the reach, for any number of laps, and no furthe
   robot = points([(0.0, 0.0)])
   swing = Move { legs: [Leg { turn: each(0.0, 100.0), load_turn: each(100.0, -100.0) }] }
   load = load_of(points([(0.0, 5.99)]), Point { x: 4.0, y: 0.0 })
-  expect cut(swing, rig_of(robot, load), 10) succeeds
+  expect divide(swing, rig_of(robot, load), 10) succeeds
 
   longer = load_of(points([(0.0, 6.1)]), load.axis)
-  expect cut(Move {}, rig_of(robot, longer), 10) succeeds
-  expect cut(swing, rig_of(robot, longer), 10) fails OutOfReach {}
-  expect cut(
+  expect divide(Move {}, rig_of(robot, longer), 10) succeeds
+  expect divide(swing, rig_of(robot, longer), 10) fails OutOfReach {}
+  expect divide(
     Move { start: Pose { load_angle: -1.5 } },
     rig_of(robot, longer),
     10,
@@ -114,44 +122,42 @@ test "a load may go right up to the reach, for any number of laps, and no furthe
 test "the reach holds for the axis, even if the load stays near" {
   robot = points([(0.0, 0.0)])
   load = load_of(points([(-8.0, 0.0)]), Point { x: 8.0, y: 0.0 })
-  expect cut(Move { legs: [Leg { forward: 2.0 }] }, rig_of(robot, load), 10) succeeds
-  expect cut(Move { legs: [Leg { forward: 2.1 }] }, rig_of(robot, load), 10) fails OutOfReach {}
+  expect divide(Move { legs: [Leg { forward: 2.0 }] }, rig_of(robot, load), 10) succeeds
+  expect divide(Move { legs: [Leg { forward: 2.1 }] }, rig_of(robot, load), 10) fails OutOfReach {}
 }
 
-test "a loaded leg that goes far out of reach is refused before it's cut" {
+test "a loaded leg that goes far out of reach is refused before it's divided" {
   load = load_of(points([(1.0, 0.0)]), Point { x: 1.0, y: 0.0 })
   leg = Leg { forward: each(1e12, 1e308), turn: each(0.0, 100.0), load_turn: 100.0 }
   rig = Rig([Outline(points([(0.0, 0.0)]))], 0.5, load)
-  expect cut(Move { legs: [leg] }, rig, 10) fails OutOfReach {}
+  expect divide(Move { legs: [leg] }, rig, 10) fails OutOfReach {}
 }
 
-// The whole leg has 200 million steps, and cutting the robot's first used to take gigabytes.
+// The whole leg has 200 million steps, and making the robot's first used to take gigabytes.
 test "a long leg is refused as soon as either part is out of reach" {
   (near, far) = (points([(0.0, 0.0)]), points([(1e6, 0.0)]))
   (robot, carried) = each((near, far), (far, near))
   load = load_of(carried, Point { x: 0.0, y: 0.0 })
   move = Move { start: Pose { y: 3e5 }, legs: [Leg { turn: 100.0, load_turn: 1.0 }] }
-  expect cut(move, rig_of(robot, load), 1 << 20) fails OutOfReach {}
+  expect divide(move, rig_of(robot, load), 1 << 20) fails OutOfReach {}
 }
 
-fn cut_from(move: Move, corners: [Point], from: Progress, load: Load? = none) -> Cut {
+fn rest_of(move: Move, corners: [Point], from: Moment, load: Load? = none) -> Course {
   rig = rig_of(corners, load)
-  var rest = cut(move, rig, 100)
-  rest.skip_to(from, rig)
+  var rest = divide(move, rig, 100)
+  rest.cut(from, rig)
   rest
 }
-
-fn Stops.list(self) -> List<Stop> { List.filled_by(@size(), step => @before(step)) }
 
 test "what's left starts at its moment, and then has the whole move's stops" {
   move = Move { legs: [Leg { forward: 1.0 }, Leg { left: 2.0 }, Leg { turn: 0.1 }] }
   corners = points([(0.0, 0.0)])
-  whole = cut(move, rig_of(corners), 100).stops.list()
-  stops = cut_from(move, corners, Progress { leg: 1, fraction: 0.375 }).stops.list()
+  whole = divide(move, rig_of(corners), 100).stops.list()
+  stops = rest_of(move, corners, Moment { leg: 1, fraction: 0.375 }).stops.list()
   expect stops[0] == Stop { leg: 1, fraction: 0.375, pose: Pose { x: 1.0, y: 0.75 } }
   expect stops[1..] == whole[4..]
-  expect cut_from(move, corners, Progress { leg: 0, fraction: 0.0 }).stops.list() == whole
-  expect cut_from(move, corners, Progress { leg: 2, fraction: 1.0 }).stops.size() == 0
+  expect rest_of(move, corners, Moment { leg: 0, fraction: 0.0 }).stops.list() == whole
+  expect rest_of(move, corners, Moment { leg: 2, fraction: 1.0 }).stops.list().size == 0
 }
 
 test "the steps that are left start at their stops, and are short and end to end" (
@@ -162,12 +168,12 @@ test "the steps that are left start at their stops, and are short and end to end
 ) {
   leg = Leg { forward: F64(forward), turn: F64(turn), load_turn: each(0.0, F64(load_turn)) }
   move = Move { legs: [Leg { left: 1.0 }, leg, Leg { left: 1.0 }] }
-  (corners, from) = (points([(2.0, 0.5)]), Progress { leg: 1, fraction: F64(part) / 255.0 })
+  (corners, from) = (points([(2.0, 0.5)]), Moment { leg: 1, fraction: F64(part) / 255.0 })
   load = load_of(corners, Point { x: -1.0, y: 0.0 })
-  Cut { runs, stops, .. } = cut_from(move, corners, from, load)
+  Course { runs, stops, .. } = rest_of(move, corners, from, load)
   axis = each(none, some(load.axis))
   steps = runs.flat_map(run => if axis is none { run.steps } else { run.load_steps })
-  expect steps.size == stops.size()
+  expect steps.size == count_of(stops)
 
   // Once a whole lap has been drawn, the next leg starts from somewhere on it.
   is_lapped = leg.load_turn == 0.0 and leg.turn.abs() * (1.0 - from.fraction) > tau
@@ -186,7 +192,7 @@ test "the steps that are left start at their stops, and are short and end to end
 test "the last of a huge turn ends where the whole of it does" {
   turn = each(1e12, -3e15, 1.7e16)
   (move, corner) = (Move { legs: [Leg { turn }] }, Point { x: 3.0, y: 0.0 })
-  from = Progress { leg: 0, fraction: 1.0 - each(0.0, 3.0) / turn.abs() }
-  last = cut_from(move, [corner], from).runs[0].steps.last() else panic("it has no steps")
+  from = Moment { leg: 0, fraction: 1.0 - each(0.0, 3.0) / turn.abs() }
+  last = rest_of(move, [corner], from).runs[0].steps.last() else panic("it has no steps")
   expect distance(last.to.place(corner), move.end().place(corner)) < 1e-12
 }
