@@ -29,33 +29,56 @@ pub data Moment { leg: Size, fraction: F64 } where 0.0 <= fraction <= 1.0
 // move's start is, and is in the move's own unit.
 pub data Stop { leg: Size, fraction: F64, pose: Pose }
 
-// The first `lap` of a leg, divided into `count` equal steps. `first` is the number of steps before
-// it.
-//
-// In a leg that's under way, either the track starts `offset` of the way along the leg, or the
-// robot starts `passed` of the way along the track.
-data Stretch {
-  track: Track,
-  lap: F64,
-  first: Size,
-  count: Size,
-  offset: F64 = 0.0,
-  passed: F64 = 0.0,
+// The first `lap` of a leg, divided into `count` equal steps. The robot starts it at `from`, which
+// is the leg's start unless it's been cut. Its steps are numbered from `first`, so any that are
+// over by then have numbers below 0.
+data Stretch { from: Moment, track: Track, lap: F64, first: Int, count: Size }
+
+// Whether the leg goes over its first lap again. If so, the track starts at `from`, and not at the
+// start of the leg.
+fn Stretch.repeats(self) -> Bool { @lap < 1.0 }
+
+// Where the robot is once some of the steps are done. That's never before `from`.
+fn Stretch.stop(self, done: Int) -> Stop {
+  along = @lap * (F64(done) / F64(@count))
+  fraction = if @repeats() { @from.fraction + along } else { max(@from.fraction, along) }
+  Stop { leg: @from.leg, fraction, pose: @track.pose_at(if @repeats() { along } else { fraction }) }
 }
 
-fn Stretch.fraction(self, done: Int) -> F64 { max(@passed, @lap * (F64(done) / F64(@count))) }
+// Starts the stretch at a moment of its leg, and returns how many of its steps are over by then.
+fn Stretch.cut(edit self, from: Moment) -> Size {
+  @from = from
+
+  // Keeping the whole move's steps keeps its stops too, to the last bit.
+  if not @repeats() {
+    return (from.fraction * F64(@count)).floor().to_int() else panic("a fraction is finite")
+  }
+
+  // The first lap may be long over, so this needs a new one. What's left is worked out from the
+  // angle, as it was rounded, so that the leg ends where it should however far it turns.
+  leg = @track.leg
+  turn_left = (leg.turn - leg.part(from.fraction).turn).abs()
+  @lap = min(@lap, turn_left / leg.turn.abs())
+  @track = Track(@track.pose_at(from.fraction), leg)
+  0
+}
 
 // Where each step of a move starts. The poses are worked out when they're asked for, since a list
-// of them would be as large as the masks. They're numbered from the first that isn't `skipped`.
-pub type Stops { stretches: List<Stretch>, skipped: Size = 0 }
+// of them would be as large as the masks.
+pub type Stops { stretches: List<Stretch> }
 
 pub spec fn Stops.has_legs(self) -> Bool { @stretches.size > 0 }
 
 pub fn Stops.before(self, step: Size) -> Stop {
-  leg = @stretches[1..].partition_point(stretch => stretch.first <= @skipped + step)
-  stretch = @stretches[leg]
-  fraction = stretch.fraction(@skipped + step - stretch.first)
-  Stop { leg, fraction: stretch.offset + fraction, pose: stretch.track.pose_at(fraction) }
+  stretch = @stretches[@stretches[1..].partition_point(later => later.first <= step)]
+  stretch.stop(step - stretch.first)
+}
+
+// Drops the legs that are over at a moment, and numbers the steps from the one that's under way.
+fn Stops.cut(edit self, from: Moment) {
+  @stretches.remove_range(0, from.leg)
+  over = @stretches[0].first + @stretches[0].cut(from)
+  for edit stretch in @stretches { stretch.first -= over }
 }
 
 pub data Step { from: Frame, to: Frame }
@@ -94,7 +117,14 @@ pub fn divide(move: Move, rig: Rig, reach: Reach) -> Course {
 
     whole = leg_in_cells(leg.part(lap), cell_size)
     count = step_count(whole, rig, reach)
-    stretch = Stretch { track: Track(start, leg), lap, first, count }
+    stretch = Stretch {
+      from: Moment { leg: index, fraction: 0.0 },
+      track: Track(start, leg),
+      lap,
+      first,
+      count,
+    }
+
     motion = whole.part(1.0 / F64(count))
 
     // A position can be few cells away, and yet too large a number in the move's own unit.
@@ -104,12 +134,12 @@ pub fn divide(move: Move, rig: Rig, reach: Reach) -> Course {
     var load_steps = List<Step>()
     steps = List.filled_by(count, done => {
       if rig.load is some(load) {
-        load_step = stretch.load_step(done, load, cell_size)
+        load_step = stretch.step(done, load, cell_size)
         check_reach(load_step.to, load.corners, reach)
         load_steps.push(load_step)
       }
 
-      step = stretch.step(done, motion, cell_size)
+      step = stretch.full_robot_step(done, motion, cell_size)
       is_well_within = step.to.x.abs() + step.to.y.abs() + size < F64(reach - 1)
       if not is_well_within { check_reach(step.to, corners, reach) }
       step
@@ -128,37 +158,31 @@ pub fn divide(move: Move, rig: Rig, reach: Reach) -> Course {
 pub fn Course.cut(edit self, from: Moment, rig: Rig) {
   claim @stops.has_legs() and @runs.size > 0
 
-  edit stretch = @stops.stretches[from.leg]
-  skipped = stretch.cut(from.fraction)
-  left = stretch.count - skipped
+  @stops.cut(from)
   @runs.remove_range(0, from.leg)
-  @runs[0].steps = List.filled_by(left, done => stretch.robot_step(skipped + done, rig.cell_size))
-  if rig.load is some(load) {
-    @runs[0].load_steps =
-      List.filled_by(left, done => stretch.load_step(skipped + done, load, rig.cell_size))
-  }
-
-  @stops.skipped = stretch.first + skipped
   @start = pose_in_cells(@stops.before(0).pose, rig.cell_size)
-}
 
-// Starts a stretch at a fraction of its leg, and returns how many of its steps are over by then.
-fn Stretch.cut(edit self, fraction: F64) -> Size {
-  // Keeping the whole move's steps keeps its stops too.
-  if @lap == 1.0 {
-    @passed = fraction
-    return (fraction * F64(@count)).floor().to_int() else panic("a fraction is finite")
+  under_way = @stops.stretches[0]
+  @runs[0].steps = under_way.steps_left(rig.robot, rig.cell_size)
+  if rig.load is some(load) {
+    @runs[0].load_steps = under_way.steps_left(load, rig.cell_size)
   }
-
-  // A leg that repeats its lap needs a new one, from here. What's left is worked out from the
-  // angle, as it was rounded, so that the leg ends where it should however far it turns.
-  leg = @track.leg
-  @lap = min(@lap, (leg.turn - leg.part(fraction).turn) / leg.turn)
-  (@track, @offset) = (Track(@track.pose_at(fraction), leg), fraction)
-  0
 }
 
-fn Stretch.step(self, done: Int, motion: Leg, cell_size: F64) -> Step {
+// A body's steps in the stretch that's under way, from step 0 on.
+fn Stretch.steps_left(self, body: Body, cell_size: F64) -> List<Step> {
+  List.filled_by(@first + @count, step => @step(step - @first, body, cell_size))
+}
+
+// A body's step from one stop to the next.
+fn Stretch.step(self, done: Int, body: Body, cell_size: F64) -> Step {
+  Step { from: body.frame(@pose(done, cell_size)), to: body.frame(@pose(done + 1, cell_size)) }
+}
+
+// What `step` gives for the robot, if the step makes all of `motion`. It finds the end from the
+// start, so a line takes no sines at all. That rounds differently, so swapping one for the other
+// could change a cell that's only just within a margin.
+fn Stretch.full_robot_step(self, done: Int, motion: Leg, cell_size: F64) -> Step {
   pose = @pose(done, cell_size)
   if @track.leg.turn != 0.0 {
     track = Track(pose, motion)
@@ -171,18 +195,8 @@ fn Stretch.step(self, done: Int, motion: Leg, cell_size: F64) -> Step {
   Step { from, to: Frame { ..from, x: end.x, y: end.y } }
 }
 
-// Unlike `step`, this allows for a step that's been cut short.
-fn Stretch.robot_step(self, done: Int, cell_size: F64) -> Step {
-  Step { from: @pose(done, cell_size).frame(), to: @pose(done + 1, cell_size).frame() }
-}
-
-fn Stretch.load_step(self, done: Int, load: Body, cell_size: F64) -> Step {
-  (from, to) = (@pose(done, cell_size), @pose(done + 1, cell_size))
-  Step { from: load.frame(from), to: load.frame(to) }
-}
-
 fn Stretch.pose(self, done: Int, cell_size: F64) -> Pose {
-  pose_in_cells(@track.pose_at(@fraction(done)), cell_size)
+  pose_in_cells(@stop(done).pose, cell_size)
 }
 
 fn step_count(leg: Leg, rig: Rig, reach: Reach) -> Int {

@@ -6,7 +6,8 @@ fn distance(a: Point, b: Point) -> F64 { length(a.x - b.x, a.y - b.y) }
 
 // How many steps, and so how many stops, a move has left.
 pub fn count_of(stops: Stops) -> Int {
-  stops.stretches.sum(stretch => stretch.count) - stops.skipped
+  last = stops.stretches.last() else return 0
+  last.first + last.count
 }
 
 fn Stops.list(self) -> List<Stop> { List.filled_by(count_of(self), step => @before(step)) }
