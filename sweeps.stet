@@ -14,6 +14,7 @@ import ./src/mask { Mask }
 import ./src/motion
 import ./src/outline
 import ./src/parts { Parts }
+import ./src/reach
 import ./src/steps { Moment }
 import ./src/timeline { Timeline }
 
@@ -35,7 +36,7 @@ pub type Outline = outline.Outline
 
 pub type Cell = canvas.Cell
 pub type Part = parts.Part
-pub type Reach = steps.Reach
+pub type Reach = reach.Reach
 pub type Stop = steps.Stop
 
 // How many radians the robot and the load may each turn in a leg in which the load turns. Such a
@@ -179,7 +180,7 @@ pub fn prepare(
   for index, move in moves {
     if not move.is_finite() { fail :not_finite(index) }
     if load is not none and turns_too_far(move) { fail :turns_too_far(index) }
-    drawn = drawing.draw(rig, move, max_reach) catch steps.OutOfReach(_) {
+    drawn = drawing.draw(rig, move, max_reach) catch reach.OutOfReach(_) {
       fail :out_of_reach(index)
     }
 
@@ -265,7 +266,7 @@ pub fn Sweep.remainder(self, leg: Int, fraction: F64) -> Sweep fails BadMoment {
 
   Setup { outlines, cell_size, max_reach, load } = @setup.value
   rig = Rig(outlines, cell_size, load)
-  drawn = drawing.draw_rest(rig, @move, max_reach, from, @whole.value) catch steps.OutOfReach(_) {
+  drawn = drawing.draw_rest(rig, @move, max_reach, from, @whole.value) catch reach.OutOfReach(_) {
     panic("the move was within reach when it was prepared")
   }
 

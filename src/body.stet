@@ -23,6 +23,7 @@ pub type Body {
   pub readonly polygons: List<List<Point>>,
   pub readonly corners: List<Point>,
   pub readonly edges: List<Edge>,  // This leaves out those that are hidden.
+  pub readonly size: F64,  // The greatest |x| + |y| of a corner.
   axis: Point?,  // The point of the robot that a load turns about. The robot itself has none.
 }
 
@@ -31,11 +32,14 @@ fn Body.new(outlines: [Outline], axis: Point?, cell_size: F64) -> Body {
 
   polygons =
     outlines.map(outline => outline.corners.map(corner => point_in_cells(corner, cell_size)))
-  covers = Covers(polygons)
+  (covers, corners) = (Covers(polygons), polygons.flatten())
+  var size = 0.0
+  for corner in corners { size = max(size, corner.x.abs() + corner.y.abs()) }
   Body {
     edges: polygons.flat_map(polygon => edges_of(polygon)).filter(edge => not covers.hide(edge)),
-    corners: polygons.flatten(),
     polygons,
+    corners,
+    size,
     axis: axis.map(point => point_in_cells(point, cell_size)),
   }
 }

@@ -8,7 +8,8 @@ import ./canvas { Bounds, Canvas, CellSet, Lanes, Points, greater, lanes, lesser
 import ./motion { Frame, Leg, Move, Point }
 import ./outline { Edge }
 import ./parts { Parts }
-import ./steps { Course, Moment, Reach, Run, Step, Stops, divide }
+import ./reach { Reach }
+import ./steps { Course, Moment, Run, Step, Stops, divide }
 
 // Everything is drawn this many cells wider, so that rounding can't lose a cell that's just
 // touched.
