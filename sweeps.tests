@@ -4,33 +4,27 @@ import ./src/plain {
   any_axis, any_moment, any_move, any_polygon, comes_near, length, points, polygon_at,
   with_any_load_turns,
 }
-
-fn robot_with_shelf() -> List<Outline> {
-  [Outline.rectangle(0.9, 0.8), Outline.rectangle(2.0, 0.6)]
-}
-
-fn sweep_of(legs: [Leg]) -> Sweep { prepare(robot_with_shelf(), [Move { legs }], 0.1)[0] }
-
-// A lane along x, with this many free rows on each side of row 20.
-fn lane(room: Int, sides: Floor) -> Grid {
-  var map = Grid(200, 41, sides)
-  map.fill(0, 20 - room, 200, 2 * room + 1, :free)
-  map
+import ./tests/helpers {
+  aisle, carrier, cells_in, dot, is_near, map_with, robot_with_shelf, shelf, sweep_of,
 }
 
 test "a shelf that fits a lane needs a far wider one to turn in" {
   sides = each(Floor.blocked, Floor.unknown)
-  (ahead, turn) = (sweep_of([Leg { forward: 1.0 }]), sweep_of([Leg { turn: pi / 2.0 }]))
+  (ahead, turn) = (
+    sweep_of(:fixed_shelf, Move { legs: [Leg { forward: 1.0 }] }),
+    sweep_of(:fixed_shelf, Move { legs: [Leg { turn: pi / 2.0 }] }),
+  )
   for x in 20..150 {
-    expect ahead.is_clear(lane(4, sides), x, 20) and not ahead.is_clear(lane(3, sides), x, 20)
+    expect ahead.is_clear(aisle(4, sides), x, 20) and not ahead.is_clear(aisle(3, sides), x, 20)
   }
 
   // The shelf's corners are 10.44 cells from its center.
-  expect turn.is_clear(lane(10, sides), 64, 20) and not turn.is_clear(lane(9, sides), 64, 20)
+  expect turn.is_clear(aisle(10, sides), 64, 20) and not turn.is_clear(aisle(9, sides), 64, 20)
 }
 
 test "a move is blocked by each edge of the map" {
-  (map, ahead) = (Grid(64, 16, :free), sweep_of([Leg { forward: 1.0 }]))
+  (map, ahead) =
+    (Grid(64, 16, :free), sweep_of(:fixed_shelf, Move { legs: [Leg { forward: 1.0 }] }))
   for y in -20..40 {
     for x in -30..100 {
       expect ahead.is_clear(map, x, y) == (10 <= x <= 43 and 4 <= y <= 11)
@@ -76,7 +70,8 @@ test "a turn is blocked by the post that it reaches first, and not by the neares
   var map = Grid(100, 41, :free)
   map.set(50, 27, :blocked)
   map.set(59, 25, :unknown)
-  block = sweep_of([Leg { turn: pi / 2.0 }]).first_block(map, 50, 20) else panic("it's clear")
+  block = sweep_of(:fixed_shelf, Move { legs: [Leg { turn: pi / 2.0 }] }).first_block(map, 50, 20)
+    else panic("it's clear")
   expect block.cell == Cell { x: 59, y: 25 }
 
   // The shelf's left side reaches the post's corner at (9.5, 4.5) after 0.153 radians.
@@ -86,7 +81,7 @@ test "a turn is blocked by the post that it reaches first, and not by the neares
 }
 
 test "a move that leaves the map is blocked by the first cell beyond it" {
-  there = sweep_of([Leg { forward: 0.3 }, Leg { forward: 0.92 }])
+  there = sweep_of(:fixed_shelf, Move { legs: [Leg { forward: 0.3 }, Leg { forward: 0.92 }] })
   expect there.first_block(Grid(64, 16, :free), 41, 8) is none
   block = there.first_block(Grid(64, 16, :free), 45, 8) else panic("it's clear")
   expect block.cell.x == 64
@@ -94,7 +89,8 @@ test "a move that leaves the map is blocked by the first cell beyond it" {
 }
 
 test "a robot that's blocked where it starts has no clear pose" {
-  (ahead, far) = (sweep_of([Leg { forward: 1.0 }]), each(-(1 << 62), 1 << 62))
+  (ahead, far) =
+    (sweep_of(:fixed_shelf, Move { legs: [Leg { forward: 1.0 }] }), each(-(1 << 62), 1 << 62))
   expect ahead.first_block(Grid(64, 16), 20, 8) is some(Block { last_clear: none, .. })
   expect ahead.first_block(Grid(64, 16, :free), far, far) is some(Block { last_clear: none, .. })
 }
@@ -284,14 +280,18 @@ test "an awkward move stops short of each post that it would touch, in any unit"
   Scene(each(Awkward.all), edit rng).expect_right_about_each_post(cell_size)
 }
 
-test "so does one with a load that turns, and it names a part that reaches the post" (seed: u64) {
+test "an awkward move with a load stops short of each post, and names a part that reaches it" (
+  seed: u64,
+) {
   set_time_limit(120s)
   var rng = random.new(seed)
   cell_size = [1e-300, 0.001, 0.05, 0.3, 25.0, 1e300][rng.below(6)]
   Scene.loaded(each(Awkward.all), edit rng).expect_right_about_each_post(cell_size)
 }
 
-test "so does what's left of either, and no post that's out of its way blocks it" (seed: u64) {
+test "what's left of an awkward move stops short of each post in its way, and no other" (
+  seed: u64,
+) {
   set_time_limit(120s)
   var rng = random.new(seed)
   (cell_size, kind) = ([1e-300, 0.001, 0.05, 0.3, 25.0, 1e300][rng.below(6)], each(Awkward.all))
@@ -381,11 +381,14 @@ test "rounding doesn't lose a touched border at the greatest reach" {
 }
 
 // Each leg's end is rounded down here, and together they lose 4 millionths of a cell.
+fn creep() -> Sweep {
+  move = Move { start: Pose { x: 1_000_000.5 }, legs: List.filled(100_000, Leg { forward: 1e-5 }) }
+  prepare(dot(), [move], 1.0, max_reach: 1 << 20)[0]
+}
+
 test "a move of many short legs touches the border that it ends on" {
   set_time_limit(120s)
-  creep = Move { start: Pose { x: 1_000_000.5 }, legs: List.filled(100_000, Leg { forward: 1e-5 }) }
-  expect prepare([Outline(points([(0.0, 0.0)]))], [creep], 1.0, max_reach: 1 << 20)[0].cells()
-    == List.filled_by(3, at => Cell { x: 1_000_000 + at, y: 0 })
+  expect creep().cells() == List.filled_by(3, at => Cell { x: 1_000_000 + at, y: 0 })
 }
 
 // Equal pieces are all rounded the same way, so their errors add up as fast as they can.
@@ -482,16 +485,6 @@ test "max_reach holds for the turning point, even if the outline stays near" {
   ) fails :out_of_reach(0)
 }
 
-// A shelf carrier, in meters.
-fn carrier() -> List<Outline> { [Outline.rectangle(0.8, 0.6)] }
-
-// A free map with one cell that isn't.
-fn map_with_post(x: Int, y: Int, floor: Floor) -> Grid {
-  var map = Grid(200, 40, :free)
-  map.set(x, y, floor)
-  map
-}
-
 test "with no load, a load turn draws nothing, but the end gives its angle" {
   turn = Move { start: Pose { load_angle: 3.0 }, legs: [Leg { load_turn: 1.0 }] }
   sweeps = prepare(carrier(), [turn, Move {}, Move { legs: [Leg { load_turn: 1000.0 }] }], 0.1)
@@ -500,7 +493,7 @@ test "with no load, a load turn draws nothing, but the end gives its angle" {
 }
 
 test "with no load, a stop gives the load's angle, and is otherwise the same" {
-  (leg, map) = (Leg { forward: 0.1, turn: each(0.0, 2.0, 1000.0) }, map_with_post(55, 21, :blocked))
+  (leg, map) = (Leg { forward: 0.1, turn: each(0.0, 2.0, 1000.0) }, map_with([(55, 21)]))
   turning = Move { start: Pose { load_angle: 3.0 }, legs: [Leg { ..leg, load_turn: 1000.0 }] }
   stops = prepare(carrier(), [Move { legs: [leg] }, turning], 0.1).map(sweep => {
     sweep.first_block(map, 50, 20)?.last_clear else panic("it has no stop")
@@ -523,46 +516,27 @@ test "a load angle or a load turn that isn't finite is refused" {
   ) fails :not_finite(1)
 }
 
-fn shelf() -> Load { Load([Outline.rectangle(2.0, 0.6)]) }
-
-fn loaded(move: Move) -> Sweep { prepare(carrier(), [move], 0.1, load: shelf())[0] }
-
-fn aisle() -> Grid {
-  var map = Grid(200, 40, :blocked)
-  map.fill(0, 14, 200, 13, :free)
-  map
-}
-
 const held_turn = Leg { turn: pi / 2.0, load_turn: -pi / 2.0 }
 
-fn is_near(pose: Pose, other: Pose) -> Bool {
-  [
-    pose.x - other.x,
-    pose.y - other.y,
-    pose.heading - other.heading,
-    pose.load_angle - other.load_angle,
-  ].all(error => error.abs() < 1e-12)
-}
-
 test "a robot can turn under a held shelf in an aisle" {
-  sweep = loaded(Move { legs: [held_turn] })
+  sweep = sweep_of(:loaded, Move { legs: [held_turn] })
   (xs, ys) = (sweep.cells().map(cell => cell.x), sweep.cells().map(cell => cell.y))
   expect xs.size == 173 and xs.min() == -10 and xs.max() == 10 and ys.min() == -5 and ys.max() == 5
-  expect sweep.is_clear(aisle(), 50, 20)
+  expect sweep.is_clear(aisle(6), 50, 20)
   expect is_near(sweep.move.end(), Pose { heading: pi / 2.0, load_angle: -pi / 2.0 })
 }
 
 test "a shelf with no load turn sweeps what a fixed one does" {
   turn = Move { legs: [Leg { turn: pi / 2.0 }] }
-  sweep = loaded(turn)
+  sweep = sweep_of(:loaded, turn)
   expect sweep.cells().size == 309
   expect sweep.cells() == prepare(carrier() + shelf().outlines, [turn], 0.1)[0].cells()
-  expect sweep.first_block(aisle(), 50, 20)?.part == :load
+  expect sweep.first_block(aisle(6), 50, 20)?.part == :load
 }
 
 test "under a held shelf, it's the robot that hits" {
-  sweep = loaded(Move { legs: [held_turn] })
-  block = sweep.first_block(map_with_post(50, 25, :blocked), 50, 20) else panic("it's clear")
+  sweep = sweep_of(:loaded, Move { legs: [held_turn] })
+  block = sweep.first_block(map_with([(50, 25)]), 50, 20) else panic("it's clear")
   expect block.cell == Cell { x: 50, y: 25 } and block.part == :robot
 
   Stop { leg, fraction, pose } = block.last_clear else panic("it's blocked at the start")
@@ -571,42 +545,41 @@ test "under a held shelf, it's the robot that hits" {
 }
 
 test "a shelf that turns alone stops short of a post, and can carry on from there" {
-  (sweep, map) =
-    (loaded(Move { legs: [Leg { load_turn: pi / 2.0 }] }), map_with_post(50, 28, :unknown))
+  (sweep, map) = (
+    sweep_of(:loaded, Move { legs: [Leg { load_turn: pi / 2.0 }] }),
+    map_with([(50, 28)], :unknown),
+  )
   block = sweep.first_block(map, 50, 20) else panic("it's clear")
   expect block.cell == Cell { x: 50, y: 28 } and block.part == :load
 
   Stop { leg, fraction, pose } = block.last_clear else panic("it's blocked at the start")
   expect leg == 0 and 0.66 < fraction < 0.70
   expect is_near(pose, Pose { load_angle: fraction * pi / 2.0 })
-  expect loaded(Move { start: pose }).is_clear(map, 50, 20)
+  expect sweep_of(:loaded, Move { start: pose }).is_clear(map, 50, 20)
 }
 
 test "the part that's named is the first to reach the cell, and the robot in a tie" {
   // The shelf's end leads when it points ahead, and the robot's when the shelf is across it.
-  ahead = loaded(Move { legs: [Leg { forward: 1.0 }] })
-  across = loaded(Move { start: Pose { load_angle: pi / 2.0 }, legs: [Leg { forward: 1.0 }] })
-  expect ahead.first_block(map_with_post(62, 20, :blocked), 50, 20)?.part == :load
-  expect across.first_block(map_with_post(62, 20, :blocked), 50, 20)?.part == :robot
+  ahead = sweep_of(:loaded, Move { legs: [Leg { forward: 1.0 }] })
+  across =
+    sweep_of(:loaded, Move { start: Pose { load_angle: pi / 2.0 }, legs: [Leg { forward: 1.0 }] })
+  expect ahead.first_block(map_with([(62, 20)]), 50, 20)?.part == :load
+  expect across.first_block(map_with([(62, 20)]), 50, 20)?.part == :robot
 
   // Their sides are in line, and both are over the origin.
-  sideways = loaded(Move { legs: [Leg { left: 1.0 }] })
-  expect sideways.first_block(map_with_post(50, each(20, 28), :blocked), 50, 20)?.part == :robot
-  expect sideways.first_block(map_with_post(58, each(20, 28), :blocked), 50, 20)?.part == :load
+  sideways = sweep_of(:loaded, Move { legs: [Leg { left: 1.0 }] })
+  expect sideways.first_block(map_with([(50, each(20, 28))]), 50, 20)?.part == :robot
+  expect sideways.first_block(map_with([(58, each(20, 28))]), 50, 20)?.part == :load
 }
 
 // The robot's side and the shelf's are in line, so they reach each row together.
-fn slide() -> Sweep { loaded(Move { legs: [Leg { left: 1.0 }] }) }
+fn slide() -> Sweep { sweep_of(:loaded, Move { legs: [Leg { left: 1.0 }] }) }
 
-fn map_with_wall() -> Grid {
-  var map = Grid(200, 40, :free)
-  map.fill(0, 28, 200, 1, :blocked)
-  map
-}
+const wall: List<(Int, Int)> = List.filled_by(200, x => (x, 28))
 
 test "the robot is named if it hits a wall in the same step as its load" {
   sweep = each(slide(), slide().remainder(0, 0.25))
-  block = sweep.first_block(map_with_wall(), 50, 20) else panic("it's clear")
+  block = sweep.first_block(map_with(wall), 50, 20) else panic("it's clear")
   expect block.part == :robot and block.cell.y == 28 and 46 <= block.cell.x <= 54
   expect block.last_clear is some(stop) and stop.leg == 0 and 0.39 < stop.fraction < 0.45
 }
@@ -617,33 +590,33 @@ test "the robot is named if it leaves the map in the same step as its load" {
 }
 
 test "the load is named if the robot only hits in a later step" {
-  var map = map_with_wall()
+  var map = map_with(wall)
   map.fill(46, 28, 9, 1, :free)
   map.set(50, 29, :blocked)
   Block { cell, last_clear, part } = slide().first_block(map, 50, 20) else panic("it's clear")
   expect part == :load and cell.y == 28 and (40 <= cell.x <= 45 or 55 <= cell.x <= 60)
-  expect last_clear == slide().first_block(map_with_wall(), 50, 20)?.last_clear
+  expect last_clear == slide().first_block(map_with(wall), 50, 20)?.last_clear
 }
 
 test "the robot is named if it's blocked where it stands, even if its load is too" {
-  var map = map_with_post(42, 17, :blocked)
-  expect loaded(Move {}).first_block(map, 50, 20)
+  var map = map_with([(42, 17)])
+  expect sweep_of(:loaded, Move {}).first_block(map, 50, 20)
     == Block { cell: Cell { x: 42, y: 17 }, last_clear: none, part: :load }
 
   map.set(50, 20, each(Floor.blocked, Floor.unknown))
-  expect loaded(Move {}).first_block(map, 50, 20)
+  expect sweep_of(:loaded, Move {}).first_block(map, 50, 20)
     == Block { cell: Cell { x: 50, y: 20 }, last_clear: none, part: :robot }
 }
 
 test "a cell beyond the map's edge is blamed on the part that reaches it" {
-  ahead = loaded(Move { legs: [Leg { forward: 1.0 }] })
+  ahead = sweep_of(:loaded, Move { legs: [Leg { forward: 1.0 }] })
   expect ahead.first_block(Grid(64, 16, :free), each(5, 50), 8)?.part == :load
   far = each(-(1 << 62), 1 << 62)
   expect ahead.first_block(Grid(64, 16, :free), far, far) is some(Block { last_clear: none, .. })
 }
 
 test "a shelf that's held on a curve slides along it" {
-  sweep = loaded(Move { legs: [Leg { ..held_turn, forward: pi / 2.0 }] })
+  sweep = sweep_of(:loaded, Move { legs: [Leg { ..held_turn, forward: pi / 2.0 }] })
   cells = sweep.cells()
   expect cells.size == 439 and cells.has(Cell { x: 20, y: 13 }) and cells.has(Cell { x: 16, y: 2 })
   expect not cells.has(Cell { x: 10, y: 15 })
@@ -671,7 +644,7 @@ test "an axis behind the turning point turns with the robot" {
 test "a second lap isn't the first again when the load turns" {
   load = Load([Outline(points([(0.5, 0.0)]))], axis: Point { x: 1.0, y: 0.0 })
   laps = Move { legs: [Leg { turn: 4.0 * pi, load_turn: pi }] }
-  sweep = prepare([Outline(points([(0.0, 0.0)]))], [laps], 0.1, load: load)[0]
+  sweep = prepare(dot(), [laps], 0.1, load: load)[0]
   expect not sweep.cells().has(Cell { x: -6, y: 0 }) and not sweep.cells().has(Cell { x: 0, y: 6 })
 
   // Each new post is reached before all of those that are there already.
@@ -729,40 +702,18 @@ test "any numbers at all in a load are either drawn or refused" (
   size: F64,
 ) {
   load = Load([Outline(corners)], axis) catch _ { return }
-  sweeps = prepare(
-    [Outline(points([(0.0, 0.0)]))],
-    [move],
-    size,
-    max_reach: 12,
-    load: load,
-  ) catch _ {
-    return
-  }
+  sweeps = prepare(dot(), [move], size, max_reach: 12, load: load) catch _ { return }
 
   expect not sweeps[0].cells().is_empty()
 }
 
-fn drive() -> Sweep { loaded(Move { legs: [Leg { forward: 2.0 }] }) }
-
-fn cells_in(min_x: Int, max_x: Int, min_y: Int, max_y: Int) -> List<Cell> {
-  width = max_x - min_x + 1
-  List.filled_by(width * (max_y - min_y + 1), at => Cell {
-    x: min_x + at % width,
-    y: min_y + at / width,
-  })
-}
-
-fn map_with_carts(carts: [(Int, Int)]) -> Grid {
-  var map = Grid(200, 40, :free)
-  for (x, y) in carts { map.set(x, y, :blocked) }
-  map
-}
+fn drive() -> Sweep { sweep_of(:loaded, Move { legs: [Leg { forward: 2.0 }] }) }
 
 // What's left of the drive at 0.75, whether it's cut once or twice.
 fn last_quarter() -> Sweep { each(drive(), drive().remainder(0, 0.25)).remainder(0, 0.75) }
 
 test "a cart behind the robot doesn't block what's left" {
-  var map = map_with_carts([(42, 20)])
+  var map = map_with([(42, 20)])
   map.set(54, 20, :unknown)
   rest = last_quarter()
   expect drive().cells().size == 287 and not drive().is_clear(map, 50, 20)
@@ -772,17 +723,17 @@ test "a cart behind the robot doesn't block what's left" {
 }
 
 test "a cart ahead blocks what's left, with a stop that's measured as the whole move's is" {
-  map = map_with_carts([(42, 20), (78, 20)])
+  map = map_with([(42, 20), (78, 20)])
   block = last_quarter().first_block(map, 50, 20) else panic("it's clear")
   expect block.cell == Cell { x: 78, y: 20 } and block.part == :load
 
   Stop { leg, fraction, pose } = block.last_clear else panic("it's blocked at the start")
   expect leg == 0 and 0.84 < fraction < 0.875 and is_near(pose, Pose { x: fraction * 2.0 })
-  expect block == drive().first_block(map_with_carts([(78, 20)]), 50, 20)
+  expect block == drive().first_block(map_with([(78, 20)]), 50, 20)
 }
 
 test "what's left has no stop if it's blocked where it is" {
-  expect last_quarter().first_block(map_with_carts([(55, 20)]), 50, 20)
+  expect last_quarter().first_block(map_with([(55, 20)]), 50, 20)
     == Block { cell: Cell { x: 55, y: 20 }, last_clear: none, part: :load }
 }
 
@@ -790,11 +741,11 @@ test "all of a move is left at its start, and only where it stands at its end" {
   expect drive().remainder(0, each(0.0, -0.0)).cells() == drive().cells()
   end = drive().remainder(0, 1.0)
   expect end.cells().size == 147 and end.cells() == cells_in(10, 30, -3, 3)
-  expect end.first_block(map_with_carts([(80, 23)]), 50, 20) is some(Block { last_clear: none, .. })
+  expect end.first_block(map_with([(80, 23)]), 50, 20) is some(Block { last_clear: none, .. })
 }
 
 fn two_legs() -> Sweep {
-  prepare(carrier(), [Move { legs: [Leg { forward: 1.0 }, Leg { left: 1.0 }] }], 0.1)[0]
+  sweep_of(:bare, Move { legs: [Leg { forward: 1.0 }, Leg { left: 1.0 }] })
 }
 
 test "the end of one leg and the start of the next are the same moment" {
@@ -809,7 +760,7 @@ test "the end of one leg and the start of the next are the same moment" {
 test "what's left in a later leg has stops in that leg" {
   rest = two_legs().remainder(1, 0.5)
   expect rest.cells().size == 108 and rest.cells() == cells_in(6, 14, 2, 13)
-  block = rest.first_block(map_with_carts([(60, 20), (60, 32)]), 50, 20) else panic("it's clear")
+  block = rest.first_block(map_with([(60, 20), (60, 32)]), 50, 20) else panic("it's clear")
   expect block.cell == Cell { x: 60, y: 32 } and block.part == :robot
 
   Stop { leg, fraction, pose } = block.last_clear else panic("it's blocked at the start")
@@ -817,8 +768,8 @@ test "what's left in a later leg has stops in that leg" {
 }
 
 test "what's left of a shelf's turn starts from the angle that it has reached" {
-  rest = loaded(Move { legs: [Leg { load_turn: pi / 2.0 }] }).remainder(0, 0.5)
-  var map = map_with_carts([(58, 20)])
+  rest = sweep_of(:loaded, Move { legs: [Leg { load_turn: pi / 2.0 }] }).remainder(0, 0.5)
+  var map = map_with([(58, 20)])
   expect rest.is_clear(map, 50, 20)
   map.set(50, 28, :unknown)
   block = rest.first_block(map, 50, 20) else panic("it's clear")
@@ -847,31 +798,35 @@ test "a moment that isn't in the move is refused" {
     expect sweep.remainder(0, fraction) fails :bad_fraction
   }
 
-  expect loaded(Move {}).remainder(0, 0.0) fails :no_such_leg
+  expect sweep_of(:loaded, Move {}).remainder(0, 0.0) fails :no_such_leg
 }
 
 test "floor that's been passed still blocks a move that comes back to it" {
-  there_and_back = loaded(Move { legs: [Leg { forward: 2.0 }, Leg { forward: -2.0 }] })
-  map = map_with_carts([(42, 20)])
+  there_and_back = sweep_of(:loaded, Move { legs: [Leg { forward: 2.0 }, Leg { forward: -2.0 }] })
+  map = map_with([(42, 20)])
   block = there_and_back.remainder(0, 0.75).first_block(map, 50, 20) else panic("it's clear")
   expect block.last_clear is some(stop) and stop.leg == 1 and 0.84 < stop.fraction < 0.875
 
   // The shelf's tail swings to where its nose was.
-  half_turn = loaded(Move { legs: [Leg { load_turn: pi }] })
+  half_turn = sweep_of(:loaded, Move { legs: [Leg { load_turn: pi }] })
   expect half_turn.remainder(0, 0.5).first_block(map, 50, 20)?.last_clear is not none
 }
 
 // The arc only just misses the cart.
 test "what's left of a clear arc is clear" {
   move = Move { start: Pose { heading: 0.1 }, legs: [Leg { forward: 0.3, turn: 1.9 }] }
-  (whole, map) = (prepare(carrier(), [move], 0.1)[0], map_with_carts([(49, 15)]))
+  (whole, map) = (sweep_of(:bare, move), map_with([(49, 15)]))
   expect whole.is_clear(map, 50, 20)
   expect whole.remainder(0, F64(each(0..=100)) / 100.0).is_clear(map, 50, 20)
 }
 
 test "what's left of more than a clear lap is clear, however often it's cut" {
-  whole = loaded(Move { start: Pose { heading: 0.2 }, legs: [Leg { forward: 1.2, turn: 7.0 }] })
-  map = map_with_carts([(61, 19)])
+  whole = sweep_of(:loaded, Move {
+    start: Pose { heading: 0.2 },
+    legs: [Leg { forward: 1.2, turn: 7.0 }],
+  })
+
+  map = map_with([(61, 19)])
   expect whole.is_clear(map, 50, 20)
   expect whole.remainder(0, 0.5).is_clear(map, 50, 20)
   expect whole.remainder(0, 0.5).remainder(0, 0.75).is_clear(map, 50, 20)
@@ -885,16 +840,17 @@ test "a map's edge that's behind the robot doesn't block what's left" {
 
 test "what's left of a spin has its whole circle, until less than a lap is left" {
   turn = each(1000.0, -1e9, 1e300)
-  spin = loaded(Move { legs: [Leg { turn }] })
+  spin = sweep_of(:loaded, Move { legs: [Leg { turn }] })
   rest = spin.remainder(0, each(0.001, 0.5, 0.99))
   expect rest.cells() == spin.cells()
-  expect spin.remainder(0, 1.0).cells() == loaded(Move { start: spin.move.end() }).cells()
+  expect spin.remainder(0, 1.0).cells()
+    == sweep_of(:loaded, Move { start: spin.move.end() }).cells()
 }
 
 test "with no load, a stop in what's left of a spin gives the load's angle" {
   move = Move { start: Pose { load_angle: 3.0 }, legs: [Leg { turn: 10.0 * tau, load_turn: 7.0 }] }
-  rest = prepare(carrier(), [move], 0.1)[0].remainder(0, 0.5)
-  stop = rest.first_block(map_with_carts([(50, 25)]), 50, 20)?.last_clear else panic("no stop")
+  rest = sweep_of(:bare, move).remainder(0, 0.5)
+  stop = rest.first_block(map_with([(50, 25)]), 50, 20)?.last_clear else panic("no stop")
   expect 0.5 < stop.fraction < 0.525
   expect is_near(stop.pose, move.start.after(move.legs[0].part(stop.fraction)))
 }
@@ -906,12 +862,9 @@ test "what's left is never refused for its reach" {
   expect whole.remainder(0, 0.025 / move.legs[0].turn).cells().has(Cell { x: 10, y: 0 })
 }
 
-// Rounding has lost 4 millionths of a cell by the last leg.
 test "what's left of many short legs is blocked by the border that it stands on" {
   set_time_limit(120s)
-  creep = Move { start: Pose { x: 1_000_000.5 }, legs: List.filled(100_000, Leg { forward: 1e-5 }) }
-  whole = prepare([Outline(points([(0.0, 0.0)]))], [creep], 1.0, max_reach: 1 << 20)[0]
-  expect whole.remainder(99_999, 1.0).first_block(map_with_carts([(2, 20)]), -1_000_000, 20)
+  expect creep().remainder(99_999, 1.0).first_block(map_with([(2, 20)]), -1_000_000, 20)
     is some(Block { last_clear: none, .. })
 }
 
@@ -1053,9 +1006,11 @@ test "a warehouse robot gets the answers that it always has" {
 test "of a move's faults, a bad number is given first, then its turn, and then its reach" {
   refused = Leg { forward: 500.0, load_turn: 101.0 }
   not_finite = Leg { forward: F64.nan() }
-  expect loaded(Move { legs: [refused, not_finite] }) fails Refusal.not_finite(0)
-  expect loaded(Move { legs: [refused] }) fails :turns_too_far(0)
-  expect loaded(Move { legs: [Leg { ..refused, load_turn: 1.0 }] }) fails :out_of_reach(0)
+  expect sweep_of(:loaded, Move { legs: [refused, not_finite] }) fails Refusal.not_finite(0)
+  expect sweep_of(:loaded, Move { legs: [refused] }) fails :turns_too_far(0)
+  expect sweep_of(:loaded, Move { legs: [Leg { ..refused, load_turn: 1.0 }] }) fails :out_of_reach(
+    0
+  )
 }
 
 test "of several bad moves, the first is named" {
@@ -1064,7 +1019,7 @@ test "of several bad moves, the first is named" {
 }
 
 test "of a moment's faults, its leg is given first, then its fraction, and then being early" {
-  rest = prepare(carrier(), [Move { legs: [Leg { forward: 2.0 }] }], 0.1)[0].remainder(0, 0.5)
+  rest = sweep_of(:bare, Move { legs: [Leg { forward: 2.0 }] }).remainder(0, 0.5)
   expect rest.remainder(-1, 2.0) fails :no_such_leg
   expect rest.remainder(0, -0.5) fails :bad_fraction
   expect rest.remainder(0, 0.25) fails :too_early
@@ -1072,7 +1027,7 @@ test "of a moment's faults, its leg is given first, then its fraction, and then 
 
 test "a leg that goes nowhere has the same cells left throughout, but its start is earlier" {
   move = Move { legs: [Leg { forward: 1.0 }, Leg {}, Leg { forward: 1.0 }] }
-  whole = prepare(carrier(), [move], 0.1)[0]
+  whole = sweep_of(:bare, move)
   (at_start, at_end) = (whole.remainder(1, 0.0), whole.remainder(1, 1.0))
   expect at_start.cells().size == 133 and at_start.cells() == cells_in(6, 24, -3, 3)
   expect at_end.cells() == at_start.cells()
@@ -1089,7 +1044,7 @@ test "a move's end wraps its load angle, and its heading too if it has a leg" {
 
 test "an outline that's traced there and back is hollow" {
   corners = points([(-1.0, -0.5), (1.0, -0.5), (1.0, 0.5), (-1.0, 0.5)])
-  map = map_with_carts([(50, 20)])
+  map = map_with([(50, 20)])
   hollow = prepare([Outline(corners + corners.reversed())], [Move {}], 0.1)[0]
   expect hollow.cells().size == 51 and hollow.is_clear(map, 50, 20)
 
@@ -1100,7 +1055,7 @@ test "an outline that's traced there and back is hollow" {
 
 test "a robot can't back away from a cell that it touches, but is clear once it has left" {
   back = prepare([Outline.rectangle(0.7, 0.6)], [Move { legs: [Leg { forward: -1.0 }] }], 0.1)[0]
-  map = map_with_carts([(54, 20)])
+  map = map_with([(54, 20)])
   expect back.first_block(map, 50, 20)
     == Block { cell: Cell { x: 54, y: 20 }, last_clear: none, part: :robot }
   expect back.remainder(0, 0.01).is_clear(map, 50, 20)
