@@ -4,6 +4,7 @@ import ./src/plain {
   any_axis, any_moment, any_move, any_polygon, comes_near, length, points, polygon_at,
   with_any_load_turns,
 }
+import ./tests/scene { Scene }
 import ./tests/helpers {
   aisle, carrier, cells_in, dot, is_near, map_with, robot_with_shelf, shelf, sweep_of,
 }
@@ -95,270 +96,13 @@ test "a robot that's blocked where it starts has no clear pose" {
   expect ahead.first_block(Grid(64, 16, :free), far, far) is some(Block { last_clear: none, .. })
 }
 
-// This asks only about the outlines and the map, and knows nothing of masks.
-test "a robot that does as it's told hits nothing, and isn't stopped for nothing" (seed: u64) {
-  set_time_limit(120s)
-  var rng = random.new(seed), map = Grid(70, 16, :free)
-  polygons = [any_polygon(edit rng, 2.0), any_polygon(edit rng, 3.0)]
-  move = any_move(edit rng, 3.0)
-  sweep = prepare(polygons.map(polygon => Outline(polygon)), [move], 1.0)[0]
-  for _ in 0..12 {
-    map.set(rng.below(70), rng.below(16), if rng.chance(0.5) { :blocked } else { :unknown })
-  }
-
-  for _ in 0..6 {
-    (x, y) = (rng.below(70), 3 + rng.below(10))
-    var clear_until: F64? = F64(move.legs.size)
-    if sweep.first_block(map, x, y) is some(Block { cell, last_clear, part }) {
-      expect part == :robot
-      expect map.get(cell.x, cell.y) != :free
-      clear_until = last_clear.map(stop => F64(stop.leg) + stop.fraction)
-      expect polygons.any(polygon => {
-        comes_near(polygon, move, cell.x - x, cell.y - y, 0.02, F64(move.legs.size))
-          and comes_near(polygon, move, cell.x - x, cell.y - y, 0.52, clear_until else 0.0)
-      })
-    }
-
-    // The robot can't leave the map without touching the ring of cells around it.
-    until = clear_until else continue
-    for row in -1..=16 {
-      for column in max(x - 20, -1)..=min(x + 20, 70) {
-        if map.get(column, row) == :free { continue }
-        expect not polygons.any(
-          polygon => comes_near(polygon, move, column - x, row - y, 0.0, until)
-        )
-      }
-    }
-  }
+// The time at which the step after a stop ends. This is here since it reads a Sweep's own fields.
+pub fn end_of_step(sweep: Sweep, stop: Stop) -> F64 {
+  times = List.filled_by(steps.count_of(sweep.stops), step => time_of(sweep.stops.before(step)))
+  times.first_where(time => time > time_of(stop)) else F64(sweep.move.legs.size)
 }
 
-// A robot, its move and any load in cells, and a cell that the robot starts near. With `from`, only
-// what's left at that moment counts.
-data Scene {
-  polygons: List<List<Point>>,
-  move: Move,
-  center: Cell,
-  load: List<List<Point>> = [],
-  axis: Point = Point { x: 0.0, y: 0.0 },
-  from: Moment? = none,
-}
-
-fn Scene.since(self) -> F64 { @from.map(from => F64(from.leg) + from.fraction) else 0.0 }
-
-// Where rounding or a shortcut is likeliest to matter.
-type Awkward = nested | far_away | long_arm | nearly_straight | spinning
-
-fn Scene.new(kind: Awkward, edit rng: random.Rng) -> Scene {
-  var polygons = List.filled_by(3, _ => any_polygon(edit rng, 1.5))
-  var move = any_move(edit rng, 2.0), center = Cell { x: 0, y: 0 }
-  far = Cell { x: rng.between(-740_000, 740_000), y: rng.between(500_000, 740_000) }
-  match kind {
-    :nested => polygons[0] = points([(-2.1, -1.6), (2.1, -1.6), (2.1, 1.6), (-2.1, 1.6)])
-    :far_away => {
-      center = far
-      move.start.x += F64(far.x)
-      move.start.y += F64(far.y)
-    }
-
-    :long_arm => {
-      center = far
-      move.start.heading = 0.0
-      for edit leg in move.legs { leg.turn *= 5e-7 }
-      for edit polygon in polygons {
-        polygon = polygon.map(at => Point { x: at.x + F64(far.x), y: at.y + F64(far.y) })
-      }
-    }
-
-    :nearly_straight => for edit leg in move.legs { leg.turn *= 0.1.powi(2 + rng.below(3)) }
-    :spinning => move.legs.push(Leg { forward: 6.0 * rng.float(), turn: 30.0 * rng.float() - 15.0 })
-  }
-
-  Scene { polygons, move, center }
-}
-
-// The same scene with a load that turns. A long arm is from the axis to the load, or from the
-// turning point to the axis.
-fn Scene.loaded(kind: Awkward, edit rng: random.Rng) -> Scene {
-  var scene = Scene(kind, edit rng)
-  scene.load = scene.polygons.split_off(if rng.chance(0.5) { 1 } else { 2 })
-  (scene.axis, scene.move) = (any_axis(edit rng, 1.0), with_any_load_turns(edit rng, scene.move))
-  if kind is :long_arm and rng.chance(0.5) {
-    scene.move.start.load_angle = 0.0
-    for edit leg in scene.move.legs { leg.load_turn = 1e-6 * (rng.float() - 0.5) }
-  } else if kind is :long_arm {
-    scene.load = [any_polygon(edit rng, 1.5)]
-    scene.axis = Point { x: F64(scene.center.x), y: F64(scene.center.y) }
-  }
-
-  scene
-}
-
-// Prepares the scene in some other unit than cells.
-fn Scene.sweep(self, cell_size: F64) -> Sweep {
-  move = Move {
-    start: Pose { ..@move.start, x: @move.start.x * cell_size, y: @move.start.y * cell_size },
-    legs: @move.legs.map(leg => {
-      Leg { ..leg, forward: leg.forward * cell_size, left: leg.left * cell_size }
-    }),
-  }
-
-  axis = Point { x: @axis.x * cell_size, y: @axis.y * cell_size }
-  load: Load? = if @load.is_empty() { none } else { Load(scaled(@load, cell_size), axis) }
-  whole = prepare(scaled(@polygons, cell_size), [move], cell_size, 1 << 20, load)[0]
-  if @from is some(from) { whole.remainder(from.leg, from.fraction) } else { whole }
-}
-
-fn scaled(polygons: [List<Point>], cell_size: F64) -> List<Outline> {
-  polygons.map(polygon => {
-    Outline(polygon.map(at => Point { x: at.x * cell_size, y: at.y * cell_size }))
-  })
-}
-
-fn Scene.reaches(self, part: Part, cell: Cell, near: F64, until: F64) -> Bool {
-  (polygons, axis): ([List<Point>], Point?) = match part {
-    :robot => (@polygons, none)
-    :load => (@load, some(@axis))
-  }
-
-  polygons.any(polygon => comes_near(polygon, @move, cell.x, cell.y, near, until, axis, @since()))
-}
-
-fn Scene.touches(self, cell: Cell, until: F64) -> Bool {
-  Part.all.any(part => @reaches(part, cell, 0.0, until))
-}
-
-fn Scene.corners_at(self, move: Move, time: F64) -> List<Point> {
-  polygon_at(@polygons.flatten(), move, time) + polygon_at(@load.flatten(), move, time, @axis)
-}
-
-// Whether a stop's pose puts every corner where the move has it at the stop's time.
-fn Scene.is_at(self, stop: Stop, cell_size: F64) -> Bool {
-  pose = Pose { ..stop.pose, x: stop.pose.x / cell_size, y: stop.pose.y / cell_size }
-  told = @corners_at(Move { start: pose }, 0.0)
-  for index, corner in @corners_at(@move, F64(stop.leg) + stop.fraction) {
-    if not length(corner.x - told[index].x, corner.y - told[index].y) < 1e-7 { return false }
-  }
-
-  pose.load_angle.abs() <= pi
-}
-
-// Puts one post at a time in each cell near the mask, and asks only the slow geometry about it.
-fn Scene.expect_right_about_each_post(self, cell_size: F64) {
-  (sweep, end) = (@sweep(cell_size), F64(@move.legs.size))
-  (x, y) = (50 - @center.x, 50 - @center.y)
-  var map = Grid(100, 100, :free), posts = Set<Cell>()
-  for cell in sweep.cells() {
-    for k in 0..9 {
-      posts.add(Cell { x: cell.x + k % 3 - 1, y: cell.y + k / 3 - 1 })
-    }
-  }
-
-  for post in posts {
-    map.set(x + post.x, y + post.y, :blocked)
-    if sweep.first_block(map, x, y) is some(Block { cell, last_clear, part }) {
-      expect cell == Cell { x: x + post.x, y: y + post.y }
-      expect @reaches(part, post, 0.02, end)
-      if last_clear is some(stop) {
-        time = F64(stop.leg) + stop.fraction
-        expect time >= @since() and stop.fraction <= 1.0 and @is_at(stop, cell_size)
-        expect not @touches(post, time) and @reaches(part, post, 0.52, time)
-      } else {
-        expect @reaches(part, post, 0.02, @since())
-      }
-    } else {
-      expect not @touches(post, end)
-    }
-
-    map.set(x + post.x, y + post.y, :free)
-  }
-}
-
-test "an awkward move stops short of each post that it would touch, in any unit" (seed: u64) {
-  set_time_limit(120s)
-  var rng = random.new(seed)
-  cell_size = [1e-300, 0.001, 0.05, 0.3, 25.0, 1e300][rng.below(6)]
-  Scene(each(Awkward.all), edit rng).expect_right_about_each_post(cell_size)
-}
-
-test "an awkward move with a load stops short of each post, and names a part that reaches it" (
-  seed: u64,
-) {
-  set_time_limit(120s)
-  var rng = random.new(seed)
-  cell_size = [1e-300, 0.001, 0.05, 0.3, 25.0, 1e300][rng.below(6)]
-  Scene.loaded(each(Awkward.all), edit rng).expect_right_about_each_post(cell_size)
-}
-
-test "what's left of an awkward move stops short of each post in its way, and no other" (
-  seed: u64,
-) {
-  set_time_limit(120s)
-  var rng = random.new(seed)
-  (cell_size, kind) = ([1e-300, 0.001, 0.05, 0.3, 25.0, 1e300][rng.below(6)], each(Awkward.all))
-  scene = if rng.chance(0.5) { Scene(kind, edit rng) } else { Scene.loaded(kind, edit rng) }
-  if scene.move.legs.is_empty() { return }
-  (leg, fraction) = any_moment(edit rng, scene.move)
-  Scene { ..scene, from: Moment { leg, fraction } }.expect_right_about_each_post(cell_size)
-}
-
-// The time at which the step after a stop ends.
-fn Sweep.end_of_step(self, stop: Stop) -> F64 {
-  times = List.filled_by(
-    steps.count_of(@stops),
-    step => F64(@stops.before(step).leg) + @stops.before(step).fraction,
-  )
-  times.first_where(time => time > F64(stop.leg) + stop.fraction) else F64(@move.legs.size)
-}
-
-test "among many posts, the load is named only if the robot meets none in that step" (seed: u64) {
-  set_time_limit(120s)
-  var rng = random.new(seed), scene = Scene.loaded(:nested, edit rng)
-  if scene.move.legs.is_empty() { return }
-  (leg, fraction) = any_moment(edit rng, scene.move)
-  scene.from = each(none, some(Moment { leg, fraction }))
-  sweep = scene.sweep(1.0)
-  for _ in 0..10 {
-    posts = sweep.cells().filter(_ => rng.chance(0.15))
-    var map = Grid(100, 100, :free)
-    for post in posts { map.set(50 + post.x, 50 + post.y, :blocked) }
-    Block { cell, last_clear, part } = sweep.first_block(map, 50, 50) else continue
-    until = last_clear.map(stop => sweep.end_of_step(stop)) else scene.since()
-    expect scene.reaches(part, Cell { x: cell.x - 50, y: cell.y - 50 }, 0.02, until)
-    expect part == :robot or not posts.any(post => scene.reaches(:robot, post, 0.0, until))
-  }
-}
-
-test "a robot that's cut at each stop in turn is clear there, and never goes back" (seed: u64) {
-  var rng = random.new(seed)
-  whole = Scene.loaded(each(Awkward.nested, Awkward.spinning), edit rng).sweep(1.0)
-  var rest = whole
-  for _ in 0..10 {
-    post = rng.choice(rest.cells()) else panic("a mask has a cell")
-    var map = Grid(100, 100, :free)
-    map.set(50 + post.x, 50 + post.y, :blocked)
-    Stop { leg, fraction, .. } = rest.first_block(map, 50, 50)?.last_clear else continue
-    rest = rest.remainder(leg, fraction)
-    expect rest.first_block(map, 50, 50) is not some(Block { last_clear: none, .. })
-    expect rest.cells() == whole.remainder(leg, fraction).cells()
-  }
-}
-
-test "a move that starts from a stop is clear there, and carries on to the same end" (seed: u64) {
-  var rng = random.new(seed)
-  scene = Scene.loaded(:nested, edit rng)
-  sweep = scene.sweep(1.0)
-  for _ in 0..10 {
-    post = rng.choice(sweep.cells()) else panic("a mask has a cell")
-    var map = Grid(100, 100, :free)
-    map.set(50 + post.x, 50 + post.y, :blocked)
-    Stop { leg, fraction, pose } = sweep.first_block(map, 50, 50)?.last_clear else continue
-    expect Scene { ..scene, move: Move { start: pose } }.sweep(1.0).is_clear(map, 50, 50)
-
-    var rest = Move { start: pose, legs: copy scene.move.legs[leg..] }
-    rest.legs[0] = rest.legs[0].part(1.0 - fraction)
-    expect is_near(rest.end(), scene.move.end())
-  }
-}
+fn time_of(stop: Stop) -> F64 { F64(stop.leg) + stop.fraction }
 
 // With cells of 5e-324, this arc's mask used to lack cell (2, 1).
 test "a cell size is refused if it's too small to draw with" {
