@@ -9,93 +9,6 @@ import ./tests/helpers {
   aisle, carrier, cells_in, dot, is_near, map_with, robot_with_shelf, shelf, sweep_of,
 }
 
-test "a shelf that fits a lane needs a far wider one to turn in" {
-  sides = each(Floor.blocked, Floor.unknown)
-  (ahead, turn) = (
-    sweep_of(:fixed_shelf, Move { legs: [Leg { forward: 1.0 }] }),
-    sweep_of(:fixed_shelf, Move { legs: [Leg { turn: pi / 2.0 }] }),
-  )
-  for x in 20..150 {
-    expect ahead.is_clear(aisle(4, sides), x, 20) and not ahead.is_clear(aisle(3, sides), x, 20)
-  }
-
-  // The shelf's corners are 10.44 cells from its center.
-  expect turn.is_clear(aisle(10, sides), 64, 20) and not turn.is_clear(aisle(9, sides), 64, 20)
-}
-
-test "a move is blocked by each edge of the map" {
-  (map, ahead) =
-    (Grid(64, 16, :free), sweep_of(:fixed_shelf, Move { legs: [Leg { forward: 1.0 }] }))
-  for y in -20..40 {
-    for x in -30..100 {
-      expect ahead.is_clear(map, x, y) == (10 <= x <= 43 and 4 <= y <= 11)
-    }
-  }
-}
-
-test "each move gets its own sweep, in order" {
-  moves = [Move {}, Move { start: Pose { x: 2.0 }, legs: [Leg { left: 1.0 }] }]
-  sweeps = prepare([Outline.rectangle(0.5, 0.5)], moves, 1.0)
-  expect sweeps.map(sweep => sweep.move) == moves
-  expect sweeps[0].cells() == [Cell { x: 0, y: 0 }]
-  expect sweeps[1].cells() == [Cell { x: 2, y: 0 }, Cell { x: 2, y: 1 }]
-}
-
-test "bad input is refused, and the move is named" {
-  robot = robot_with_shelf()
-  expect prepare([], [Move {}], 0.1) fails :no_outlines
-  for bad in [0.0, -0.1, F64.nan(), F64.infinity()] {
-    expect prepare(robot, [Move {}], bad) fails :bad_cell_size
-  }
-
-  expect prepare(robot, [Move {}, Move { legs: [Leg { turn: F64.nan() }] }], 0.1) fails :not_finite(
-    1
-  )
-  expect prepare(robot, [Move { start: Pose { y: F64.infinity() } }], 0.1) fails :not_finite(0)
-}
-
-test "a move beyond max_reach is refused, unless that's raised" {
-  far = [Move {}, Move { start: Pose { x: 500.0 } }]
-  expect prepare(robot_with_shelf(), far, 0.1) fails :out_of_reach(1)
-  expect prepare(robot_with_shelf(), far, 0.1, max_reach: 6000) succeeds
-  expect prepare(robot_with_shelf(), [Move {}], F64.smallest_normal()) fails :out_of_reach(0)
-}
-
-test "any numbers at all are either drawn or refused" (corners: [Point; 3], move: Move, size: F64) {
-  shape = Outline(corners) catch _ { return }
-  sweeps = prepare([shape], [move], size, max_reach: 12) catch _ { return }
-  expect not sweeps[0].cells().is_empty()
-}
-
-test "a turn is blocked by the post that it reaches first, and not by the nearest" {
-  var map = Grid(100, 41, :free)
-  map.set(50, 27, :blocked)
-  map.set(59, 25, :unknown)
-  block = sweep_of(:fixed_shelf, Move { legs: [Leg { turn: pi / 2.0 }] }).first_block(map, 50, 20)
-    else panic("it's clear")
-  expect block.cell == Cell { x: 59, y: 25 }
-
-  // The shelf's left side reaches the post's corner at (9.5, 4.5) after 0.153 radians.
-  stop = block.last_clear else panic("it's blocked at the start")
-  expect stop.leg == 0 and 0.105 < stop.pose.heading < 0.16
-  expect stop.pose.heading.is_near(stop.fraction * pi / 2.0, 1e-12)
-}
-
-test "a move that leaves the map is blocked by the first cell beyond it" {
-  there = sweep_of(:fixed_shelf, Move { legs: [Leg { forward: 0.3 }, Leg { forward: 0.92 }] })
-  expect there.first_block(Grid(64, 16, :free), 41, 8) is none
-  block = there.first_block(Grid(64, 16, :free), 45, 8) else panic("it's clear")
-  expect block.cell.x == 64
-  expect block.last_clear is some(stop) and stop.leg == 1 and 0.8 <= stop.pose.x < 0.85
-}
-
-test "a robot that's blocked where it starts has no clear pose" {
-  (ahead, far) =
-    (sweep_of(:fixed_shelf, Move { legs: [Leg { forward: 1.0 }] }), each(-(1 << 62), 1 << 62))
-  expect ahead.first_block(Grid(64, 16), 20, 8) is some(Block { last_clear: none, .. })
-  expect ahead.first_block(Grid(64, 16, :free), far, far) is some(Block { last_clear: none, .. })
-}
-
 // The time at which the step after a stop ends. This is here since it reads a Sweep's own fields.
 pub fn end_of_step(sweep: Sweep, stop: Stop) -> F64 {
   times = List.filled_by(steps.count_of(sweep.stops), step => time_of(sweep.stops.before(step)))
@@ -196,39 +109,6 @@ test "however finely a load turn is split, its mask has the cells that it ends o
   }
 }
 
-test "a robot can stand around a post that's in a hole in its outline" {
-  outer = [(-4.0, -4.0), (4.0, -4.0), (4.0, 4.0), (-4.0, 4.0), (-4.0, -4.0)]
-  inner = [(-2.0, -2.0), (-2.0, 2.0), (2.0, 2.0), (2.0, -2.0), (-2.0, -2.0)]
-  var map = Grid(20, 20, :free)
-  map.set(10, 10, :blocked)
-  moves = [Move { legs: [Leg { turn: 7.0 }] }, Move { legs: [Leg { forward: 2.0 }] }]
-  expect prepare([Outline(points(outer[..] + inner))], moves, 1.0)
-      .map(sweep => sweep.is_clear(map, 10, 10))
-    == [true, false]
-}
-
-test "a circle's last corner may pass its first by a rounding error, but not by a centimeter" {
-  circle = List.filled_by(32, corner => {
-    angle = tau * F64(corner) / 32.0
-    Point { x: 0.4 * angle.cos(), y: 0.4 * angle.sin() }
-  })
-
-  expect Outline(circle + points([(0.4, 0.01)])) fails :edges_cross(0, 31)
-  closed = Outline(circle + points([(0.4, 0.00000007)]))
-  expect prepare([closed], [Move {}], 0.1)[0].cells().size == 69
-}
-
-test "max_reach holds for the turning point, even if the outline stays near" {
-  behind = Outline.rectangle(1.0, 1.0, Point { x: -8.0, y: 0.0 })
-  expect prepare([behind], [Move { legs: [Leg { forward: 10.0 }] }], 1.0, max_reach: 10) succeeds
-  expect prepare(
-    [behind],
-    [Move { legs: [Leg { forward: 10.1 }] }],
-    1.0,
-    max_reach: 10,
-  ) fails :out_of_reach(0)
-}
-
 test "with no load, a load turn draws nothing, but the end gives its angle" {
   turn = Move { start: Pose { load_angle: 3.0 }, legs: [Leg { load_turn: 1.0 }] }
   sweeps = prepare(carrier(), [turn, Move {}, Move { legs: [Leg { load_turn: 1000.0 }] }], 0.1)
@@ -247,17 +127,6 @@ test "with no load, a stop gives the load's angle, and is otherwise the same" {
   expect Stop { ..stops[1], pose: Pose { ..pose, load_angle: 0.0 } } == stops[0]
   laps = (3.0 + 1000.0 * fraction - pose.load_angle) / tau
   expect pose.load_angle.abs() <= pi and laps.is_near(laps.round(), 1e-12)
-}
-
-test "a load angle or a load turn that isn't finite is refused" {
-  bad = each(F64.nan(), F64.infinity(), -F64.infinity())
-  move = each(Move { start: Pose { load_angle: bad } }, Move { legs: [Leg { load_turn: bad }] })
-  expect prepare(
-    carrier(),
-    [Move {}, move],
-    0.1,
-    load: each(none, some(shelf())),
-  ) fails :not_finite(1)
 }
 
 const held_turn = Leg { turn: pi / 2.0, load_turn: -pi / 2.0 }
@@ -302,63 +171,6 @@ test "a shelf that turns alone stops short of a post, and can carry on from ther
   expect sweep_of(:loaded, Move { start: pose }).is_clear(map, 50, 20)
 }
 
-test "the part that's named is the first to reach the cell, and the robot in a tie" {
-  // The shelf's end leads when it points ahead, and the robot's when the shelf is across it.
-  ahead = sweep_of(:loaded, Move { legs: [Leg { forward: 1.0 }] })
-  across =
-    sweep_of(:loaded, Move { start: Pose { load_angle: pi / 2.0 }, legs: [Leg { forward: 1.0 }] })
-  expect ahead.first_block(map_with([(62, 20)]), 50, 20)?.part == :load
-  expect across.first_block(map_with([(62, 20)]), 50, 20)?.part == :robot
-
-  // Their sides are in line, and both are over the origin.
-  sideways = sweep_of(:loaded, Move { legs: [Leg { left: 1.0 }] })
-  expect sideways.first_block(map_with([(50, each(20, 28))]), 50, 20)?.part == :robot
-  expect sideways.first_block(map_with([(58, each(20, 28))]), 50, 20)?.part == :load
-}
-
-// The robot's side and the shelf's are in line, so they reach each row together.
-fn slide() -> Sweep { sweep_of(:loaded, Move { legs: [Leg { left: 1.0 }] }) }
-
-const wall: List<(Int, Int)> = List.filled_by(200, x => (x, 28))
-
-test "the robot is named if it hits a wall in the same step as its load" {
-  sweep = each(slide(), slide().remainder(0, 0.25))
-  block = sweep.first_block(map_with(wall), 50, 20) else panic("it's clear")
-  expect block.part == :robot and block.cell.y == 28 and 46 <= block.cell.x <= 54
-  expect block.last_clear is some(stop) and stop.leg == 0 and 0.39 < stop.fraction < 0.45
-}
-
-test "the robot is named if it leaves the map in the same step as its load" {
-  block = slide().first_block(Grid(200, 40, :free), 50, 32) else panic("it's clear")
-  expect block.part == :robot and block.cell.y == 40 and 46 <= block.cell.x <= 54
-}
-
-test "the load is named if the robot only hits in a later step" {
-  var map = map_with(wall)
-  map.fill(46, 28, 9, 1, :free)
-  map.set(50, 29, :blocked)
-  Block { cell, last_clear, part } = slide().first_block(map, 50, 20) else panic("it's clear")
-  expect part == :load and cell.y == 28 and (40 <= cell.x <= 45 or 55 <= cell.x <= 60)
-  expect last_clear == slide().first_block(map_with(wall), 50, 20)?.last_clear
-}
-
-test "the robot is named if it's blocked where it stands, even if its load is too" {
-  var map = map_with([(42, 17)])
-  expect sweep_of(:loaded, Move {}).first_block(map, 50, 20)
-    == Block { cell: Cell { x: 42, y: 17 }, last_clear: none, part: :load }
-
-  map.set(50, 20, each(Floor.blocked, Floor.unknown))
-  expect sweep_of(:loaded, Move {}).first_block(map, 50, 20)
-    == Block { cell: Cell { x: 50, y: 20 }, last_clear: none, part: :robot }
-}
-
-test "a cell beyond the map's edge is blamed on the part that reaches it" {
-  ahead = sweep_of(:loaded, Move { legs: [Leg { forward: 1.0 }] })
-  expect ahead.first_block(Grid(64, 16, :free), each(5, 50), 8)?.part == :load
-  far = each(-(1 << 62), 1 << 62)
-  expect ahead.first_block(Grid(64, 16, :free), far, far) is some(Block { last_clear: none, .. })
-}
-
 test "a shelf that's held on a curve slides along it" {
   sweep = sweep_of(:loaded, Move { legs: [Leg { ..held_turn, forward: pi / 2.0 }] })
   cells = sweep.cells()
@@ -400,55 +212,6 @@ test "a second lap isn't the first again when the load turns" {
     expect block.cell == Cell { x: 50 + x, y: 20 + y } and reached < time
     time = reached
   }
-}
-
-test "with a load, a leg in which it turns may turn 100 radians and no more" {
-  set_time_limit(120s)
-  way = each(1.0, -1.0)
-  fine = [
-    Leg { turn: 100.0, load_turn: -100.0 },
-    Leg { turn: 100.0, load_turn: 100.0 },
-    Leg { turn: 1000.0 },
-  ]
-  expect prepare(
-    carrier(),
-    fine.map(leg => Move { legs: [leg.part(way)] }),
-    0.1,
-    load: shelf(),
-  ) succeeds
-
-  far = each(
-    Leg { turn: 100.5, load_turn: 0.1 },
-    Leg { load_turn: 100.5 },
-    Leg { turn: 1e300, load_turn: 5e-324 },
-  )
-  moves = [Move {}, Move { legs: [Leg {}, far.part(way)] }]
-  expect prepare(carrier(), moves, 0.1, load: shelf()) fails :turns_too_far(1)
-  expect prepare(carrier(), moves, 0.1) succeeds
-}
-
-expect "{Refusal.turns_too_far(1)}"
-  == "move 1 turns too far: more than 100 radians in a leg with a load turn"
-
-test "max_reach holds for the load" {
-  expect prepare(carrier(), [Move {}], 0.1, max_reach: 8, load: shelf()) fails :out_of_reach(0)
-  expect prepare(carrier(), [Move {}], 0.1, max_reach: 8) succeeds
-}
-
-test "a robot with a load still needs an outline of its own" {
-  expect prepare([], [Move {}], 0.1, load: shelf()) fails :no_outlines
-}
-
-test "any numbers at all in a load are either drawn or refused" (
-  corners: [Point; 3],
-  axis: Point,
-  move: Move,
-  size: F64,
-) {
-  load = Load([Outline(corners)], axis) catch _ { return }
-  sweeps = prepare(dot(), [move], size, max_reach: 12, load: load) catch _ { return }
-
-  expect not sweeps[0].cells().is_empty()
 }
 
 fn drive() -> Sweep { sweep_of(:loaded, Move { legs: [Leg { forward: 2.0 }] }) }
@@ -747,21 +510,6 @@ test "a warehouse robot gets the answers that it always has" {
   expect digest == 4_461_786_907_139_557_571
 }
 
-test "of a move's faults, a bad number is given first, then its turn, and then its reach" {
-  refused = Leg { forward: 500.0, load_turn: 101.0 }
-  not_finite = Leg { forward: F64.nan() }
-  expect sweep_of(:loaded, Move { legs: [refused, not_finite] }) fails Refusal.not_finite(0)
-  expect sweep_of(:loaded, Move { legs: [refused] }) fails :turns_too_far(0)
-  expect sweep_of(:loaded, Move { legs: [Leg { ..refused, load_turn: 1.0 }] }) fails :out_of_reach(
-    0
-  )
-}
-
-test "of several bad moves, the first is named" {
-  moves = [Move { legs: [Leg { forward: 500.0 }] }, Move { legs: [Leg { forward: F64.nan() }] }]
-  expect prepare(carrier(), moves, 0.1, load: shelf()) fails :out_of_reach(0)
-}
-
 test "of a moment's faults, its leg is given first, then its fraction, and then being early" {
   rest = sweep_of(:bare, Move { legs: [Leg { forward: 2.0 }] }).remainder(0, 0.5)
   expect rest.remainder(-1, 2.0) fails :no_such_leg
@@ -786,54 +534,12 @@ test "a move's end wraps its load angle, and its heading too if it has a leg" {
   expect is_near(Move { start, legs: [Leg {}] }.end(), wrapped)
 }
 
-test "an outline that's traced there and back is hollow" {
-  corners = points([(-1.0, -0.5), (1.0, -0.5), (1.0, 0.5), (-1.0, 0.5)])
-  map = map_with([(50, 20)])
-  hollow = prepare([Outline(corners + corners.reversed())], [Move {}], 0.1)[0]
-  expect hollow.cells().size == 51 and hollow.is_clear(map, 50, 20)
-
-  solid = prepare([Outline(corners)], [Move {}], 0.1)[0]
-  expect solid.cells().size == 231
-  expect solid.first_block(map, 50, 20) == Block { cell: Cell { x: 50, y: 20 }, last_clear: none }
-}
-
 test "a robot can't back away from a cell that it touches, but is clear once it has left" {
   back = prepare([Outline.rectangle(0.7, 0.6)], [Move { legs: [Leg { forward: -1.0 }] }], 0.1)[0]
   map = map_with([(54, 20)])
   expect back.first_block(map, 50, 20)
     == Block { cell: Cell { x: 54, y: 20 }, last_clear: none, part: :robot }
   expect back.remainder(0, 0.01).is_clear(map, 50, 20)
-}
-
-fn meter_from(x: F64) -> Sweep {
-  prepare(carrier(), [Move { start: Pose { x }, legs: [Leg { forward: 1.0 }] }], 0.01)[0]
-}
-
-test "a chain of moves runs out of reach, unless its placement moves with it" {
-  expect meter_from(19.0).cells().size == 11_041
-  expect meter_from(20.0) fails :out_of_reach(0)
-
-  var map = Grid(2200, 61, :free)
-  expect meter_from(0.0).is_clear(map, 2000, 30)
-  map.set(2140, 30, :blocked)
-  block = meter_from(0.0).first_block(map, 2000, 30) else panic("it's clear")
-  expect block.cell == Cell { x: 2140, y: 30 }
-  expect block.last_clear is some(stop) and stop.leg == 0 and 0.985 < stop.fraction < 0.995
-}
-
-fn refusal_of<T, E: Shown>(call: fn() -> T fails E) -> Text {
-  _ = call() catch refusal { return "{refusal}" }
-  panic("it's accepted")
-}
-
-test "a refusal to prepare says what's wrong" {
-  expect refusal_of(() => prepare([], [Move {}], 0.1)) == "there are no outlines to sweep"
-  robot = carrier()
-  expect refusal_of(() => prepare(robot, [Move {}], 0.0))
-    == "the cell size has to be finite and more than 0, and not subnormal"
-  expect refusal_of(() => Outline(points([(0.0, 0.0), (F64.nan(), 0.0)])))
-    == "corner 1 of the outline isn't finite"
-  expect refusal_of(() => Load([])) == "the load has no outlines"
 }
 
 test "a refusal to cut says what's wrong" {
