@@ -9,8 +9,21 @@ import ./plain {
 }
 import ./steps { count_of }
 
-fn drawn(polygon: [Point], move: Move) -> Canvas {
-  draw(Rig([Outline(polygon)], 1.0), move, 100).canvas
+const origin = Point { x: 0.0, y: 0.0 }
+
+// A robot and a load of one polygon each, in cells. A load with no corners is none.
+data Shapes { robot: List<Point> = [origin], load: List<Point> = [], axis: Point = origin }
+
+// With `from`, this draws what's left at that moment.
+fn Shapes.drawing(self, move: Move, from: Moment? = none) -> Drawing {
+  load: Load? = if @load.is_empty() { none } else { Load([Outline(@load)], @axis) }
+  rig = Rig([Outline(@robot)], 1.0, load)
+  drawing = draw(rig, move, 100)
+  if from is some(moment) { draw_rest(rig, move, 100, moment, drawing.whole) } else { drawing }
+}
+
+fn Shapes.draws(self, move: Move, x: Int, y: Int) -> Bool {
+  @drawing(move).canvas.step_at(x, y) is not none
 }
 
 // The time, as plain.tests counts it, at which a step ends.
@@ -20,25 +33,26 @@ fn Drawing.end_of(self, step: Int, move: Move) -> F64 {
   F64(stop.leg) + stop.fraction
 }
 
-// No cell is touched before the step that it's drawn in, or at all if it isn't drawn. And by the
-// end of that step, the polygon has come within a fiftieth of a cell of it.
-fn expect_matches_geometry(polygon: [Point], move: Move) {
-  expect_drawn_when_near(
-    draw(Rig([Outline(polygon)], 1.0), move, 100),
-    move,
-    (x, y, near, until) => comes_near(polygon, move, x, y, near, until),
-  )
+fn Shapes.come_near(self, move: Move, x: Int, y: Int, near: F64, since: F64, until: F64) -> Bool {
+  comes_near(@robot, move, x, y, near, until, since: since)
+    or (not @load.is_empty() and comes_near(@load, move, x, y, near, until, @axis, since))
 }
 
-fn expect_drawn_when_near(drawing: Drawing, move: Move, is_near: fn(Int, Int, F64, F64) -> Bool) {
+// No cell is touched before the step that it's drawn in, or at all if it isn't drawn. And by the
+// end of that step, a polygon has come within a fiftieth of a cell of it. With `from`, all that
+// came before that moment is forgotten.
+fn expect_matches_geometry(shapes: Shapes, move: Move, from: Moment? = none) {
+  drawing = shapes.drawing(move, from)
+  since = from.map(moment => F64(moment.leg) + moment.fraction) else 0.0
   bounds = drawing.canvas.trimmed_bounds() else panic("nothing was drawn")
   for y in bounds.min_y - 2..=bounds.max_y + 2 {
     for x in bounds.min_x - 2..=bounds.max_x + 2 {
       if drawing.canvas.step_at(x, y) is some(step) {
-        expect step == 0 or not is_near(x, y, 0.0, drawing.end_of(step - 1, move))
-        expect is_near(x, y, 0.02, drawing.end_of(step, move))
+        expect step == 0
+          or not shapes.come_near(move, x, y, 0.0, since, drawing.end_of(step - 1, move))
+        expect shapes.come_near(move, x, y, 0.02, since, drawing.end_of(step, move))
       } else {
-        expect not is_near(x, y, 0.0, F64(move.legs.size))
+        expect not shapes.come_near(move, x, y, 0.0, since, F64(move.legs.size))
       }
     }
   }
@@ -47,27 +61,34 @@ fn expect_drawn_when_near(drawing: Drawing, move: Move, is_near: fn(Int, Int, F6
 test "any polygon on any move draws the cells that it touches, when it touches them" (seed: u64) {
   set_time_limit(120s)
   var rng = random.new(seed)
-  expect_matches_geometry(any_polygon(edit rng, 4.0), any_move(edit rng, 4.0))
+  expect_matches_geometry(Shapes { robot: any_polygon(edit rng, 4.0) }, any_move(edit rng, 4.0))
 }
 
 test "a long shelf draws the cells that it touches as it turns" {
   set_time_limit(120s)
   shelf = points([(-12.1, -2.2), (12.1, -2.2), (12.1, 2.2), (-12.1, 2.2)])
-  expect_matches_geometry(shelf, Move { legs: [Leg { forward: each(0.0, 9.0), turn: pi / 2.0 }] })
+  expect_matches_geometry(
+    Shapes { robot: shelf },
+    Move { legs: [Leg { forward: each(0.0, 9.0), turn: pi / 2.0 }] },
+  )
 }
 
 // The corner's circle touches the cell at one instant, which is usually in the middle of a step.
 test "a corner that only grazes a cell draws it" (heading: u8) {
   move = Move { start: Pose { heading: -F64(heading) / 256.0 }, legs: [Leg { turn: 1.5 }] }
-  expect drawn(points([(0.0, 0.0), (10.5, 0.0)]), move).step_at(11, 0) is not none
-  expect drawn(points([(0.0, 0.0), (10.48, 0.0)]), move).step_at(11, 0) is none
+  expect Shapes { robot: points([(0.0, 0.0), (10.5, 0.0)]) }.draws(move, 11, 0)
+  expect not Shapes { robot: points([(0.0, 0.0), (10.48, 0.0)]) }.draws(move, 11, 0)
 }
 
 test "a side that only grazes a cell's corner, on the inside of a turn, draws it" (start: u8) {
   move = Move { start: Pose { heading: -F64(start) / 256.0 }, legs: [Leg { turn: 2.0 }] }
   corner = (4.5).hypot(4.5)
-  expect drawn(points([(corner, -3.0), (corner, 3.0)]), move).step_at(4, 4) is not none
-  expect drawn(points([(corner + 0.02, -3.0), (corner + 0.02, 3.0)]), move).step_at(4, 4) is none
+  expect Shapes { robot: points([(corner, -3.0), (corner, 3.0)]) }.draws(move, 4, 4)
+  expect not Shapes { robot: points([(corner + 0.02, -3.0), (corner + 0.02, 3.0)]) }.draws(
+    move,
+    4,
+    4,
+  )
 }
 
 test "rounding doesn't lose a cell whose border is touched" {
@@ -84,24 +105,12 @@ test "the robot and its load are both drawn, and the floor between them isn't" {
   expect List.filled_by(3, y => canvas.step_at(x, y) is not none) == [true, false, true]
 }
 
-fn drawn_loaded(robot: [Point], load: [Point], axis: Point, move: Move) -> Drawing {
-  draw(Rig([Outline(robot)], 1.0, Load([Outline(load)], axis)), move, 100)
-}
-
-fn expect_load_matches_geometry(robot: [Point], load: [Point], axis: Point, move: Move) {
-  expect_drawn_when_near(drawn_loaded(robot, load, axis, move), move, (x, y, near, until) => {
-    comes_near(load, move, x, y, near, until, axis) or comes_near(robot, move, x, y, near, until)
-  })
-}
-
-const origin = Point { x: 0.0, y: 0.0 }
-
 test "any load on any move draws the cells that it touches, when it touches them" (seed: u64) {
   set_time_limit(120s)
   var rng = random.new(seed)
   (robot, load) = (any_polygon(edit rng, 1.0), any_polygon(edit rng, 4.0))
   (axis, move) = (any_axis(edit rng, 2.0), any_move(edit rng, 4.0))
-  expect_load_matches_geometry(robot, load, axis, with_any_load_turns(edit rng, move))
+  expect_matches_geometry(Shapes { robot, load, axis }, with_any_load_turns(edit rng, move))
 }
 
 // Where its side seesaws, the hull of a whole step would stray by a good part of a cell.
@@ -109,15 +118,17 @@ test "a long load draws the cells that it touches as it's held, turned or spun" 
   set_time_limit(120s)
   beam = points([(-8.1, 1.3), (8.1, 1.3)])
   leg = Leg { forward: each(0.0, 6.0), turn: each(0.0, 1.5), load_turn: each(-1.5, 0.2, 3.0) }
-  expect_load_matches_geometry([origin], beam, Point { x: -2.0, y: 0.4 }, Move { legs: [leg] })
+  expect_matches_geometry(
+    Shapes { load: beam, axis: Point { x: -2.0, y: 0.4 } },
+    Move { legs: [leg] },
+  )
 }
 
 test "a load's corner that only grazes a cell draws it" (start: u8) {
   leg = each(Leg { load_turn: 1.5 }, Leg { turn: -1.0, load_turn: 2.5 })
   move = Move { start: Pose { load_angle: -F64(start) / 256.0 }, legs: [leg] }
-  expect drawn_loaded([origin], points([(10.5, 0.0)]), origin, move).canvas.step_at(11, 0)
-    is not none
-  expect drawn_loaded([origin], points([(10.48, 0.0)]), origin, move).canvas.step_at(11, 0) is none
+  expect Shapes { load: points([(10.5, 0.0)]) }.draws(move, 11, 0)
+  expect not Shapes { load: points([(10.48, 0.0)]) }.draws(move, 11, 0)
 }
 
 // The load doesn't turn at all over the floor, but its axis follows an arc.
@@ -129,33 +140,15 @@ test "a held load that only grazes a cell draws it" (start: u8) {
   }
 
   axis = Point { x: 8.0, y: 0.0 }
-  expect drawn_loaded([origin], points([(2.5, 0.0)]), axis, move).canvas.step_at(11, 0) is not none
-  expect drawn_loaded([origin], points([(2.48, 0.0)]), axis, move).canvas.step_at(11, 0) is none
+  expect Shapes { load: points([(2.5, 0.0)]), axis }.draws(move, 11, 0)
+  expect not Shapes { load: points([(2.48, 0.0)]), axis }.draws(move, 11, 0)
 }
 
 test "a part that starts out hidden by the other is drawn when it swings out" {
   (wide, long) = (Outline.rectangle(16.0, 4.0).corners, Outline.rectangle(12.0, 1.0).corners)
   (robot, load) = each((wide, long), (long, wide))
   leg = each(Leg { load_turn: 1.5 }, Leg { turn: 1.5, load_turn: -1.5 })
-  expect_load_matches_geometry(robot, load, origin, Move { legs: [leg] })
-}
-
-// Checks what's left at a moment as a whole move is checked, but forgets all that came before.
-fn expect_rest_matches_geometry(
-  robot: [Point],
-  load: [Point],
-  axis: Point,
-  move: Move,
-  from: Moment,
-) {
-  carried: Load? = if load.is_empty() { none } else { Load([Outline(load)], axis) }
-  rig = Rig([Outline(robot)], 1.0, carried)
-  drawing = draw_rest(rig, move, 100, from, draw(rig, move, 100).whole)
-  since = F64(from.leg) + from.fraction
-  expect_drawn_when_near(drawing, move, (x, y, near, until) => {
-    comes_near(robot, move, x, y, near, until, since: since)
-      or (not load.is_empty() and comes_near(load, move, x, y, near, until, axis, since))
-  })
+  expect_matches_geometry(Shapes { robot, load }, Move { legs: [leg] })
 }
 
 test "what's left of any move draws the cells that it touches, when it touches them" (seed: u64) {
@@ -166,7 +159,10 @@ test "what's left of any move draws the cells that it touches, when it touches t
   move = with_any_load_turns(edit rng, plain_move)
   if move.legs.is_empty() { return }
   (leg, fraction) = any_moment(edit rng, move)
-  expect_rest_matches_geometry(robot, each([], load), axis, move, Moment { leg, fraction })
+  expect_matches_geometry(Shapes { robot, load: each([], load), axis }, move, Moment {
+    leg,
+    fraction,
+  })
 }
 
 test "what's left of a leg of several laps is a lap from the moment, or as far as it goes" {
@@ -174,8 +170,8 @@ test "what's left of a leg of several laps is a lap from the moment, or as far a
   move = Move { legs: [Leg { forward: 50.0, turn: each(20.0, -20.0) }, Leg { left: 1.0 }] }
   from = Moment { leg: 0, fraction: each(0.1, 0.5, 0.7, 0.9, 1.0) }
   beam = points([(1.2, 0.3), (3.1, 0.3)])
-  expect_rest_matches_geometry([origin], beam, Point { x: 0.5, y: 0.0 }, move, from)
-  expect_rest_matches_geometry(beam, [], origin, move, from)
+  expect_matches_geometry(Shapes { load: beam, axis: Point { x: 0.5, y: 0.0 } }, move, from)
+  expect_matches_geometry(Shapes { robot: beam }, move, from)
 }
 
 // Draws one step and one edge at a time, and works out each pose afresh.
