@@ -23,9 +23,9 @@ pub type Coordinate = Int where -(1 << 62) <= it <= 1 << 62
 pub type Word = u8
 pub const word_bits = 8
 
-// A block is the part of the map that's tested in one go. Its rows are as many as a cache line has.
-pub const block_strips = 4
-pub const block_rows = 64
+// A panel is the part of the map that's tested in one go. Its rows are as many as a cache line has.
+pub const panel_strips = 4
+pub const panel_rows = 64
 
 // A tile is 16 cells wide, and may start at any cell.
 pub const tile_width = 16
@@ -33,7 +33,7 @@ pub const tile_height = 32
 pub type Rows = [u16; tile_height]
 
 // Cell (x, y) is bit x % word_bits of word x / word_bits * height + y. Spare words follow the last
-// strip, so that a block can be read from any cell.
+// strip, so that a panel can be read from any cell.
 pub type Grid {
   pub readonly width: Side,
   pub readonly height: Side,
@@ -41,7 +41,7 @@ pub type Grid {
   unknown: SparseWords,  // Which of those are unknown. A free cell's bit means nothing.
   internal readonly overview: Overview,
 }
-  where closed.size == (width.ceil_div(word_bits) + block_strips) * height + block_rows
+  where closed.size == (width.ceil_div(word_bits) + panel_strips) * height + panel_rows
     and unknown.size == closed.size
     and overview.width == width
     and overview.height == height
@@ -70,7 +70,7 @@ pub fn Grid.new(width: Side, height: Side, floor: Floor = :unknown) -> Grid {
     result.unknown.get(at) == all_bits_if(floor == :unknown)
   }
 
-  size = (width.ceil_div(word_bits) + block_strips) * height + block_rows
+  size = (width.ceil_div(word_bits) + panel_strips) * height + panel_rows
   Grid {
     width,
     height,

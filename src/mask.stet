@@ -5,50 +5,50 @@ part proofs/mask
 
 import masks
 import ./canvas { Bounds, Canvas, Cell, Offset, untouched }
-import ./grid { Bit, Grid, Side, Word, block_rows, block_strips, has_cell, word_bits }
+import ./grid { Bit, Grid, Side, Word, panel_rows, panel_strips, has_cell, word_bits }
 import ./overview { Lookup }
 import ./runs { item_at, slot }
 import ./shape { Shape, lands_on_free }
 
-// These follow from the range of an Offset, and show that a block's place on a map can't overflow.
+// These follow from the range of an Offset, and show that a panel's place on a map can't overflow.
 type Distance = u32 where it <= 1 << 23
 type AlignmentSize = Int where 0 <= it < 1 << 48
 
-type BlockHeight = u8 where 1 <= it <= block_rows
-type BlockWidth = u8 where 1 <= it <= block_strips
+type PanelHeight = u8 where 1 <= it <= panel_rows
+type PanelWidth = u8 where 1 <= it <= panel_strips
 
 // Some rows of up to 4 neighboring strips, counted from the strip and the row of the mask's lowest
 // corner. It starts and ends on a row that has a cell, so empty floor costs nothing.
-data Block { strip: Distance, row: Distance, width: BlockWidth, height: BlockHeight }
+data Panel { strip: Distance, row: Distance, width: PanelWidth, height: PanelHeight }
 
 // When the mask's left edge is at bit n of a word, its words start at `n * alignment_size`. They go
-// block by block, and strip by strip within a block. Spare words follow the last alignment, so that
-// every strip can be read as if it had a full block's rows.
+// panel by panel, and strip by strip within a panel. Spare words follow the last alignment, so that
+// every strip can be read as if it had a full panel's rows.
 pub type Mask {
   shape: Shape,
   box: Lookup,
   alignment_size: AlignmentSize,
   words: List<Word>,
-  blocks: List<Block>,
+  panels: List<Panel>,
 } where Int(box.second) <= shape.left + shape.right
   claim @shape.has_all()
   claim @box.width == @shape.left + @shape.right + 1
   claim @box.height == @shape.below + @shape.above + 1
 
-  // No block is read from beyond the end of the words or of the map.
-  claim @alignment_size == size_of(@blocks)
-  claim @words.size == word_bits * @alignment_size + block_rows
-  claim every block in @blocks {
-    block.is_within((@box.width + word_bits - 1).ceil_div(word_bits), @box.height)
+  // No panel is read from beyond the end of the words or of the map.
+  claim @alignment_size == size_of(@panels)
+  claim @words.size == word_bits * @alignment_size + panel_rows
+  claim every panel in @panels {
+    panel.is_within((@box.width + word_bits - 1).ceil_div(word_bits), @box.height)
   }
 
   // At every alignment, the words have each cell that was drawn, and no other.
-  claim are_covered(@blocks, @shape.drawn, @shape.left, @shape.below)
+  claim are_covered(@panels, @shape.drawn, @shape.left, @shape.below)
   claim every shift in 0..word_bits {
-    has_blocks(
+    has_panels(
       @words,
       slot(shift, 0, @alignment_size),
-      @blocks,
+      @panels,
       @shape.drawn,
       -@shape.left - shift,
       -@shape.below,
@@ -64,32 +64,32 @@ pub fn Mask.new(canvas: Canvas) -> Mask {
 
   strips = Strips(canvas)
   bounds = strips.bounds
-  blocks = strips.blocks()
-  alignment_size = blocks.sum(block => Int(block.width) * Int(block.height))
-  prove alignment_size == size_of(blocks)
+  panels = strips.panels()
+  alignment_size = panels.sum(panel => Int(panel.width) * Int(panel.height))
+  prove alignment_size == size_of(panels)
   var words = List<Word>()
-  words.reserve_exact(word_bits * alignment_size + block_rows)
+  words.reserve_exact(word_bits * alignment_size + panel_rows)
   for shift in 0..word_bits {
     invariant words.size == slot(shift, 0, alignment_size)
     invariant every done in 0..shift {
-      has_blocks(
+      has_panels(
         words,
         slot(done, 0, alignment_size),
-        blocks,
+        panels,
         canvas,
         bounds.min_x - done,
         bounds.min_y,
       )
     }
 
-    strips.add_alignment(blocks, shift, edit words)
+    strips.add_alignment(panels, shift, edit words)
   }
 
   spec aligned = words
-  words.grow_by(block_rows, 0)
+  words.grow_by(panel_rows, 0)
   prove aligned.is_prefix_of(words)
   box = Lookup(bounds.width(), bounds.height())
-  Mask { shape: Shape(canvas, bounds), box, alignment_size, words, blocks }
+  Mask { shape: Shape(canvas, bounds), box, alignment_size, words, panels }
 }
 
 // A mask at its first alignment, untrimmed. There's an empty strip before it for bits to shift
@@ -146,44 +146,44 @@ inline fn with_cell_if(word: Word, bit: Bit, is_set: Bool) -> Word {
   word | (Word(is_set) << bit)
 }
 
-// Adds the words of all the blocks, for when the mask's left edge is at bit `shift` of a word.
-fn Strips.add_alignment(self, blocks: [Block], shift: Bit, edit words: List<Word>) {
-  spec are_within = every block in blocks { block.is_within(@count, @height) }
-  claim (old words).is_prefix_of(words) and words.size == old words.size + size_of(blocks)
+// Adds the words of all the panels, for when the mask's left edge is at bit `shift` of a word.
+fn Strips.add_alignment(self, panels: [Panel], shift: Bit, edit words: List<Word>) {
+  spec are_within = every panel in panels { panel.is_within(@count, @height) }
+  claim (old words).is_prefix_of(words) and words.size == old words.size + size_of(panels)
   claim if are_within {
-    has_blocks(words, old words.size, blocks, @drawn, @bounds.min_x - shift, @bounds.min_y)
+    has_panels(words, old words.size, panels, @drawn, @bounds.min_x - shift, @bounds.min_y)
   }
 
-  for index, block in blocks {
+  for index, panel in panels {
     invariant (old words).is_prefix_of(words)
-      and words.size == old words.size + size_of(blocks[..index])
+      and words.size == old words.size + size_of(panels[..index])
 
-    @add_block(block, shift, edit words)
+    @add_panel(panel, shift, edit words)
   }
 }
 
-inline fn Strips.add_block(self, block: Block, shift: Bit, edit words: List<Word>) {
-  spec is_within = block.is_within(@count, @height)
-  claim (old words).is_prefix_of(words) and words.size == old words.size + block.size()
+inline fn Strips.add_panel(self, panel: Panel, shift: Bit, edit words: List<Word>) {
+  spec is_within = panel.is_within(@count, @height)
+  claim (old words).is_prefix_of(words) and words.size == old words.size + panel.size()
   claim if is_within {
-    has_block(words, old words.size, block, @drawn, @bounds.min_x - shift, @bounds.min_y)
+    has_panel(words, old words.size, panel, @drawn, @bounds.min_x - shift, @bounds.min_y)
   }
 
   spec start = old words.size
   spec x = @bounds.min_x - shift
-  for own in 0..Int(block.width) {
-    invariant (old words).is_prefix_of(words) and words.size == start + slot(own, 0, block.height)
+  for own in 0..Int(panel.width) {
+    invariant (old words).is_prefix_of(words) and words.size == start + slot(own, 0, panel.height)
     invariant if is_within {
-      has_words(words, start, words.size, block, @drawn, x, @bounds.min_y)
+      has_words(words, start, words.size, panel, @drawn, x, @bounds.min_y)
     }
 
-    strip = Int(block.strip) + own
-    before = @rows_of(strip - 1, block)
-    for row, word in @rows_of(strip, block) {
+    strip = Int(panel.strip) + own
+    before = @rows_of(strip - 1, panel)
+    for row, word in @rows_of(strip, panel) {
       invariant (old words).is_prefix_of(words)
-        and words.size == start + slot(own, row, block.height)
+        and words.size == start + slot(own, row, panel.height)
       invariant if is_within {
-        has_words(words, start, words.size, block, @drawn, x, @bounds.min_y)
+        has_words(words, start, words.size, panel, @drawn, x, @bounds.min_y)
       }
 
       words.push(shifted(word, before[row], shift))
@@ -191,30 +191,30 @@ inline fn Strips.add_block(self, block: Block, shift: Bit, edit words: List<Word
   }
 }
 
-fn Strips.rows_of(self, strip: Int, block: Block) -> [Word] {
-  claim result.size == block.height
-  claim every row, word in result { word == item_at(@words, 1 + strip, block.row + row, @height) }
+fn Strips.rows_of(self, strip: Int, panel: Panel) -> [Word] {
+  claim result.size == panel.height
+  claim every row, word in result { word == item_at(@words, 1 + strip, panel.row + row, @height) }
 
-  at = (1 + strip) * @height + Int(block.row)
-  @words[at..at + Int(block.height)]
+  at = (1 + strip) * @height + Int(panel.row)
+  @words[at..at + Int(panel.height)]
 }
 
-// Blocks that cover the cells at every alignment.
-fn Strips.blocks(self) -> List<Block> {
-  claim every block in result { block.is_within(@count, @height) }
+// Panels that cover the cells at every alignment.
+fn Strips.panels(self) -> List<Panel> {
+  claim every panel in result { panel.is_within(@count, @height) }
   claim are_covered(result, @drawn, -@bounds.min_x, -@bounds.min_y)
 
-  var blocks = List<Block>()
-  for group in 0..@count.ceil_div(block_strips) {
-    invariant every done in 0..min(group * block_strips, @count) {
+  var panels = List<Panel>()
+  for group in 0..@count.ceil_div(panel_strips) {
+    invariant every done in 0..min(group * panel_strips, @count) {
       every row in 0..@height {
-        if @may_use(done, row) { is_covered(blocks, done, row) }
+        if @may_use(done, row) { is_covered(panels, done, row) }
       }
     }
 
-    strip = group * block_strips
-    width = min(block_strips, @count - strip)
-    add_blocks(edit blocks, strip, width, @used_rows(strip, width))
+    strip = group * panel_strips
+    width = min(panel_strips, @count - strip)
+    add_panels(edit panels, strip, width, @used_rows(strip, width))
   }
 
   prove every shift in 0..word_bits {
@@ -226,7 +226,7 @@ fn Strips.blocks(self) -> List<Block> {
     }
   }
 
-  blocks
+  panels
 }
 
 // For each row, a word that's 0 only if these strips have no cell there at any alignment.
@@ -254,29 +254,29 @@ fn Strips.used_rows(self, strip: Size, width: Size) -> List<Word> {
   used
 }
 
-// Adds blocks that cover the used rows of some strips.
-fn add_blocks(edit blocks: List<Block>, strip: Size, width: Size, used: [Word]) {
-  claim (old blocks).is_prefix_of(blocks)
-  claim every at in old blocks.size..blocks.size { blocks[at].is_within(strip + width, used.size) }
+// Adds panels that cover the used rows of some strips.
+fn add_panels(edit panels: List<Panel>, strip: Size, width: Size, used: [Word]) {
+  claim (old panels).is_prefix_of(panels)
+  claim every at in old panels.size..panels.size { panels[at].is_within(strip + width, used.size) }
   claim every own in strip..strip + width {
     every row in 0..used.size {
-      if used[row] != 0 { is_covered(blocks, own, row) }
+      if used[row] != 0 { is_covered(panels, own, row) }
     }
   }
 
   var row = 0
   while used[row..].find_where(word => word != 0) is some(empty_rows) {
-    // A block only skips rows that aren't used.
+    // A panel only skips rows that aren't used.
     invariant every own in strip..strip + width {
       every done in 0..row {
-        if used[done] != 0 { is_covered(blocks, own, done) }
+        if used[done] != 0 { is_covered(panels, own, done) }
       }
     }
 
     row += empty_rows
-    last = used[row..].first_items(block_rows).find_last_where(word => word != 0)
+    last = used[row..].first_items(panel_rows).find_last_where(word => word != 0)
       else panic("the first row has a cell")
-    blocks.push(Block { strip: u32(strip), row: u32(row), width: u8(width), height: u8(last + 1) })
+    panels.push(Panel { strip: u32(strip), row: u32(row), width: u8(width), height: u8(last + 1) })
     row += last + 1
   }
 }
@@ -296,36 +296,36 @@ pub fn Mask.cells(self) -> List<Cell> {
   claim every cell: Cell { result.has(cell) == @drawn().has(cell.x, cell.y) }
 
   var cells = List<Cell>(), at = 0
-  prove has_blocks(
+  prove has_panels(
     @words,
     slot(0, 0, @alignment_size),
-    @blocks,
+    @panels,
     @drawn(),
     -@shape.left,
     -@shape.below,
   )
-  for index, block in @blocks {
-    invariant at == size_of(@blocks[..index])
+  for index, panel in @panels {
+    invariant at == size_of(@panels[..index])
     invariant every cell in cells { @drawn().has(cell.x, cell.y) }
     invariant every cell: Cell {
       (strip, row) = ((cell.x + @shape.left) / word_bits, cell.y + @shape.below)
-      if @drawn().has(cell.x, cell.y) and is_covered(@blocks[..index], strip, row) {
+      if @drawn().has(cell.x, cell.y) and is_covered(@panels[..index], strip, row) {
         cells.has(cell)
       }
     }
 
-    block.add_cells(@words, at, @shape, edit cells)
-    at += Int(block.width) * Int(block.height)
+    panel.add_cells(@words, at, @shape, edit cells)
+    at += Int(panel.width) * Int(panel.height)
   }
 
   cells.sort_by(cell => (cell.y, cell.x))
   cells
 }
 
-// Adds the cells of a block's first alignment, whose words start at `start`.
-fn Block.add_cells(self, words: [Word], start: Int, shape: Shape, edit cells: List<Cell>) {
+// Adds the cells of a panel's first alignment, whose words start at `start`.
+fn Panel.add_cells(self, words: [Word], start: Int, shape: Shape, edit cells: List<Cell>) {
   spec is_there =
-    shape.has_all() and has_block(words, start, self, shape.drawn, -shape.left, -shape.below)
+    shape.has_all() and has_panel(words, start, self, shape.drawn, -shape.left, -shape.below)
   claim if is_there { has_added(cells, old cells, self, shape, @width, 0) }
 
   for strip in 0..Int(@width) {
@@ -380,45 +380,45 @@ simd fn Mask.meets_nothing(self, grid: Grid, x: Int, y: Int) -> Bool {
   var at: Size = (left & 7) * @alignment_size
 
   // The words are on their way while the tips are tested.
-  for line in 0..7 { @words.prefetch(at + line * block_rows) }
+  for line in 0..7 { @words.prefetch(at + line * panel_rows) }
   if @shape.is_tip_blocked(grid, x, y) { return false }
 
   origin = (left >> 3) * stride + bottom
   spec shift = left % word_bits
   prove at == slot(shift, 0, @alignment_size)
-  for index, block in @blocks {
-    invariant at == slot(shift, 0, @alignment_size) + size_of(@blocks[..index])
-    invariant every done in 0..index { is_block_free(@blocks[done], @shape, grid, x, y) }
+  for index, panel in @panels {
+    invariant at == slot(shift, 0, @alignment_size) + size_of(@panels[..index])
+    invariant every done in 0..index { is_panel_free(@panels[done], @shape, grid, x, y) }
 
-    corner = origin + Int(block.strip) * stride + Int(block.row)
+    corner = origin + Int(panel.strip) * stride + Int(panel.row)
     proof {
-      prove corner == slot(left / word_bits + block.strip, bottom + block.row, stride)
-      words_meet_at_a_closed_cell(@words, at, block, @shape, grid, x, y)
-      one_more_block(@blocks, index)
-      prove at + block.size() <= @words.size - block_rows
-      prove corner + (block.width - 1) * stride + block_rows <= grid.closed.size
+      prove corner == slot(left / word_bits + panel.strip, bottom + panel.row, stride)
+      words_meet_at_a_closed_cell(@words, at, panel, @shape, grid, x, y)
+      one_more_panel(@panels, index)
+      prove at + panel.size() <= @words.size - panel_rows
+      prove corner + (panel.width - 1) * stride + panel_rows <= grid.closed.size
     }
 
-    if block.meets(@words, at, grid, corner) { return false }
-    at += Int(block.width) * Int(block.height)
+    if panel.meets(@words, at, grid, corner) { return false }
+    at += Int(panel.width) * Int(panel.height)
   }
 
-  proof free_blocks_leave_nothing_out(@blocks, @shape, grid, x, y)
+  proof free_panels_leave_nothing_out(@panels, @shape, grid, x, y)
   true
 }
 
-// Whether the block's words, which start at `at`, share a cell with the map's from `corner` on.
-inline fn Block.meets(self, all_words: [Word], at: Size, grid: Grid, corner: Int) -> Bool {
+// Whether the panel's words, which start at `at`, share a cell with the map's from `corner` on.
+inline fn Panel.meets(self, all_words: [Word], at: Size, grid: Grid, corner: Int) -> Bool {
   claim result == words_meet(all_words, at, self, grid, corner)
 
-  // The strips at 0, near, far and near + far are all of a block's, whatever its width, so a
-  // narrow block takes no branch.
+  // The strips at 0, near, far and near + far are all of a panel's, whatever its width, so a
+  // narrow panel takes no branch.
   (height, stride) = (Int(@height), grid.height)
   (near, far) = ((Int(@width) - 1) / 2, Int(@width) / 2)
   (floor_near, floor_far) = (near * stride, far * stride)
   (words_near, words_far) = (near * height, far * height)
-  floor = grid.closed[corner..corner + floor_near + floor_far + block_rows]
-  words = all_words[at..at + words_near + words_far + block_rows]
+  floor = grid.closed[corner..corner + floor_near + floor_far + panel_rows]
+  words = all_words[at..at + words_near + words_far + panel_rows]
   prove slot(near, 0, stride) == floor_near
     and slot(far, 0, stride) == floor_far
     and slot(near + far, 0, stride) == floor_near + floor_far
@@ -427,8 +427,8 @@ inline fn Block.meets(self, all_words: [Word], at: Size, grid: Grid, corner: Int
     and slot(far, 0, height) == words_far
     and slot(near + far, 0, height) == words_near + words_far
     and slot(0, 0, height) == 0
-  var met = [Word(0); block_rows]
-  for k in 0..block_rows {
+  var met = [Word(0); panel_rows]
+  for k in 0..panel_rows {
     invariant every row in 0..k {
       (met[row] != 0) == row_meets(all_words, at, self, grid, corner, row)
     }
@@ -444,6 +444,6 @@ inline fn Block.meets(self, all_words: [Word], at: Size, grid: Grid, corner: Int
         or in_both(all_words, at, self, grid, corner, near + far, k) != 0)
   }
 
-  // The rows past the block's height belong to other strips, of the mask or of the map.
+  // The rows past the panel's height belong to other strips, of the mask or of the map.
   masks.bitmask_x64(k => met[k] != 0).trailing_zeros() < height
 }

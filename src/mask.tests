@@ -76,7 +76,7 @@ test "nothing is clear far from the map, or on a map with no cells" {
 test "a mask keeps no words for its empty parts" {
   mask = mask_of([Cell { x: -100, y: -40 }, Cell { x: 100, y: 40 }])
   expect mask.bounds() == Bounds { min_x: -100, min_y: -40, max_x: 100, max_y: 40 }
-  expect mask.blocks.map(block => (block.width, block.height)) == [(4, 1), (2, 1)]
+  expect mask.panels.map(panel => (panel.width, panel.height)) == [(4, 1), (2, 1)]
   expect mask.alignment_size == 6
 }
 
