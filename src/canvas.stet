@@ -5,7 +5,7 @@
 import masks
 import ./motion { Point }
 import ./outline { Edge, edges_of }
-import ./runs { slot }
+import ./proofs/slots { slot }
 
 pub data Cell { x: Int, y: Int }
 
@@ -28,7 +28,7 @@ pub inline spec fn Bounds.holds(self, x: Int, y: Int) -> Bool {
 
 // The cell that holds a point, with one more all round to leave room for a margin.
 pub fn Bounds.around(point: Point) -> Bounds {
-  (x, y) = (whole(point.x.round()), whole(point.y.round()))
+  (x, y) = (as_int(point.x.round()), as_int(point.y.round()))
   Bounds { min_x: x - 1, min_y: y - 1, max_x: x + 1, max_y: y + 1 }
 }
 
@@ -41,7 +41,7 @@ pub fn Bounds.union(self, other: Bounds) -> Bounds {
   }
 }
 
-fn whole(number: F64) -> Int { number.to_int() else panic("only points in reach are drawn") }
+fn as_int(number: F64) -> Int { number.to_int() else panic("only points in reach are drawn") }
 
 pub const untouched = u32.max_value()
 
@@ -226,7 +226,7 @@ fn Canvas.draw_span(edit self, y: Int, left: F64, right: F64, step: u32) {
 
 // The first and last cells that an interval touches. An end that's on a border touches both sides.
 fn touched_cells(low: F64, high: F64) -> (Int, Int) {
-  (whole((low - 0.5).ceil()), whole((high + 0.5).floor()))
+  (as_int((low - 0.5).ceil()), as_int((high + 0.5).floor()))
 }
 
 // Draws each cell that comes within `margin` of the convex hull of a few points, along both axes.
@@ -302,7 +302,7 @@ pub simd fn Canvas.draw_hulls(edit self, points: [Points; 4], margin: F64, first
 
   (width, corner) = (F64(@bounds.width()), Point { x: F64(@bounds.min_x), y: F64(@bounds.min_y) })
   var doubts: Lanes = [0.0; lanes]
-  for _ in 0..=whole(rows) {
+  for _ in 0..=as_int(rows) {
     var left = [F64.infinity(); lanes], right = [-F64.infinity(); lanes]
     for index in 0..6 {
       for k in 0..lanes {
@@ -329,7 +329,7 @@ pub simd fn Canvas.draw_hulls(edit self, points: [Points; 4], margin: F64, first
       y[k] += 1.0
     }
 
-    // A run that the step before has covered needs no drawing.
+    // A span that the step before has covered needs no drawing.
     var to_draw: u64 = 0
     for k in 0..lanes {
       before = max(k - 1, 0)
@@ -339,7 +339,7 @@ pub simd fn Canvas.draw_hulls(edit self, points: [Points; 4], margin: F64, first
 
     while to_draw != 0 {
       k = to_draw.trailing_zeros()
-      @draw_run(whole(firsts[k]), whole(lasts[k]), first_step + u32(k))
+      @draw_indexed_span(as_int(firsts[k]), as_int(lasts[k]), first_step + u32(k))
       to_draw = masks.clear_first_set_bit(to_draw)
     }
   }
@@ -384,13 +384,13 @@ pub inline fn greater(a: F64, b: F64) -> F64 {
   if a > b { a } else { b }
 }
 
-// Draws the cells from one index to another. Most runs have three at most, and take no loop.
-inline fn Canvas.draw_run(edit self, first: Int, last: Int, step: u32) {
-  edit run = @steps[first..=last]
-  if run.size > 3 {
-    for edit earliest in run { earliest = min(earliest, step) }
+// Draws the cells from one index to another. Most spans have three at most, and take no loop.
+inline fn Canvas.draw_indexed_span(edit self, first: Int, last: Int, step: u32) {
+  edit span = @steps[first..=last]
+  if span.size > 3 {
+    for edit earliest in span { earliest = min(earliest, step) }
   } else {
-    for at in [0, run.size / 2, run.size - 1] { run[at] = min(run[at], step) }
+    for at in [0, span.size / 2, span.size - 1] { span[at] = min(span[at], step) }
   }
 }
 

@@ -2,12 +2,12 @@
 //
 // The map is stored in strips that are one word wide, with each strip's rows next to each other. A
 // mask is much taller than it is wide when it's counted in words, so this way the words that it
-// covers lie in a few long runs.
+// covers lie in a few long chunks.
 
 part proofs/grid
 
 import ./overview { Overview, is_used }
-import ./runs { item_at, loaded_word_has_bits, slot, slot_is_in_table }
+import ./proofs/slots { item_at, loaded_word_has_bits, slot, slot_is_in_table }
 import ./sparse { SparseWords }
 
 pub type Floor = free | blocked | unknown
@@ -18,12 +18,12 @@ pub type Side = Int where 0 <= it < 1 << 31
 // Any place for a move, however far off the map, that leaves room in an Int to name its cells.
 pub type Coordinate = Int where -(1 << 62) <= it <= 1 << 62
 
-// A word is a byte, because a vector instruction tests a long run of them at once, and a mask then
+// A word is a byte, because a vector instruction tests many of them at once, and a mask then
 // needs only 8 alignments. Small masks matter most, since they have to stay in the cache.
 pub type Word = u8
 pub const word_bits = 8
 
-// A panel is the part of the map that's tested in one go. Its rows are as many as a cache line has.
+// A panel is the piece of the map that's tested in one go. It has as many rows as a cache line.
 pub const panel_strips = 4
 pub const panel_rows = 64
 
@@ -236,14 +236,14 @@ pub fn Grid.fill(edit self, x: Int, y: Int, width: Side, height: Side, floor: Fl
     columns = bits_between(x - strip * word_bits, x + width - strip * word_bits)
     at = strip * @height + y
     prove at == slot(strip, y, @height)
-    fill_run(edit @closed, edit @unknown, at, at + height, columns, floor)
+    fill_words(edit @closed, edit @unknown, at, at + height, columns, floor)
   }
 
   @overview.refresh(@closed, x, y, width, height)
 }
 
 // Sets some columns of the words from `start` up to `end`.
-inline fn fill_run(
+inline fn fill_words(
   edit closed: [Word],
   edit unknown: SparseWords,
   start: Int,
@@ -370,9 +370,9 @@ fn Grid.closed_tile_at_edge(self, x: Int, y: Int) -> Rows {
     }
 
     start = (strip - first_strip) * tile_height - y
-    edit run = words[start + first..start + end]
-    run.copy_from(@closed[strip * @height + first..strip * @height + end])
-    write_bits(edit run, ~bits_between(0, @width - strip * word_bits), true)
+    edit rows = words[start + first..start + end]
+    rows.copy_from(@closed[strip * @height + first..strip * @height + end])
+    write_bits(edit rows, ~bits_between(0, @width - strip * word_bits), true)
   }
 
   prove every own in 0..3 {

@@ -7,7 +7,7 @@ import masks
 import ./canvas { Bounds, Canvas, Cell, Offset, untouched }
 import ./grid { Bit, Grid, Side, Word, panel_rows, panel_strips, has_cell, word_bits }
 import ./overview { Lookup }
-import ./runs { item_at, slot }
+import ./proofs/slots { item_at, slot }
 import ./shape { Shape, lands_on_free }
 
 // These follow from the range of an Offset, and show that a panel's place on a map can't overflow.

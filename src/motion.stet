@@ -9,7 +9,7 @@ pub data Point { x: F64, y: F64 }
 // `load_angle` is measured from the robot's heading. At 0, the load's +x points ahead.
 pub data Pose { x: F64 = 0.0, y: F64 = 0.0, heading: F64 = 0.0, load_angle: F64 = 0.0 }
 
-// A part of a move in which the robot drives, slides and turns at steady rates. `forward` alone is
+// A stage of a move in which the robot drives, slides and turns at steady rates. `forward` alone is
 // a straight line, `turn` alone is a turn on the spot, and the two together are an arc whose length
 // is `forward`. Negative numbers go backward, right and clockwise.
 //
@@ -97,17 +97,19 @@ fn is_minus_zero(number: F64) -> Bool { number.bits() == u64(1) << 63 }
 // The pose after the first `fraction` of the leg. It's exactly what `Pose.after` gives, but a line
 // or a turn on the spot takes no sines.
 internal fn Track.pose_at(self, fraction: F64) -> Pose {
-  part = @leg.part(fraction)
+  so_far = @leg.part(fraction)
   if @needs_sines {
-    return Pose { x: @start.x, y: @start.y, heading: @heading, load_angle: @load_angle }.after(part)
+    return Pose { x: @start.x, y: @start.y, heading: @heading, load_angle: @load_angle }.after(
+      so_far
+    )
   }
 
-  end = @start.place(Point { x: part.forward, y: part.left })
+  end = @start.place(Point { x: so_far.forward, y: so_far.left })
   Pose {
     x: end.x,
     y: end.y,
-    heading: wrapped(@heading + wrapped(part.turn)),
-    load_angle: wrapped(@load_angle + wrapped(part.load_turn)),
+    heading: wrapped(@heading + wrapped(so_far.turn)),
+    load_angle: wrapped(@load_angle + wrapped(so_far.load_turn)),
   }
 }
 

@@ -54,18 +54,18 @@ test "load turns add up to an angle between -pi and pi, and don't move the robot
     == Move { legs: legs.map(leg => Leg { ..leg, load_turn: 0.0 }) }.end()
 }
 
-test "a leg in two parts ends where the whole leg does" (forward: i8, left: i8, turn: i8) {
+test "a leg in two pieces ends where the whole leg does" (forward: i8, left: i8, turn: i8) {
   leg = Leg { forward: F64(forward), left: F64(left), turn: F64(turn) / 8.0 }
   start = Pose { x: 1.0, y: -2.0, heading: 0.7 }
-  whole = start.after(leg)
-  parts = Move { start, legs: [leg.part(0.25), leg.part(0.75)] }
-  expect is_at(parts.end(), whole.x, whole.y, whole.heading)
+  end = start.after(leg)
+  pieces = Move { start, legs: [leg.part(0.25), leg.part(0.75)] }
+  expect is_at(pieces.end(), end.x, end.y, end.heading)
 }
 
 test "a track has exactly the poses that its leg leads to" (
   start: [i8; 4],
   rates: [i8; 4],
-  part: u8,
+  tick: u8,
 ) {
   pose = Pose {
     x: F64(start[0]) / 7.0,
@@ -81,7 +81,7 @@ test "a track has exactly the poses that its leg leads to" (
     load_turn: each(0.0, F64(rates[3]) / 9.0),
   }
 
-  fraction = F64(part) / 255.0
+  fraction = F64(tick) / 255.0
   expect Track(pose, leg).pose_at(fraction) == pose.after(leg.part(fraction))
 }
 

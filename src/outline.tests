@@ -65,14 +65,14 @@ fn do_edges_cross(pegs: [Peg], first: Int, second: Int) -> Bool {
   (a, b) = (pegs[first], pegs[(first + 1) % pegs.size])
   (c, d) = (pegs[second], pegs[(second + 1) % pegs.size])
 
-  // Their lines meet `part / whole` of the way along each.
-  whole = (b.x - a.x) * (d.y - c.y) - (b.y - a.y) * (d.x - c.x)
-  parts = [
+  // Their lines meet `numerator / divisor` of the way along each.
+  divisor = (b.x - a.x) * (d.y - c.y) - (b.y - a.y) * (d.x - c.x)
+  numerators = [
     (c.x - a.x) * (d.y - c.y) - (c.y - a.y) * (d.x - c.x),
     (c.x - a.x) * (b.y - a.y) - (c.y - a.y) * (b.x - a.x),
   ]
 
-  parts.all(part => 0 < part * whole < whole * whole)
+  numerators.all(numerator => 0 < numerator * divisor < divisor * divisor)
 }
 
 // The corners are the pegs, wherever they've been put and in whatever unit.

@@ -8,7 +8,7 @@
 part proofs/overview
 
 import ./grid { Bit, Side, Word, word_bits }
-import ./runs { item_at, loaded_word_has_bits, slot }
+import ./proofs/slots { item_at, loaded_word_has_bits, slot }
 
 const narrow = 3
 const wide = 6

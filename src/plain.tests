@@ -58,8 +58,8 @@ fn line_meets_square(a: Point, b: Point, center: Point) -> Bool {
 fn distance_to_line(point: Point, a: Point, b: Point) -> F64 {
   (dx, dy) = (b.x - a.x, b.y - a.y)
   along = (point.x - a.x) * dx + (point.y - a.y) * dy
-  part = if along <= 0.0 { 0.0 } else { min(along / (dx * dx + dy * dy), 1.0) }
-  length(a.x + part * dx - point.x, a.y + part * dy - point.y)
+  fraction = if along <= 0.0 { 0.0 } else { min(along / (dx * dx + dy * dy), 1.0) }
+  length(a.x + fraction * dx - point.x, a.y + fraction * dy - point.y)
 }
 
 // Where a polygon is at a time from 0 to the number of legs. Each leg takes one unit of time.
@@ -87,16 +87,16 @@ fn on_robot(point: Point, axis: Point, move: Move, time: F64) -> Point {
 }
 
 // A leg that turns is a rotation about a fixed center.
-fn carried(point: Point, leg: Leg, part: F64) -> Point {
+fn carried(point: Point, leg: Leg, fraction: F64) -> Point {
   if leg.turn == 0.0 {
-    return Point { x: point.x + leg.forward * part, y: point.y + leg.left * part }
+    return Point { x: point.x + leg.forward * fraction, y: point.y + leg.left * fraction }
   }
 
   center = Point { x: -leg.left / leg.turn, y: leg.forward / leg.turn }
   (out_x, out_y) = (point.x - center.x, point.y - center.y)
 
   // A slight turn has a distant center, so only the change is added. `inward` is 1 - cos.
-  (sin, inward) = ((leg.turn * part).sin(), 2.0 * (leg.turn * part / 2.0).sin().powi(2))
+  (sin, inward) = ((leg.turn * fraction).sin(), 2.0 * (leg.turn * fraction / 2.0).sin().powi(2))
   Point { x: point.x - (out_x * inward + out_y * sin), y: point.y + (out_x * sin - out_y * inward) }
 }
 

@@ -42,12 +42,12 @@ pub spec fn Shape.has_all(self) -> Bool {
 spec fn is_core(core: [u64; 2], canvas: Canvas) -> Bool {
   every half in 0..2 {
     every k in 0..64 {
-      if has_bit(core[half], k) { is_whole(canvas, (half - 1) * core_reach + k / word_bits) }
+      if has_bit(core[half], k) { fills_word(canvas, (half - 1) * core_reach + k / word_bits) }
     }
   }
 }
 
-spec fn is_whole(canvas: Canvas, y: Int) -> Bool {
+spec fn fills_word(canvas: Canvas, y: Int) -> Bool {
   every x in 1 - word_bits..word_bits { canvas.has(x, y) }
 }
 
@@ -72,7 +72,7 @@ pub fn Shape.new(canvas: Canvas, bounds: Bounds) -> Shape {
   Bounds { min_x, min_y, max_x, max_y } = bounds
   var core = [u64(0); 2]
   for row in 0..2 * core_reach {
-    if has_whole_word(canvas, row - core_reach) { core[row / 8] |= full_byte(row % 8) }
+    if has_full_word(canvas, row - core_reach) { core[row / 8] |= full_byte(row % 8) }
   }
 
   Shape {
@@ -95,8 +95,8 @@ fn full_byte(byte: Bit) -> u64 {
   u64(0xff) << (8 * byte)
 }
 
-fn has_whole_word(canvas: Canvas, y: Int) -> Bool {
-  claim result == is_whole(canvas, y)
+fn has_full_word(canvas: Canvas, y: Int) -> Bool {
+  claim result == fills_word(canvas, y)
 
   for x in 1 - word_bits..word_bits {
     if canvas.step_at(x, y) is none { return false }

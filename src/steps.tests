@@ -82,8 +82,8 @@ test "a load's steps are short, nearly straight, and where the load is" (
   for index, run in divide(move, rig_of(points([(0.0, 0.0)]), load), 100).runs {
     expect run.load_steps.size == run.steps.size
     for done, step in run.load_steps {
-      [start, halfway, end] = [0.0, 0.5, 1.0].map(part => {
-        time = F64(index) + (F64(done) + part) / F64(run.steps.size)
+      [start, halfway, end] = [0.0, 0.5, 1.0].map(fraction => {
+        time = F64(index) + (F64(done) + fraction) / F64(run.steps.size)
         polygon_at(corners, move, time, axis)[0]
       }) else panic("there are three times")
 
@@ -165,11 +165,11 @@ test "the steps that are left start at their stops, and are short and end to end
   forward: Small,
   turn: Small,
   load_turn: Small,
-  part: u8,
+  tick: u8,
 ) {
   leg = Leg { forward: F64(forward), turn: F64(turn), load_turn: each(0.0, F64(load_turn)) }
   move = Move { legs: [Leg { left: 1.0 }, leg, Leg { left: 1.0 }] }
-  (corners, from) = (points([(2.0, 0.5)]), Moment { leg: 1, fraction: F64(part) / 255.0 })
+  (corners, from) = (points([(2.0, 0.5)]), Moment { leg: 1, fraction: F64(tick) / 255.0 })
   load = load_of(corners, Point { x: -1.0, y: 0.0 })
   Course { runs, stops, .. } = rest_of(move, corners, from, load)
   axis = each(none, some(load.axis))

@@ -10,7 +10,7 @@ part proofs/timeline
 import masks
 import ./canvas { Canvas, Cell, Offset, untouched }
 import ./grid { Coordinate, Grid, Rows, tile_height, tile_width }
-import ./runs { slot }
+import ./proofs/slots { slot }
 
 type PatchHeight = u8 where 1 <= it <= tile_height
 type Depth = u8 where it <= 32

@@ -198,11 +198,11 @@ test "any fraction of any turn is either drawn or refused" (
 ) {
   move = Move { legs: [Leg { forward: 1.0, turn, load_turn: each(0.0, load_turn) }, Leg {}] }
   sweeps = prepare(carrier(), [move], 0.5, 12, each(none, some(shelf()))) catch _ { return }
-  for part in [fraction, 1.0 / fraction, 1.0 - 1.0 / fraction] {
-    if 0.0 <= part <= 1.0 {
-      expect not sweeps[0].remainder(0, part).cells().is_empty()
+  for tried in [fraction, 1.0 / fraction, 1.0 - 1.0 / fraction] {
+    if 0.0 <= tried <= 1.0 {
+      expect not sweeps[0].remainder(0, tried).cells().is_empty()
     } else {
-      expect sweeps[0].remainder(0, part) fails :bad_fraction
+      expect sweeps[0].remainder(0, tried) fails :bad_fraction
     }
   }
 }

@@ -53,15 +53,11 @@ test "however finely a leg is split, its mask has the cells that it ends on" {
   has_arm = each(false, true)
   arm = if has_arm { 1_040_000.0 } else { 0.0 }
   var start = Pose { heading: 6.0 * rng.float() - 3.0 }
-  whole = Leg {
-    forward: rng.float(),
-    left: rng.float(),
-    turn: each(0.0, rng.float() / (1.0 + arm)),
-  }
+  leg = Leg { forward: rng.float(), left: rng.float(), turn: each(0.0, rng.float() / (1.0 + arm)) }
 
   // Start it so that a speck ends on the corner between four cells.
   speck = points([(arm - 1e-7, -1e-7), (arm + 1e-7, -1e-7), (arm + 1e-7, 1e-7), (arm - 1e-7, 1e-7)])
-  end = polygon_at(points([(arm, 0.0)]), Move { start, legs: [whole] }, 1.0)[0]
+  end = polygon_at(points([(arm, 0.0)]), Move { start, legs: [leg] }, 1.0)[0]
   cell = if has_arm {
     Cell { x: end.x.to_int_clamped(), y: end.y.to_int_clamped() }
   } else {
@@ -70,14 +66,14 @@ test "however finely a leg is split, its mask has the cells that it ends on" {
 
   (start.x, start.y) = (F64(cell.x) + 0.5 - end.x, F64(cell.y) + 0.5 - end.y)
 
-  move = Move { start, legs: List.filled(pieces, whole.part(1.0 / F64(pieces))) }
+  move = Move { start, legs: List.filled(pieces, leg.part(1.0 / F64(pieces))) }
   cells = prepare([Outline(speck)], [move], 1.0, max_reach: 1 << 20)[0].cells()
   for k in 0..4 {
     expect cells.has(Cell { x: cell.x + k % 2, y: cell.y + k / 2 })
   }
 
   for Cell { x, y } in cells {
-    expect comes_near(speck, Move { start, legs: [whole] }, x, y, 0.02, 1.0)
+    expect comes_near(speck, Move { start, legs: [leg] }, x, y, 0.02, 1.0)
   }
 }
 
@@ -87,17 +83,17 @@ test "however finely a load turn is split, its mask has the cells that it ends o
   var rng = random.new(u64(each(0..16)))
   (pieces, arm) = (1 << 15, 1_040_000.0)
   var start = Pose { load_angle: 6.0 * rng.float() - 3.0 }
-  whole = Leg { load_turn: rng.float() / arm }
+  leg = Leg { load_turn: rng.float() / arm }
 
   // Start it so that the load ends on the corner between four cells.
   (origin, tip) = (points([(0.0, 0.0)]), points([(arm, 0.0)]))
-  end = polygon_at(tip, Move { start, legs: [whole] }, 1.0, origin[0])[0]
+  end = polygon_at(tip, Move { start, legs: [leg] }, 1.0, origin[0])[0]
   cell = Cell { x: end.x.to_int_clamped(), y: end.y.to_int_clamped() }
   (start.x, start.y) = (F64(cell.x) + 0.5 - end.x, F64(cell.y) + 0.5 - end.y)
 
   // The robot is beside the load, to keep the mask small.
   beside = polygon_at(tip, Move { start }, 0.0, origin[0]).map(at => Point { ..at, y: at.y + 9.0 })
-  move = Move { start, legs: List.filled(pieces, whole.part(1.0 / F64(pieces))) }
+  move = Move { start, legs: List.filled(pieces, leg.part(1.0 / F64(pieces))) }
   cells = prepare([Outline(beside)], [move], 1.0, 1 << 20, Load([Outline(tip)]))[0].cells()
   for k in 0..4 {
     expect cells.has(Cell { x: cell.x + k % 2, y: cell.y + k / 2 })

@@ -1,22 +1,22 @@
-// For proofs about a table that's kept in one list, as runs of the same length.
+// For proofs about a table that's kept in one list, as chunks of the same length.
 
-// Where item `at` of a run is.
-pub spec fn slot(run: Int, at: Int, length: Int) -> Int {
+// Where item `at` of a chunk is.
+pub spec fn slot(chunk: Int, at: Int, length: Int) -> Int {
   opaque
 
-  claim if run >= 0 and length >= 0 { result >= at }
+  claim if chunk >= 0 and length >= 0 { result >= at }
 
-  run * length + at
+  chunk * length + at
 }
 
 // The byte in a slot, or 0 if the list has no such slot.
-pub spec fn item_at(bytes: [u8], run: Int, at: Int, length: Int) -> u8 {
-  index = slot(run, at, length)
+pub spec fn item_at(bytes: [u8], chunk: Int, at: Int, length: Int) -> u8 {
+  index = slot(chunk, at, length)
   if 0 <= index < bytes.size { bytes[index] } else { 0 }
 }
 
 // This lets the prover compare two slots without multiplying.
-pub proof fn runs_are_in_order(a: Int, i: Int, b: Int, j: Int, length: Int) {
+pub proof fn chunks_are_in_order(a: Int, i: Int, b: Int, j: Int, length: Int) {
   require a <= b, length >= 0
 
   about slot(a, i, length), slot(b, j, length)
@@ -27,9 +27,9 @@ pub proof fn runs_are_in_order(a: Int, i: Int, b: Int, j: Int, length: Int) {
   }
 }
 
-pub proof fn slot_is_in_table(run: Int, at: Int, length: Int, runs: Int) {
-  require 0 <= run < runs, 0 <= at < length
-  claim 0 <= run * length + at < length * runs
+pub proof fn slot_is_in_table(chunk: Int, at: Int, length: Int, chunks: Int) {
+  require 0 <= chunk < chunks, 0 <= at < length
+  claim 0 <= chunk * length + at < length * chunks
 }
 
 // A load's bits are those of its 8 bytes, lowest first.
