@@ -6,7 +6,9 @@
 pub module
 
 import ./src/body { Rig }
+import ./src/bounds
 import ./src/canvas
+import ./src/cell_set { CellSet }
 import ./src/drawing
 import ./src/grid
 import ./src/load as loads
@@ -34,7 +36,7 @@ pub type BadOutline = outline.BadOutline
 pub type Load = loads.Load
 pub type Outline = outline.Outline
 
-pub type Cell = canvas.Cell
+pub type Cell = bounds.Cell
 pub type Part = parts.Part
 pub type Reach = reach.Reach
 pub type Stop = steps.Stop
@@ -90,7 +92,7 @@ pub type Sweep {
   parts: Parts,
   from: Moment,
   setup: Box<Setup>,
-  whole: Box<canvas.CellSet>,  // The whole move's cells.
+  whole: Box<CellSet>,  // The whole move's cells.
 }
   claim identical(@mask.drawn(), @timeline.drawn)
   claim @parts.add_up_to(@mask.drawn())

@@ -3,45 +3,11 @@
 // Lengths here are in cells. Cell (x, y) is the square around that point, including its border.
 
 import masks
+import ./bounds { Bounds, Offset, as_int }
+import ./cell_set { CellSet }
 import ./motion { Point }
 import ./outline { Edge, edges_of }
 import ./proofs/slots { slot }
-
-pub data Cell { x: Int, y: Int }
-
-// A cell's distance from a move's origin along one axis.
-pub type Offset = Int where -(1 << 21) <= it <= 1 << 21
-
-// A rectangle of cells, including all four of its ends.
-pub data Bounds { min_x: Offset, min_y: Offset, max_x: Offset, max_y: Offset }
-  where min_x <= max_x and min_y <= max_y
-
-pub fn Bounds.width(self) -> Int { @max_x - @min_x + 1 }
-pub fn Bounds.height(self) -> Int { @max_y - @min_y + 1 }
-
-pub fn Bounds.has(self, x: Int, y: Int) -> Bool { @min_x <= x <= @max_x and @min_y <= y <= @max_y }
-
-// The same as `has`, for a proof's numbers, which needn't fit in an Int.
-pub inline spec fn Bounds.holds(self, x: Int, y: Int) -> Bool {
-  @min_x <= x <= @max_x and @min_y <= y <= @max_y
-}
-
-// The cell that holds a point, with one more all round to leave room for a margin.
-pub fn Bounds.around(point: Point) -> Bounds {
-  (x, y) = (as_int(point.x.round()), as_int(point.y.round()))
-  Bounds { min_x: x - 1, min_y: y - 1, max_x: x + 1, max_y: y + 1 }
-}
-
-pub fn Bounds.union(self, other: Bounds) -> Bounds {
-  Bounds {
-    min_x: min(@min_x, other.min_x),
-    min_y: min(@min_y, other.min_y),
-    max_x: max(@max_x, other.max_x),
-    max_y: max(@max_y, other.max_y),
-  }
-}
-
-fn as_int(number: F64) -> Int { number.to_int() else panic("only points in reach are drawn") }
 
 pub const untouched = u32.max_value()
 
@@ -80,19 +46,12 @@ pub spec fn Canvas.has_only_start(self) -> Bool {
   every step in @steps { step == 0 or step == untouched }
 }
 
-fn Canvas.index(self, x: Int, y: Int) -> Int {
-  require @bounds.has(x, y)
-  claim result == slot(y - @bounds.min_y, x - @bounds.min_x, @bounds.width())
-
-  (y - @bounds.min_y) * @bounds.width() + (x - @bounds.min_x)
-}
-
 // The first step that touched a cell, if any did.
 pub fn Canvas.step_at(self, x: Int, y: Int) -> u32? {
   claim result == if @has(x, y) { some(@step(x, y)) } else { none }
 
   if not @bounds.has(x, y) { return none }
-  step = @steps[@index(x, y)]
+  step = @steps[@bounds.index(x, y)]
   if step == untouched { none } else { step }
 }
 
@@ -101,7 +60,7 @@ pub fn Canvas.row_from(self, x: Int, y: Int) -> [u32] {
   claim result.size == @bounds.max_x + 1 - x
   claim every column in x..@bounds.max_x + 1 { @step(column, y) == result[column - x] }
 
-  @steps[@index(x, y)..=@index(@bounds.max_x, y)]
+  @steps[@bounds.index(x, y)..=@bounds.index(@bounds.max_x, y)]
 }
 
 // The smallest rectangle that has every touched cell.
@@ -126,24 +85,6 @@ pub fn Canvas.trimmed_bounds(self) -> Bounds? {
   trimmed
 }
 
-// Some cells of a canvas, with a bit for each, in the order of its steps.
-pub type CellSet { bounds: Bounds, words: List<u64> }
-  where words.size == (bounds.width() * bounds.height()).ceil_div(64)
-
-pub fn CellSet.has(self, x: Int, y: Int) -> Bool {
-  if not @bounds.has(x, y) { return false }
-  at = (y - @bounds.min_y) * @bounds.width() + (x - @bounds.min_x)
-  (@words[at / 64] >> (at % 64)) & 1 == 1
-}
-
-pub spec fn CellSet.has_all(self, canvas: Canvas) -> Bool {
-  every x: Int {
-    every y: Int {
-      if canvas.has(x, y) { @has(x, y) }
-    }
-  }
-}
-
 pub simd fn Canvas.cell_set(self) -> CellSet {
   require @steps.size == @bounds.width() * @bounds.height()
   claim every x: Int {
@@ -151,7 +92,7 @@ pub simd fn Canvas.cell_set(self) -> CellSet {
   }
 
   words = List.filled_by(@steps.size.ceil_div(64), index => touched_bits(@steps[64 * index..]))
-  CellSet { bounds: @bounds, words }
+  CellSet(@bounds, words)
 }
 
 // A bit for each of the first 64 cells, or as many as there are.
@@ -183,7 +124,7 @@ pub fn Canvas.keep_only(edit self, cells: CellSet) {
         }
       }
 
-      at = @index(x, y)
+      at = @bounds.index(x, y)
       if @steps[at] != untouched and not cells.has(x, y) { @steps[at] = untouched }
     }
   }
@@ -212,7 +153,7 @@ pub fn Canvas.overlay(edit self, other: Canvas) -> CellSet {
     @steps[at] = min(@steps[at], step)
   }
 
-  CellSet { bounds: @bounds, words }
+  CellSet(@bounds, words)
 }
 
 // Draws each cell of row y that the span from `left` to `right` touches.
@@ -220,7 +161,7 @@ fn Canvas.draw_span(edit self, y: Int, left: F64, right: F64, step: u32) {
   claim if step == 0 and (old self).has_only_start() { @has_only_start() }
 
   (first, last) = touched_cells(left, right)
-  (from, to) = (@index(first, y), @index(last, y))
+  (from, to) = (@bounds.index(first, y), @bounds.index(last, y))
   for edit earliest in @steps[from..=to] { earliest = min(earliest, step) }
 }
 

@@ -4,7 +4,9 @@
 // So the outlines are filled once, as step 0, and each later step only draws what the edges sweep.
 
 import ./body { Body, Rig, velocity }
-import ./canvas { Bounds, Canvas, CellSet, Lanes, Points, greater, lanes, lesser }
+import ./bounds { Bounds }
+import ./cell_set { CellSet }
+import ./canvas { Canvas, Lanes, Points, greater, lanes, lesser }
 import ./motion { Frame, Leg, Move, Point }
 import ./outline { Edge }
 import ./parts { Parts }

@@ -4,7 +4,8 @@
 part proofs/mask
 
 import masks
-import ./canvas { Bounds, Canvas, Cell, Offset, untouched }
+import ./bounds { Bounds, Cell, Offset }
+import ./canvas { Canvas, untouched }
 import ./grid { Bit, Grid, Side, Word, panel_rows, panel_strips, has_cell, word_bits }
 import ./overview { Lookup }
 import ./proofs/slots { item_at, slot }

@@ -2,7 +2,9 @@
 //
 // This is kept apart from the move's mask and timeline, so it's only read once there's been a hit.
 
-import ./canvas { Canvas, Cell, CellSet, untouched }
+import ./bounds { Cell }
+import ./cell_set { CellSet }
+import ./canvas { Canvas, untouched }
 import ./grid { Coordinate, Grid }
 import ./timeline { Hit, Timeline }
 

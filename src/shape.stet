@@ -1,7 +1,8 @@
 // A mask's bounds and a few of its cells, which show that most blocked placements are blocked
 // without a look at its words.
 
-import ./canvas { Bounds, Canvas, Offset }
+import ./bounds { Bounds, Offset }
+import ./canvas { Canvas }
 import ./grid { Bit, Grid, word_bits }
 
 // The core is the 16 rows around the origin. A row's byte in `core` is all ones if the mask has the

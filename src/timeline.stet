@@ -8,7 +8,8 @@
 part proofs/timeline
 
 import masks
-import ./canvas { Canvas, Cell, Offset, untouched }
+import ./bounds { Cell, Offset }
+import ./canvas { Canvas, untouched }
 import ./grid { Coordinate, Grid, Rows, tile_height, tile_width }
 import ./proofs/slots { slot }
 

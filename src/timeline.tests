@@ -1,5 +1,5 @@
 import random
-import ./canvas { Bounds }
+import ./bounds { Bounds }
 import ./motion { Point }
 
 // Among cells of one step, the order goes by patches of 16 by 32 cells, starting with the patch
