@@ -7,6 +7,7 @@ import ./bounds { Bounds, Offset, as_int }
 import ./cell_set { CellSet }
 import ./motion { Point }
 import ./outline { Edge, edges_of }
+import ./vectors { Lanes, Points, greater, lanes, lesser }
 import ./proofs/slots { slot }
 
 pub const untouched = u32.max_value()
@@ -208,13 +209,6 @@ fn clip(a: Point, b: Point, bottom: F64, top: F64) -> (F64, F64)? {
 
 fn x_at(a: Point, b: Point, y: F64) -> F64 { a.x + (y - a.y) / (b.y - a.y) * (b.x - a.x) }
 
-// How many hulls are drawn side by side, one in each lane of a vector.
-pub const lanes = 8
-pub type Lanes = [F64; lanes]
-
-// A point for each lane.
-pub data Points { x: Lanes, y: Lanes }
-
 // Multiplying by a slope rounds differently from `x_at`, but by far less than this.
 const doubt = 1e-7
 
@@ -314,15 +308,6 @@ inline fn Lines.new(a: Points, b: Points) -> Lines {
   }
 
   lines
-}
-
-// Unlike `min` and `max`, these take one instruction, since they make no promise about a NaN.
-pub inline fn lesser(a: F64, b: F64) -> F64 {
-  if a < b { a } else { b }
-}
-
-pub inline fn greater(a: F64, b: F64) -> F64 {
-  if a > b { a } else { b }
 }
 
 // Draws the cells from one index to another. Most spans have three at most, and take no loop.

@@ -6,12 +6,13 @@
 import ./body { Body, Rig, velocity }
 import ./bounds { Bounds }
 import ./cell_set { CellSet }
-import ./canvas { Canvas, Lanes, Points, greater, lanes, lesser }
+import ./canvas { Canvas }
 import ./motion { Frame, Leg, Move, Point }
 import ./outline { Edge }
 import ./parts { Parts }
 import ./reach { Reach }
 import ./steps { Course, Moment, Run, Step, Stops, divide }
+import ./vectors { Frames, Lanes, Points, between, lanes, widen }
 
 // Everything is drawn this many cells wider, so that rounding can't lose a cell that's just
 // touched.
@@ -156,29 +157,6 @@ simd fn Route.bounds(self) -> Bounds {
   bounds
 }
 
-// A frame for each lane.
-data Frames { x: Lanes, y: Lanes, sin: Lanes, cos: Lanes }
-
-inline fn Frames.of(frame_in: fn(Int) -> Frame) -> Frames {
-  var frames = Frames { x: [0.0; lanes], y: [0.0; lanes], sin: [0.0; lanes], cos: [0.0; lanes] }
-  for k in 0..lanes {
-    Frame { x, y, sin, cos } = frame_in(k)
-    (frames.x[k], frames.y[k], frames.sin[k], frames.cos[k]) = (x, y, sin, cos)
-  }
-
-  frames
-}
-
-inline fn Frames.place(self, point: Point) -> Points {
-  var points = Points { x: [0.0; lanes], y: [0.0; lanes] }
-  for k in 0..lanes {
-    placed = Frame { x: @x[k], y: @y[k], sin: @sin[k], cos: @cos[k] }.place(point)
-    (points.x[k], points.y[k]) = (placed.x, placed.y)
-  }
-
-  points
-}
-
 // Steps that are drawn side by side.
 data Batch { from: Frames, to: Frames }
 
@@ -191,13 +169,6 @@ fn Batch.new(steps: [Step]) -> Batch {
 }
 
 fn batches_of(steps: [Step]) -> List<Batch> { steps.chunks(lanes).map(few => Batch(few)) }
-
-inline fn widen(edit low: Points, edit high: Points, points: Points) {
-  for k in 0..lanes {
-    (low.x[k], low.y[k]) = (lesser(low.x[k], points.x[k]), lesser(low.y[k], points.y[k]))
-    (high.x[k], high.y[k]) = (greater(high.x[k], points.x[k]), greater(high.y[k], points.y[k]))
-  }
-}
 
 // If each point of the edge went in a straight line, it would stay in the hull of the edge's two
 // positions. It really follows an arc, so the hull is widened by the most that any arc bulges.
@@ -252,14 +223,4 @@ inline fn pivots(a: Points, b: Points, next_a: Points, next_b: Points) -> Lanes 
   }
 
   fractions
-}
-
-inline fn between(a: Points, b: Points, fractions: Lanes) -> Points {
-  var points = a
-  for k in 0..lanes {
-    points.x[k] += fractions[k] * (b.x[k] - a.x[k])
-    points.y[k] += fractions[k] * (b.y[k] - a.y[k])
-  }
-
-  points
 }
