@@ -87,7 +87,10 @@ fn Stops.cut(edit self, from: Moment) {
 // The first `lap` of a leg, divided into `count` equal steps. The robot starts it at `from`, which
 // is the leg's start unless it's been cut. Its steps are numbered from `first`, so any that are
 // over by then have numbers below 0.
-data Stretch { from: Moment, track: Track, lap: F64, first: Int, count: Size }
+data Stretch { from: Moment, track: Track, lap: F64, first: SignedSize, count: Size }
+
+// The difference between two sizes.
+type SignedSize = Int where -(1 << 56) <= it <= 1 << 56
 
 // The leg with this index, whose steps follow `first` others.
 fn Stretch.new(index: Size, track: Track, first: Size, rig: Rig, reach: Reach) -> Stretch {
