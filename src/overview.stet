@@ -289,5 +289,5 @@ inline fn Overview.windows(self, box: Lookup, x: u32, y: Side) -> u64 {
   at = column * @bands + y / band_rows
   prove at == slot(column, y / band_rows, @bands)
   proof loaded_word_has_bits(@bytes, at)
-  @bytes.load_le64(at)
+  @bytes.le64(at) else panic("spare bytes follow the last window")
 }
