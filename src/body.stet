@@ -44,16 +44,16 @@ fn Body.new(outlines: [Outline], axis: Point?, cell_size: F64) -> Body {
   }
 }
 
-pub fn Body.is_load(self) -> Bool { @axis is not none }
+pub inline fn Body.is_load(self) -> Bool { @axis is not none }
 
 // Where the body is, and which way it faces, when the robot has this pose.
-pub fn Body.frame(self, pose: Pose) -> Frame {
+pub inline fn Body.frame(self, pose: Pose) -> Frame {
   if @axis is some(axis) { pose.load_frame(axis) } else { pose.frame() }
 }
 
 // The most that a point of the body can travel during a leg. Of all the points on an edge, that's
 // greatest for one of its ends.
-pub fn Body.travel(self, leg: Leg, point: Point) -> F64 {
+pub inline fn Body.travel(self, leg: Leg, point: Point) -> F64 {
   axis = @axis else return arc_length(leg, point)
 
   // A load goes along with its axis, and around it by the robot's turn and its own together.
@@ -63,7 +63,7 @@ pub fn Body.travel(self, leg: Leg, point: Point) -> F64 {
 // The furthest that a point with this much travel gets from one that takes the straight line
 // between its ends. That's at most an eighth of its acceleration, which is its speed times the
 // turn. A load's two motions each turn at their own rate, so the faster one counts.
-pub fn Body.bulge(self, leg: Leg, travel: F64) -> F64 {
+pub inline fn Body.bulge(self, leg: Leg, travel: F64) -> F64 {
   own_turn = if @is_load() { leg.turn + leg.load_turn } else { leg.turn }
   travel * max(leg.turn.abs(), own_turn.abs()) / 8.0
 }

@@ -183,17 +183,18 @@ simd fn draw_edge(
   farthest = max(body.travel(run.motion, edge.from), body.travel(run.motion, edge.to))
   margin = body.bulge(run.motion, farthest) + rounding_margin + run.drift
   for index, Batch { from, to } in batches {
-    (a, b) = (from.place(edge.from), from.place(edge.to))
-    (next_a, next_b) = (to.place(edge.from), to.place(edge.to))
     step = u32(first + index * lanes)
     if body.is_load() {
       // The point at which its edge seesaws shifts as it turns, so that's found for each step.
+      (a, b) = (from.place(edge.from), from.place(edge.to))
+      (next_a, next_b) = (to.place(edge.from), to.place(edge.to))
       fractions = pivots(a, b, next_a, next_b)
       (middle, next_middle) = (between(a, b, fractions), between(next_a, next_b, fractions))
       canvas.draw_hulls([a, middle, next_a, next_middle], margin, step)
       canvas.draw_hulls([middle, b, next_middle, next_b], margin, step)
     } else {
-      canvas.draw_hulls([a, b, next_a, next_b], margin, step)
+      hulls = [from.place(edge.from), from.place(edge.to), to.place(edge.from), to.place(edge.to)]
+      canvas.draw_hulls(hulls, margin, step)
     }
   }
 }
