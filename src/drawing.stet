@@ -2,11 +2,14 @@
 //
 // A cell that's touched is either under an outline at the start, or met later by one of its edges.
 // So the outlines are filled once, as step 0, and each later step only draws what the edges sweep.
+//
+// A move is divided into a Course of steps. Each body follows its Route along that to draw its own
+// canvas of a Draft, and those are merged into the Drawing.
 
 import ./body { Body, Rig, velocity }
 import ./bounds { Bounds }
-import ./cell_set { CellSet }
 import ./canvas { Canvas }
+import ./cell_set { CellSet }
 import ./motion { Frame, Leg, Move, Point }
 import ./outline { Edge }
 import ./parts { Parts }

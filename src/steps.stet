@@ -14,7 +14,7 @@ pub const max_travel = 0.5
 pub const max_bulge = 1.0 / 512.0
 
 // Each leg starts from the rounded end of the one before, so those errors add up. Rounding one
-// end's place and angles moves no later point by more than this part of the reach.
+// end's place and angles moves no later point by more than this fraction of the reach.
 const drift_per_leg = 1e-14
 
 // A moment in a move, which is `fraction` of the way through the leg with that index.
@@ -164,7 +164,7 @@ fn Stretch.cut(edit self, from: Moment) -> Size {
 
 pub data Step { from: Frame, to: Frame }
 
-// The steps of one leg, each of which makes the same motion, or a part of it if the leg is under
+// The steps of one leg, each of which makes the same motion, or some of it if the leg is under
 // way. `load_steps` has the same steps as the load takes them, if there is one. Rounding in the
 // legs before may have put them all as far as `drift` from where they should be.
 pub data Run { motion: Leg, steps: List<Step>, load_steps: List<Step>, drift: F64 }
@@ -201,8 +201,8 @@ fn Stretch.step(self, done: Int, body: Body, cell_size: F64) -> Step {
 }
 
 // What `step` gives for the robot, if the step makes all of `motion`. It finds the end from the
-// start, so a line takes no sines at all. That rounds differently, so swapping one for the other
-// could change a cell that's only just within a margin.
+// start, which is quicker: a line takes no sines at all. It also rounds differently, so swapping
+// one for the other could change a cell that's only just within a margin.
 fn Stretch.full_robot_step(self, done: Int, motion: Leg, cell_size: F64) -> Step {
   pose = @pose(done, cell_size)
   if @track.leg.turn != 0.0 {
