@@ -99,9 +99,8 @@ fn is_minus_zero(number: F64) -> Bool { number.bits() == u64(1) << 63 }
 internal fn Track.pose_at(self, fraction: F64) -> Pose {
   so_far = @leg.part(fraction)
   if @needs_sines {
-    return Pose { x: @start.x, y: @start.y, heading: @heading, load_angle: @load_angle }.after(
-      so_far
-    )
+    start = Pose { x: @start.x, y: @start.y, heading: @heading, load_angle: @load_angle }
+    return start.after(so_far)
   }
 
   end = @start.place(Point { x: so_far.forward, y: so_far.left })

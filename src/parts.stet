@@ -3,8 +3,8 @@
 // This is kept apart from the move's mask and timeline, so it's only read once there's been a hit.
 
 import ./bounds { Cell }
-import ./cell_set { CellSet }
 import ./canvas { Canvas, untouched }
+import ./cell_set { CellSet }
 import ./grid { Coordinate, Grid }
 import ./timeline { Hit, Timeline }
 
